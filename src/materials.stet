@@ -1,0 +1,76 @@
+// The four powders: what is in them, what they cost and how much is on the shelf.
+import unicode
+import ./oxides { Oxide }
+import ./sheet { FourPlaces, Grams, Mistake, Number, Row }
+
+// The position of a material in the teacher's file.
+pub type Slot = Int where 0 <= it < 4
+
+pub data Material {
+  name: Text,
+  shelf: Grams,
+  price_per_kg: Number,
+  analysis: Map<Oxide, Number>,  // percent of the unfired weight
+}
+
+pub type Materials = [Material; 4]
+
+// Published analyses seldom total exactly 100, but one that is further out than this has a slip.
+const lowest_total: FourPlaces = 95
+const highest_total: FourPlaces = 105
+
+pub fn read(text: Str) -> Materials {
+  rows = sheet.read(
+    text,
+    ["name", "shelf_g", "price_per_kg"],
+    column => column == "loi" or oxides.by_formula(column) is not none,
+  )
+
+  var found = List<Material>(), names = Set<Text>()
+  for row in rows {
+    material = read_material(row)
+    if not names.add(unicode.name_key(material.name)) {
+      fail row.mistake("{material.name} is listed twice")
+    }
+
+    found.push(material)
+  }
+
+  [a, b, c, d] = found
+    else fail Mistake { line: none, message: "there have to be 4 materials, not {found.size}" }
+
+  [a, b, c, d]
+}
+
+fn read_material(row: Row) -> Material {
+  name = row.text("name") else fail row.mistake("name is blank")
+  if name.chars.any(c => c.is_unsafe_to_print() or c is '\n' | '\t') {
+    fail row.mistake("name has a line break or another control character")
+  }
+
+  Material {
+    name,
+    shelf: row.grams("shelf_g") else fail row.mistake("shelf_g is blank"),
+    price_per_kg: row.number("price_per_kg") else fail row.mistake("price_per_kg is blank"),
+    analysis: read_analysis(row),
+  }
+}
+
+fn read_analysis(row: Row) -> Map<Oxide, Number> {
+  loss_on_ignition = row.number("LOI")
+  var analysis = Map<Oxide, Number>(), total: FourPlaces = loss_on_ignition else 0
+  for oxide in Oxide.all {
+    if row.number(oxide.formula) is some(percent) {
+      analysis[oxide] = percent
+      total += percent
+    }
+  }
+
+  // With no LOI, whatever the oxides leave over is taken to burn away.
+  is_too_low = if loss_on_ignition is none { total == 0 } else { total < lowest_total }
+  if is_too_low or total > highest_total {
+    fail row.mistake("the analysis totals {total.text().without_trailing_zeros()}%, not about 100%")
+  }
+
+  analysis
+}

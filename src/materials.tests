@@ -1,0 +1,50 @@
+const header = "name,shelf_g,price_per_kg,SiO2,CaO,LOI\n"
+const three_rows = "A,10,1,100,,\nB,10,1,50,50,\nC,10,1,,56,44\n"
+
+fn mistake_in(text: Str) -> Text {
+  _ = read(text) catch e { return "{e.line else 0}: {e.message}" }
+  "none"
+}
+
+fn mistake_in_row(row: Str) -> Text { mistake_in(header + three_rows + row) }
+
+test "reads a file as a spreadsheet saves it" {
+  found = read(
+    "\u{feff}Name, Shelf_G ,price_per_kg,sio2,CAO,Notes\r\n"
+      + "\"Spar, soda\", 12.5 ,4.2,68.1234,,old bag\r\n"
+      + "B,0,0,1,,\r\nC,1,1,,56,\r\nD,1,1,1,1,\r\n,,,,,\r\n"
+  )
+  expect found[0].name == "Spar, soda" and found[0].shelf == 12.5 and found[0].price_per_kg == 4.2
+  expect found[0].analysis.get(:silica) == 68.1234 and not found[0].analysis.has(:calcium)
+  expect found[2].analysis.get(:calcium) == 56
+}
+
+test "points out a mistake in a row" {
+  expect mistake_in_row("D,1,1,100,,") == "none"
+  expect mistake_in_row(",1,1,100,,") == "5: name is blank"
+  expect mistake_in_row("a,1,1,100,,") == "5: a is listed twice"
+  expect mistake_in_row("D,,1,100,,") == "5: shelf_g is blank"
+  expect mistake_in_row("D,1,,100,,") == "5: price_per_kg is blank"
+  expect mistake_in_row("\"D{each("\n", "\t", "\u{1b}")}E\",1,1,100,,")
+    == "5: name has a line break or another control character"
+  expect mistake_in_row("D,{each("-1", "lots", "1000001", "0.0001")},1,100,,")
+    == "5: shelf_g has to be a number from 0 to 1000000, with at most 3 decimal places"
+  expect mistake_in_row("D,1,1,{each("-1", "NaN", "1e30", "0.00001")},,")
+    == "5: SiO2 has to be a number from 0 to 1000000, with at most 4 decimal places"
+}
+
+test "an analysis has to total about 100%" {
+  expect mistake_in_row(each("D,1,1,60,45,", "D,1,1,60,30,5", "D,1,1,,56,")) == "none"
+  expect mistake_in_row("D,1,1,60,45,0.1") == "5: the analysis totals 105.1%, not about 100%"
+  expect mistake_in_row("D,1,1,0.6,0.3,0.1") == "5: the analysis totals 1%, not about 100%"
+  expect mistake_in_row("D,1,1,,,") == "5: the analysis totals 0%, not about 100%"
+}
+
+test "points out a mistake in the file as a whole" {
+  expect mistake_in(header + three_rows) == "0: there have to be 4 materials, not 3"
+  expect mistake_in_row("D,1,1,9,,\nE,1,1,9,,") == "0: there have to be 4 materials, not 5"
+  expect mistake_in("") == "0: there is no column name"
+  expect mistake_in("name,shelf_g,price_per_kg,Si02\n") == "0: the column \"si02\" isn't known"
+  expect mistake_in("name,shelf_g,price_per_kg,CaO,cao\n").starts_with("1: ")
+  expect mistake_in_row("D,1,1").starts_with("5: ")
+}

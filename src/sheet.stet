@@ -1,0 +1,67 @@
+// Reads the teacher's CSV files, and words what is wrong with them.
+import csv
+import unicode
+
+// These are far beyond any classroom's needs, and small enough for exact arithmetic.
+pub type Milligrams = Decimal(3)
+pub type Grams = Milligrams where 0 <= it <= 1_000_000, "has to be from 0 to 1000000"
+pub type FourPlaces = Decimal(4)
+pub type Number = FourPlaces where 0 <= it <= 1_000_000
+
+pub data Mistake { line: Int?, message: Text }
+
+pub type Row { line: Int, cells: Map<Text, Text> }
+
+// Column names are matched in any case. A column that isn't known is refused, since it may be a
+// misspelled one that matters. A column named `notes` is always allowed, and is ignored.
+pub fn read(text: Str, required: [Str], is_optional: fn(Str) -> Bool) -> List<Row> {
+  (columns, rows) = parse(text) catch e {
+    fail Mistake { line: e.line, message: "{e.kind.message()}" }
+  }
+
+  for name in required {
+    if not columns.has(name) {
+      fail Mistake { line: none, message: "there is no column {name}" }
+    }
+  }
+
+  for name in columns {
+    if not (required.has(name) or is_optional(name) or name == "notes") {
+      fail Mistake { line: none, message: "the column \"{name}\" isn't known" }
+    }
+  }
+
+  rows
+}
+
+fn parse(text: Str) -> (List<Text>, List<Row>) {
+  var reader = csv.named_reader(text, ','), rows = List<Row>()
+  reader.rename_columns(name => unicode.trim(name).lower_ascii())
+  while reader.next() {
+    var cells = Map<Text, Text>()
+    for at, name in reader.names { cells[name] = unicode.trim(reader.row[at]) }
+    if cells.any((_, cell) => not cell.is_empty()) { rows.push(Row { line: reader.line, cells }) }
+  }
+
+  (reader.names, rows)
+}
+
+pub fn Row.mistake(self, message: Str) -> Mistake { Mistake { line: @line, message } }
+
+// Returns none if the cell is blank, or the sheet has no such column.
+pub fn Row.text(self, column: Str) -> Str? {
+  cell = try @cells.get(column.lower_ascii())
+  if cell.is_empty() { none } else { cell }
+}
+
+pub fn Row.number(self, column: Str) -> Number? {
+  cell = try @text(column)
+  if FourPlaces.read(cell) is some(value) and Number.of(value) is some(number) { return number }
+  fail @mistake("{column} has to be a number from 0 to 1000000, with at most 4 decimal places")
+}
+
+pub fn Row.grams(self, column: Str) -> Grams? {
+  cell = try @text(column)
+  if Milligrams.read(cell) is some(value) and Grams.of(value) is some(grams) { return grams }
+  fail @mistake("{column} has to be a number from 0 to 1000000, with at most 3 decimal places")
+}
