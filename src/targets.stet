@@ -1,0 +1,66 @@
+// The teacher's target ranges, and the exact test of whether a blend meets them.
+import ./chemistry { Blend, Measure, Ratio, dot, one }
+import ./materials { Materials }
+import ./sheet { Number, Row }
+
+// Both ends of the range are inside it.
+pub data Target { measure: Measure, ratio: Ratio, low: Number?, high: Number? }
+
+pub fn read(text: Str, powders: Materials) -> List<Target> {
+  var found = List<Target>()
+  for row in sheet.read(text, ["measure", "min", "max"], _ => false) {
+    target = read_target(row, powders)
+    if found.any(earlier => earlier.measure == target.measure) {
+      fail row.mistake("{target.measure.label(powders)} is listed twice")
+    }
+
+    found.push(target)
+  }
+
+  found
+}
+
+fn read_target(row: Row, powders: Materials) -> Target {
+  label = row.text("measure") else fail row.mistake("measure is blank")
+  measure = chemistry.by_label(label, powders) else fail row.mistake(
+    "\"{label}\" isn't a measure. Use formers, stiffeners, melters, expansion, cost, "
+      + "or one like SiO2, SiO2:Al2O3 or {powders[0].name} %"
+  )
+
+  low = row.number("min")
+  high = row.number("max")
+  if low is none and high is none { fail row.mistake("min and max are both blank") }
+  if low is some(from) and high is some(to) and from > to { fail row.mistake("min is above max") }
+  Target { measure, ratio: measure.ratio(powders), low, high }
+}
+
+spec fn weighted_sum(terms: [chemistry.Term; 4], blend: Blend) -> Int {
+  terms[0] * blend[0] + terms[1] * blend[1] + terms[2] * blend[2] + terms[3] * blend[3]
+}
+
+// The measure has a value, and that value is in the range. Cut to four places, it mustn't be under
+// the minimum when it's rounded down, nor over the maximum when it's rounded up.
+pub spec fn is_in_range(target: Target, blend: Blend) -> Bool {
+  above = 10_000 * weighted_sum(target.ratio.above, blend)
+  below = weighted_sum(target.ratio.below, blend)
+  below > 0
+    and (target.low is not some(low) or low.units <= above / below)
+    and (target.high is not some(high) or above.ceil_div(below) <= high.units)
+}
+
+pub fn Target.is_met_by(self, blend: Blend) -> Bool {
+  claim result == is_in_range(self, blend)
+  claim never panics
+
+  above = dot(@ratio.above, blend) * one
+  below = dot(@ratio.below, blend)
+  if @low is some(low) and above < below * low.units { return false }
+  if @high is some(high) and above > below * high.units { return false }
+  below > 0
+}
+
+pub fn are_met(targets: [Target], blend: Blend) -> Bool {
+  claim result == every target in targets { is_in_range(target, blend) }
+
+  targets.all(target => target.is_met_by(blend))
+}
