@@ -1,5 +1,10 @@
 // What the tests of several modules share.
-import ./materials { Materials }
+import sim
+import ./chemistry { Blend, Measure }
+import ./grid { Region }
+import ./materials { Material, Materials }
+import ./oxides { Oxide }
+import ./sheet { FourPlaces }
 import ./targets { Target }
 
 pub const materials_csv: [u8] = embed "../examples/materials.csv"
@@ -11,3 +16,61 @@ pub fn powders() -> Materials { materials.read(materials_csv.utf8_lossy()) }
 pub fn targets_of(rows: Str) -> List<Target> { targets.read("measure,min,max\n{rows}", powders()) }
 
 pub fn example_targets() -> List<Target> { targets.read(targets_csv.utf8_lossy(), powders()) }
+
+pub fn blends_of(region: Region) -> List<Blend> {
+  var blends = List<Blend>()
+  for run in region.runs {
+    for third in run.start..run.end { blends.push(run.blend(region.divisions, third)) }
+  }
+
+  blends
+}
+
+// Every way to share out this many parts, in the grid's order.
+pub fn all_blends(total: Int) -> List<Blend> {
+  var blends = List<Blend>()
+  for a in 0..=total {
+    for b in 0..=total - a {
+      for c in 0..=total - a - b { blends.push([a, b, c, total - a - b - c]) }
+    }
+  }
+
+  blends
+}
+
+// Four made-up powders. Many lack an oxide or a whole group, so some measures divide by zero.
+pub fn any_powders() -> Materials {
+  [any_powder("A"), any_powder("B"), any_powder("C"), any_powder("D")]
+}
+
+fn any_powder(name: Str) -> Material {
+  var analysis = Map<Oxide, sheet.Number>()
+  for oxide in [Oxide.silica, :alumina, :calcium, :lithium, :iron] {
+    if Sim.below(2) == 0 { analysis[oxide] = FourPlaces.units(Sim.below(200_000)) }
+  }
+
+  Material { name, shelf: 1000, price_per_kg: FourPlaces(Sim.below(5)), analysis }
+}
+
+// Up to three targets. Their ends are the values of some of these blends, to four places, so that
+// blends often fall right on an end, or miss it by less than a float can tell.
+pub fn any_targets(mixed: Materials, blends: [Blend]) -> List<Target> {
+  var found = List<Target>()
+  others: List<Measure> = [:unity(:silica), :oxide_ratio(:silica, :alumina), :share(2), :share(3)]
+  measures = chemistry.standard + others
+  for _ in 0..Sim.below(4) {
+    measure = measures[Sim.below(measures.size)]
+    if found.any(target => target.measure == measure) { continue }
+    ratio = measure.ratio(mixed)
+    var low = any_value(ratio, blends), high = any_value(ratio, blends)
+    if low is some(from) and high is some(to) and from > to { swap(edit low, edit high) }
+    found.push(Target { measure, ratio, low, high })
+  }
+
+  found
+}
+
+fn any_value(ratio: chemistry.Ratio, blends: [Blend]) -> sheet.Number? {
+  if Sim.below(4) == 0 { return none }
+  sheet.Number.of(try FourPlaces.read(try ratio.text(blends[Sim.below(blends.size)], 4)))
+}

@@ -1,11 +1,11 @@
 // These tests run the real main on a simulated machine.
 import server/scenarios { CommandResult, run_command, write_file }
-
-const example_materials: [u8] = embed "../examples/materials.csv"
+import ./fixtures
 
 fn with_tool(scene: fn()) {
   scenarios.run(main, autostart: false, () => {
-    write_file("m.csv", example_materials)
+    write_file("m.csv", fixtures.materials_csv)
+    write_file("t.csv", fixtures.targets_csv)
     scene()
   })
 }
@@ -17,8 +17,8 @@ fn refusal(message: Str) -> CommandResult {
 test "a mistake is reported with its file and line" with scenarios {
   with_tool(() => {
     write_file("bad.csv", "name,shelf_g,price_per_kg,SiO2\nA,,1,100\n")
-    expect run_command("bad.csv") == refusal("bad.csv:2: shelf_g is blank")
-    expect run_command("x.csv") == refusal("x.csv: no such file or folder")
-    expect run_command("m.csv").exit_code == 0
+    expect run_command("bad.csv t.csv") == refusal("bad.csv:2: shelf_g is blank")
+    expect run_command("m.csv x.csv") == refusal("x.csv: no such file or folder")
+    expect run_command("m.csv m.csv") == refusal("m.csv: there is no column measure")
   })
 }

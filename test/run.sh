@@ -3,5 +3,5 @@
 set -e
 examples=$(dirname "$0")/../examples
 
-"$PROGRAM" "$examples/materials.csv" > out
-grep -q Feldspar out
+"$PROGRAM" "$examples/materials.csv" "$examples/targets.csv" > out
+grep -q promising out

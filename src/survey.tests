@@ -1,0 +1,51 @@
+import ./chemistry { Blend, dot }
+import ./fixtures { all_blends, any_powders, any_targets, blends_of, example_targets, powders }
+
+fn expect_span(span: Span, ratio: Ratio, blends: [Blend]) {
+  var low = F64.infinity(), high = -F64.infinity()
+  for blend in blends {
+    below = F64(dot(ratio.below, blend))
+    if below == 0.0 { continue }
+    value = F64(dot(ratio.above, blend)) / below
+    (low, high) = (min(low, value), max(high, value))
+  }
+
+  expect span.is_empty() == (low > high)
+  if span.is_empty() { return }
+  expect (F64(span.low) - low).abs() <= low / 1e6
+  expect (F64(span.high) - high).abs() <= high / 1e6
+}
+
+// The plain version takes one blend at a time, and tests each in exact arithmetic.
+fn expect_plain_survey(mixed: Materials, wanted: [Target], divisions: Divisions) {
+  found = run(mixed, wanted, divisions)
+  blends = all_blends(divisions)
+  promising = blends.filter(blend => targets.are_met(wanted, blend))
+  expect grid.blend_count(divisions) == blends.size
+  expect blends_of(found.promising) == promising
+  expect found.promising.size() == promising.size
+
+  for at, column in found.columns {
+    expect_span(found.findings[at].overall, column.ratio, blends)
+    expect_span(found.findings[at].promising, column.ratio, promising)
+    if column.target is some(target) {
+      expect found.findings[at].on_target == blends.count(blend => target.is_met_by(blend))
+    }
+  }
+}
+
+test "the example agrees with the plain version, in rows of up to three vectors" {
+  expect_plain_survey(powders(), example_targets(), each(1, 15, 16, 33))
+}
+
+type SmallGrid = Int where 1 <= it <= 18
+
+test "any powders and targets agree with the plain version" (divisions: SmallGrid) {
+  mixed = any_powders()
+  expect_plain_survey(mixed, any_targets(mixed, all_blends(divisions)), divisions)
+}
+
+test "a blend that misses by less than the margin isn't promising" {
+  wanted = fixtures.targets_of(each("Whiting %,50.0001,", "Kaolin %,,49.9999", "Kaolin %,30,30"))
+  expect_plain_survey(powders(), wanted, 10)
+}
