@@ -4,8 +4,9 @@ import ./chemistry { Blend, Measure }
 import ./grid { Region }
 import ./materials { Material, Materials }
 import ./oxides { Oxide }
-import ./sheet { FourPlaces }
+import ./sheet { FourPlaces, Grams }
 import ./targets { Target }
+import ./weighing { Batch }
 
 pub const materials_csv: [u8] = embed "../examples/materials.csv"
 pub const targets_csv: [u8] = embed "../examples/targets.csv"
@@ -73,4 +74,8 @@ pub fn any_targets(mixed: Materials, blends: [Blend]) -> List<Target> {
 fn any_value(ratio: chemistry.Ratio, blends: [Blend]) -> sheet.Number? {
   if Sim.below(4) == 0 { return none }
   sheet.Number.of(try FourPlaces.read(try ratio.text(blends[Sim.below(blends.size)], 4)))
+}
+
+pub fn batch_of(weight: Grams, step: Grams) -> Batch {
+  Batch.of(weight, step) else panic("the test's batch isn't a whole number of steps")
 }

@@ -1,0 +1,93 @@
+// Turns a blend of the grid into weights that the classroom's scale can show.
+import ./chemistry { Blend, Part }
+import ./grid { Divisions }
+import ./sheet { Grams, Milligrams }
+import ./targets { Target, is_in_range }
+
+// The batch, and the scale that it's weighed on. A card is a Blend that counts the scale's steps.
+pub type Batch { pub readonly weight: Grams, pub readonly step: Grams, pub readonly steps: Part }
+  claim @step > 0 and @steps > 0 and @steps * @step.units == @weight.units
+
+// Returns none unless the weight is a whole number of steps, and not nothing.
+pub fn Batch.of(weight: Grams, step: Grams) -> Batch? {
+  claim (result is not none) == (weight > 0 and step > 0 and weight.units % step.units == 0)
+  claim if result is some(batch) { batch.weight == weight and batch.step == step }
+
+  if weight == 0 or step == 0 or weight.units % step.units != 0 { return none }
+  Batch { weight, step, steps: weight.units / step.units }
+}
+
+pub fn Batch.grams(self, steps: Int) -> Milligrams {
+  claim result.units == steps * @step.units
+
+  Milligrams.units(steps * @step.units)
+}
+
+// The most steps that can be weighed out of this much powder.
+pub fn Batch.steps_in(self, powder: Grams) -> Part {
+  claim result * @step.units <= powder.units < (result + 1) * @step.units
+
+  powder.units / @step.units
+}
+
+// A grid that is finer than the scale would only give the same cards again.
+pub fn Batch.useful_divisions(self, wanted: Divisions) -> Divisions { min(wanted, @steps) }
+
+pub fn total(blend: Blend) -> Int {
+  claim result == range_list(0, 4).sum(slot => blend[slot])
+
+  blend[0] + blend[1] + blend[2] + blend[3]
+}
+
+// Each weight is less than one step from the blend's exact share of the batch.
+spec fn is_close(card: Blend, steps: Int, blend: Blend, divisions: Int) -> Bool {
+  every slot in 0..4 {
+    -divisions < card[slot] * divisions - blend[slot] * steps < divisions
+  }
+}
+
+// Rounds each weight up or down so that they total the batch. Of the ways to do that, it returns
+// the closest that meets the targets, or none if none does.
+pub fn Batch.card_for(self, blend: Blend, divisions: Divisions, wanted: [Target]) -> Blend? {
+  require total(blend) == divisions
+  claim if result is some(card) {
+    total(card) == @steps and is_close(card, @steps, blend, divisions)
+  }
+
+  claim if result is some(card) {
+    every target in wanted { is_in_range(target, card) }
+  }
+
+  var best: Blend? = none, least_error = Int.max_value()
+  for ups in u8(0)..16 {
+    invariant if best is some(card) {
+      total(card) == @steps
+        and is_close(card, @steps, blend, divisions)
+        and every target in wanted { is_in_range(target, card) }
+    }
+
+    card: Blend = [
+      share(@steps, blend[0], divisions, (ups & 1) != 0),
+      share(@steps, blend[1], divisions, (ups & 2) != 0),
+      share(@steps, blend[2], divisions, (ups & 4) != 0),
+      share(@steps, blend[3], divisions, (ups & 8) != 0),
+    ]
+    if total(card) != @steps { continue }
+
+    var error = 0
+    for slot in 0..4 {
+      error += (card[slot] * divisions - blend[slot] * @steps).abs()
+    }
+
+    if error < least_error and targets.are_met(wanted, card) { (best, least_error) = (card, error) }
+  }
+
+  best
+}
+
+fn share(steps: Part, part: Part, divisions: Divisions, is_rounded_up: Bool) -> Part {
+  require part <= divisions
+  claim -divisions < result * divisions - part * steps < divisions
+
+  if is_rounded_up { (part * steps).ceil_div(divisions) } else { part * steps / divisions }
+}
