@@ -1,0 +1,72 @@
+// The tiles that will be fired. Cards are only printed from a Tray, so its claims cover them all,
+// however they were chosen.
+import ./chemistry { Blend }
+import ./materials { Slot }
+import ./sheet { Grams }
+import ./targets { Target, is_in_range }
+import ./weighing { Batch }
+
+pub type Tiles = Int where it >= 1, "has to be at least 1"
+
+// What the teacher asked for, and what she has to make it from.
+pub data Order { tiles: Tiles, batch: Batch, targets: List<Target>, shelf: [Grams; 4] }
+
+spec fn milligrams(order: Order, steps: Int) -> Int { steps * order.batch.step.units }
+
+spec fn weighs_a_batch(order: Order, card: Blend) -> Bool {
+  milligrams(order, card[0] + card[1] + card[2] + card[3]) == order.batch.weight.units
+}
+
+spec fn is_on_target(order: Order, card: Blend) -> Bool {
+  every target in order.targets { is_in_range(target, card) }
+}
+
+spec fn steps_used(cards: [Blend], slot: Slot) -> Int { cards.sum(card => card[slot]) }
+
+pub type Tray { pub readonly order: Order, pub readonly cards: List<Blend> }
+  // Each card totals exactly the batch, and meets every target as it will be weighed.
+  claim every card in @cards { weighs_a_batch(@order, card) and is_on_target(@order, card) }
+  // The tiles together never use more of a material than is on the shelf.
+  claim every slot in 0..4 {
+    milligrams(@order, steps_used(@cards, slot)) <= @order.shelf[slot].units
+  }
+  // No two cards are the same, and each has a tile.
+  claim every card in @cards { @cards.count(other => other == card) == 1 }
+  claim @cards.size <= @order.tiles
+
+pub fn Tray.new(take order: Order) -> Tray {
+  claim identical(result.order, old order) and result.cards.is_empty()
+
+  Tray { order, cards: [] }
+}
+
+// How many steps of this material the cards take.
+pub fn Tray.used(self, slot: Slot) -> Int {
+  claim result == steps_used(@cards, slot)
+
+  @cards.sum(card => card[slot])
+}
+
+// Adds the card and returns true, unless that would break one of the rules.
+pub fn Tray.add(edit self, card: Blend) -> Bool {
+  claim identical(@order, old @order)
+  claim @cards == if result { old @cards + [card] } else { old @cards }
+  claim result
+    == (weighs_a_batch(@order, card)
+      and is_on_target(@order, card)
+      and (old @cards).size < @order.tiles
+      and not (old @cards).has(card)
+      and every slot in 0..4 {
+        milligrams(@order, steps_used(old @cards, slot) + card[slot]) <= @order.shelf[slot].units
+      })
+
+  if @cards.size == @order.tiles or @cards.has(card) { return false }
+  if weighing.total(card) != @order.batch.steps { return false }
+  if not targets.are_met(@order.targets, card) { return false }
+  for slot in 0..4 {
+    if @used(slot) + card[slot] > @order.batch.steps_in(@order.shelf[slot]) { return false }
+  }
+
+  @cards.push(card)
+  true
+}
