@@ -79,3 +79,17 @@ fn any_value(ratio: chemistry.Ratio, blends: [Blend]) -> sheet.Number? {
 pub fn batch_of(weight: Grams, step: Grams) -> Batch {
   Batch.of(weight, step) else panic("the test's batch isn't a whole number of steps")
 }
+
+pub fn squared_distance(card: Blend, other: Blend) -> Int {
+  List.filled_by(4, slot => (card[slot] - other[slot]).pow(2)).sum()
+}
+
+// The squared distance between the two closest cards.
+pub fn closest_pair(cards: [Blend]) -> Int {
+  var closest = Int.max_value()
+  for at, card in cards {
+    for other in cards[..at] { closest = min(closest, squared_distance(card, other)) }
+  }
+
+  closest
+}

@@ -1,4 +1,5 @@
 // The grid of blends: every way to share out a number of equal divisions among four materials.
+import random
 import ./chemistry { Blend }
 
 // The finest grid has 167 billion blends, and takes about a minute to survey.
@@ -41,3 +42,35 @@ pub fn Run.overlap(self, start: Int, end: Int) -> Run {
 pub data Region { divisions: Divisions, runs: List<Run> }
 
 pub fn Region.size(self) -> Int { @runs.sum(run => run.size()) }
+
+// The blends that have no more than these amounts of each material.
+pub fn Region.at_most(self, caps: [Int; 4]) -> Region {
+  var runs = List<Run>()
+  for run in @runs {
+    kept = run.overlap(run.rest(@divisions) - caps[3], caps[2] + 1)
+    if run.first <= caps[0] and run.second <= caps[1] and kept.size() > 0 { runs.push(kept) }
+  }
+
+  Region { divisions: @divisions, runs }
+}
+
+// Visits `count` different blends from all over the region, or all of them if it has fewer. The
+// region is cut into equal stretches, and each gives one at a random place, since a fixed stride
+// could fall in step with the rows. The seed is fixed, so the same files give the same cards.
+pub fn Region.sample(self, count: Size, visit: fn(Blend)) {
+  size = @size()
+  stretches = min(count, size)
+  var rng = random.new(0), run_at = 0, skipped = 0
+  for stretch in 0..stretches {
+    start = Int(i128(size) * stretch / stretches)
+    end = Int(i128(size) * (stretch + 1) / stretches)
+    position = start + rng.below(end - start)
+    while position >= skipped + @runs[run_at].size() {
+      skipped += @runs[run_at].size()
+      run_at += 1
+    }
+
+    run = @runs[run_at]
+    visit(run.blend(@divisions, run.start + position - skipped))
+  }
+}

@@ -1,0 +1,61 @@
+import ./fixtures { all_blends, closest_pair, squared_distance }
+
+type Count = Int where 0 <= it <= 9
+type Slack = Int where 0 <= it <= 8
+
+fn some_cards(picks: [u8]) -> List<Blend> {
+  blends = all_blends(8)
+  picks.first_items(40).map(pick => blends[Int(pick) % blends.size])
+}
+
+fn nearest(card: Blend, others: [Blend]) -> Int {
+  others.map(other => squared_distance(card, other)).min() else Int.max_value()
+}
+
+// The first of the offered cards that is farthest from the others, if it's over `to_beat`.
+fn farthest(offered: [Blend], others: [Blend], to_beat: Int) -> Blend? {
+  widest = try offered.map(card => nearest(card, others)).max()
+  offered.first_where(card => widest > to_beat and nearest(card, others) == widest)
+}
+
+fn plain_scatter(offered: [Blend], count: Count) -> List<Blend> {
+  var cards = List<Blend>()
+  while cards.size < count { cards.push(farthest(offered, cards, 0) else break) }
+  cards
+}
+
+fn plain_push_apart(offered: [Blend], edit cards: List<Blend>, stock: Stock) {
+  if cards.size < 2 { return }
+  for _ in 0..max_rounds {
+    for at in 0..cards.size {
+      moved = cards.remove(at)
+      affordable = offered.filter(card => left_after(stock, cards + [card]).all(left => left >= 0))
+      better = farthest(affordable, cards, nearest(moved, cards))
+      cards.insert(at, better else moved)
+    }
+  }
+}
+
+test "four cards go to the four corners" {
+  expect Pool.of(all_blends(6)).scatter(4).sorted()
+    == [[0, 0, 0, 6], [0, 0, 6, 0], [0, 6, 0, 0], [6, 0, 0, 0]]
+}
+
+test "scatter agrees with the plain version" (picks: List<u8>, count: Count) {
+  offered = some_cards(picks)
+  expect Pool.of(offered).scatter(count) == plain_scatter(offered, count)
+}
+
+test "push_apart agrees with the plain version" (picks: List<u8>, count: Count, slack: [Slack; 4]) {
+  start = all_blends(8)[..count]
+  var stock = [0; 4]
+  for slot in 0..4 {
+    stock[slot] = start.sum(card => card[slot]) + slack[slot] * 2
+  }
+
+  var fast = copy start, plain = copy start
+  Pool.of(some_cards(picks)).push_apart(edit fast, stock)
+  plain_push_apart(some_cards(picks), edit plain, stock)
+  expect fast == plain
+  expect closest_pair(fast) >= closest_pair(start)
+}
