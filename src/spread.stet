@@ -95,6 +95,16 @@ fn Pool.move(self, edit cards: List<Blend>, moved: Size, gaps: [F32], stock: Sto
   if widest_gap(self, gaps, spare, gap_now) is some(at) { cards[moved] = @card(at) }
 }
 
+// The gap between the two closest cards, which is infinite if there aren't two.
+pub fn smallest_gap(cards: [Blend]) -> F32 {
+  var smallest = F32.infinity()
+  for at, card in cards {
+    for other in cards[..at] { smallest = lesser(gap(card, other), smallest) }
+  }
+
+  smallest
+}
+
 // The square of the distance between two cards.
 fn gap(card: Blend, other: Blend) -> F32 {
   squared(

@@ -1,0 +1,72 @@
+import ./fixtures {
+  all_blends, any_powders, any_targets, batch_of, closest_pair, powders, targets_of,
+}
+import ./sheet { Grams, Milligrams }
+import ./survey
+
+const plenty: [Grams; 4] = [9999, 9999, 9999, 9999]
+
+// Batches of 20 g on a scale that shows whole grams, so the grid has every card.
+fn chosen(tiles: tray.Tiles, rows: Str, shelf: [Grams; 4]) -> Choice {
+  order = Order { tiles, batch: batch_of(20, 1), targets: targets_of(rows), shelf }
+  choose(order, survey.run(powders(), order.targets, 20).promising, sample_size: 100)
+}
+
+test "with plenty of powder, the tiles are far apart" {
+  choice = chosen(10, "", plenty)
+  expect choice.shortfall is none and choice.tray.cards.size == 10
+
+  // The best there is, the corners and the middles of the edges, would be 200.
+  expect closest_pair(choice.tray.cards) >= 70
+}
+
+test "a scarce material is shared out, and isn't used up by the first tiles" {
+  choice = chosen(10, "Whiting %,10,", [9999, 9999, 25, 9999])
+  expect choice.shortfall is none
+  expect closest_pair(choice.tray.cards) >= 25
+}
+
+test "a shelf with just enough makes every tile" {
+  expect chosen(10, "Whiting %,10,", [9999, 9999, 20, 9999]).shortfall is none
+  expect chosen(6, "", [30, 30, 30, 30]).shortfall is none
+  expect chosen(10, "", [9999, 0, 0, 9999]).shortfall is none
+}
+
+test "says why there are fewer cards than tiles" {
+  short = chosen(10, "Whiting %,10,", [9999, 9999, 15.9, 9999])
+  expect short.shortfall == :low_shelf and short.tray.cards.size == 7
+  bare = chosen(10, "", [0, 0, 0, 19])
+  expect bare.shortfall == :low_shelf and bare.tray.cards.is_empty()
+  narrow = chosen(Int.max_value(), "Whiting %,95,", plenty)
+  expect narrow.shortfall == :few_cards and narrow.tray.cards.size == 4
+  expect chosen(10, "cost,,1", plenty).shortfall == :no_blends
+}
+
+test "looks past the first sample when few blends survive rounding" {
+  // These blends round to only 28 different cards, which all have 40% feldspar.
+  wanted = targets_of("Feldspar %,31,40")
+  order = Order { tiles: 28, batch: batch_of(10, 1), targets: wanted, shelf: plenty }
+  choice = choose(order, survey.run(powders(), wanted, 30).promising, sample_size: 1)
+  expect choice.tray.cards == all_blends(10).filter(card => card[0] == 4)
+}
+
+type Few = Int where 1 <= it <= 8
+type Steps = Int where 1 <= it <= 30
+
+// A Tray refuses a card that breaks a rule, and `choose` then panics.
+test "any order is filled within the rules" (tiles: Few, steps: Steps, grid: Few, shelf: [u8; 4]) {
+  mixed = any_powders()
+  order = Order {
+    tiles,
+    batch: batch_of(Milligrams(steps), 1),
+    targets: any_targets(mixed, all_blends(grid)),
+    shelf: arrays.map(
+      shelf,
+      halves => Grams.of(Milligrams.units(500 * Int(halves))) else panic("in range"),
+    ),
+  }
+
+  choice = choose(order, survey.run(mixed, order.targets, grid).promising, sample_size: 20)
+  expect (choice.shortfall is none) == (choice.tray.cards.size == tiles)
+  expect choice.tray.cards.is_sorted()
+}
