@@ -39,6 +39,16 @@ pub fn Measure.label(self, powders: Materials) -> Text {
   }
 }
 
+pub fn Measure.unit(self) -> Str {
+  match self {
+    :formers | :stiffeners | :melters => "mol %"
+    :expansion => "ppm/°C"
+    :cost => "per kg"
+    :unity(_) => "unity"
+    :oxide_ratio(_, _) | :share(_) => ""
+  }
+}
+
 pub fn by_label(label: Str, powders: Materials) -> Measure? {
   if label.strip_suffix("%") is some(name) {
     slot = try powders.find_where(p => unicode.name_key(p.name) == unicode.name_key(name))

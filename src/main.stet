@@ -1,23 +1,39 @@
-// glaze-tiles MATERIALS TARGETS
+// glaze-tiles MATERIALS TARGETS [--tiles N] [--batch GRAMS] [--step GRAMS] [--grid N]
+//
+// Surveys a grid of glaze blends, and prints weighing cards for a varied set that meets the
+// targets.
+import arrays
 import cli
 import io
 import system
+import ./cards
 import ./grid
 import ./materials
-import ./sheet { Mistake }
+import ./picking { Choice, Shortfall }
+import ./sheet { Grams, Mistake }
 import ./survey
 import ./targets
+import ./tray { Order, Tiles }
+import ./weighing { Batch }
 
 // Chooses a varied set of glaze blends to fire as test tiles.
 data Options {
   materials: cli.File,          // a CSV file of four materials
   targets: cli.File,            // a CSV file of target ranges
+  tiles: Tiles = 30,            // how many tiles there is room for
+  batch: Grams = 100,           // the weight of each tile's batch
+  step: Grams = 0.1,            // the smallest step that the scale shows
   grid: grid.Divisions = 1000,  // try blends in steps of 1/N of the batch
 }
 
-Options is cli.Cli { materials as "MATERIALS", targets as "TARGETS" }
+Options is cli.Cli {
+  materials as "MATERIALS", targets as "TARGETS", batch as "--batch GRAMS", step as "--step GRAMS"
+}
 
 data BadInput { message: Text }
+
+// `warning` says why there are fewer cards than tiles, if there are.
+data Outcome { report: Text, warning: Text? }
 
 fn read_sheet<T: Owned>(file: cli.File, read: fn(Str) -> T fails Mistake) -> T {
   text = io.read_text(file.path()) catch e { fail BadInput { message: "{e.unquoted()}" } }
@@ -27,20 +43,50 @@ fn read_sheet<T: Owned>(file: cli.File, read: fn(Str) -> T fails Mistake) -> T {
   }
 }
 
+fn run(options: Options) -> Outcome {
+  batch = Batch.of(options.batch, options.step)
+    else fail BadInput { message: "--batch has to be a whole number of --step, and both above 0" }
+
+  powders = read_sheet(options.materials, text => materials.read(text))
+  order = Order {
+    tiles: options.tiles,
+    batch,
+    targets: read_sheet(options.targets, text => targets.read(text, powders)),
+    shelf: arrays.map(powders, powder => powder.shelf),
+  }
+
+  found = survey.run(powders, order.targets, batch.useful_divisions(options.grid))
+  Choice { tray, shortfall } = picking.choose(order, found.promising)
+  var sections = List<Text>()
+  if not tray.cards.is_empty() {
+    sections.push(cards.text(tray, powders, found.columns))
+    sections.push(cards.shelf_text(tray, powders))
+  }
+
+  Outcome {
+    report: sections.join("\n"),
+    warning: shortfall.map(
+      why => "found {tray.cards.size} of {order.tiles.with_noun("tile", "tiles")}: {explain(why)}"
+    ),
+  }
+}
+
+table explain(shortfall: Shortfall) -> Str {
+  :no_blends => "no blend of the grid meets every target"
+  :few_cards => "too few promising blends still meet the targets as different cards on this scale"
+  :low_shelf => "the shelf runs out. A smaller --batch would go further"
+}
+
 fn report_error(exit_code: u8, message: Str) -> u8 {
   io.report(exit_code, "glaze-tiles: {system.unquoted_line(message)}")
 }
 
-fn run(options: Options) {
-  powders = read_sheet(options.materials, text => materials.read(text))
-  wanted = read_sheet(options.targets, text => targets.read(text, powders))
-  found = survey.run(powders, wanted, options.grid)
-  Console.print("{found.promising.size()} of {grid.blend_count(options.grid)} blends are promising")
-}
-
 fn main() -> u8 {
   options = cli.read<Options>("glaze-tiles") catch e { return cli.report(e) }
-  run(options) catch e { return report_error(2, e.message) }
+  outcome = run(options) catch e { return report_error(2, e.message) }
+  io.with_stdout(add => add(outcome.report)) catch e {
+    return report_error(3, "the output is incomplete: {e}")
+  }
 
-  0
+  if outcome.warning is some(warning) { report_error(1, warning) } else { 0 }
 }

@@ -22,3 +22,36 @@ test "a mistake is reported with its file and line" with scenarios {
     expect run_command("m.csv m.csv") == refusal("m.csv: there is no column measure")
   })
 }
+
+test "bad options are refused" with scenarios {
+  with_tool(() => {
+    expect run_command("m.csv t.csv {each("--step 0.3", "--step 0", "--batch 0", "--step 200")}")
+      == refusal("--batch has to be a whole number of --step, and both above 0")
+    expect run_command("m.csv t.csv --tiles 0")
+      == refusal("--tiles: has to be at least 1 (see --help)")
+  })
+}
+
+test "prints a card for each tile, and the same ones each time" with scenarios {
+  with_tool(() => {
+    result = run_command("m.csv t.csv --tiles 5 --grid 20")
+    expect result.exit_code == 0 and result.stderr == ""
+    expect result.stdout.count("─ Tile ") == 5
+    expect run_command("m.csv t.csv --tiles 5 --grid 20") == result
+  })
+}
+
+test "exits with 1 and says why if there are fewer cards than tiles" with scenarios {
+  with_tool(() => {
+    short = run_command("m.csv t.csv --batch 1000 --grid 20")
+    expect short.exit_code == 1 and short.stdout.count("─ Tile ") == 3
+    expect short.stderr
+      == "glaze-tiles: found 3 of 30 tiles: the shelf runs out. A smaller --batch would go further\n"
+
+    write_file("cheap.csv", "measure,min,max\ncost,,1\n")
+    nothing = run_command("m.csv cheap.csv --grid 10")
+    expect nothing.exit_code == 1 and not nothing.stdout.contains("Tile")
+    expect nothing.stderr
+      == "glaze-tiles: found 0 of 30 tiles: no blend of the grid meets every target\n"
+  })
+}

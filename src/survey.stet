@@ -9,6 +9,19 @@ import ./targets { Target }
 // A measure that is worked out for every blend, and its target if it has one.
 pub data Column { measure: Measure, ratio: Ratio, target: Target? }
 
+// How many decimal places to show. With fewer than the target has, a value that meets it could be
+// rounded to one that doesn't.
+pub fn Column.places(self) -> Int {
+  ends = [@target?.low else 0, @target?.high else 0]
+  if ends.any(end => end.units % 10 != 0) {
+    4
+  } else if ends.any(end => end.units % 100 != 0) {
+    3
+  } else {
+    2
+  }
+}
+
 // What the survey found out about one column.
 pub data Finding {
   overall: Span = Span {},

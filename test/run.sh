@@ -4,4 +4,4 @@ set -e
 examples=$(dirname "$0")/../examples
 
 "$PROGRAM" "$examples/materials.csv" "$examples/targets.csv" > out
-grep -q promising out
+grep -q "Tile 30" out
