@@ -11,6 +11,7 @@ import ./grid
 import ./materials
 import ./picking { Choice, Shortfall }
 import ./sheet { Grams, Mistake }
+import ./summary
 import ./survey
 import ./targets
 import ./tray { Order, Tiles }
@@ -57,7 +58,7 @@ fn run(options: Options) -> Outcome {
 
   found = survey.run(powders, order.targets, batch.useful_divisions(options.grid))
   Choice { tray, shortfall } = picking.choose(order, found.promising)
-  var sections = List<Text>()
+  var sections: List<Text> = [summary.text(found, powders)]
   if not tray.cards.is_empty() {
     sections.push(cards.text(tray, powders, found.columns))
     sections.push(cards.shelf_text(tray, powders))
