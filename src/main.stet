@@ -7,6 +7,7 @@ import cli
 import io
 import system
 import ./cards
+import ./chart
 import ./grid
 import ./materials
 import ./picking { Choice, Shortfall }
@@ -59,6 +60,7 @@ fn run(options: Options) -> Outcome {
   found = survey.run(powders, order.targets, batch.useful_divisions(options.grid))
   Choice { tray, shortfall } = picking.choose(order, found.promising)
   var sections: List<Text> = [summary.text(found, powders)]
+  if chart.text(found, tray.cards) is some(picture) { sections.push(picture) }
   if not tray.cards.is_empty() {
     sections.push(cards.text(tray, powders, found.columns))
     sections.push(cards.shelf_text(tray, powders))

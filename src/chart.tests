@@ -1,0 +1,63 @@
+import ./fixtures { all_blends, any_powders, any_targets, blends_of, example_targets, powders }
+import ./materials
+
+// The plain version places one blend at a time.
+fn plain_cell(across: Axis, up: Axis, blend: Blend) -> Int? {
+  (try up.cell(value(up.ratio, blend))) * width + (try across.cell(value(across.ratio, blend)))
+}
+
+test "each cell shows the best blend that falls in it" {
+  found = survey.run(powders(), example_targets(), 24)
+  across = Axis.of(found, :melters, [], width) else panic("there is glass")
+  up = Axis.of(found, :stiffeners, [], height) else panic("there is glass")
+  var expected = List.filled(off_chart, Char(' '))
+  for cell in all_blends(24).filter_map(blend => plain_cell(across, up, blend)) {
+    expected[cell] = '·'
+  }
+
+  for blend in blends_of(found.promising) {
+    expected[plain_cell(across, up, blend) else panic("a promising blend is off the chart")] = '░'
+  }
+
+  expect expected.count(c => c == '░') > 20
+  expect (text(found, []) else "").starts_with(framed(expected, across, up))
+}
+
+test "tiles and ticks are where their values are" {
+  // These powders are pure, and the grid is just its corners, so both axes run from 0 to 100.
+  pure = materials.read(
+    "name,shelf_g,price_per_kg,SiO2,Al2O3,CaO,SnO2\n"
+      + "A,1,1,100,,,\nB,1,1,,100,,\nC,1,1,,,100,\nD,1,1,,,,100"
+  )
+  cards: List<Blend> = [[1, 0, 0, 0], [0, 1, 0, 0], [0, 0, 1, 0], [0, 0, 0, 1]]
+  page = text(survey.run(pure, [], 1), cards) else panic("there is glass")
+  lines = page.lines()
+  expect lines[1] == "   100% ┤2"
+  expect lines[height] == "     0% ┤1{" ".repeat(width - 2)}3"
+
+  // 20% is 13.8 cells along, so its tick is in column 9 + 14, and its label is centered there.
+  expect lines[height + 2].starts_with("        0%            20%")
+  expect lines[height + 2].ends_with("100%")
+  expect lines.last() == "Not shown: 4"
+}
+
+test "numbers never run into each other" {
+  var canvas = List.filled(off_chart, Char(' '))
+  placed = List.filled_by(5, n => "{n + 10}").filter(number => label(edit canvas, 5, 5, number))
+  var page = ""
+  for c in canvas { page.push_char(c) }
+  expect placed.size == 3 and page.words().map(word => Text(word)).sorted() == placed
+}
+
+test "there's no chart if nothing makes glass" {
+  tin = materials.read("name,shelf_g,price_per_kg,SnO2\nA,1,1,99\nB,1,1,99\nC,1,1,99\nD,1,1,99")
+  expect text(survey.run(tin, [], 3), []) is none
+}
+
+test "any survey's chart fits in 80 columns" (size: u8) {
+  mixed = any_powders()
+  divisions = 1 + Int(size) % 5
+  found = survey.run(mixed, any_targets(mixed, all_blends(divisions)), divisions)
+  page = text(found, blends_of(found.promising).first_items(9)) else return
+  expect page.lines().all(line => line.char_count() <= 80)
+}
