@@ -19,8 +19,12 @@ pub const usual_sample_size = 16_384
 pub fn choose(order: Order, promising: Region, sample_size: Size = usual_sample_size) -> Choice {
   stock = arrays.map(order.shelf, powder => Int(order.batch.steps_in(powder)))
   search = Search { order, promising, stock, sample_size }
-  offered = search.cards_in(promising, order.tiles)
-  count = min(order.tiles, offered.size)
+
+  most = min(order.tiles, stock.sum() / order.batch.steps)
+
+  // Asking for one more shows whether it's the cards that run out, or the shelf.
+  offered = search.cards_in(promising, most + 1)
+  count = min(most, offered.size)
 
   var tray = Tray(order)
   for card in search.pick(offered, count).sorted() {
@@ -31,7 +35,7 @@ pub fn choose(order: Order, promising: Region, sample_size: Size = usual_sample_
     none
   } else if promising.runs.is_empty() {
     :no_blends
-  } else if tray.cards.size == count {
+  } else if tray.cards.size == offered.size {
     :few_cards
   } else {
     :low_shelf
@@ -102,6 +106,9 @@ fn Search.set_within(self, allowance: Int, offered: [Blend], count: Size) -> Lis
     arrays.map(@stock, steps => min(@in_divisions(steps / count) + allowance, @in_divisions(steps)))
   thrifty = @cards_in(@promising.at_most(caps), count)
   if thrifty.size < count { return none }
+  for slot in 0..4 {
+    if thrifty.all(card => card[slot] * count > @stock[slot]) { return none }
+  }
 
   var cards = Pool.of(thrifty).scatter(count)
   @settle(edit cards, thrifty)

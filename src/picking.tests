@@ -42,6 +42,11 @@ test "says why there are fewer cards than tiles" {
   expect chosen(10, "cost,,1", plenty).shortfall == :no_blends
 }
 
+test "a huge number of tiles is no more work than the shelf can fill" {
+  choice = chosen(Int.max_value(), "", [20, 20, 20, 30])
+  expect choice.shortfall == :low_shelf and choice.tray.cards.size == 4
+}
+
 test "looks past the first sample when few blends survive rounding" {
   // These blends round to only 28 different cards, which all have 40% feldspar.
   wanted = targets_of("Feldspar %,31,40")
