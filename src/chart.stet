@@ -175,7 +175,8 @@ fn framed(canvas: [Char], across: Axis, up: Axis) -> Text {
   }
 
   for column, tick in column_ticks {
-    numbers = numbers.pad_end(margin + column - tick.size / 2) + tick
+    start = min(column - tick.size / 2, width + 1 - tick.size)  // This keeps it within 80 columns.
+    numbers = numbers.pad_end(margin + start) + tick
   }
 
   page.add("{rule}\n{numbers}\n{"Melters".pad_start(margin + width)}\n")

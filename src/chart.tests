@@ -61,3 +61,16 @@ test "any survey's chart fits in 80 columns" (size: u8) {
   page = text(found, blends_of(found.promising).first_items(9)) else return
   expect page.lines().all(line => line.char_count() <= 80)
 }
+
+test "a long label on the last tick stays within 80 columns" {
+  ratio = Measure.melters.ratio(powders())
+  axis = Axis {
+    ratio,
+    gauge: Gauge.of(ratio),
+    span: Span { low: 49.0, high: 49.251 },
+    cells: width,
+  }
+
+  page = framed(List.filled(off_chart, Char(' ')), axis, Axis { ..axis, cells: height })
+  expect page.lines()[height + 2].ends_with(" 49.25%") and page.lines()[height + 2].size == 80
+}
