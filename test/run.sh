@@ -1,7 +1,26 @@
 #!/bin/sh
-# Runs the built program, $PROGRAM, on the example in README.md.
+# Runs the built program, $PROGRAM, on the example in README.md, and then at the extremes.
 set -e
 examples=$(dirname "$0")/../examples
 
-"$PROGRAM" "$examples/materials.csv" "$examples/targets.csv" > out
-grep -q "Tile 30" out
+# Takes the exit code, the number of cards, and then the program's arguments.
+expect_cards() {
+  wanted="exit code $1 and $2 cards"
+  shift 2
+  code=0
+  "$PROGRAM" "$@" > out 2> err || code=$?
+  got="exit code $code and $(grep -o '─ Tile ' out | wc -l | tr -d ' ') cards"
+  [ "$got" = "$wanted" ] || { echo "$*: expected $wanted, but got $got: $(cat err)"; exit 1; }
+}
+
+expect_cards 0 30 "$examples/materials.csv" "$examples/targets.csv"
+grep -q '^Promising: 4,480,881 of 167,668,501 blends' out
+
+# The shelf has 3,900 g in all.
+expect_cards 1 39 "$examples/materials.csv" "$examples/targets.csv" --tiles 9223372036854775807
+
+awk -F, -v OFS=, 'NR > 1 { $2 = 1000000; $3 = 1000000 } 1' "$examples/materials.csv" > huge.csv
+printf 'measure,min,max\ncost,1000000,1000000\nSiO2:Al2O3,0.0001,1000000\n' > wide.csv
+expect_cards 0 3 huge.csv wide.csv --tiles 3 --batch 1000000 --step 0.001
+expect_cards 0 1000 huge.csv wide.csv --tiles 1000
+expect_cards 0 30 huge.csv wide.csv --grid 2000 --step 0.001
