@@ -2,7 +2,6 @@
 //
 // Surveys a grid of glaze blends, and prints weighing cards for a varied set that meets the
 // targets.
-import arrays
 import cli
 import io
 import system
@@ -54,7 +53,7 @@ fn run(options: Options) -> Outcome {
     tiles: options.tiles,
     batch,
     targets: read_sheet(options.targets, text => targets.read(text, powders)),
-    shelf: arrays.map(powders, powder => powder.shelf),
+    shelf: materials.by_slot(slot => powders[slot].shelf),
   }
 
   found = survey.run(powders, order.targets, batch.useful_divisions(options.grid))

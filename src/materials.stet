@@ -6,6 +6,9 @@ import ./sheet { FourPlaces, Grams, Mistake, Number, Row }
 // The position of a material in the teacher's file.
 pub type Slot = Int where 0 <= it < 4
 
+// Makes one value for each material.
+pub fn by_slot<T: Plain>(make: fn(Slot) -> T) -> [T; 4] { [make(0), make(1), make(2), make(3)] }
+
 pub data Material {
   name: Text,
   shelf: Grams,

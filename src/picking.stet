@@ -1,9 +1,9 @@
 // Picks the tiles from the promising region. This is a search, and it only proposes: each card
 // still has to be accepted by the Tray.
-import arrays
 import parallel
 import ./chemistry { Blend }
 import ./grid { Region }
+import ./materials { by_slot }
 import ./spread { Pool, Stock }
 import ./tray { Order, Tray }
 
@@ -17,7 +17,7 @@ pub const usual_sample_size = 16_384
 
 // The cards come in order of their weights, so that neighboring tiles are easy to compare.
 pub fn choose(order: Order, promising: Region, sample_size: Size = usual_sample_size) -> Choice {
-  stock = arrays.map(order.shelf, powder => Int(order.batch.steps_in(powder)))
+  stock = by_slot(slot => Int(order.batch.steps_in(order.shelf[slot])))
   search = Search { order, promising, stock, sample_size }
 
   most = min(order.tiles, stock.sum() / order.batch.steps)
@@ -102,8 +102,11 @@ fn Search.best_set(self, offered: [Blend], count: Size) -> List<Blend>? {
 
 // `allowance` is in divisions of the grid.
 fn Search.set_within(self, allowance: Int, offered: [Blend], count: Size) -> List<Blend>? {
-  caps =
-    arrays.map(@stock, steps => min(@in_divisions(steps / count) + allowance, @in_divisions(steps)))
+  caps = by_slot(slot => {
+    fair_share = @in_divisions(@stock[slot] / count)
+    min(fair_share + allowance, @in_divisions(@stock[slot]))
+  })
+
   thrifty = @cards_in(@promising.at_most(caps), count)
   if thrifty.size < count { return none }
   for slot in 0..4 {

@@ -65,9 +65,8 @@ test "any order is filled within the rules" (tiles: Few, steps: Steps, grid: Few
     tiles,
     batch: batch_of(Milligrams(steps), 1),
     targets: any_targets(mixed, all_blends(grid)),
-    shelf: arrays.map(
-      shelf,
-      halves => Grams.of(Milligrams.units(500 * Int(halves))) else panic("in range"),
+    shelf: by_slot(
+      slot => Grams.of(Milligrams.units(500 * Int(shelf[slot]))) else panic("in range")
     ),
   }
 

@@ -1,7 +1,7 @@
 // The vector loops that estimate a measure for every blend of a run, one blend in each lane.
-import arrays
 import ./chemistry { Ratio }
 import ./grid { Divisions, Run }
+import ./materials { by_slot }
 
 pub const lanes = 16
 const lane_numbers: [F32; lanes] = [0, 1, 2, 3, 4, 5, 6, 7, 8, 9, 10, 11, 12, 13, 14, 15]
@@ -12,8 +12,8 @@ pub data Gauge { above: [F32; 4], below: [F32; 4] }
 
 pub fn Gauge.of(ratio: Ratio) -> Gauge {
   Gauge {
-    above: arrays.map(ratio.above, term => F32(term)),
-    below: arrays.map(ratio.below, term => F32(term)),
+    above: by_slot(slot => F32(ratio.above[slot])),
+    below: by_slot(slot => F32(ratio.below[slot])),
   }
 }
 
