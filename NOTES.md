@@ -18,3 +18,21 @@
 4. No tile is wasted: no two cards are the same, and I get no more cards than I have tiles.
 5. A blend of the grid is counted and charted as promising exactly when it meets my targets.
 6. A mistake in my files is pointed out, and never quietly turned into a recipe.
+
+## Other rules
+- Weights have at most 3 decimal places, and other numbers 4. All are from 0 to 1,000,000, which
+  keeps the arithmetic exact. A number with more places is refused, not rounded.
+- The batch has to be a whole number of scale steps. Powder short of a whole step stays on the shelf,
+  and nothing is set aside for spills.
+- An analysis is refused if it totals over 105%, under 95% with its LOI given, or nothing at all.
+  It isn't scaled to 100%. A blank oxide is 0, but a blank shelf or price is refused.
+- An unknown column, a repeated material and a repeated measure are refused. Names match in any case.
+- Each oxide's moles in a gram of a material are rounded down to a picomole, so a blend within about
+  a billionth of a limit on moles may fall on either side of it.
+- A measure that would divide by zero, such as a unity formula with no melters, meets no target.
+- A targets file with no rows makes every blend promising.
+- The grid is never finer than the scale: `--grid` is lowered to the number of steps in a batch.
+- If the closest rounding of a blend misses a target, another is used, or else the blend is dropped.
+- The counts and the chart's shading go by the targets alone, whatever is on the shelf.
+- On a tight shelf, having every tile comes before having them far apart.
+- The same files and options always give the same cards, numbered in order of their weights.
