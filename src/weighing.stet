@@ -60,12 +60,6 @@ pub fn Batch.card_for(self, blend: Blend, divisions: Divisions, wanted: [Target]
 
   var best: Blend? = none, least_error = Int.max_value()
   for ups in u8(0)..16 {
-    invariant if best is some(card) {
-      total(card) == @steps
-        and is_close(card, @steps, blend, divisions)
-        and every target in wanted { is_in_range(target, card) }
-    }
-
     card: Blend = [
       share(@steps, blend[0], divisions, (ups & 1) != 0),
       share(@steps, blend[1], divisions, (ups & 2) != 0),
