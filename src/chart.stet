@@ -3,7 +3,8 @@ import parallel
 import ./chemistry { Blend, Measure, Ratio, dot }
 import ./grid { Divisions, Region, Run }
 import ./survey { Survey }
-import ./sweep { Gauge, Span, greater, lanes, lesser }
+import ./sweep { Gauge, Span }
+import ./vector { lanes }
 
 const width = 70
 const height = 22

@@ -1,6 +1,7 @@
 // The grid of blends: every way to share out a number of equal divisions among four materials.
 import random
 import ./chemistry { Blend }
+import ./vector { Lanes, greater, lane_numbers, lanes }
 
 // The finest grid has 167 billion blends, and takes about a minute to survey.
 pub type Divisions = Int where 1 <= it <= 10_000
@@ -36,6 +37,22 @@ pub fn Run.overlap(self, start: Int, end: Int) -> Run {
   } else {
     Run { ..self, end: @start }
   }
+}
+
+// The runs of neighboring rows, one in each lane. The first lane's row has `second` divisions of
+// the second material, and each lane has one more than the last. A run may be empty.
+pub data Bundle { first: u16, second: u16, starts: [u16; lanes], ends: [u16; lanes] }
+
+pub fn Bundle.run(self, lane: Int) -> Run {
+  Run { first: @first, second: @second + u16(lane), start: @starts[lane], end: @ends[lane] }
+}
+
+// How many blends there are in each row of a bundle. Lanes past the edge of the grid have none.
+pub inline fn row_sizes(divisions: Divisions, first: Int, second: Int) -> Lanes {
+  longest = F32(divisions - first - second + 1)
+  var sizes = [F32(0); lanes]
+  for k in 0..lanes { sizes[k] = greater(longest - lane_numbers[k], 0.0) }
+  sizes
 }
 
 // A set of blends. A target cuts the grid with flat planes, so each row needs one run at most.

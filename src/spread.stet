@@ -1,6 +1,6 @@
 // Chooses cards that are far apart, by the straight-line distance between their four weights.
 import ./chemistry { Blend }
-import ./sweep { lanes, lesser }
+import ./vector { lanes, lesser }
 
 // How many steps of each material may be used.
 pub type Stock = [Int; 4]

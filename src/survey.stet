@@ -1,10 +1,12 @@
 // Measures every blend of the grid, on all cores, and finds the region that meets the targets.
 import parallel
+import ./bounds { Bound, Cut }
 import ./chemistry { Measure, Ratio }
-import ./grid { Divisions, Region, Run }
+import ./grid { Bundle, Divisions, Region, Run }
 import ./materials { Materials }
 import ./sweep { Gauge, Span }
 import ./targets { Target }
+import ./vector { Lanes, greater, lanes }
 
 // A measure that is worked out for every blend, and its target if it has one.
 pub data Column { measure: Measure, ratio: Ratio, target: Target? }
@@ -33,7 +35,10 @@ pub data Survey { columns: List<Column>, findings: List<Finding>, promising: Reg
 
 pub fn run(powders: Materials, targets: [Target], divisions: Divisions) -> Survey {
   columns = columns_for(powders, targets)
-  layers = parallel.filled_by(divisions + 1, first => survey_layer(columns, divisions, first))
+  limits =
+    columns.map(column => column.target.map(target => bounds.of_target(target, divisions)) else [])
+  layers =
+    parallel.filled_by(divisions + 1, first => survey_layer(columns, limits, divisions, first))
 
   var findings = List.filled(columns.size, Finding {}), runs = List<Run>()
   for layer in take layers {
@@ -62,47 +67,59 @@ fn columns_for(powders: Materials, targets: [Target]) -> List<Column> {
 // The blends that have the same amount of the first material.
 data Layer { findings: List<Finding>, runs: List<Run> }
 
-fn survey_layer(columns: [Column], divisions: Divisions, first: Int) -> Layer {
-  gauges = columns.map(column => Gauge.of(column.ratio))
-  var findings = List.filled(columns.size, Finding {}), runs = List<Run>()
-  for second in 0..=divisions - first {
-    row = grid.row(divisions, first, second)
-    var kept = row
-    for at, column in columns {
-      if column.target is some(target) {
-        (span, likely) = sweep.sift(gauges[at], with_margin(target), divisions, row)
-        on_target = trimmed(likely, target, divisions)
-        findings[at].overall.include(span)
-        findings[at].on_target += on_target.size()
-        kept = kept.overlap(on_target.start, on_target.end)
-      } else {
-        findings[at].overall.include(sweep.span(gauges[at], divisions, row))
-      }
+fn survey_layer(
+  columns: [Column],
+  limits: [List<Bound>],
+  divisions: Divisions,
+  first: Int,
+) -> Layer {
+  var findings = List.filled(columns.size, Finding {}), bundles = List<Bundle>(), runs = List<Run>()
+  sift(limits, divisions, first, edit findings, edit bundles)
+  for bundle in bundles {
+    for lane in 0..lanes {
+      if bundle.run(lane).size() > 0 { runs.push(bundle.run(lane)) }
+    }
+  }
+
+  for at, column in columns {
+    gauge = Gauge.of(column.ratio)
+    for second in 0..=divisions - first {
+      findings[at].overall.include(sweep.span(gauge, divisions, grid.row(divisions, first, second)))
     }
 
-    if kept.size() == 0 { continue }
-    runs.push(kept)
-    for at, gauge in gauges {
-      findings[at].promising.include(sweep.span(gauge, divisions, kept))
+    for run in runs {
+      findings[at].promising.include(sweep.span(gauge, divisions, run))
     }
   }
 
   Layer { findings, runs }
 }
 
-// Widens the range by ten times an estimate's error, so that no blend inside it is missed.
-fn with_margin(target: Target) -> Span {
-  Span {
-    low: if target.low is some(low) { F32(low) * 0.99999 } else { 0 },
-    high: if target.high is some(high) { F32(high) * 1.00001 } else { F32.infinity() },
-  }
-}
+// Counts the layer's blends that are inside each column's bounds, and adds those that are inside
+// all of them to `promising`.
+simd fn sift(
+  limits: [List<Bound>],
+  divisions: Divisions,
+  first: Int,
+  edit findings: [Finding],
+  edit promising: List<Bundle>,
+) {
+  // A lane counts fewer than 2²⁴ blends, so floats are exact.
+  var counts = List<Lanes>.filled(limits.size, [0; lanes])
+  for second in 0..=divisions - first by lanes {
+    sizes = grid.row_sizes(divisions, first, second)
+    var kept = Cut { starts: [0; lanes], ends: sizes }
+    for at, limit in limits {
+      inside = bounds.cut(limit, first, second, sizes)
+      edit count = counts[at]
+      for k in 0..lanes { count[k] += greater(inside.ends[k] - inside.starts[k], 0.0) }
+      kept = kept.overlap(inside)
+    }
 
-// Drops the blends that only the margin let in. A measure can't both rise and fall along a row, so
-// once both ends meet the target exactly, so does every blend between them.
-fn trimmed(likely: Run, target: Target, divisions: Divisions) -> Run {
-  var start = Int(likely.start), end = Int(likely.end)
-  while start < end and not target.is_met_by(likely.blend(divisions, start)) { start += 1 }
-  while start < end and not target.is_met_by(likely.blend(divisions, end - 1)) { end -= 1 }
-  likely.overlap(start, end)
+    if kept.bundle(first, second) is some(bundle) { promising.push(bundle) }
+  }
+
+  for at, count in counts {
+    findings[at].on_target += count.sum(n => n.to_int() else panic("it's a count"))
+  }
 }

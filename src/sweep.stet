@@ -2,9 +2,7 @@
 import ./chemistry { Ratio }
 import ./grid { Divisions, Run }
 import ./materials { by_slot }
-
-pub const lanes = 16
-const lane_numbers: [F32; lanes] = [0, 1, 2, 3, 4, 5, 6, 7, 8, 9, 10, 11, 12, 13, 14, 15]
+import ./vector { greater, lane_numbers, lanes, lesser }
 
 // A Ratio in floats. No term is negative, so nothing cancels, and an estimate is right to within
 // one part in a million.
@@ -36,15 +34,6 @@ pub inline fn Gauge.read(self, divisions: Divisions, run: Run, at: i32) -> [F32;
   }
 
   values
-}
-
-// These are one instruction each, and return `kept` if `new` is NaN.
-pub inline fn lesser(new: F32, kept: F32) -> F32 {
-  if new < kept { new } else { kept }
-}
-
-pub inline fn greater(new: F32, kept: F32) -> F32 {
-  if new > kept { new } else { kept }
 }
 
 // The lowest and the highest of some values. It starts out empty.
@@ -85,30 +74,4 @@ pub simd fn span(gauge: Gauge, divisions: Divisions, run: Run) -> Span {
   }
 
   span_of_lanes(lows, highs)
-}
-
-// Returns the span of the measure over the run, and the part of the run from the first to the last
-// blend whose estimate is within `wanted`.
-pub simd fn sift(gauge: Gauge, wanted: Span, divisions: Divisions, run: Run) -> (Span, Run) {
-  var lows = [F32.infinity(); lanes], highs = [-F32.infinity(); lanes]
-  var start = Int(run.end), end = 0
-  for at in i32(run.start)..i32(run.end) by lanes {
-    values = gauge.read(divisions, run, at)
-    for k in 0..lanes {
-      lows[k] = lesser(values[k], lows[k])
-      highs[k] = greater(values[k], highs[k])
-    }
-
-    var inside: u32 = 0
-    for k in 0..lanes {
-      inside |= if (values[k] >= wanted.low) & (values[k] <= wanted.high) { u32(1) << k } else { 0 }
-    }
-
-    if inside != 0 {
-      start = min(start, Int(at) + inside.trailing_zeros())
-      end = Int(at) + inside.bit_width()
-    }
-  }
-
-  (span_of_lanes(lows, highs), run.overlap(start, end))
 }

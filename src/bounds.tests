@@ -1,0 +1,47 @@
+import sim
+import ./chemistry { Blend }
+import ./fixtures { any_powders, any_targets }
+
+// Checks each run of a bundle at its ends and just past them, which is where floats could slip.
+fn expect_exact(found: [Bound], divisions: Divisions, near: Blend, is_inside: fn(Blend) -> Bool) {
+  (first, second) = (near[0], max(near[1] - Sim.below(lanes), 0))
+  bundle = cut(found, first, second, grid.row_sizes(divisions, first, second)).bundle(first, second)
+  for lane in 0..min(lanes, divisions - first - second + 1) {
+    row = grid.row(divisions, first, second + lane)
+    run = bundle.map(runs => runs.run(lane)) else row.overlap(0, 0)
+    for edge in [0, near[2], Int(run.start), Int(run.end), Int(row.end)] {
+      for third in max(edge - 1, 0)..min(edge + 2, Int(row.end)) {
+        expect (run.start <= third < run.end) == is_inside(row.blend(divisions, third))
+      }
+    }
+  }
+}
+
+fn any_blend(divisions: Divisions) -> Blend {
+  cuts = List.filled_by(3, _ => Sim.below(divisions + 1)).sorted()
+  [cuts[0], cuts[1] - cuts[0], cuts[2] - cuts[1], divisions - cuts[2]]
+}
+
+test "on any grid, the bounds keep just the blends that meet the target" (divisions: Divisions) {
+  near = any_blend(divisions)
+  for target in any_targets(any_powders(), [near]) {
+    expect_exact(of_target(target, divisions), divisions, near, blend => target.is_met_by(blend))
+  }
+}
+
+fn weighted(terms: [i128; 4], blend: Blend) -> i128 {
+  terms[0] * blend[0] + terms[1] * blend[1] + terms[2] * blend[2] + terms[3] * blend[3]
+}
+
+test "a plane is exact however steep, and however close to a blend" (divisions: Divisions) {
+  near = any_blend(divisions)
+  scale = sim.one_of([1, 1000, 1_000_000_007, 10_000_000_000_037])
+  terms = by_slot(_ => i128(scale * (Sim.below(5) - 2) + Sim.below(3)))
+  least = Int(weighted(terms, near)) + Sim.below(3) - 1
+  expect_exact(
+    [Bound.of(terms, least, divisions)],
+    divisions,
+    near,
+    blend => weighted(terms, blend) >= least,
+  )
+}
