@@ -4,7 +4,7 @@ import ./chemistry { one }
 import ./grid { Bundle, Divisions }
 import ./materials { by_slot }
 import ./targets { Target }
-import ./vector { Lanes, greater, lane_numbers, lanes, lanes_where, lesser }
+import ./vector { Lanes, greater, lane_numbers, lanes, lanes_where, lesser, whole }
 
 // The blends on one side of a plane. A blend is inside if `constant`, plus each of its first three
 // amounts times that material's factor, isn't negative.
@@ -145,11 +145,7 @@ pub inline fn Cut.overlap(self, other: Cut) -> Cut {
 pub inline fn Cut.bundle(self, first: Int, second: Int) -> Bundle? {
   if lanes_where(k => @starts[k] < @ends[k]) == 0 { return none }
 
-  var starts = [u16(0); lanes], ends = [u16(0); lanes]
-  for k in 0..lanes {
-    starts[k] = u16(@starts[k].to_int_clamped(0, 0xffff))
-    ends[k] = u16(greater(@ends[k], @starts[k]).to_int_clamped(0, 0xffff))
-  }
-
-  Bundle { first: u16(first), second: u16(second), starts, ends }
+  var ends = @ends
+  for k in 0..lanes { ends[k] = greater(@starts[k], ends[k]) }
+  Bundle { first: u16(first), second: u16(second), starts: whole(@starts), ends: whole(ends) }
 }

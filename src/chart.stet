@@ -1,9 +1,9 @@
 // Charts the blends in the terminal, with melters across and stiffeners up. Formers are the rest.
 import parallel
 import ./chemistry { Blend, Measure, Ratio, dot }
+import ./gauge { Gauge, Span }
 import ./grid { Divisions, Region, Run }
 import ./survey { Survey }
-import ./sweep { Gauge, Span }
 import ./vector { lanes }
 
 const width = 70

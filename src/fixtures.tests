@@ -93,3 +93,15 @@ pub fn closest_pair(cards: [Blend]) -> Int {
 
   closest
 }
+
+// A measure in floats, a blend at a time. Spans and the chart have to agree with it to the last
+// bit.
+pub fn plain_estimate(ratio: chemistry.Ratio, blend: Blend) -> F32? {
+  var above = F32(0), below = F32(0)
+  for slot in 0..4 {
+    above += F32(ratio.above[slot]) * F32(blend[slot])
+    below += F32(ratio.below[slot]) * F32(blend[slot])
+  }
+
+  if below > 0.0 { above / below } else { none }
+}

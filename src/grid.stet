@@ -55,6 +55,25 @@ pub inline fn row_sizes(divisions: Divisions, first: Int, second: Int) -> Lanes 
   sizes
 }
 
+// The whole of `lanes` rows, from `second` on.
+pub inline fn rows(divisions: Divisions, first: Int, second: Int) -> Bundle {
+  sizes = row_sizes(divisions, first, second)
+  Bundle { first: u16(first), second: u16(second), starts: [0; lanes], ends: vector.whole(sizes) }
+}
+
+// A layer is the blends that have the same amount of the first material.
+pub simd fn layer(divisions: Divisions, first: Int) -> List<Bundle> {
+  List.filled_by((divisions - first + 1).ceil_div(lanes), at => rows(divisions, first, at * lanes))
+}
+
+// A slab is `lanes` neighboring layers, which are one job for a core.
+pub fn slab_count(divisions: Divisions) -> Size { (divisions + 1).ceil_div(lanes) }
+
+pub fn layers_of(slab: Int, divisions: Divisions) -> List<Int> {
+  start = slab * lanes
+  List.filled_by(min(lanes, divisions + 1 - start), at => start + at)
+}
+
 // A set of blends. A target cuts the grid with flat planes, so each row needs one run at most.
 pub data Region { divisions: Divisions, runs: List<Run> }
 

@@ -1,9 +1,9 @@
 // Sums up the survey, so that the teacher can see which target is the tight one.
 import unicode
+import ./gauge { Span }
 import ./grid
 import ./materials { Materials }
 import ./survey { Survey }
-import ./sweep { Span }
 import ./targets { Target }
 
 pub fn text(found: Survey, powders: Materials) -> Text {

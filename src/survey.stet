@@ -2,9 +2,10 @@
 import parallel
 import ./bounds { Bound, Cut }
 import ./chemistry { Measure, Ratio }
+import ./gauge { Gauge, Span }
 import ./grid { Bundle, Divisions, Region, Run }
 import ./materials { Materials }
-import ./sweep { Gauge, Span }
+import ./ranges
 import ./targets { Target }
 import ./vector { Lanes, greater, lanes }
 
@@ -37,14 +38,16 @@ pub fn run(powders: Materials, targets: [Target], divisions: Divisions) -> Surve
   columns = columns_for(powders, targets)
   limits =
     columns.map(column => column.target.map(target => bounds.of_target(target, divisions)) else [])
-  layers =
-    parallel.filled_by(divisions + 1, first => survey_layer(columns, limits, divisions, first))
+  slabs = parallel.filled_by(
+    grid.slab_count(divisions),
+    slab => survey_slab(columns, limits, divisions, slab),
+  )
 
-  var findings = List.filled(columns.size, Finding {}), runs = List<Run>()
-  for layer in take layers {
-    runs.extend(layer.runs)
-    for at, finding in layer.findings {
-      findings[at].overall.include(finding.overall)
+  overall = ranges.overall(powders, columns.map(column => column.measure), divisions)
+  var findings = overall.map(span => Finding { overall: span }), runs = List<Run>()
+  for slab in take slabs {
+    runs.extend(slab.runs)
+    for at, finding in slab.findings {
       findings[at].promising.include(finding.promising)
       findings[at].on_target += finding.on_target
     }
@@ -64,17 +67,14 @@ fn columns_for(powders: Materials, targets: [Target]) -> List<Column> {
   })
 }
 
-// The blends that have the same amount of the first material.
-data Layer { findings: List<Finding>, runs: List<Run> }
+data Slab { findings: List<Finding>, runs: List<Run> }
 
-fn survey_layer(
-  columns: [Column],
-  limits: [List<Bound>],
-  divisions: Divisions,
-  first: Int,
-) -> Layer {
+fn survey_slab(columns: [Column], limits: [List<Bound>], divisions: Divisions, slab: Int) -> Slab {
   var findings = List.filled(columns.size, Finding {}), bundles = List<Bundle>(), runs = List<Run>()
-  sift(limits, divisions, first, edit findings, edit bundles)
+  for first in grid.layers_of(slab, divisions) {
+    sift(limits, divisions, first, edit findings, edit bundles)
+  }
+
   for bundle in bundles {
     for lane in 0..lanes {
       if bundle.run(lane).size() > 0 { runs.push(bundle.run(lane)) }
@@ -82,17 +82,10 @@ fn survey_layer(
   }
 
   for at, column in columns {
-    gauge = Gauge.of(column.ratio)
-    for second in 0..=divisions - first {
-      findings[at].overall.include(sweep.span(gauge, divisions, grid.row(divisions, first, second)))
-    }
-
-    for run in runs {
-      findings[at].promising.include(sweep.span(gauge, divisions, run))
-    }
+    Gauge.of(column.ratio).widen(edit findings[at].promising, divisions, bundles)
   }
 
-  Layer { findings, runs }
+  Slab { findings, runs }
 }
 
 // Counts the layer's blends that are inside each column's bounds, and adds those that are inside

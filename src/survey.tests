@@ -12,6 +12,8 @@ fn expect_span(span: Span, ratio: Ratio, blends: [Blend]) {
 
   expect span.is_empty() == (low > high)
   if span.is_empty() { return }
+  estimates = blends.filter_map(blend => fixtures.plain_estimate(ratio, blend))
+  expect span.low == estimates.min() and span.high == estimates.max()
   expect (F64(span.low) - low).abs() <= low / 1e6
   expect (F64(span.high) - high).abs() <= high / 1e6
 }
@@ -48,4 +50,10 @@ test "any powders and targets agree with the plain version" (divisions: SmallGri
 test "a blend that misses by less than the margin isn't promising" {
   wanted = fixtures.targets_of(each("Whiting %,50.0001,", "Kaolin %,,49.9999", "Kaolin %,30,30"))
   expect_plain_survey(powders(), wanted, 10)
+}
+
+test "a measure that is the same for all blends still spans the noise of its estimates" {
+  var mixed = powders()
+  for edit powder in mixed { powder.price_per_kg = 999_999.9999 }
+  expect_plain_survey(mixed, fixtures.targets_of("Silica %,20,70"), 33)
 }

@@ -16,3 +16,20 @@ pub inline fn greater(new: F32, kept: F32) -> F32 {
 
 // Has a bit for each lane that passes the test.
 pub inline fn lanes_where(passes: fn(masks.Lane16) -> Bool) -> u16 { masks.bitmask_x16(passes) }
+
+pub inline fn least(values: Lanes) -> F32 { folded(values, lesser) }
+pub inline fn greatest(values: Lanes) -> F32 { folded(values, greater) }
+
+inline fn folded(values: Lanes, join: fn(F32, F32) -> F32) -> F32 {
+  var row = values
+  for k in 0..8 { row[k] = join(row[k + 8], row[k]) }
+  for k in 0..4 { row[k] = join(row[k + 4], row[k]) }
+  join(join(row[0], row[1]), join(row[2], row[3]))
+}
+
+// Converts whole numbers that fit a u16.
+pub inline fn whole(values: Lanes) -> [u16; lanes] {
+  var numbers = [u16(0); lanes]
+  for k in 0..lanes { numbers[k] = u16(values[k].to_int_clamped(0, 0xffff)) }
+  numbers
+}
