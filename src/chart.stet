@@ -2,7 +2,8 @@
 import parallel
 import ./chemistry { Blend, Measure, Ratio, dot }
 import ./gauge { Gauge, Span }
-import ./grid { Divisions, Region, Run }
+import ./grid { Divisions, Run }
+import ./region { Region }
 import ./survey { Survey }
 import ./vector { lanes }
 
@@ -84,23 +85,31 @@ simd fn mark_run(edit marks: Marks, across: Axis, up: Axis, divisions: Divisions
   }
 }
 
-fn marked(count: Int, mark: pure fn(edit Marks, Int)) -> Marks {
-  parallel.fold(count, 64, [false; off_chart + 1], mark, (edit marks, take more) => {
-    for at, is_marked in more { marks[at] = marks[at] or is_marked }
-  })
+fn marked(blends: Region, across: Axis, up: Axis) -> Marks {
+  parallel.fold(
+    blends.divisions + 1,
+    64,
+    [false; off_chart + 1],
+    (edit marks, first) => {
+      blends.with_layer(first, bundles => {
+        for bundle in bundles {
+          for lane in 0..lanes {
+            mark_run(edit marks, across, up, blends.divisions, bundle.run(lane))
+          }
+        }
+      })
+    },
+    (edit marks, take more) => {
+      for at, is_marked in more { marks[at] = marks[at] or is_marked }
+    },
+  )
 }
 
 pub fn text(found: Survey, cards: [Blend]) -> Text? {
   across = try Axis.of(found, :melters, cards, width)
   up = try Axis.of(found, :stiffeners, cards, height)
-  Region { divisions, runs } = found.promising
-  promising =
-    marked(runs.size, (edit marks, at) => mark_run(edit marks, across, up, divisions, runs[at]))
-  possible = marked(divisions + 1, (edit marks, first) => {
-    for second in 0..=divisions - first {
-      mark_run(edit marks, across, up, divisions, grid.row(divisions, first, second))
-    }
-  })
+  promising = marked(found.promising, across, up)
+  possible = marked(Region.whole(found.promising.divisions), across, up)
 
   var canvas = List.filled_by(off_chart, at => if promising[at] {
     '░'

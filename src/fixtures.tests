@@ -1,11 +1,13 @@
 // What the tests of several modules share.
+import random
 import sim
 import ./chemistry { Blend, Measure }
-import ./grid { Region }
 import ./materials { Material, Materials }
 import ./oxides { Oxide }
+import ./region { Region }
 import ./sheet { FourPlaces, Grams }
 import ./targets { Target }
+import ./vector
 import ./weighing { Batch }
 
 pub const materials_csv: [u8] = embed "../examples/materials.csv"
@@ -20,8 +22,15 @@ pub fn example_targets() -> List<Target> { targets.read(targets_csv.utf8_lossy()
 
 pub fn blends_of(region: Region) -> List<Blend> {
   var blends = List<Blend>()
-  for run in region.runs {
-    for third in run.start..run.end { blends.push(run.blend(region.divisions, third)) }
+  for first in 0..=region.divisions {
+    region.with_layer(first, bundles => {
+      for bundle in bundles {
+        for lane in 0..vector.lanes {
+          run = bundle.run(lane)
+          for third in run.start..run.end { blends.push(run.blend(region.divisions, third)) }
+        }
+      }
+    })
   }
 
   blends
@@ -104,4 +113,15 @@ pub fn plain_estimate(ratio: chemistry.Ratio, blend: Blend) -> F32? {
   }
 
   if below > 0.0 { above / below } else { none }
+}
+
+pub fn plain_sample(blends: [Blend], count: Size) -> List<Blend> {
+  stretches = min(count, blends.size)
+  var rng = random.new(0), sample = List<Blend>()
+  for stretch in 0..stretches {
+    (start, end) = (blends.size * stretch / stretches, blends.size * (stretch + 1) / stretches)
+    sample.push(blends[start + rng.below(end - start)])
+  }
+
+  sample
 }

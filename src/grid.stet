@@ -1,5 +1,4 @@
 // The grid of blends: every way to share out a number of equal divisions among four materials.
-import random
 import ./chemistry { Blend }
 import ./vector { Lanes, greater, lane_numbers, lanes }
 
@@ -47,6 +46,17 @@ pub fn Bundle.run(self, lane: Int) -> Run {
   Run { first: @first, second: @second + u16(lane), start: @starts[lane], end: @ends[lane] }
 }
 
+pub simd fn size_of(bundles: [Bundle]) -> Int {
+  var size = 0
+  for bundle in bundles {
+    var sum: i32 = 0
+    for k in 0..lanes { sum += i32(bundle.ends[k]) - i32(bundle.starts[k]) }
+    size += sum
+  }
+
+  size
+}
+
 // How many blends there are in each row of a bundle. Lanes past the edge of the grid have none.
 pub inline fn row_sizes(divisions: Divisions, first: Int, second: Int) -> Lanes {
   longest = F32(divisions - first - second + 1)
@@ -72,41 +82,4 @@ pub fn slab_count(divisions: Divisions) -> Size { (divisions + 1).ceil_div(lanes
 pub fn layers_of(slab: Int, divisions: Divisions) -> List<Int> {
   start = slab * lanes
   List.filled_by(min(lanes, divisions + 1 - start), at => start + at)
-}
-
-// A set of blends. A target cuts the grid with flat planes, so each row needs one run at most.
-pub data Region { divisions: Divisions, runs: List<Run> }
-
-pub fn Region.size(self) -> Int { @runs.sum(run => run.size()) }
-
-// The blends that have no more than these amounts of each material.
-pub fn Region.at_most(self, caps: [Int; 4]) -> Region {
-  var runs = List<Run>()
-  for run in @runs {
-    kept = run.overlap(run.rest(@divisions) - caps[3], caps[2] + 1)
-    if run.first <= caps[0] and run.second <= caps[1] and kept.size() > 0 { runs.push(kept) }
-  }
-
-  Region { divisions: @divisions, runs }
-}
-
-// Visits `count` different blends from all over the region, or all of them if it has fewer. The
-// region is cut into equal stretches, and each gives one at a random place, since a fixed stride
-// could fall in step with the rows. The seed is fixed, so the same files give the same cards.
-pub fn Region.sample(self, count: Size, visit: fn(Blend)) {
-  size = @size()
-  stretches = min(count, size)
-  var rng = random.new(0), run_at = 0, skipped = 0
-  for stretch in 0..stretches {
-    start = Int(i128(size) * stretch / stretches)
-    end = Int(i128(size) * (stretch + 1) / stretches)
-    position = start + rng.below(end - start)
-    while position >= skipped + @runs[run_at].size() {
-      skipped += @runs[run_at].size()
-      run_at += 1
-    }
-
-    run = @runs[run_at]
-    visit(run.blend(@divisions, run.start + position - skipped))
-  }
 }

@@ -2,8 +2,8 @@
 // still has to be accepted by the Tray.
 import parallel
 import ./chemistry { Blend }
-import ./grid { Region }
 import ./materials { by_slot }
+import ./region { Portion, Region }
 import ./spread { Pool, Stock }
 import ./tray { Order, Tray }
 
@@ -23,7 +23,7 @@ pub fn choose(order: Order, promising: Region, sample_size: Size = usual_sample_
   most = min(order.tiles, stock.sum() / order.batch.steps)
 
   // Asking for one more shows whether it's the cards that run out, or the shelf.
-  offered = search.cards_in(promising, most + 1)
+  offered = search.cards_in(promising.all(), most + 1)
   count = min(most, offered.size)
 
   var tray = Tray(order)
@@ -33,7 +33,7 @@ pub fn choose(order: Order, promising: Region, sample_size: Size = usual_sample_
 
   shortfall: Shortfall? = if tray.cards.size == order.tiles {
     none
-  } else if promising.runs.is_empty() {
+  } else if promising.size == 0 {
     :no_blends
   } else if tray.cards.size == offered.size {
     :few_cards
@@ -46,14 +46,14 @@ pub fn choose(order: Order, promising: Region, sample_size: Size = usual_sample_
 
 type Search { order: read Order, promising: read Region, stock: Stock, sample_size: Size }
 
-// Rounds a sample of the region to cards. There are at least `needed`, if the region has them.
-fn Search.cards_in(self, region: Region, needed: Int) -> List<Blend> {
-  size = region.size()
+// Rounds a sample of the portion to cards. There are at least `needed`, if the portion has them.
+simd fn Search.cards_in(self, portion: Portion, needed: Int) -> List<Blend> {
+  size = portion.size
   var tried = max(@sample_size, 4 * min(needed, size))
   loop {
     var cards = Set<Blend>()
-    region.sample(tried, blend => {
-      if @order.batch.card_for(blend, region.divisions, @order.targets) is some(card) {
+    portion.sample(tried, blend => {
+      if @order.batch.card_for(blend, @promising.divisions, @order.targets) is some(card) {
         _ = cards.add(card)
       }
     })
@@ -70,7 +70,11 @@ fn Search.can_afford(self, cards: [Blend]) -> Bool {
 fn Search.pick(self, offered: [Blend], count: Size) -> List<Blend> {
   pool = Pool.of(offered)
   var cards = pool.scatter(count)
-  if not @can_afford(cards) { return @pick_thriftily(offered, count) }
+  if not @can_afford(cards) {
+    stored = @promising.store()
+    return Search { ..self, promising: stored }.pick_thriftily(offered, count)
+  }
+
   pool.push_apart(edit cards, @stock)
   cards
 }

@@ -21,7 +21,7 @@ pub fn text(found: Survey, powders: Materials) -> Text {
     ])
   }
 
-  promising = found.promising.size()
+  promising = found.promising.size
   "Promising: {promising.with_commas()} of {blends.with_commas()} blends ({percent(promising, blends)})\n\n"
     + unicode.format_table(rows, [:left, :left, :left, :right, :right, :right])
 }

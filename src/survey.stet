@@ -3,9 +3,10 @@ import parallel
 import ./bounds { Bound, Cut }
 import ./chemistry { Measure, Ratio }
 import ./gauge { Gauge, Span }
-import ./grid { Bundle, Divisions, Region, Run }
+import ./grid { Bundle, Divisions }
 import ./materials { Materials }
 import ./ranges
+import ./region { Extent, Region }
 import ./targets { Target }
 import ./vector { Lanes, greater, lanes }
 
@@ -44,16 +45,18 @@ pub fn run(powders: Materials, targets: [Target], divisions: Divisions) -> Surve
   )
 
   overall = ranges.overall(powders, columns.map(column => column.measure), divisions)
-  var findings = overall.map(span => Finding { overall: span }), runs = List<Run>()
-  for slab in take slabs {
-    runs.extend(slab.runs)
+  var findings = overall.map(span => Finding { overall: span })
+  var promising = Region { divisions, size: 0, bounds: limits.flatten(), extents: [] }
+  for slab in slabs {
+    promising.size += slab.size
+    promising.extents.extend(slab.extents)
     for at, finding in slab.findings {
       findings[at].promising.include(finding.promising)
       findings[at].on_target += finding.on_target
     }
   }
 
-  Survey { columns, findings, promising: Region { divisions, runs } }
+  Survey { columns, findings, promising }
 }
 
 // The standard measures, and then any others that have a target.
@@ -67,25 +70,23 @@ fn columns_for(powders: Materials, targets: [Target]) -> List<Column> {
   })
 }
 
-data Slab { findings: List<Finding>, runs: List<Run> }
+// `size` and `extents` are about its promising blends.
+data Slab { findings: List<Finding>, size: Int, extents: List<Extent> }
 
 fn survey_slab(columns: [Column], limits: [List<Bound>], divisions: Divisions, slab: Int) -> Slab {
-  var findings = List.filled(columns.size, Finding {}), bundles = List<Bundle>(), runs = List<Run>()
+  var findings = List.filled(columns.size, Finding {})
+  var bundles = List<Bundle>(), extents = List<Extent>()
   for first in grid.layers_of(slab, divisions) {
+    before = bundles.size
     sift(limits, divisions, first, edit findings, edit bundles)
-  }
-
-  for bundle in bundles {
-    for lane in 0..lanes {
-      if bundle.run(lane).size() > 0 { runs.push(bundle.run(lane)) }
-    }
+    extents.push(Extent.of(bundles[before..]))
   }
 
   for at, column in columns {
     Gauge.of(column.ratio).widen(edit findings[at].promising, divisions, bundles)
   }
 
-  Slab { findings, runs }
+  Slab { findings, size: grid.size_of(bundles), extents }
 }
 
 // Counts the layer's blends that are inside each column's bounds, and adds those that are inside

@@ -25,7 +25,7 @@ fn expect_plain_survey(mixed: Materials, wanted: [Target], divisions: Divisions)
   promising = blends.filter(blend => targets.are_met(wanted, blend))
   expect grid.blend_count(divisions) == blends.size
   expect blends_of(found.promising) == promising
-  expect found.promising.size() == promising.size
+  expect found.promising.size == promising.size
 
   for at, column in found.columns {
     expect_span(found.findings[at].overall, column.ratio, blends)

@@ -1,0 +1,168 @@
+// A set of blends that is cut from the grid by flat planes, so that each row has one run at most.
+import parallel
+import random
+import ./bounds { Bound }
+import ./chemistry { Blend }
+import ./grid { Bundle, Divisions }
+import ./materials
+import ./vector { lanes, lanes_where }
+
+// The amounts of the second material that a layer's blends may have, from `start` up to `end`.
+pub data Extent { start: u16, end: u16 }
+
+pub fn Extent.of(layer: [Bundle]) -> Extent {
+  if layer.is_empty() { return Extent { start: 0, end: 0 } }
+  Extent { start: layer[0].second, end: layer[layer.size - 1].second + lanes }
+}
+
+// A fine grid has millions of runs, so a layer's are cut afresh when they're wanted.
+pub data Region {
+  divisions: Divisions,
+  size: Int,
+  bounds: List<Bound>,
+  extents: List<Extent>,            // one for each layer
+  stored: List<List<Bundle>> = [],  // each layer's runs, if `store` was called
+}
+
+pub fn Region.whole(divisions: Divisions) -> Region {
+  Region {
+    divisions,
+    size: grid.blend_count(divisions),
+    bounds: [],
+    extents: List.filled_by(divisions + 1, first => Extent {
+      start: 0,
+      end: u16(divisions - first + 1),
+    }),
+  }
+}
+
+// Returns the same region with its runs kept, for a caller who will go through them many times.
+pub fn Region.store(self) -> Region {
+  Region { ..self, stored: parallel.filled_by(@extents.size, first => @cut_layer(first)) }
+}
+
+pub inline fn Region.with_layer(self, first: Int, visit: fn([Bundle])) {
+  if @stored.is_empty() { visit(@cut_layer(first)) } else { visit(@stored[first]) }
+}
+
+simd fn Region.cut_layer(self, first: Int) -> List<Bundle> {
+  (start, end) = (Int(@extents[first].start), Int(@extents[first].end))
+  var bundles = List<Bundle>()
+  bundles.reserve((end - start).ceil_div(lanes))
+  for second in start..end by lanes {
+    inside = bounds.cut(@bounds, first, second, grid.row_sizes(@divisions, first, second))
+    if inside.bundle(first, second) is some(bundle) { bundles.push(bundle) }
+  }
+
+  bundles
+}
+
+// The region's blends that have no more than `caps` of each material.
+pub type Portion { pub readonly region: read Region, caps: [u16; 4], pub readonly size: Int }
+
+pub fn Region.all(self) -> Portion {
+  Portion { region: self, caps: [u16(@divisions); 4], size: @size }
+}
+
+pub simd fn Region.at_most(self, caps: [Int; 4]) -> Portion {
+  var portion = Portion {
+    region: self,
+    caps: materials.by_slot(slot => u16(min(caps[slot], @divisions))),
+    size: 0,
+  }
+
+  for first in 0..=Int(portion.caps[0]) {
+    var sizes = [i32(0); lanes]
+    @with_layer(first, bundles => {
+      for bundle in bundles {
+        runs = portion.runs_of(bundle)
+        for k in 0..lanes { sizes[k] +%= runs.sizes[k] }
+      }
+    })
+
+    for size in sizes { portion.size += size }
+  }
+
+  portion
+}
+
+// A layer has under 2²⁶ blends, so sums of these can't wrap. `+%` and `-%` only spare the guards.
+data Runs { starts: [i32; lanes], sizes: [i32; lanes] }
+
+inline fn Portion.runs_of(self, bundle: Bundle) -> Runs {
+  var starts = [i32(0); lanes], sizes = [i32(0); lanes]
+  for k in 0..lanes {
+    second = i32(bundle.second) + i32(k)
+    rest = i32(@region.divisions) - i32(bundle.first) - second
+    starts[k] = max(i32(bundle.starts[k]), rest - i32(@caps[3]))
+    end = min(i32(bundle.ends[k]), i32(@caps[2]) + 1)
+    sizes[k] = if second <= i32(@caps[1]) { max(end - starts[k], 0) } else { 0 }
+  }
+
+  Runs { starts, sizes }
+}
+
+// Visits `count` different blends from all over the portion, or all of them if it has fewer.
+pub inline fn Portion.sample(self, count: Size, visit: fn(Blend)) {
+  var draws = Draws(@size, min(count, @size)), skipped = 0
+  var position = draws.next()
+  for first in 0..=Int(@caps[0]) {
+    @region.with_layer(first, bundles => {
+      for bundle in bundles {
+        runs = @runs_of(bundle)
+        totals = running_totals(runs.sizes)
+        while position - skipped < totals[lanes - 1] {
+          at = i32(position - skipped)
+          lane = lanes_where(k => totals[k] <= at).count_ones()
+          second = bundle.second + lane
+          third = Int(runs.starts[lane]) + runs.sizes[lane] - totals[lane] + at
+          visit([first, second, third, @region.divisions - first - second - third])
+          position = draws.next()
+        }
+
+        skipped += totals[lanes - 1]
+      }
+    })
+  }
+}
+
+inline fn running_totals(sizes: [i32; lanes]) -> [i32; lanes] {
+  plus_earlier(plus_earlier(plus_earlier(plus_earlier(sizes, 1), 2), 4), 8)
+}
+
+inline fn plus_earlier(row: [i32; lanes], back: Int) -> [i32; lanes] {
+  var sums = row
+  for k in 0..lanes {
+    sums[k] = row[k] +% (if k >= back { row[k - back] } else { 0 })
+  }
+
+  sums
+}
+
+// Cuts 0..size into equal stretches, and draws a random place in each, since a fixed stride could
+// fall in step with the rows. The seed is fixed, so the same files give the same cards.
+type Draws {
+  size: Int,
+  stretches: Int,
+  length: Int,     // of the shorter stretches
+  left_over: Int,  // how many stretches are one longer
+  start: Int = 0,
+  owed: Int = 0,
+  rng: random.Rng = random.new(0),
+}
+
+fn Draws.new(size: Int, stretches: Int) -> Draws {
+  if stretches == 0 { return Draws { size: 0, stretches, length: 0, left_over: 0 } }
+  Draws { size, stretches, length: size / stretches, left_over: size % stretches }
+}
+
+// After the last stretch, it returns a place that's past the end of any grid.
+inline fn Draws.next(edit self) -> Int {
+  if @start == @size { return Int.max_value() }
+  @owed += @left_over
+  extra = Int(@owed >= @stretches)
+  @owed -= extra * @stretches
+  position = @start + @rng.below(@length + extra)
+  @start += @length + extra
+  position
+}

@@ -1,0 +1,38 @@
+import ./fixtures { all_blends, blends_of, example_targets, plain_sample, powders }
+import ./survey
+
+type Cap = Int where 0 <= it <= 7
+
+fn sampled(portion: Portion, count: Size) -> List<Blend> {
+  var blends = List<Blend>()
+  portion.sample(count, blend => blends.push(blend))
+  blends
+}
+
+fn is_within(blend: Blend, caps: [Int; 4]) -> Bool {
+  blend[0] <= caps[0] and blend[1] <= caps[1] and blend[2] <= caps[2] and blend[3] <= caps[3]
+}
+
+test "at_most keeps just the blends that are within the caps" (drawn: [Cap; 4]) {
+  caps: [Int; 4] = [drawn[0], drawn[1], drawn[2], drawn[3]]
+  expect sampled(Region.whole(6).at_most(caps), 999)
+    == all_blends(6).filter(blend => is_within(blend, caps))
+}
+
+test "a sample takes one blend from each stretch" (count: u8) {
+  blends = all_blends(6)
+  sample = sampled(Region.whole(6).all(), count)
+  expect sample.size == min(Int(count), blends.size)
+  for at, blend in sample {
+    expect blends[blends.size * at / sample.size..blends.size * (at + 1) / sample.size].has(blend)
+  }
+}
+
+test "a sample agrees with the plain version, whether or not the runs are stored" {
+  promising = survey.run(powders(), example_targets(), 60).promising
+  caps = each([60, 60, 60, 60], [30, 19, 12, 11])
+  count = each(0, 1, 97, 5000)
+  expected = plain_sample(blends_of(promising).filter(blend => is_within(blend, caps)), count)
+  expect sampled(promising.at_most(caps), count) == expected
+  expect sampled(promising.store().at_most(caps), count) == expected
+}
