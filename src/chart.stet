@@ -1,115 +1,17 @@
 // Charts the blends in the terminal, with melters across and stiffeners up. Formers are the rest.
-import parallel
-import ./chemistry { Blend, Measure, Ratio, dot }
-import ./gauge { Gauge, Span }
-import ./grid { Divisions, Run }
+import ./axis { Axis, value }
+import ./chemistry { Blend }
 import ./region { Region }
+import ./shading { height, off_chart, width }
 import ./survey { Survey }
-import ./vector { lanes }
 
-const width = 70
-const height = 22
 const margin = 9  // the columns that the left axis takes
-
-// Whether any blend falls in each cell, from the bottom row up. The extra cell at the end takes
-// the blends that are off the chart.
-const off_chart = width * height
-type Marks = [Bool; off_chart + 1]
-
-// One measure, spread evenly over some cells. The span's ends are in the middles of the end cells.
-type Axis { ratio: Ratio, gauge: Gauge, span: Span, cells: Int }
-
-// Frames the promising blends and the cards, or all the blends if none is promising. Returns none
-// if no blend has any formers, stiffeners or melters.
-fn Axis.of(found: Survey, measure: Measure, cards: [Blend], cells: Int) -> Axis? {
-  at = found.columns.find_where(column => column.measure == measure)
-    else panic("it's a standard measure")
-  ratio = found.columns[at].ratio
-  finding = found.findings[at]
-  var span = if finding.promising.is_empty() { finding.overall } else { finding.promising }
-  if span.is_empty() { return none }
-  for card in cards {
-    span.include(Span { low: value(ratio, card), high: value(ratio, card) })
-  }
-
-  border = max((span.high - span.low) / 10.0, 0.1)
-  span = Span { low: max(span.low - border, 0.0), high: min(span.high + border, 100.0) }
-  Axis { ratio, gauge: Gauge.of(ratio), span, cells }
-}
-
-// This is NaN for a card that has no formers, stiffeners or melters.
-fn value(ratio: Ratio, card: Blend) -> F32 {
-  F32(dot(ratio.above, card)) / F32(dot(ratio.below, card))
-}
-
-// Counts in cells, so that the whole part is the cell that has the value.
-inline fn Axis.position(self, value: F32) -> F32 {
-  (value - @span.low) * (F32(@cells - 1) / (@span.high - @span.low)) + 0.5
-}
-
-fn Axis.cell(self, value: F32) -> Int? { @position(value).floor().to_int(0, @cells - 1) }
-
-// Round numbers along the axis, by cell.
-fn Axis.ticks(self) -> Map<Int, Text> {
-  spacings = [2, 5, 10, 20, 50, 100, 200, 500, 1000, 2000]  // in hundredths
-  spacing = spacings.first_where(n => F32(n) * 7.0 >= (@span.high - @span.low) * 100.0)
-    else panic("an axis spans 100 at most")
-  var ticks = Map<Int, Text>()
-  for hundredths in 0..=10_000 by spacing {
-    tick = F32(hundredths) / 100.0
-    if @span.low <= tick <= @span.high and @cell(tick) is some(cell) {
-      ticks[cell] = "{tick.to_fixed(2).without_trailing_zeros()}%"
-    }
-  }
-
-  ticks
-}
-
-simd fn mark_run(edit marks: Marks, across: Axis, up: Axis, divisions: Divisions, run: Run) {
-  for at in i32(run.start)..i32(run.end) by lanes {
-    xs = across.gauge.read(divisions, run, at)
-    ys = up.gauge.read(divisions, run, at)
-    var cells = [u32(0); lanes], on_chart: u32 = 0
-    for k in 0..lanes {
-      x = across.position(xs[k]).floor()
-      y = up.position(ys[k]).floor()
-      is_on_chart = (x >= 0.0) & (x < F32(width)) & (y >= 0.0) & (y < F32(height))
-      cell = if is_on_chart { y * F32(width) + x } else { F32(off_chart) }
-      cells[k] = u32(cell.to_int_clamped(0, off_chart))
-      on_chart |= u32(is_on_chart)
-    }
-
-    if on_chart != 0 {
-      for cell in cells { marks[cell] = true }
-    }
-  }
-}
-
-fn marked(blends: Region, across: Axis, up: Axis) -> Marks {
-  parallel.fold(
-    blends.divisions + 1,
-    64,
-    [false; off_chart + 1],
-    (edit marks, first) => {
-      blends.with_layer(first, bundles => {
-        for bundle in bundles {
-          for lane in 0..lanes {
-            mark_run(edit marks, across, up, blends.divisions, bundle.run(lane))
-          }
-        }
-      })
-    },
-    (edit marks, take more) => {
-      for at, is_marked in more { marks[at] = marks[at] or is_marked }
-    },
-  )
-}
 
 pub fn text(found: Survey, cards: [Blend]) -> Text? {
   across = try Axis.of(found, :melters, cards, width)
   up = try Axis.of(found, :stiffeners, cards, height)
-  promising = marked(found.promising, across, up)
-  possible = marked(Region.whole(found.promising.divisions), across, up)
+  promising = shading.marked(found.promising, across, up)
+  possible = shading.marked(Region.whole(found.promising.divisions), across, up)
 
   var canvas = List.filled_by(off_chart, at => if promising[at] {
     '░'

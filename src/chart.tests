@@ -1,3 +1,5 @@
+import ./chemistry { Measure }
+import ./gauge { Gauge, Span }
 import ./fixtures { all_blends, any_powders, any_targets, blends_of, example_targets, powders }
 import ./materials
 
