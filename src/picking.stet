@@ -3,8 +3,9 @@
 import parallel
 import ./chemistry { Blend }
 import ./materials { by_slot }
+import ./pool { Pool, weights_of }
 import ./region { Portion, Region }
-import ./spread { Pool, Stock }
+import ./spread { Stock }
 import ./tray { Order, Tray }
 
 // Why there are fewer cards than tiles.
@@ -68,19 +69,19 @@ fn Search.can_afford(self, cards: [Blend]) -> Bool {
 }
 
 fn Search.pick(self, offered: [Blend], count: Size) -> List<Blend> {
-  pool = Pool.of(offered)
-  var cards = pool.scatter(count)
+  everywhere = Pool.of(offered.map(weights_of))
+  var cards = spread.scatter(everywhere, count)
   if not @can_afford(cards) {
     stored = @promising.store()
-    return Search { ..self, promising: stored }.pick_thriftily(offered, count)
+    return Search { ..self, promising: stored }.pick_thriftily(everywhere, count)
   }
 
-  pool.push_apart(edit cards, @stock)
+  spread.push_apart([everywhere], edit cards, @stock)
   cards
 }
 
 // Returns as many cards as it can fit on the shelf, up to `count`.
-fn Search.pick_thriftily(self, offered: [Blend], count: Size) -> List<Blend> {
+fn Search.pick_thriftily(self, offered: Pool, count: Size) -> List<Blend> {
   var best = List<Blend>(), too_many = count + 1, tried = count
   while tried > best.size {
     if @best_set(offered, tried) is some(cards) { best = cards } else { too_many = tried }
@@ -93,7 +94,7 @@ fn Search.pick_thriftily(self, offered: [Blend], count: Size) -> List<Blend> {
 // A tile's fair share of a material is the stock divided by the number of tiles. Keeping all the
 // tiles near their shares suits the shelf but crowds them, so this tries a ladder of allowances
 // over the share, and returns the set whose closest two cards are farthest apart.
-fn Search.best_set(self, offered: [Blend], count: Size) -> List<Blend>? {
+fn Search.best_set(self, offered: Pool, count: Size) -> List<Blend>? {
   var allowances: List<Int> = [0], allowance = 0
   while allowance < @promising.divisions {
     allowance += 1 + allowance / 3
@@ -105,7 +106,7 @@ fn Search.best_set(self, offered: [Blend], count: Size) -> List<Blend>? {
 }
 
 // `allowance` is in divisions of the grid.
-fn Search.set_within(self, allowance: Int, offered: [Blend], count: Size) -> List<Blend>? {
+fn Search.set_within(self, allowance: Int, offered: Pool, count: Size) -> List<Blend>? {
   caps = by_slot(slot => {
     fair_share = @in_divisions(@stock[slot] / count)
     min(fair_share + allowance, @in_divisions(@stock[slot]))
@@ -117,10 +118,11 @@ fn Search.set_within(self, allowance: Int, offered: [Blend], count: Size) -> Lis
     if thrifty.all(card => card[slot] * count > @stock[slot]) { return none }
   }
 
-  var cards = Pool.of(thrifty).scatter(count)
+  nearby = Pool.of(thrifty.map(weights_of))
+  var cards = spread.scatter(nearby, count)
   @settle(edit cards, thrifty)
   if not @can_afford(cards) { return none }
-  Pool.of(thrifty + offered).push_apart(edit cards, @stock)
+  spread.push_apart([nearby, offered], edit cards, @stock)
   cards
 }
 

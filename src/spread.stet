@@ -1,29 +1,12 @@
-// Chooses cards that are far apart, by the straight-line distance between their four weights.
+// Chooses cards that are far apart, by the straight-line distance between their four weights. A gap
+// is the square of that distance.
 import ./chemistry { Blend }
-import ./vector { lanes, lesser }
+import ./pool { Boxes, Cards, Pool, Weights, blend_of, weights_in, weights_of }
+import ./vector { Lanes, greater, greatest, lanes, lanes_where, lesser }
+import ./materials
 
 // How many steps of each material may be used.
 pub type Stock = [Int; 4]
-
-// Cards to choose from, with a list for each material so that vector loops can read them. The last
-// card is repeated to fill the last vector.
-pub type Pool { weights: [List<i32>; 4] }
-
-pub fn Pool.of(cards: [Blend]) -> Pool {
-  var weights = [List<i32>(), List<i32>(), List<i32>(), List<i32>()]
-  for at in 0..cards.size.round_up(lanes) {
-    card = cards[min(at, cards.size - 1)]
-    for slot in 0..4 { weights[slot].push(i32(card[slot])) }
-  }
-
-  Pool { weights }
-}
-
-fn Pool.size(self) -> Size { @weights[0].size }
-
-fn Pool.card(self, at: Int) -> Blend {
-  [@weights[0][at], @weights[1][at], @weights[2][at], @weights[3][at]]
-}
 
 // What is left of the stock after these cards. It's negative for a material that they overdraw.
 pub fn left_after(stock: Stock, cards: [Blend]) -> Stock {
@@ -37,128 +20,263 @@ pub fn left_after(stock: Stock, cards: [Blend]) -> Stock {
 
 // Takes cards one at a time, each as far as can be from those before it, with no thought for the
 // stock. It returns fewer than `count` only if the pool runs out.
-pub fn Pool.scatter(self, count: Size) -> List<Blend> {
-  var cards = List<Blend>(), gaps = List.filled(@size(), F32.infinity())
-  while cards.size < count {
-    at = widest_gap(self, gaps, [Int.max_value(); 4], 0) else break
-    cards.push(@card(at))
-    narrow(self, edit gaps, @card(at))
+pub fn scatter(offered: Pool, count: Size) -> List<Blend> {
+  var chosen = Chosen {}, scout = Scout(offered)
+  while chosen.cards.size < count {
+    card = scout.widest(chosen, none, [i32.max_value(); 4], 0).card else break
+    chosen.push(card)
+    scout.note_arrival(card)
   }
 
-  cards
+  chosen.cards.map(blend_of)
 }
 
 // Later rounds gain next to nothing.
 const max_rounds = 12
 
 // Moves each card in turn to where it's farthest from the others, as far as the stock allows. The
-// two closest cards never get closer.
-pub fn Pool.push_apart(self, edit cards: List<Blend>, stock: Stock) {
+// two closest cards never get closer. An earlier pool wins a tie.
+pub fn push_apart(pools: [read Pool], edit cards: List<Blend>, stock: Stock) {
   if cards.size < 2 { return }
-  for _ in 0..max_rounds {
-    before = copy cards
-    @move_each(edit cards, 0, cards.size, List.filled(@size(), F32.infinity()), stock)
-    if cards == before { return }
-  }
-}
-
-// Moves cards[start..end], given the gaps that all the other cards leave. Halving the range finds
-// the gaps around each of n cards in n log n sweeps of the pool, instead of n².
-fn Pool.move_each(
-  self,
-  edit cards: List<Blend>,
-  start: Size,
-  end: Size,
-  take gaps: List<F32>,
-  stock: Stock,
-) {
-  if end - start == 1 {
-    @move(edit cards, start, gaps, stock)
-    return
+  var chosen = Chosen.of(cards), scouts = pools.map(offered => Scout(offered))
+  for edit scout in scouts {
+    for card in chosen.cards { scout.note_arrival(card) }
   }
 
-  middle = (start + end) / 2
-  var around_first = copy gaps, around_second = gaps
-  for card in cards[middle..end] { narrow(self, edit around_first, card) }
-  @move_each(edit cards, start, middle, around_first, stock)
-  for card in cards[start..middle] { narrow(self, edit around_second, card) }
-  @move_each(edit cards, middle, end, around_second, stock)
-}
+  var left = left_after(stock, cards), unmoved = 0
+  for turn in 0..max_rounds * cards.size {
+    if unmoved == cards.size { return }
+    unmoved += 1
 
-fn Pool.move(self, edit cards: List<Blend>, moved: Size, gaps: [F32], stock: Stock) {
-  var spare = left_after(stock, cards), gap_now = F32.infinity()
-  for slot in 0..4 { spare[slot] += cards[moved][slot] }
-  for at, other in cards {
-    if at != moved { gap_now = lesser(gap(cards[moved], other), gap_now) }
+    moved = turn % cards.size
+    from = chosen.cards[moved]
+    caps = materials.by_slot(slot => i32(min(left[slot] + from[slot], Int(i32.max_value()))))
+    var best = Best { gap: chosen.gap_around(moved) }
+    for edit scout in scouts {
+      found = scout.widest(chosen, moved, caps, best.gap)
+      if found.card is not none { best = found }
+    }
+
+    to = best.card else continue
+    for slot in 0..4 { left[slot] += Int(from[slot]) - Int(to[slot]) }
+    for edit scout in scouts {
+      scout.note_departure(from)
+      scout.note_arrival(to)
+    }
+
+    chosen.put(moved, to)
+    (cards[moved], unmoved) = (blend_of(to), 1)
   }
-
-  if widest_gap(self, gaps, spare, gap_now) is some(at) { cards[moved] = @card(at) }
 }
 
 // The gap between the two closest cards, which is infinite if there aren't two.
 pub fn smallest_gap(cards: [Blend]) -> F32 {
+  chosen = Chosen.of(cards)
   var smallest = F32.infinity()
-  for at, card in cards {
-    for other in cards[..at] { smallest = lesser(gap(card, other), smallest) }
-  }
-
+  for at in 0..cards.size { smallest = lesser(chosen.gap_around(at), smallest) }
   smallest
 }
 
-// The square of the distance between two cards.
-fn gap(card: Blend, other: Blend) -> F32 {
-  squared(
-    F32(card[0] - other[0]),
-    F32(card[1] - other[1]),
-    F32(card[2] - other[2]),
-    F32(card[3] - other[3]),
-  )
+// The cards so far, both one by one and in vectors.
+type Chosen { cards: List<Weights> = [], rows: List<Cards> = [] }
+
+fn Chosen.of(cards: [Blend]) -> Chosen {
+  var chosen = Chosen {}
+  for card in cards { chosen.push(weights_of(card)) }
+  chosen
 }
 
-inline fn squared(a: F32, b: F32, c: F32, d: F32) -> F32 { a * a + b * b + c * c + d * d }
-
-// `gaps` has the gap from each of the pool's cards to the nearest chosen one. This adds a choice.
-simd fn narrow(pool: Pool, edit gaps: [F32], chosen: Blend) {
-  a = pool.weights[0][..gaps.size]
-  b = pool.weights[1][..gaps.size]
-  c = pool.weights[2][..gaps.size]
-  d = pool.weights[3][..gaps.size]
-  for at in 0..gaps.size {
-    // Weights aren't negative, so these can't wrap, and `-%` spares the vector loop a guard.
-    to_chosen = squared(
-      F32(a[at] -% i32(chosen[0])),
-      F32(b[at] -% i32(chosen[1])),
-      F32(c[at] -% i32(chosen[2])),
-      F32(d[at] -% i32(chosen[3])),
-    )
-    gaps[at] = lesser(to_chosen, gaps[at])
-  }
+fn Chosen.push(edit self, card: Weights) {
+  if @cards.size % lanes == 0 { @rows.push([[0; lanes]; 4]) }
+  @cards.push(card)
+  @put(@cards.size - 1, card)
 }
 
-// Finds the card with the widest gap, of those that `spare` can pay for, if it's over `to_beat`.
-simd fn widest_gap(pool: Pool, gaps: [F32], spare: Stock, to_beat: F32) -> Int? {
-  var caps = [i32(0); 4]
-  for slot in 0..4 { caps[slot] = i32(min(spare[slot], Int(i32.max_value()))) }
+fn Chosen.put(edit self, at: Int, card: Weights) {
+  @cards[at] = card
+  for slot in 0..4 { @rows[at / lanes][slot][at % lanes] = card[slot] }
+}
 
-  var widest = to_beat, found: Int? = none
-  for start in 0..gaps.size by lanes {
-    a = pool.weights[0][start..start + lanes]
-    b = pool.weights[1][start..start + lanes]
-    c = pool.weights[2][start..start + lanes]
-    d = pool.weights[3][start..start + lanes]
-    block = gaps[start..start + lanes]
-    var wider: u32 = 0
+// Has a bit for each of the row's lanes that has a card, other than the one at `skipped`.
+inline fn Chosen.others_in(self, row: Int, skipped: Int?) -> u16 {
+  var others = u16((1 << min(@cards.size - row * lanes, lanes)) - 1)
+  if skipped is some(at) and at / lanes == row { others ^= u16(1) << (at % lanes) }
+  others
+}
+
+// The gap from this card to the nearest other one.
+simd fn Chosen.gap_around(self, at: Int) -> F32 {
+  var nearest = [F32.infinity(); lanes]
+  for row, cards in @rows {
+    (gaps, others) = (gaps_to(cards, @cards[at]), @others_in(row, at))
     for k in 0..lanes {
-      is_affordable = (a[k] <= caps[0]) & (b[k] <= caps[1]) & (c[k] <= caps[2]) & (d[k] <= caps[3])
-      wider |= if is_affordable & (block[k] > widest) { u32(1) << k } else { 0 }
-    }
-
-    while wider != 0 {
-      k = wider.trailing_zeros()
-      if block[k] > widest { (widest, found) = (block[k], start + k) }
-      wider &= wider - 1
+      nearest[k] = if ((others >> k) & 1) != 0 { lesser(gaps[k], nearest[k]) } else { nearest[k] }
     }
   }
 
-  found
+  vector.least(nearest)
 }
+
+// Searches a pool. For each cell it keeps two limits: no card in it has a wider gap to the nearest
+// chosen card than `nearest`, nor to the next nearest than `runner_up`. Looking at a cell makes its
+// limits tight, and they stay so until a chosen card comes or goes nearby.
+type Scout {
+  pool: read Pool,
+  nearest: List<Lanes>,
+  runner_up: List<Lanes>,
+  neighbors: List<Weights> = [],  // scratch space
+}
+
+fn Scout.new(offered: Pool) -> Scout {
+  var limits = List<Lanes>.filled(offered.boxes.size, [-F32.infinity(); lanes])
+  for cell in 0..offered.cells() { limits[cell / lanes][cell % lanes] = F32.infinity() }
+  Scout { pool: offered, nearest: limits, runner_up: limits }
+}
+
+simd fn Scout.note_arrival(edit self, card: Weights) {
+  for row, boxes in @pool.boxes {
+    far = farthest_gaps(boxes, card)
+    edit nearest = @nearest[row]
+    edit runner_up = @runner_up[row]
+    for k in 0..lanes {
+      runner_up[k] = lesser(greater(far[k], nearest[k]), runner_up[k])
+      nearest[k] = lesser(far[k], nearest[k])
+    }
+  }
+}
+
+simd fn Scout.note_departure(edit self, card: Weights) {
+  for row, boxes in @pool.boxes {
+    near = nearest_gaps(boxes, card)
+    edit nearest = @nearest[row]
+    edit runner_up = @runner_up[row]
+    for k in 0..lanes {
+      nearest[k] = if near[k] <= nearest[k] { runner_up[k] } else { nearest[k] }
+      runner_up[k] = if near[k] <= runner_up[k] { F32.infinity() } else { runner_up[k] }
+    }
+  }
+}
+
+// Until a card is found, `gap` is the one to beat, and `rank` is too low to lose a tie.
+data Best { gap: F32, rank: i32 = -1, card: Weights? = none }
+
+// Of the cards within the caps, finds the one with the widest gap to the chosen cards other than
+// `moved`, if that's over `to_beat`.
+simd fn Scout.widest(edit self, chosen: Chosen, moved: Int?, caps: Weights, to_beat: F32) -> Best {
+  var best = Best { gap: to_beat }
+  for row, boxes in @pool.boxes {
+    var limits = copy @nearest[row]
+    if moved is some(at) {
+      near = nearest_gaps(boxes, chosen.cards[at])
+      runner_up = @runner_up[row]
+      for k in 0..lanes {
+        limits[k] = if near[k] <= limits[k] { runner_up[k] } else { limits[k] }
+      }
+    }
+
+    var hopeful = lanes_where(k => is_within(boxes.lows, k, caps) & (limits[k] >= best.gap))
+    while hopeful != 0 {
+      @look_at(row * lanes + hopeful.trailing_zeros(), chosen, moved, caps, edit best)
+      hopeful &= (hopeful - 1) & lanes_where(k => limits[k] >= best.gap)
+    }
+  }
+
+  best
+}
+
+inline fn Scout.look_at(
+  edit self,
+  cell: Int,
+  chosen: Chosen,
+  moved: Int?,
+  caps: Weights,
+  edit best: Best,
+) {
+  (row, lane) = (cell / lanes, cell % lanes)
+  (low, high) = (weights_in(@pool.boxes[row].lows, lane), weights_in(@pool.boxes[row].highs, lane))
+  reach = @runner_up[row][lane]
+  @neighbors.clear()
+  for at, cards in chosen.rows {
+    near = gaps_by((slot, k) => outside(cards[slot][k], low[slot], high[slot]))
+    var found = lanes_where(k => near[k] <= reach) & chosen.others_in(at, moved)
+    while found != 0 {
+      @neighbors.push(chosen.cards[at * lanes + found.trailing_zeros()])
+      found &= found - 1
+    }
+  }
+
+  var limits = TwoNearest { nearest: [0; lanes], runner_up: [0; lanes] }
+  for group in @pool.groups_in(cell) {
+    var two = TwoNearest {}
+    for neighbor in @neighbors { two.include(gaps_to(group.cards, neighbor)) }
+    best.consider(group, two.nearest, caps)
+    if moved is some(at) { two.include(gaps_to(group.cards, chosen.cards[at])) }
+    for k in 0..lanes {
+      limits.nearest[k] = greater(two.nearest[k], limits.nearest[k])
+      limits.runner_up[k] = greater(two.runner_up[k], limits.runner_up[k])
+    }
+  }
+
+  @nearest[row][lane] = greatest(limits.nearest)
+  @runner_up[row][lane] = greatest(limits.runner_up)
+}
+
+data TwoNearest {
+  nearest: Lanes = [F32.infinity(); lanes],
+  runner_up: Lanes = [F32.infinity(); lanes],
+}
+
+inline fn TwoNearest.include(edit self, gaps: Lanes) {
+  for k in 0..lanes {
+    @runner_up[k] = lesser(greater(gaps[k], @nearest[k]), @runner_up[k])
+    @nearest[k] = lesser(gaps[k], @nearest[k])
+  }
+}
+
+inline fn Best.consider(edit self, group: pool.Group, gaps: Lanes, caps: Weights) {
+  var allowed = gaps
+  for k in 0..lanes {
+    allowed[k] = if is_within(group.cards, k, caps) { gaps[k] } else { -1.0 }
+  }
+
+  if lanes_where(k => allowed[k] >= @gap) == 0 { return }
+
+  gap = greatest(allowed)
+  lane = lanes_where(k => allowed[k] == gap).trailing_zeros()
+  if gap > @gap or group.ranks[lane] < @rank {
+    self = Best { gap, rank: group.ranks[lane], card: weights_in(group.cards, lane) }
+  }
+}
+
+inline fn is_within(cards: Cards, k: Int, caps: Weights) -> Bool {
+  (cards[0][k] <= caps[0])
+    & (cards[1][k] <= caps[1])
+    & (cards[2][k] <= caps[2])
+    & (cards[3][k] <= caps[3])
+}
+
+// Every gap is summed here, in the same order, so rounding can't take a card's past its box's.
+// Weights aren't negative, so their differences can't wrap, and `-%` only spares a guard.
+inline fn gaps_by(apart: fn(Int, Int) -> i32) -> Lanes {
+  var gaps = [F32(0); lanes]
+  for k in 0..lanes {
+    (a, b, c, d) = (F32(apart(0, k)), F32(apart(1, k)), F32(apart(2, k)), F32(apart(3, k)))
+    gaps[k] = a * a + b * b + c * c + d * d
+  }
+
+  gaps
+}
+
+inline fn gaps_to(cards: Cards, card: Weights) -> Lanes {
+  gaps_by((slot, k) => cards[slot][k] -% card[slot])
+}
+
+inline fn nearest_gaps(boxes: Boxes, card: Weights) -> Lanes {
+  gaps_by((slot, k) => outside(card[slot], boxes.lows[slot][k], boxes.highs[slot][k]))
+}
+
+inline fn farthest_gaps(boxes: Boxes, card: Weights) -> Lanes {
+  gaps_by((slot, k) => max(card[slot] -% boxes.lows[slot][k], boxes.highs[slot][k] -% card[slot]))
+}
+
+inline fn outside(weight: i32, low: i32, high: i32) -> i32 { weight -% min(max(weight, low), high) }

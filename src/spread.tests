@@ -1,4 +1,6 @@
+import sim
 import ./fixtures { all_blends, closest_pair, squared_distance }
+import ./materials
 
 type Count = Int where 0 <= it <= 9
 type Slack = Int where 0 <= it <= 8
@@ -7,6 +9,8 @@ fn some_cards(picks: [u8]) -> List<Blend> {
   blends = all_blends(8)
   picks.first_items(40).map(pick => blends[Int(pick) % blends.size])
 }
+
+fn pool_of(cards: [Blend]) -> Pool { Pool.of(cards.map(weights_of)) }
 
 fn nearest(card: Blend, others: [Blend]) -> Int {
   others.map(other => squared_distance(card, other)).min() else Int.max_value()
@@ -18,7 +22,7 @@ fn farthest(offered: [Blend], others: [Blend], to_beat: Int) -> Blend? {
   offered.first_where(card => widest > to_beat and nearest(card, others) == widest)
 }
 
-fn plain_scatter(offered: [Blend], count: Count) -> List<Blend> {
+fn plain_scatter(offered: [Blend], count: Size) -> List<Blend> {
   var cards = List<Blend>()
   while cards.size < count { cards.push(farthest(offered, cards, 0) else break) }
   cards
@@ -37,13 +41,13 @@ fn plain_push_apart(offered: [Blend], edit cards: List<Blend>, stock: Stock) {
 }
 
 test "four cards go to the four corners" {
-  expect Pool.of(all_blends(6)).scatter(4).sorted()
+  expect scatter(pool_of(all_blends(6)), 4).sorted()
     == [[0, 0, 0, 6], [0, 0, 6, 0], [0, 6, 0, 0], [6, 0, 0, 0]]
 }
 
 test "scatter agrees with the plain version" (picks: List<u8>, count: Count) {
   offered = some_cards(picks)
-  expect Pool.of(offered).scatter(count) == plain_scatter(offered, count)
+  expect scatter(pool_of(offered), count) == plain_scatter(offered, count)
 }
 
 test "push_apart agrees with the plain version" (picks: List<u8>, count: Count, slack: [Slack; 4]) {
@@ -54,8 +58,24 @@ test "push_apart agrees with the plain version" (picks: List<u8>, count: Count, 
   }
 
   var fast = copy start, plain = copy start
-  Pool.of(some_cards(picks)).push_apart(edit fast, stock)
+  offered = pool_of(some_cards(picks))
+  push_apart([offered], edit fast, stock)
   plain_push_apart(some_cards(picks), edit plain, stock)
   expect fast == plain
   expect closest_pair(fast) >= closest_pair(start)
+}
+
+test "pools of many cells agree with the plain version" (count: Count, slack: [Slack; 4]) {
+  blends = all_blends(12)
+  (some_blends, others) =
+    (blends.filter(_ => Sim.below(3) > 0), blends.filter(_ => Sim.below(3) > 0))
+  (first, second) = (pool_of(some_blends), pool_of(others))
+  expect scatter(first, count + 10) == plain_scatter(some_blends, count + 10)
+
+  var fast = List.filled_by(count, _ => blends[Sim.below(blends.size)]), plain = copy fast
+  stock = materials.by_slot(slot => fast.sum(card => card[slot]) + slack[slot])
+  push_apart([first, second], edit fast, stock)
+  plain_push_apart(some_blends + others, edit plain, stock)
+  expect fast == plain
+  expect fast.size < 2 or smallest_gap(fast) == F32(closest_pair(fast))
 }
