@@ -3,9 +3,10 @@
 import parallel
 import ./chemistry { Blend }
 import ./materials { by_slot }
-import ./pool { Pool, weights_of }
+import ./pool { Pool, Weights, weights_of }
 import ./region { Portion, Region }
 import ./spread { Stock }
+import ./thrift
 import ./tray { Order, Tray }
 
 // Why there are fewer cards than tiles.
@@ -24,7 +25,7 @@ pub fn choose(order: Order, promising: Region, sample_size: Size = usual_sample_
   most = min(order.tiles, stock.sum() / order.batch.steps)
 
   // Asking for one more shows whether it's the cards that run out, or the shelf.
-  offered = search.cards_in(promising.all(), most + 1)
+  offered = Pool.of(search.cards_in(promising.all(), most + 1))
   count = min(most, offered.size)
 
   var tray = Tray(order)
@@ -48,35 +49,51 @@ pub fn choose(order: Order, promising: Region, sample_size: Size = usual_sample_
 type Search { order: read Order, promising: read Region, stock: Stock, sample_size: Size }
 
 // Rounds a sample of the portion to cards. There are at least `needed`, if the portion has them.
-simd fn Search.cards_in(self, portion: Portion, needed: Int) -> List<Blend> {
-  size = portion.size
-  var tried = max(@sample_size, 4 * min(needed, size))
-  loop {
-    var cards = Set<Blend>()
-    portion.sample(tried, blend => {
-      if @order.batch.card_for(blend, @promising.divisions, @order.targets) is some(card) {
-        _ = cards.add(card)
-      }
-    })
+fn Search.cards_in(self, portion: Portion, needed: Int) -> List<Weights> {
+  var tried = max(@sample_size, 4 * min(needed, portion.size))
+  if @order.batch.steps % @promising.divisions == 0 {
+    return scaled_sample(portion, tried, @order.batch.steps / @promising.divisions)
+  }
 
-    if cards.size >= needed or tried >= size { return cards.keys() }
+  loop {
+    cards = @rounded_sample(portion, tried)
+    if cards.size >= needed or tried >= portion.size { return cards }
     tried *= 4
   }
+}
+
+// If a division is a whole number of steps, each blend is a card just as it is.
+simd fn scaled_sample(portion: Portion, count: Size, scale: Int) -> List<Weights> {
+  var cards = List<Weights>()
+  cards.reserve(min(count, portion.size))
+  portion.sample(count, blend => cards.push(by_slot(slot => i32(blend[slot] * scale))))
+  cards
+}
+
+simd fn Search.rounded_sample(self, portion: Portion, count: Size) -> List<Weights> {
+  // Rounding moves a weight by less than a step, so it can't join blends that are two steps apart.
+  may_repeat = @order.batch.steps < 2 * @promising.divisions
+  var cards = List<Weights>(), seen = Set<Weights>()
+  portion.sample(count, blend => {
+    card = @order.batch.card_for(blend, @promising.divisions, @order.targets) else return
+    if not may_repeat or seen.add(weights_of(card)) { cards.push(weights_of(card)) }
+  })
+
+  cards
 }
 
 fn Search.can_afford(self, cards: [Blend]) -> Bool {
   spread.left_after(@stock, cards).all(left => left >= 0)
 }
 
-fn Search.pick(self, offered: [Blend], count: Size) -> List<Blend> {
-  everywhere = Pool.of(offered.map(weights_of))
-  var cards = spread.scatter(everywhere, count)
+fn Search.pick(self, offered: Pool, count: Size) -> List<Blend> {
+  var cards = spread.scatter(offered, count)
   if not @can_afford(cards) {
     stored = @promising.store()
-    return Search { ..self, promising: stored }.pick_thriftily(everywhere, count)
+    return Search { ..self, promising: stored }.pick_thriftily(offered, count)
   }
 
-  spread.push_apart([everywhere], edit cards, @stock)
+  spread.push_apart([offered], edit cards, @stock)
   cards
 }
 
@@ -101,69 +118,46 @@ fn Search.best_set(self, offered: Pool, count: Size) -> List<Blend>? {
     allowances.push(allowance)
   }
 
-  sets = parallel.map(allowances, over => @set_within(over, offered, count))
+  portions = distinct_portions(@promising, allowances.map(over => @caps(over, count)))
+  sets = parallel.map(portions, portion => @set_from(portion, offered, count))
   sets.filter_map(set => set).max_by(cards => spread.smallest_gap(cards))
 }
 
-// `allowance` is in divisions of the grid.
-fn Search.set_within(self, allowance: Int, offered: Pool, count: Size) -> List<Blend>? {
-  caps = by_slot(slot => {
+// Each rung includes the one before it, so portions of the same size are the same.
+fn distinct_portions(blends: Region, ladder: [[Int; 4]]) -> List<Portion> {
+  var portions = List<Portion>()
+  for caps in ladder {
+    portion = blends.at_most(caps)
+    if portion.size > (portions.last()?.size else 0) { portions.push(portion) }
+    if portion.size == blends.size { break }
+  }
+
+  portions
+}
+
+// `allowance` and the caps are in divisions of the grid.
+fn Search.caps(self, allowance: Int, count: Size) -> [Int; 4] {
+  by_slot(slot => {
     fair_share = @in_divisions(@stock[slot] / count)
     min(fair_share + allowance, @in_divisions(@stock[slot]))
   })
+}
 
-  thrifty = @cards_in(@promising.at_most(caps), count)
+fn Search.set_from(self, portion: Portion, offered: Pool, count: Size) -> List<Blend>? {
+  thrifty = Pool.of(@cards_in(portion, count))
   if thrifty.size < count { return none }
   for slot in 0..4 {
-    if thrifty.all(card => card[slot] * count > @stock[slot]) { return none }
+    if thrifty.least[slot] * count > @stock[slot] { return none }
   }
 
-  nearby = Pool.of(thrifty.map(weights_of))
-  var cards = spread.scatter(nearby, count)
-  @settle(edit cards, thrifty)
+  var cards = spread.scatter(thrifty, count)
+  thrift.settle(thrifty, edit cards, @stock)
   if not @can_afford(cards) { return none }
-  spread.push_apart([nearby, offered], edit cards, @stock)
+  spread.push_apart([thrifty, offered], edit cards, @stock)
   cards
 }
 
 // This rounds down, so a blend that's within the result is within `steps` however it's rounded.
 fn Search.in_divisions(self, steps: Int) -> Int {
   steps * @promising.divisions / @order.batch.steps
-}
-
-// Swaps cards for ones that overdraw the shelf less, until they fit or no single swap helps.
-fn Search.settle(self, edit cards: List<Blend>, offered: [Blend]) {
-  var left = spread.left_after(@stock, cards), chosen = Set.of(cards)
-  loop {
-    before = left
-    for edit card in cards {
-      var least = overdraft(left, [0; 4])
-      if least == 0.0 { return }
-
-      for slot in 0..4 { left[slot] += card[slot] }
-      _ = chosen.swap_remove(card)
-      for other in offered {
-        if overdraft(left, other) < least and not chosen.has(other) {
-          (least, card) = (overdraft(left, other), other)
-        }
-      }
-
-      _ = chosen.add(card)
-      for slot in 0..4 { left[slot] -= card[slot] }
-    }
-
-    if left == before { return }
-  }
-}
-
-// How far the card goes past what's left. Squaring it lets a swap trade a large debt in one
-// material for a small one in another, which a later swap can clear.
-fn overdraft(left: Stock, card: Blend) -> F64 {
-  var total = 0.0
-  for slot in 0..4 {
-    debt = F64(max(card[slot] - left[slot], 0))
-    total += debt * debt
-  }
-
-  total
 }

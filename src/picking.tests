@@ -1,6 +1,7 @@
 import ./fixtures {
   all_blends, any_powders, any_targets, batch_of, closest_pair, powders, targets_of,
 }
+import ./plain { PlainSearch }
 import ./sheet { Grams, Milligrams }
 import ./survey
 
@@ -59,7 +60,12 @@ type Few = Int where 1 <= it <= 8
 type Steps = Int where 1 <= it <= 30
 
 // A Tray refuses a card that breaks a rule, and `choose` then panics.
-test "any order is filled within the rules" (tiles: Few, steps: Steps, grid: Few, shelf: [u8; 4]) {
+test "any order is filled within the rules, as the plain version would" (
+  tiles: Few,
+  steps: Steps,
+  grid: Few,
+  shelf: [u8; 4],
+) {
   mixed = any_powders()
   order = Order {
     tiles,
@@ -70,7 +76,16 @@ test "any order is filled within the rules" (tiles: Few, steps: Steps, grid: Few
     ),
   }
 
-  choice = choose(order, survey.run(mixed, order.targets, grid).promising, sample_size: 20)
+  promising = survey.run(mixed, order.targets, grid).promising
+  choice = choose(order, promising, sample_size: 20)
+  plain = PlainSearch {
+    order,
+    promising: fixtures.blends_of(promising),
+    divisions: grid,
+    sample_size: 20,
+  }
+
+  expect choice.tray.cards == plain.cards()
   expect (choice.shortfall is none) == (choice.tray.cards.size == tiles)
   expect choice.tray.cards.is_sorted()
 }

@@ -27,6 +27,7 @@ pub data Group { cards: Cards, ranks: [i32; lanes] }
 pub data Boxes { lows: Cards, highs: Cards }
 
 pub type Pool {
+  pub readonly size: Size,
   pub readonly least: Weights,  // of each material, in any of the cards
   pub readonly boxes: List<Boxes>,
   groups: List<Group>,
@@ -78,7 +79,7 @@ pub simd fn Pool.of(cards: [Weights]) -> Pool {
     boxes[cell / lanes].enclose(cell % lanes, groups[starts[cell]..starts[cell + 1]])
   }
 
-  Pool { least: lattice.least, boxes, groups, starts }
+  Pool { size: cards.size, least: lattice.least, boxes, groups, starts }
 }
 
 inline fn Group.put(edit self, lane: Int, card: Weights, rank: i32) {

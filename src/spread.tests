@@ -1,5 +1,6 @@
 import sim
-import ./fixtures { all_blends, closest_pair, squared_distance }
+import ./fixtures { all_blends, closest_pair }
+import ./plain { plain_push_apart, plain_scatter }
 import ./materials
 
 type Count = Int where 0 <= it <= 9
@@ -11,34 +12,6 @@ fn some_cards(picks: [u8]) -> List<Blend> {
 }
 
 fn pool_of(cards: [Blend]) -> Pool { Pool.of(cards.map(weights_of)) }
-
-fn nearest(card: Blend, others: [Blend]) -> Int {
-  others.map(other => squared_distance(card, other)).min() else Int.max_value()
-}
-
-// The first of the offered cards that is farthest from the others, if it's over `to_beat`.
-fn farthest(offered: [Blend], others: [Blend], to_beat: Int) -> Blend? {
-  widest = try offered.map(card => nearest(card, others)).max()
-  offered.first_where(card => widest > to_beat and nearest(card, others) == widest)
-}
-
-fn plain_scatter(offered: [Blend], count: Size) -> List<Blend> {
-  var cards = List<Blend>()
-  while cards.size < count { cards.push(farthest(offered, cards, 0) else break) }
-  cards
-}
-
-fn plain_push_apart(offered: [Blend], edit cards: List<Blend>, stock: Stock) {
-  if cards.size < 2 { return }
-  for _ in 0..max_rounds {
-    for at in 0..cards.size {
-      moved = cards.remove(at)
-      affordable = offered.filter(card => left_after(stock, cards + [card]).all(left => left >= 0))
-      better = farthest(affordable, cards, nearest(moved, cards))
-      cards.insert(at, better else moved)
-    }
-  }
-}
 
 test "four cards go to the four corners" {
   expect scatter(pool_of(all_blends(6)), 4).sorted()

@@ -1,0 +1,114 @@
+// The search for tiles, written plainly. The fast one has to choose just the same cards.
+import ./chemistry { Blend }
+import ./fixtures { closest_pair, plain_sample, squared_distance }
+import ./materials { by_slot }
+import ./spread { Stock, left_after }
+import ./tray { Order }
+
+fn nearest(card: Blend, others: [Blend]) -> Int {
+  others.map(other => squared_distance(card, other)).min() else Int.max_value()
+}
+
+// The first of the offered cards that is farthest from the others, if it's over `to_beat`.
+fn farthest(offered: [Blend], others: [Blend], to_beat: Int) -> Blend? {
+  widest = try offered.map(card => nearest(card, others)).max()
+  offered.first_where(card => widest > to_beat and nearest(card, others) == widest)
+}
+
+pub fn plain_scatter(offered: [Blend], count: Size) -> List<Blend> {
+  var cards = List<Blend>()
+  while cards.size < count { cards.push(farthest(offered, cards, 0) else break) }
+  cards
+}
+
+pub fn plain_push_apart(offered: [Blend], edit cards: List<Blend>, stock: Stock) {
+  if cards.size < 2 { return }
+  for _ in 0..12 {
+    for at in 0..cards.size {
+      moved = cards.remove(at)
+      affordable = offered.filter(card => left_after(stock, cards + [card]).all(left => left >= 0))
+      better = farthest(affordable, cards, nearest(moved, cards))
+      cards.insert(at, better else moved)
+    }
+  }
+}
+
+fn debt(stock: Stock, cards: [Blend]) -> Int {
+  left_after(stock, cards).sum(left => min(left, 0).pow(2))
+}
+
+pub fn plain_settle(offered: [Blend], edit cards: List<Blend>, stock: Stock) {
+  loop {
+    before = copy cards
+    for at in 0..cards.size {
+      var card = cards.remove(at)
+      for other in offered {
+        if debt(stock, cards + [other]) < debt(stock, cards + [card]) and not cards.has(other) {
+          card = other
+        }
+      }
+
+      cards.insert(at, card)
+    }
+
+    if cards == before { return }
+  }
+}
+
+pub data PlainSearch { order: Order, promising: List<Blend>, divisions: Int, sample_size: Size }
+
+fn PlainSearch.stock(self) -> Stock {
+  by_slot(slot => Int(@order.batch.steps_in(@order.shelf[slot])))
+}
+
+pub fn PlainSearch.cards(self) -> List<Blend> {
+  most = min(@order.tiles, @stock().sum() / @order.batch.steps)
+  offered = @cards_in(@promising, most + 1)
+  count = min(most, offered.size)
+  var cards = plain_scatter(offered, count)
+  if debt(@stock(), cards) == 0 {
+    plain_push_apart(offered, edit cards, @stock())
+    return cards.sorted()
+  }
+
+  var best = List<Blend>(), too_many = count + 1, tried = count
+  while tried > best.size {
+    if @best_set(offered, tried) is some(set) { best = set } else { too_many = tried }
+    tried = (best.size + too_many) / 2
+  }
+
+  best.sorted()
+}
+
+fn PlainSearch.cards_in(self, blends: [Blend], needed: Int) -> List<Blend> {
+  var tried = max(@sample_size, 4 * min(needed, blends.size))
+  loop {
+    sample = plain_sample(blends, tried)
+    cards =
+      Set.of(sample.filter_map(blend => @order.batch.card_for(blend, @divisions, @order.targets)))
+    if cards.size >= needed or tried >= blends.size { return cards.keys() }
+    tried *= 4
+  }
+}
+
+fn PlainSearch.best_set(self, offered: [Blend], count: Size) -> List<Blend>? {
+  var sets = List<List<Blend>>(), allowance = 0
+  loop {
+    caps = by_slot(slot => {
+      in_all = @stock()[slot] * @divisions / @order.batch.steps
+      min(@stock()[slot] / count * @divisions / @order.batch.steps + allowance, in_all)
+    })
+
+    within = @promising.filter(blend => [0, 1, 2, 3].all(slot => blend[slot] <= caps[slot]))
+    thrifty = @cards_in(within, count)
+    var cards = plain_scatter(thrifty, count)
+    plain_settle(thrifty, edit cards, @stock())
+    if cards.size == count and debt(@stock(), cards) == 0 {
+      plain_push_apart(thrifty + offered, edit cards, @stock())
+      sets.push(cards)
+    }
+
+    if allowance >= @divisions { return sets.max_by(set => closest_pair(set)) }
+    allowance += 1 + allowance / 3
+  }
+}
