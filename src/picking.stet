@@ -144,12 +144,13 @@ fn Search.caps(self, allowance: Int, count: Size) -> [Int; 4] {
 }
 
 fn Search.set_from(self, portion: Portion, offered: Pool, count: Size) -> List<Blend>? {
-  thrifty = Pool.of(@cards_in(portion, count))
-  if thrifty.size < count { return none }
+  sample = @cards_in(portion, count)
+  if sample.size < count { return none }
   for slot in 0..4 {
-    if thrifty.least[slot] * count > @stock[slot] { return none }
+    if sample.all(card => card[slot] * count > @stock[slot]) { return none }
   }
 
+  thrifty = Pool.of(sample)
   var cards = spread.scatter(thrifty, count)
   thrift.settle(thrifty, edit cards, @stock)
   if not @can_afford(cards) { return none }

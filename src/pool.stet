@@ -28,17 +28,15 @@ pub data Boxes { lows: Cards, highs: Cards }
 
 pub type Pool {
   pub readonly size: Size,
-  pub readonly least: Weights,  // of each material, in any of the cards
   pub readonly boxes: List<Boxes>,
-  groups: List<Group>,
+  pub readonly groups: List<Group>,
   starts: List<Int>,  // where each cell's groups start, and then where the last cell's end
 }
 
 pub fn Pool.cells(self) -> Size { @starts.size - 1 }
 
-pub inline fn Pool.groups_in(self, cell: Int) -> [Group] {
-  @groups[@starts[cell]..@starts[cell + 1]]
-}
+// Where the cell's groups start and end.
+pub inline fn Pool.groups_in(self, cell: Int) -> (Int, Int) { (@starts[cell], @starts[cell + 1]) }
 
 pub simd fn Pool.of(cards: [Weights]) -> Pool {
   lattice = Lattice.around(cards)
@@ -79,7 +77,7 @@ pub simd fn Pool.of(cards: [Weights]) -> Pool {
     boxes[cell / lanes].enclose(cell % lanes, groups[starts[cell]..starts[cell + 1]])
   }
 
-  Pool { size: cards.size, least: lattice.least, boxes, groups, starts }
+  Pool { size: cards.size, boxes, groups, starts }
 }
 
 inline fn Group.put(edit self, lane: Int, card: Weights, rank: i32) {
@@ -108,8 +106,8 @@ inline fn Boxes.enclose(edit self, lane: Int, groups: [Group]) {
   }
 }
 
-// The cards usually fill about a quarter of the cubes, so that a cell has about four groups.
-const cards_per_cube = 16
+// The cards usually fill about a quarter of the cubes, so that a cell has about eight groups.
+const cards_per_cube = 32
 
 // Equal cubes, by the first three weights. `scale` is how many go to a step, in 2³²nds.
 data Lattice { least: Weights, scale: Int, sides: [Int; 3], size: Int }

@@ -25,7 +25,7 @@ pub fn scatter(offered: Pool, count: Size) -> List<Blend> {
   while chosen.cards.size < count {
     card = scout.widest(chosen, none, [i32.max_value(); 4], 0).card else break
     chosen.push(card)
-    scout.note_arrival(card)
+    scout.note_move(none, card)
   }
 
   chosen.cards.map(blend_of)
@@ -39,10 +39,6 @@ const max_rounds = 12
 pub fn push_apart(pools: [read Pool], edit cards: List<Blend>, stock: Stock) {
   if cards.size < 2 { return }
   var chosen = Chosen.of(cards), scouts = pools.map(offered => Scout(offered))
-  for edit scout in scouts {
-    for card in chosen.cards { scout.note_arrival(card) }
-  }
-
   var left = left_after(stock, cards), unmoved = 0
   for turn in 0..max_rounds * cards.size {
     if unmoved == cards.size { return }
@@ -59,11 +55,7 @@ pub fn push_apart(pools: [read Pool], edit cards: List<Blend>, stock: Stock) {
 
     to = best.card else continue
     for slot in 0..4 { left[slot] += Int(from[slot]) - Int(to[slot]) }
-    for edit scout in scouts {
-      scout.note_departure(from)
-      scout.note_arrival(to)
-    }
-
+    for edit scout in scouts { scout.note_move(from, to) }
     chosen.put(moved, to)
     (cards[moved], unmoved) = (blend_of(to), 1)
   }
@@ -117,42 +109,88 @@ simd fn Chosen.gap_around(self, at: Int) -> F32 {
   vector.least(nearest)
 }
 
-// Searches a pool. For each cell it keeps two limits: no card in it has a wider gap to the nearest
-// chosen card than `nearest`, nor to the next nearest than `runner_up`. Looking at a cell makes its
-// limits tight, and they stay so until a chosen card comes or goes nearby.
+// Searches a pool. For each of its cards it keeps limits on the gaps to the two nearest chosen
+// cards, and for each cell the widest of those. Only a card whose limit could win is measured.
+// A cell has no limits, and needs no upkeep, until the stock first allows one of its cards.
 type Scout {
   pool: read Pool,
-  nearest: List<Lanes>,
-  runner_up: List<Lanes>,
+  by_group: List<Limits>,
+  by_cell: List<Limits>,
   neighbors: List<Weights> = [],  // scratch space
 }
 
-fn Scout.new(offered: Pool) -> Scout {
-  var limits = List<Lanes>.filled(offered.boxes.size, [-F32.infinity(); lanes])
-  for cell in 0..offered.cells() { limits[cell / lanes][cell % lanes] = F32.infinity() }
-  Scout { pool: offered, nearest: limits, runner_up: limits }
+// In each lane, some chosen card is within `nearest`, and another is within `runner_up`.
+data Limits { nearest: Lanes, runner_up: Lanes }
+
+inline fn Limits.all(gap: F32) -> Limits {
+  Limits { nearest: [gap; lanes], runner_up: [gap; lanes] }
 }
 
-simd fn Scout.note_arrival(edit self, card: Weights) {
-  for row, boxes in @pool.boxes {
-    far = farthest_gaps(boxes, card)
-    edit nearest = @nearest[row]
-    edit runner_up = @runner_up[row]
-    for k in 0..lanes {
-      runner_up[k] = lesser(greater(far[k], nearest[k]), runner_up[k])
-      nearest[k] = lesser(far[k], nearest[k])
-    }
+// Takes in a card that is this far away.
+inline fn Limits.add(edit self, gaps: Lanes) {
+  for k in 0..lanes {
+    @runner_up[k] = lesser(greater(gaps[k], @nearest[k]), @runner_up[k])
+    @nearest[k] = lesser(gaps[k], @nearest[k])
   }
 }
 
-simd fn Scout.note_departure(edit self, card: Weights) {
+// Stops counting on a card that is at least this far away.
+inline fn Limits.remove(edit self, gaps: Lanes) {
+  for k in 0..lanes {
+    @nearest[k] = if gaps[k] <= @nearest[k] { @runner_up[k] } else { @nearest[k] }
+    @runner_up[k] = if gaps[k] <= @runner_up[k] { F32.infinity() } else { @runner_up[k] }
+  }
+}
+
+inline fn Limits.widen(edit self, other: Limits) {
+  for k in 0..lanes {
+    @nearest[k] = greater(other.nearest[k], @nearest[k])
+    @runner_up[k] = greater(other.runner_up[k], @runner_up[k])
+  }
+}
+
+fn Scout.new(offered: Pool) -> Scout {
+  var scout = Scout {
+    pool: offered,
+    by_group: List.filled(offered.groups.size, Limits.all(F32.infinity())),
+    by_cell: List.filled(offered.boxes.size, Limits.all(-F32.infinity())),
+  }
+
+  for cell in 0..offered.cells() { scout.limit_cell(cell, Limits.all(F32.infinity())) }
+  scout
+}
+
+inline fn Scout.limit_cell(edit self, cell: Int, widest: Limits) {
+  @by_cell[cell / lanes].nearest[cell % lanes] = greatest(widest.nearest)
+  @by_cell[cell / lanes].runner_up[cell % lanes] = greatest(widest.runner_up)
+}
+
+// Notes that a card was chosen at `to`, in place of the one at `from` if there was one.
+simd fn Scout.note_move(edit self, from: Weights?, to: Weights) {
   for row, boxes in @pool.boxes {
-    near = nearest_gaps(boxes, card)
-    edit nearest = @nearest[row]
-    edit runner_up = @runner_up[row]
-    for k in 0..lanes {
-      nearest[k] = if near[k] <= nearest[k] { runner_up[k] } else { nearest[k] }
-      runner_up[k] = if near[k] <= runner_up[k] { F32.infinity() } else { runner_up[k] }
+    near_from = if from is some(card) { nearest_gaps(boxes, card) } else { [F32.nan(); lanes] }
+    near_to = nearest_gaps(boxes, to)
+    Limits { nearest, runner_up } = @by_cell[row]
+    var affected = lanes_where(
+      k => (nearest[k] < F32.infinity())
+        & ((near_to[k] <= nearest[k]) | (near_from[k] <= runner_up[k]))
+    )
+
+    while affected != 0 {
+      cell = row * lanes + affected.trailing_zeros()
+      affected &= affected - 1
+      (start, end) = @pool.groups_in(cell)
+      edit kept = @by_group[start..end]
+      var widest = Limits.all(0)
+      for at, group in @pool.groups[start..end] {
+        var limits = kept[at]
+        if from is some(card) { limits.remove(gaps_to(group.cards, card)) }
+        limits.add(gaps_to(group.cards, to))
+        widest.widen(limits)
+        kept[at] = limits
+      }
+
+      @limit_cell(cell, widest)
     }
   }
 }
@@ -165,19 +203,12 @@ data Best { gap: F32, rank: i32 = -1, card: Weights? = none }
 simd fn Scout.widest(edit self, chosen: Chosen, moved: Int?, caps: Weights, to_beat: F32) -> Best {
   var best = Best { gap: to_beat }
   for row, boxes in @pool.boxes {
-    var limits = copy @nearest[row]
-    if moved is some(at) {
-      near = nearest_gaps(boxes, chosen.cards[at])
-      runner_up = @runner_up[row]
-      for k in 0..lanes {
-        limits[k] = if near[k] <= limits[k] { runner_up[k] } else { limits[k] }
-      }
-    }
-
-    var hopeful = lanes_where(k => is_within(boxes.lows, k, caps) & (limits[k] >= best.gap))
+    var limits = copy @by_cell[row]
+    if moved is some(at) { limits.remove(nearest_gaps(boxes, chosen.cards[at])) }
+    var hopeful = lanes_where(k => is_within(boxes.lows, k, caps) & (limits.nearest[k] >= best.gap))
     while hopeful != 0 {
       @look_at(row * lanes + hopeful.trailing_zeros(), chosen, moved, caps, edit best)
-      hopeful &= (hopeful - 1) & lanes_where(k => limits[k] >= best.gap)
+      hopeful &= (hopeful - 1) & lanes_where(k => limits.nearest[k] >= best.gap)
     }
   }
 
@@ -192,9 +223,42 @@ inline fn Scout.look_at(
   caps: Weights,
   edit best: Best,
 ) {
+  (start, end) = @pool.groups_in(cell)
+  is_new = @by_cell[cell / lanes].nearest[cell % lanes] == F32.infinity()
+  var is_measured = false
+  for at in start..end {
+    group = @pool.groups[at]
+    var limits = copy @by_group[at]
+    own = if moved is some(card) {
+      gaps_to(group.cards, chosen.cards[card])
+    } else {
+      [F32.infinity(); lanes]
+    }
+
+    limits.remove(own)
+    hopeful = lanes_where(k => is_within(group.cards, k, caps) & (limits.nearest[k] >= best.gap))
+    if hopeful == 0 and not is_new { continue }
+
+    if not is_measured { @find_neighbors(cell, chosen, moved) }
+    is_measured = true
+    limits = Limits.all(F32.infinity())
+    for neighbor in @neighbors { limits.add(gaps_to(group.cards, neighbor)) }
+    best.consider(group, limits.nearest, caps)
+    limits.add(own)
+    @by_group[at] = limits
+  }
+
+  if not is_measured { return }
+  var widest = Limits.all(0)
+  for limits in @by_group[start..end] { widest.widen(limits) }
+  @limit_cell(cell, widest)
+}
+
+// Lists the chosen cards, other than `moved`, that may be one of the two nearest to a cell's card.
+inline fn Scout.find_neighbors(edit self, cell: Int, chosen: Chosen, moved: Int?) {
   (row, lane) = (cell / lanes, cell % lanes)
   (low, high) = (weights_in(@pool.boxes[row].lows, lane), weights_in(@pool.boxes[row].highs, lane))
-  reach = @runner_up[row][lane]
+  reach = @by_cell[row].runner_up[lane]
   @neighbors.clear()
   for at, cards in chosen.rows {
     near = gaps_by((slot, k) => outside(cards[slot][k], low[slot], high[slot]))
@@ -203,33 +267,6 @@ inline fn Scout.look_at(
       @neighbors.push(chosen.cards[at * lanes + found.trailing_zeros()])
       found &= found - 1
     }
-  }
-
-  var limits = TwoNearest { nearest: [0; lanes], runner_up: [0; lanes] }
-  for group in @pool.groups_in(cell) {
-    var two = TwoNearest {}
-    for neighbor in @neighbors { two.include(gaps_to(group.cards, neighbor)) }
-    best.consider(group, two.nearest, caps)
-    if moved is some(at) { two.include(gaps_to(group.cards, chosen.cards[at])) }
-    for k in 0..lanes {
-      limits.nearest[k] = greater(two.nearest[k], limits.nearest[k])
-      limits.runner_up[k] = greater(two.runner_up[k], limits.runner_up[k])
-    }
-  }
-
-  @nearest[row][lane] = greatest(limits.nearest)
-  @runner_up[row][lane] = greatest(limits.runner_up)
-}
-
-data TwoNearest {
-  nearest: Lanes = [F32.infinity(); lanes],
-  runner_up: Lanes = [F32.infinity(); lanes],
-}
-
-inline fn TwoNearest.include(edit self, gaps: Lanes) {
-  for k in 0..lanes {
-    @runner_up[k] = lesser(greater(gaps[k], @nearest[k]), @runner_up[k])
-    @nearest[k] = lesser(gaps[k], @nearest[k])
   }
 }
 
@@ -273,10 +310,6 @@ inline fn gaps_to(cards: Cards, card: Weights) -> Lanes {
 
 inline fn nearest_gaps(boxes: Boxes, card: Weights) -> Lanes {
   gaps_by((slot, k) => outside(card[slot], boxes.lows[slot][k], boxes.highs[slot][k]))
-}
-
-inline fn farthest_gaps(boxes: Boxes, card: Weights) -> Lanes {
-  gaps_by((slot, k) => max(card[slot] -% boxes.lows[slot][k], boxes.highs[slot][k] -% card[slot]))
 }
 
 inline fn outside(weight: i32, low: i32, high: i32) -> i32 { weight -% min(max(weight, low), high) }

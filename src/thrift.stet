@@ -39,7 +39,8 @@ simd fn thriftiest(offered: Pool, chosen: Set<Weights>, left: Stock, to_beat: F6
     while hopeful != 0 {
       cell = row * lanes + hopeful.trailing_zeros()
       if cell >= offered.cells() { break }
-      for group in offered.groups_in(cell) { best.consider(group, chosen, left) }
+      (start, end) = offered.groups_in(cell)
+      for group in offered.groups[start..end] { best.consider(group, chosen, left) }
       hopeful &= (hopeful - 1) & lanes_where(k => limits[k] <= best.overdraft)
     }
   }
