@@ -1,19 +1,23 @@
 // The chart's two scales.
 import ./chemistry { Blend, Measure, Ratio, dot }
 import ./gauge { Gauge, Span }
-import ./survey { Survey }
+import ./survey { Column }
 
 // One measure, spread evenly over some cells. The span's ends are in the middles of the end cells.
 pub data Axis { ratio: Ratio, gauge: Gauge, span: Span, cells: Int }
 
-// Frames the promising blends and the cards, or all the blends if none is promising. Returns none
-// if no blend has any formers, stiffeners or melters.
-pub fn Axis.of(found: Survey, measure: Measure, cards: [Blend], cells: Int) -> Axis? {
-  at = found.columns.find_where(column => column.measure == measure)
-    else panic("it's a standard measure")
-  ratio = found.columns[at].ratio
-  finding = found.findings[at]
-  var span = if finding.promising.is_empty() { finding.overall } else { finding.promising }
+// Frames the cards, and the measure's span in `frames`, which has one for each column. Returns none
+// if that is empty.
+pub fn Axis.of(
+  columns: [Column],
+  frames: [Span],
+  measure: Measure,
+  cards: [Blend],
+  cells: Int,
+) -> Axis? {
+  at = columns.find_where(column => column.measure == measure) else panic("it's a standard measure")
+  ratio = columns[at].ratio
+  var span = copy frames[at]
   if span.is_empty() { return none }
   for card in cards {
     span.include(Span { low: value(ratio, card), high: value(ratio, card) })

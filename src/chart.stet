@@ -1,15 +1,18 @@
 // Charts the blends in the terminal, with melters across and stiffeners up. Formers are the rest.
 import ./axis { Axis, value }
 import ./chemistry { Blend }
+import ./gauge { Span }
 import ./region { Region }
 import ./shading { height, off_chart, width }
 import ./survey { Survey }
 
 const margin = 9  // the columns that the left axis takes
 
-pub fn text(found: Survey, cards: [Blend]) -> Text? {
-  across = try Axis.of(found, :melters, cards, width)
-  up = try Axis.of(found, :stiffeners, cards, height)
+// `frames` has the span to show of each column. There's no chart if no blend in them has any
+// formers, stiffeners or melters.
+pub fn text(found: Survey, frames: [Span], cards: [Blend]) -> Text? {
+  across = try Axis.of(found.columns, frames, :melters, cards, width)
+  up = try Axis.of(found.columns, frames, :stiffeners, cards, height)
   promising = shading.marked(found.promising, across, up)
   possible = shading.marked(Region.whole(found.promising.divisions), across, up)
 

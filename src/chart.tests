@@ -2,6 +2,7 @@ import ./chemistry { Measure }
 import ./gauge { Gauge, Span }
 import ./fixtures { all_blends, any_powders, any_targets, blends_of, example_targets, powders }
 import ./materials
+import ./ranges
 
 // The plain version places one blend at a time.
 fn plain_cell(across: Axis, up: Axis, blend: Blend) -> Int? {
@@ -10,8 +11,10 @@ fn plain_cell(across: Axis, up: Axis, blend: Blend) -> Int? {
 
 test "each cell shows the best blend that falls in it" {
   found = survey.run(powders(), example_targets(), 24)
-  across = Axis.of(found, :melters, [], width) else panic("there is glass")
-  up = Axis.of(found, :stiffeners, [], height) else panic("there is glass")
+  across = Axis.of(found.columns, found.promising_spans(), :melters, [], width)
+    else panic("there is glass")
+  up = Axis.of(found.columns, found.promising_spans(), :stiffeners, [], height)
+    else panic("there is glass")
   var expected = List.filled(off_chart, Char(' '))
   for cell in all_blends(24).filter_map(blend => plain_cell(across, up, blend)) {
     expected[cell] = '·'
@@ -22,7 +25,9 @@ test "each cell shows the best blend that falls in it" {
   }
 
   expect expected.count(c => c == '░') > 20
-  expect (text(found, []) else "").starts_with(framed(expected, across, up))
+  expect (text(found, found.promising_spans(), []) else "").starts_with(
+    framed(expected, across, up)
+  )
 }
 
 test "tiles and ticks are where their values are" {
@@ -32,7 +37,8 @@ test "tiles and ticks are where their values are" {
       + "A,1,1,100,,,\nB,1,1,,100,,\nC,1,1,,,100,\nD,1,1,,,,100"
   )
   cards: List<Blend> = [[1, 0, 0, 0], [0, 1, 0, 0], [0, 0, 1, 0], [0, 0, 0, 1]]
-  page = text(survey.run(pure, [], 1), cards) else panic("there is glass")
+  found = survey.run(pure, [], 1)
+  page = text(found, found.promising_spans(), cards) else panic("there is glass")
   lines = page.lines()
   expect lines[1] == "   100% ┤2"
   expect lines[height] == "     0% ┤1{" ".repeat(width - 2)}3"
@@ -53,14 +59,16 @@ test "numbers never run into each other" {
 
 test "there's no chart if nothing makes glass" {
   tin = materials.read("name,shelf_g,price_per_kg,SnO2\nA,1,1,99\nB,1,1,99\nC,1,1,99\nD,1,1,99")
-  expect text(survey.run(tin, [], 3), []) is none
+  found = survey.run(tin, [], 3)
+  expect text(found, ranges.overall(tin, found.columns, 3), []) is none
 }
 
 test "any survey's chart fits in 80 columns" (size: u8) {
   mixed = any_powders()
   divisions = 1 + Int(size) % 5
   found = survey.run(mixed, any_targets(mixed, all_blends(divisions)), divisions)
-  page = text(found, blends_of(found.promising).first_items(9)) else return
+  frames = each(found.promising_spans(), ranges.overall(mixed, found.columns, divisions))
+  page = text(found, frames, blends_of(found.promising).first_items(9)) else return
   expect page.lines().all(line => line.char_count() <= 80)
 }
 

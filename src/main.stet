@@ -4,27 +4,29 @@
 // targets.
 import cli
 import io
+import parallel
 import system
 import ./cards
 import ./chart
-import ./grid
-import ./materials
+import ./grid { Divisions }
+import ./materials { Materials }
 import ./picking { Choice, Shortfall }
+import ./ranges
 import ./sheet { Grams, Mistake }
 import ./summary
-import ./survey
+import ./survey { Survey }
 import ./targets
 import ./tray { Order, Tiles }
 import ./weighing { Batch }
 
 // Chooses a varied set of glaze blends to fire as test tiles.
 data Options {
-  materials: cli.File,          // a CSV file of four materials
-  targets: cli.File,            // a CSV file of target ranges
-  tiles: Tiles = 30,            // how many tiles there is room for
-  batch: Grams = 100,           // the weight of each tile's batch
-  step: Grams = 0.1,            // the smallest step that the scale shows
-  grid: grid.Divisions = 1000,  // try blends in steps of 1/N of the batch
+  materials: cli.File,     // a CSV file of four materials
+  targets: cli.File,       // a CSV file of target ranges
+  tiles: Tiles = 30,       // how many tiles there is room for
+  batch: Grams = 100,      // the weight of each tile's batch
+  step: Grams = 0.1,       // the smallest step that the scale shows
+  grid: Divisions = 1000,  // try blends in steps of 1/N of the batch
 }
 
 Options is cli.Cli {
@@ -44,6 +46,22 @@ fn read_sheet<T: Owned>(file: cli.File, read: fn(Str) -> T fails Mistake) -> T {
   }
 }
 
+// All that can be worked out from the promising blends. `weighing` has the report's last sections.
+data Plan { found: Survey, choice: Choice, chart: Text?, weighing: List<Text> }
+
+fn make_plan(order: Order, powders: Materials, divisions: Divisions) -> Plan {
+  found = survey.run(powders, order.targets, divisions)
+  choice = picking.choose(order, found.promising)
+  picture = chart.text(found, found.promising_spans(), choice.tray.cards)
+  weighing: List<Text> = if choice.tray.cards.is_empty() {
+    []
+  } else {
+    [cards.text(choice.tray, powders, found.columns), cards.shelf_text(choice.tray, powders)]
+  }
+
+  Plan { found, choice, chart: picture, weighing }
+}
+
 fn run(options: Options) -> Outcome {
   batch = Batch.of(options.batch, options.step)
     else fail BadInput { message: "--batch has to be a whole number of --step, and both above 0" }
@@ -56,14 +74,22 @@ fn run(options: Options) -> Outcome {
     shelf: materials.by_slot(slot => powders[slot].shelf),
   }
 
-  found = survey.run(powders, order.targets, batch.useful_divisions(options.grid))
-  Choice { tray, shortfall } = picking.choose(order, found.promising)
-  var sections: List<Text> = [summary.text(found, powders)]
-  if chart.text(found, tray.cards) is some(picture) { sections.push(picture) }
-  if not tray.cards.is_empty() {
-    sections.push(cards.text(tray, powders, found.columns))
-    sections.push(cards.shelf_text(tray, powders))
+  // The sweep over every blend takes longest, and fills the cores that the plan leaves idle.
+  divisions = batch.useful_divisions(options.grid)
+  (plan, overall) = parallel.both_complete(
+    () => make_plan(order, powders, divisions),
+    () => ranges.overall(powders, survey.columns_for(powders, order.targets), divisions),
+  )
+
+  Choice { tray, shortfall } = plan.choice
+  var sections: List<Text> = [summary.text(plan.found, overall, powders)]
+
+  // If there's no promising blend to frame, the chart frames them all.
+  if (plan.chart else chart.text(plan.found, overall, tray.cards)) is some(picture) {
+    sections.push(picture)
   }
+
+  sections.extend(plan.weighing)
 
   Outcome {
     report: sections.join("\n"),

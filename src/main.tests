@@ -51,6 +51,7 @@ test "exits with 1 and says why if there are fewer cards than tiles" with scenar
     write_file("cheap.csv", "measure,min,max\ncost,,1\n")
     nothing = run_command("m.csv cheap.csv --grid 10")
     expect nothing.exit_code == 1 and not nothing.stdout.contains("Tile")
+    expect nothing.stdout.contains("· off target")  // All the blends are charted instead.
     expect nothing.stderr
       == "glaze-tiles: found 0 of 30 tiles: no blend of the grid meets every target\n"
   })

@@ -1,19 +1,20 @@
 // Finds how low and how high each measure goes over the whole grid.
 import parallel
-import ./chemistry { Measure }
+import ./chemistry
 import ./gauge { Gauge, Span, noise }
 import ./grid { Divisions }
 import ./materials { Materials }
+import ./survey { Column }
 import ./sweep { Sweep }
 import ./vector { lanes }
 
-// Returns each measure's lowest and highest estimates.
-pub fn overall(powders: Materials, measures: [Measure], divisions: Divisions) -> List<Span> {
+// Returns each column's lowest and highest estimates.
+pub fn overall(powders: Materials, columns: [Column], divisions: Divisions) -> List<Span> {
   converter = Sweep(powders, divisions)
   swept = parallel.filled_by(grid.slab_count(divisions), slab => converter.spans(slab * lanes))
-  parallel.map(measures, measure => {
-    meter = Gauge.of(measure.ratio(powders))
-    rough = if chemistry.standard.find(measure) is some(at) {
+  parallel.map(columns, column => {
+    meter = Gauge.of(column.ratio)
+    rough = if chemistry.standard.find(column.measure) is some(at) {
       swept.map(spans => spans[at])
     } else {
       List.filled_by(swept.size, slab => around_corners(meter, divisions, slab))

@@ -6,7 +6,8 @@ import ./materials { Materials }
 import ./survey { Survey }
 import ./targets { Target }
 
-pub fn text(found: Survey, powders: Materials) -> Text {
+// `overall` has each column's span over all the blends.
+pub fn text(found: Survey, overall: [Span], powders: Materials) -> Text {
   blends = grid.blend_count(found.promising.divisions)
   var rows: List<List<Text>> = [["Measure", "", "Target", "Met by", "All blends", "Promising"]]
   for at, column in found.columns {
@@ -16,7 +17,7 @@ pub fn text(found: Survey, powders: Materials) -> Text {
       column.measure.unit(),
       column.target.map(target => range_text(target)) else "",
       if column.target is none { "" } else { percent(finding.on_target, blends) },
-      span_text(finding.overall, column.places()),
+      span_text(overall[at], column.places()),
       span_text(finding.promising, column.places()),
     ])
   }

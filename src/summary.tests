@@ -1,9 +1,10 @@
 import ./fixtures { powders, targets_of }
+import ./ranges
 
 // On a grid of one division, the blends are the four powders by themselves.
 test "shows each measure's target, and how many blends meet it" {
   found = survey.run(powders(), targets_of("cost,,3.4\nKaolin %,0.125,\nformers,50,70"), 1)
-  expect text(found, powders()) == """
+  expect text(found, ranges.overall(powders(), found.columns, 1), powders()) == """
     Promising: 1 of 4 blends (25.0%)
 
     Measure             Target         Met by        All blends           Promising

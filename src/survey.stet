@@ -1,11 +1,10 @@
-// Measures every blend of the grid, on all cores, and finds the region that meets the targets.
+// Counts the blends that meet each target, on all cores, and finds the region that meets them all.
 import parallel
 import ./bounds { Bound, Cut }
 import ./chemistry { Measure, Ratio }
 import ./gauge { Gauge, Span }
 import ./grid { Bundle, Divisions }
 import ./materials { Materials }
-import ./ranges
 import ./region { Extent, Region }
 import ./targets { Target }
 import ./vector { Lanes, greater, lanes }
@@ -28,12 +27,13 @@ pub fn Column.places(self) -> Int {
 
 // What the survey found out about one column.
 pub data Finding {
-  overall: Span = Span {},
   promising: Span = Span {},  // over the blends that meet every target
   on_target: Int = 0,         // how many blends meet this column's target, if it has one
 }
 
 pub data Survey { columns: List<Column>, findings: List<Finding>, promising: Region }
+
+pub fn Survey.promising_spans(self) -> List<Span> { @findings.map(finding => finding.promising) }
 
 pub fn run(powders: Materials, targets: [Target], divisions: Divisions) -> Survey {
   columns = columns_for(powders, targets)
@@ -44,8 +44,7 @@ pub fn run(powders: Materials, targets: [Target], divisions: Divisions) -> Surve
     slab => survey_slab(columns, limits, divisions, slab),
   )
 
-  overall = ranges.overall(powders, columns.map(column => column.measure), divisions)
-  var findings = overall.map(span => Finding { overall: span })
+  var findings = List.filled(columns.size, Finding {})
   var promising = Region { divisions, size: 0, bounds: limits.flatten(), extents: [] }
   for slab in slabs {
     promising.size += slab.size
@@ -60,7 +59,7 @@ pub fn run(powders: Materials, targets: [Target], divisions: Divisions) -> Surve
 }
 
 // The standard measures, and then any others that have a target.
-fn columns_for(powders: Materials, targets: [Target]) -> List<Column> {
+pub fn columns_for(powders: Materials, targets: [Target]) -> List<Column> {
   var measures = copy chemistry.standard
   for target in targets { measures.push_unique(target.measure) }
   measures.map(measure => Column {

@@ -1,5 +1,6 @@
 import ./chemistry { Blend, dot }
 import ./fixtures { all_blends, any_powders, any_targets, blends_of, example_targets, powders }
+import ./ranges
 
 fn expect_span(span: Span, ratio: Ratio, blends: [Blend]) {
   var low = F64.infinity(), high = -F64.infinity()
@@ -21,6 +22,7 @@ fn expect_span(span: Span, ratio: Ratio, blends: [Blend]) {
 // The plain version takes one blend at a time, and tests each in exact arithmetic.
 fn expect_plain_survey(mixed: Materials, wanted: [Target], divisions: Divisions) {
   found = run(mixed, wanted, divisions)
+  overall = ranges.overall(mixed, found.columns, divisions)
   blends = all_blends(divisions)
   promising = blends.filter(blend => targets.are_met(wanted, blend))
   expect grid.blend_count(divisions) == blends.size
@@ -28,7 +30,7 @@ fn expect_plain_survey(mixed: Materials, wanted: [Target], divisions: Divisions)
   expect found.promising.size == promising.size
 
   for at, column in found.columns {
-    expect_span(found.findings[at].overall, column.ratio, blends)
+    expect_span(overall[at], column.ratio, blends)
     expect_span(found.findings[at].promising, column.ratio, promising)
     if column.target is some(target) {
       expect found.findings[at].on_target == blends.count(blend => target.is_met_by(blend))
