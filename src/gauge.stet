@@ -119,16 +119,26 @@ pub simd fn Gauge.span_of_ends(self, divisions: Divisions, bundles: [Bundle]) ->
 }
 
 // Widens the span to take in the estimate of every blend of these runs.
-pub simd fn Gauge.widen(self, edit span: Span, divisions: Divisions, bundles: [Bundle]) {
-  span.include(@span_of_ends(divisions, bundles))
+pub fn Gauge.widen(self, edit span: Span, divisions: Divisions, bundles: [Bundle]) {
+  batches = bundles.chunks(16).list()
+  end_spans = batches.map(batch => @span_of_ends(divisions, batch))
+  for ends in end_spans { span.include(ends) }
 
   // If a run ends within noise of the span's end, a blend inside the run may go past it.
-  (near_low, near_high) = (span.low * (1.0 + noise), span.high * (1.0 - noise))
+  clear = Span { low: span.low * (1.0 + noise), high: span.high * (1.0 - noise) }
+  for at, batch in batches {
+    if not clear.covers(end_spans[at]) { span.include(@span_beyond(clear, divisions, batch)) }
+  }
+}
+
+// The span of all the blends of those runs that end outside `clear`.
+simd fn Gauge.span_beyond(self, clear: Span, divisions: Divisions, bundles: [Bundle]) -> Span {
   var spans = Spans {}
   for bundle in bundles {
     Ends { from, to } = @ends(divisions, bundle)
-    var near =
-      lanes_where(k => (lesser(from[k], to[k]) < near_low) | (greater(from[k], to[k]) > near_high))
+    var near = lanes_where(
+      k => (lesser(from[k], to[k]) < clear.low) | (greater(from[k], to[k]) > clear.high)
+    )
 
     while near != 0 {
       run = bundle.run(near.trailing_zeros())
@@ -137,5 +147,5 @@ pub simd fn Gauge.widen(self, edit span: Span, divisions: Divisions, bundles: [B
     }
   }
 
-  span.include(spans.joined())
+  spans.joined()
 }

@@ -143,14 +143,19 @@ fn Search.caps(self, allowance: Int, count: Size) -> [Int; 4] {
   })
 }
 
-fn Search.set_from(self, portion: Portion, offered: Pool, count: Size) -> List<Blend>? {
+// Returns none if no set of the portion's cards could do. The sample is freed before the search.
+fn Search.pool_from(self, portion: Portion, count: Size) -> Pool? {
   sample = @cards_in(portion, count)
   if sample.size < count { return none }
   for slot in 0..4 {
     if sample.all(card => card[slot] * count > @stock[slot]) { return none }
   }
 
-  thrifty = Pool.of(sample)
+  Pool.of(sample)
+}
+
+fn Search.set_from(self, portion: Portion, offered: Pool, count: Size) -> List<Blend>? {
+  thrifty = try @pool_from(portion, count)
   var cards = spread.scatter(thrifty, count)
   thrift.settle(thrifty, edit cards, @stock)
   if not @can_afford(cards) { return none }
