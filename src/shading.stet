@@ -3,6 +3,7 @@
 // On the chart, a run's blends lie on the straight line between its ends. Most such lines only
 // cross cells that are already marked, so only the few that may not are followed blend by blend.
 import hint
+import parallel
 import ./axis { Axis }
 import ./gauge { Ends, noise }
 import ./grid { Bundle, Divisions, Run }
@@ -20,19 +21,23 @@ pub type Marks = [Bool; off_chart + 1]
 // Layers this far apart are taken first, which soon marks most cells.
 const stride = 32
 
-pub simd fn marked(blends: Region, across: Axis, up: Axis) -> Marks {
-  var shading = Shading { across, up, divisions: blends.divisions }
-  shading.marks[off_chart] = true
-  for offset in 0..stride {
-    for first in offset..=blends.divisions by stride {
-      if shading.unmarked == 0 { return shading.marks }
-      blends.with_layer(first, bundles => {
-        for bundle in bundles { shading.add(bundle) }
-      })
-    }
-  }
+pub fn marked(blends: Region, across: Axis, up: Axis) -> Marks {
+  var start = Shading { across, up, divisions: blends.divisions }
+  start.marks[off_chart] = true
+  start.add_layers(blends, 0)
+  finished = parallel.fold(
+    stride - 1,
+    8,
+    start,
+    (edit shading, at) => shading.add_layers(blends, at + 1),
+    (edit shading, take other) => {
+      for cell, is_marked in other.marks {
+        if is_marked and not shading.marks[cell] { shading.mark(cell) }
+      }
+    },
+  )
 
-  shading.marks
+  finished.marks
 }
 
 // Neighboring marked cells in one of the chart's rows, from `start` up to `end`.
@@ -45,6 +50,15 @@ type Shading {
   marks: Marks = [false; off_chart + 1],
   unmarked: Int = off_chart,
   longest: [Stretch; height] = [Stretch {}; height],
+}
+
+simd fn Shading.add_layers(edit self, blends: Region, offset: Int) {
+  for first in offset..=@divisions by stride {
+    if @unmarked == 0 { return }
+    blends.with_layer(first, bundles => {
+      for bundle in bundles { @add(bundle) }
+    })
+  }
 }
 
 inline fn Shading.add(edit self, bundle: Bundle) {
