@@ -1,5 +1,4 @@
 // A target cuts the grid with flat planes. This finds exactly where they cross each row.
-import hint
 import ./chemistry { one }
 import ./grid { Bundle, Divisions }
 import ./materials { by_slot }
@@ -105,14 +104,11 @@ inline fn Bound.edges(self, first: Int, second: Int, sizes: Lanes) -> Lanes {
   }
 
   if lanes_where(k => least[k] < most[k]) == 0 { return least }
-
-  hint.cold_path()
   @exact_edges(first, second, least, most)
 }
 
 // Decides the edges that the floats left between `least` and `most`.
 fn Bound.exact_edges(self, first: Int, second: Int, least: Lanes, most: Lanes) -> Lanes {
-  hint.no_inline()
   var edges = least
   for k in 0..lanes {
     if least[k] == most[k] { continue }

@@ -1,17 +1,17 @@
 import sim
 import ./chemistry { Blend }
-import ./fixtures { any_powders, any_targets }
+import ./fixtures { any_powders, any_targets, blend_in }
 
 // Checks each run of a bundle at its ends and just past them, which is where floats could slip.
 fn expect_exact(found: [Bound], divisions: Divisions, near: Blend, is_inside: fn(Blend) -> Bool) {
   (first, second) = (near[0], max(near[1] - Sim.below(lanes), 0))
   bundle = cut(found, first, second, grid.row_sizes(divisions, first, second)).bundle(first, second)
   for lane in 0..min(lanes, divisions - first - second + 1) {
-    row = grid.row(divisions, first, second + lane)
-    run = bundle.map(runs => runs.run(lane)) else row.overlap(0, 0)
+    row = grid.rows(divisions, first, second).run(lane)
+    run = bundle.map(runs => runs.run(lane)) else grid.Run { ..row, end: 0 }
     for edge in [0, near[2], Int(run.start), Int(run.end), Int(row.end)] {
       for third in max(edge - 1, 0)..min(edge + 2, Int(row.end)) {
-        expect (run.start <= third < run.end) == is_inside(row.blend(divisions, third))
+        expect (run.start <= third < run.end) == is_inside(blend_in(row, divisions, third))
       }
     }
   }

@@ -2,6 +2,7 @@
 import random
 import sim
 import ./chemistry { Blend, Measure }
+import ./grid { Divisions, Run }
 import ./materials { Material, Materials }
 import ./oxides { Oxide }
 import ./region { Region }
@@ -20,6 +21,10 @@ pub fn targets_of(rows: Str) -> List<Target> { targets.read("measure,min,max\n{r
 
 pub fn example_targets() -> List<Target> { targets.read(targets_csv.utf8_lossy(), powders()) }
 
+pub fn blend_in(run: Run, divisions: Divisions, third: Int) -> Blend {
+  [Int(run.first), Int(run.second), third, run.rest(divisions) - third]
+}
+
 pub fn blends_of(region: Region) -> List<Blend> {
   var blends = List<Blend>()
   for first in 0..=region.divisions {
@@ -27,7 +32,7 @@ pub fn blends_of(region: Region) -> List<Blend> {
       for bundle in bundles {
         for lane in 0..vector.lanes {
           run = bundle.run(lane)
-          for third in run.start..run.end { blends.push(run.blend(region.divisions, third)) }
+          for third in run.start..run.end { blends.push(blend_in(run, region.divisions, third)) }
         }
       }
     })

@@ -1,42 +1,19 @@
 // The grid of blends: every way to share out a number of equal divisions among four materials.
-import ./chemistry { Blend }
 import ./vector { Lanes, greater, lane_numbers, lanes }
 
-// The finest grid has 167 billion blends, and takes about a minute to survey.
+// The finest grid has 167 billion blends, and takes several seconds to sweep.
 pub type Divisions = Int where 1 <= it <= 10_000
 
 // Neighboring blends that have the same amounts of the first two materials. They have from `start`
 // up to but not including `end` divisions of the third, and the fourth makes up the rest.
 pub data Run { first: u16, second: u16, start: u16, end: u16 } where start <= end
 
-// The whole row of the grid that has these amounts of the first two materials.
-pub fn row(divisions: Divisions, first: Int, second: Int) -> Run {
-  Run { first: u16(first), second: u16(second), start: 0, end: u16(divisions - first - second + 1) }
-}
-
 pub fn blend_count(divisions: Divisions) -> Int {
   (divisions + 1) * (divisions + 2) * (divisions + 3) / 6
 }
 
-pub fn Run.size(self) -> Int { Int(@end) - Int(@start) }
-
 // The divisions that are left for the last two materials.
 pub fn Run.rest(self, divisions: Divisions) -> Int { divisions - Int(@first) - Int(@second) }
-
-pub fn Run.blend(self, divisions: Divisions, third: Int) -> Blend {
-  [Int(@first), Int(@second), third, @rest(divisions) - third]
-}
-
-// The part of the run that is also in start..end, which may be empty.
-pub fn Run.overlap(self, start: Int, end: Int) -> Run {
-  from = max(Int(@start), start)
-  to = min(Int(@end), end)
-  if from < to {
-    Run { ..self, start: u16(from), end: u16(to) }
-  } else {
-    Run { ..self, end: @start }
-  }
-}
 
 // The runs of neighboring rows, one in each lane. The first lane's row has `second` divisions of
 // the second material, and each lane has one more than the last. A run may be empty.

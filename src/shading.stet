@@ -2,7 +2,6 @@
 //
 // On the chart, a run's blends lie on the straight line between its ends. Most such lines only
 // cross cells that are already marked, so only the few that may not are followed blend by blend.
-import hint
 import parallel
 import ./axis { Axis }
 import ./gauge { Ends, noise }
@@ -154,7 +153,6 @@ simd fn Shading.follow(edit self, run: Run) {
 }
 
 fn Shading.mark(edit self, cell: Int) {
-  hint.no_inline()
   @marks[cell] = true
   @unmarked -= 1
 

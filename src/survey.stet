@@ -9,7 +9,7 @@ import ./region { Extent, Region }
 import ./targets { Target }
 import ./vector { Lanes, greater, lanes }
 
-// A measure that is worked out for every blend, and its target if it has one.
+// A measure that the report shows, and its target if it has one.
 pub data Column { measure: Measure, ratio: Ratio, target: Target? }
 
 // How many decimal places to show. With fewer than the target has, a value that meets it could be
