@@ -195,13 +195,13 @@ simd fn Scout.note_move(edit self, from: Weights?, to: Weights) {
   }
 }
 
-// Until a card is found, `gap` is the one to beat, and `rank` is too low to lose a tie.
-data Best { gap: F32, rank: i32 = -1, card: Weights? = none }
+// Until a card is found, `gap` is the least that would do.
+data Best { gap: F32, rank: i32 = i32.max_value(), card: Weights? = none }
 
 // Of the cards within the caps, finds the one with the widest gap to the chosen cards other than
 // `moved`, if that's over `to_beat`.
 simd fn Scout.widest(edit self, chosen: Chosen, moved: Int?, caps: Weights, to_beat: F32) -> Best {
-  var best = Best { gap: to_beat }
+  var best = Best { gap: to_beat.nextafter(F32.infinity()) }
   for row, boxes in @pool.boxes {
     var limits = copy @by_cell[row]
     if moved is some(at) { limits.remove(nearest_gaps(boxes, chosen.cards[at])) }
