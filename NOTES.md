@@ -10,6 +10,9 @@
 - "Well-spread" is taken to mean far apart as recipes, and not far apart in chemistry.
 - SPEC.md doesn't say what to do when there can't be as many tiles as were asked for. The command
   prints the cards that it found, says why they are fewer, and exits with 1.
+- SPEC.md calls for SIMD loops that convert every blend, so src/sweep.stet does, and that is about
+  three quarters of the running time. The report only needs it to locate each measure's extremes,
+  which the grid's corners would also do. If that method isn't required, the sweep could go.
 
 ## Rules that must always hold
 1. Each card's weights are whole steps of my scale, and total exactly the batch size.

@@ -32,8 +32,10 @@ numbered on it, the cards, and what is left on the shelf. The first example's ca
     └─────────────────────────────┘ └─────────────────────────────┘
 
 It exits with 0 if every tile has a card, 1 if it found fewer (it prints those, and says why), 2 for
-a mistake in a file or an option, and 3 if the output couldn't be written. On four cores the default
-grid's 168 million blends take about 0.1 s, and the finest grid's 167 billion about 70 s.
+a mistake in a file or an option, and 3 if the output couldn't be written. On four cores with
+AVX-512, the default grid's 168 million blends take about 10 ms, or 20 ms on a short shelf, and the
+finest grid's 167 billion about 6 s. With only AVX2 it takes about three times as long.
+slow/afternoon.py times forty typical runs.
 
 ## The two files
 Both are CSV, and may have a `notes` column. Start from the ones in examples/.
@@ -61,7 +63,8 @@ Meeting the targets doesn't make a glaze safe for food.
 ## What's proved, and what isn't
 **Proved.** Rounding a blend gives whole scale steps that total exactly the batch, each less than a
 step from the blend's exact share, and never gives a card that misses a target. The test of a target
-is exact, given each material's contribution to the measure.
+is exact, given each material's contribution to the measure. If a division of the grid is a whole
+number of steps, as by default, nothing is rounded, and the cards rely on the check below.
 
 **Checked on every run, by proved code** (src/tray.stet). Cards are printed from a tray, which takes
 a card exactly when it totals the batch, meets every target, differs from the others, has a tile,
@@ -71,7 +74,9 @@ proposed a bad one, the program would stop before printing anything.
 **Only tested.**
 - Reading the files, turning an analysis into its contributions, and all that's printed.
   test/audit.py checks the printed cards of 40 made-up classrooms in exact fractions.
-- That the vector loops find just the blends that meet the targets, and that rounding finds the
-  closest card if there is one. Both are compared with plain versions.
+- The vector loops: that they convert every blend, count and chart just the blends that meet the
+  targets, and find each measure's range. They're compared with plain versions, a blend at a time.
+- That rounding finds the closest card if there is one, and that the search chooses the same cards
+  as the plain one in src/plain.tests.
 - That the tiles are well spread, and that a tight shelf gives as many as it can. The search
   usually comes close, but may not find the best set.

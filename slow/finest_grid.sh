@@ -1,5 +1,6 @@
 #!/bin/sh
-# Runs the built program, $PROGRAM, on the finest grid. It takes about a minute on four cores.
+# Runs the built program, $PROGRAM, on the finest grid. It takes about 6 s on four cores, but many
+# minutes in the development build that a plain `stet test --scripts` uses, so it isn't in test/.
 set -e
 examples=$(dirname "$0")/../examples
 
