@@ -9,13 +9,22 @@ import re
 import subprocess
 from fractions import Fraction as F
 
-# Molar mass, group and expansion factor.
+# Molar mass, group and expansion factor. The groups are README.md's.
 OXIDES = {
     "SiO2": ("60.084", "formers", "3.5"), "B2O3": ("69.620", "formers", "3.1"),
-    "Al2O3": ("101.961", "stiffeners", "6.3"), "Na2O": ("61.979", "melters", "38.7"),
-    "K2O": ("94.196", "melters", "33.1"), "CaO": ("56.077", "melters", "14.8"),
-    "MgO": ("40.304", "melters", "2.6"), "Fe2O3": ("159.688", None, "12.5"),
+    "P2O5": ("141.945", "formers", "6.7"), "Al2O3": ("101.961", "stiffeners", "6.3"),
+    "Li2O": ("29.881", "melters", "6.8"), "Na2O": ("61.979", "melters", "38.7"),
+    "K2O": ("94.196", "melters", "33.1"), "MgO": ("40.304", "melters", "2.6"),
+    "CaO": ("56.077", "melters", "14.8"), "SrO": ("103.619", "melters", "13.0"),
+    "BaO": ("153.326", "melters", "12.9"), "ZnO": ("81.379", "melters", "9.4"),
+    "PbO": ("223.199", "melters", "8.3"), "TiO2": ("79.866", None, "14.4"),
+    "ZrO2": ("123.223", None, "2.0"), "SnO2": ("150.709", None, "2.0"),
+    "Fe2O3": ("159.688", None, "12.5"), "MnO": ("70.937", None, "5.0"),
+    "Cr2O3": ("151.990", None, "17.0"), "CoO": ("74.933", None, "14.7"),
+    "NiO": ("74.693", None, "13.3"), "CuO": ("79.545", None, "7.3"),
 }
+GROUPS = ["formers", "stiffeners", "melters"]
+STANDARD = GROUPS + ["expansion", "cost"]
 POWDERS = {
     "Feldspar": {"SiO2": "68.5", "Al2O3": "17", "Na2O": "3", "K2O": "10", "price": "4.2"},
     "Frit": {"SiO2": "46.5", "B2O3": "23.1", "Na2O": "10.3", "CaO": "20.1", "price": "11.75"},
@@ -27,49 +36,81 @@ POWDERS = {
 }
 
 
-def measures(names, weights):
+def measure(label, powders, weights):
+    """Returns the measure's value for these weights, or None if it would divide by zero."""
     def total(column):
-        return sum(F(POWDERS[name].get(column, 0)) * w for name, w in zip(names, weights))
+        return sum(F(powder.get(column, 0)) * w for powder, w in zip(powders.values(), weights))
 
-    moles = {oxide: total(oxide) / F(mass) for oxide, (mass, _, _) in OXIDES.items()}
-    groups = {
-        group: sum(moles[oxide] for oxide in OXIDES if OXIDES[oxide][1] == group)
-        for group in ["formers", "stiffeners", "melters"]
-    }
-    found = {group: 100 * n / sum(groups.values()) for group, n in groups.items()}
-    found["expansion"] = sum(total(o) * F(OXIDES[o][2]) for o in OXIDES) / sum(map(total, OXIDES))
-    found["cost"] = total("price") / sum(weights)
-    found[names[3] + " %"] = 100 * F(weights[3]) / sum(weights)
-    if groups["melters"]:
-        found["SiO2"] = moles["SiO2"] / groups["melters"]
-    return found
+    def moles(oxide):
+        return total(oxide) / F(OXIDES[oxide][0])
+
+    def moles_in(*groups):
+        return sum(moles(oxide) for oxide in OXIDES if OXIDES[oxide][1] in groups)
+
+    if label in GROUPS:
+        above, below = 100 * moles_in(label), moles_in(*GROUPS)
+    elif label == "expansion":
+        above, below = sum(total(o) * F(OXIDES[o][2]) for o in OXIDES), sum(map(total, OXIDES))
+    elif label == "cost":
+        above, below = total("price"), sum(weights)
+    elif label.endswith(" %"):
+        above, below = 100 * F(dict(zip(powders, weights))[label[:-2]]), sum(weights)
+    elif ":" in label:
+        above, below = map(moles, label.split(":"))
+    else:
+        above, below = moles(label), moles_in("melters")
+    return above / below if below else None
 
 
-def printed_cards(report, batch):
-    rows = [re.findall(r"☐ .+? ([\d.]+) g +([\d.]+) g", line) for line in report.splitlines()]
-    rows = [row for row in rows if row]
-    cards = []
-    for at in range(0, len(rows), 4):
-        for lines in zip(*rows[at:at + 4]):
-            card = tuple(F(weight) for weight, _ in lines)
-            assert [F(total) for _, total in lines] == [sum(card[:n + 1]) for n in range(4)]
-            assert sum(card) == F(batch), card
-            cards.append(card)
+def printed_cards(report):
+    """Returns the lines of each card, in the order of their numbers."""
+    cards, abreast = [], []
+    for line in report.splitlines():
+        if line.startswith("┌"):
+            numbers = [int(number) for number in re.findall(r"Tile (\d+)", line)]
+            abreast = [[] for _ in numbers]
+            cards += abreast
+            assert numbers == list(range(len(cards) - len(abreast) + 1, len(cards) + 1)), line
+        elif line.startswith("│"):
+            for card, text in zip(abreast, re.findall("│(.*?)│", line), strict=True):
+                card.append(text.strip())
     return cards
 
 
-def audit(seed):
-    rng = random.Random(seed)
-    names = rng.sample(sorted(POWDERS), 4)
+def checked_weights(lines, powders, targets):
+    """Returns a card's weights, once the rest of the card is seen to agree with them."""
+    rows = [re.fullmatch(r"☐ (.+?) +([\d.]+) g +([\d.]+) g", line).groups() for line in lines[1:5]]
+    card = tuple(F(weight) for _, weight, _ in rows)
+    assert [name for name, _, _ in rows] == list(powders), lines
+    assert [F(total) for _, _, total in rows] == [sum(card[:n + 1]) for n in range(4)], lines
+
+    shown = dict(line.split()[:2] for line in lines[6:])
+    assert set(shown) == set(STANDARD) | {label for label in targets if "%" not in label}, lines
+    for label, digits in shown.items():
+        # It's out by half of its last place at most, and a trace for the rounding of picomoles.
+        value, last_place = measure(label, powders, card), F(1, 10 ** len(digits.split(".")[1]))
+        assert abs(F(digits) - value) <= last_place / 2 + value / 10 ** 6, (label, lines)
+    return card
+
+
+def check_account(report, powders, shelf, cards):
+    rows = re.findall(r"^(\w.*?) +([\d.]+) g +([\d.]+) g +([\d.]+) g +([\d.]+)$", report, re.M)
+    assert [row[0] for row in rows] == list(powders), rows
+    for slot, (name, there, used, left, cost) in enumerate(rows):
+        assert F(there) == F(shelf[slot]) == F(used) + F(left), name
+        assert F(used) == sum(card[slot] for card in cards), name
+        assert abs(F(cost) - F(used) * F(powders[name]["price"]) / 1000) <= F("0.005"), name
+
+
+def audit(rng, powders, labels):
     batch, step = rng.choice([("100", "0.1"), ("250", "0.1"), ("75", "0.5"), ("33.3", "0.02")])
 
     # The targets surround one blend, and the shelf has enough for `affordable` tiles of it.
-    center = [rng.randint(10, 40) for _ in names]
-    values = measures(names, center)
-    targets = {
-        name: (f"{float(values[name]) * 0.88:.3f}", f"{float(values[name]) * 1.12:.3f}")
-        for name in rng.sample(sorted(values), 3)
-    }
+    center = [rng.randint(10, 40) for _ in powders]
+    targets = {}
+    for label in rng.sample(labels, 3):
+        value = float(measure(label, powders, center))
+        targets[label] = (f"{value * 0.88:.3f}", f"{value * 1.12:.3f}")
     affordable = rng.choice([12, 30, 100])
     shelf = [
         f"{affordable * float(batch) * part / sum(center) * rng.choice([1.02, 1.02, 5]):.2f}"
@@ -78,26 +119,46 @@ def audit(seed):
 
     with open("m.csv", "w") as file:
         print("name,shelf_g,price_per_kg", *OXIDES, sep=",", file=file)
-        for name, grams in zip(names, shelf):
-            analysis = [POWDERS[name].get(oxide, "") for oxide in OXIDES]
-            print(name, grams, POWDERS[name]["price"], *analysis, sep=",", file=file)
+        for (name, powder), grams in zip(powders.items(), shelf):
+            analysis = [powder.get(oxide, "") for oxide in OXIDES]
+            print(name, grams, powder["price"], *analysis, sep=",", file=file)
     with open("t.csv", "w") as file:
         print("measure,min,max", *(f"{k},{a},{b}" for k, (a, b) in targets.items()), sep="\n", file=file)
 
     command = [os.environ["PROGRAM"], "m.csv", "t.csv", "--batch", batch, "--step", step]
     result = subprocess.run(command, capture_output=True, encoding="utf-8")
-    cards = printed_cards(result.stdout, batch)
+    cards = [checked_weights(lines, powders, targets) for lines in printed_cards(result.stdout)]
     assert result.returncode == (0 if len(cards) == 30 else 1), result.stderr
     assert min(affordable, 30) <= len(set(cards)) == len(cards) <= 30, len(cards)
-    for slot in range(4):
-        assert sum(card[slot] for card in cards) <= F(shelf[slot]), names[slot]
+    for slot, name in enumerate(powders):
+        assert sum(card[slot] for card in cards) <= F(shelf[slot]), name
     for card in cards:
-        assert all(weight % F(step) == 0 for weight in card), card
-        values = measures(names, card)
-        for name, (low, high) in targets.items():
-            assert F(low) <= values[name] <= F(high), (card, name)
+        assert sum(card) == F(batch) and all(weight % F(step) == 0 for weight in card), card
+        for label, (low, high) in targets.items():
+            assert F(low) <= measure(label, powders, card) <= F(high), (card, label)
+    check_account(result.stdout, powders, shelf, cards)
+
+
+def audit_usual_powders(rng):
+    powders = {name: POWDERS[name] for name in rng.sample(sorted(POWDERS), 4)}
+    labels = sorted(STANDARD + ["SiO2", list(powders)[3] + " %"])
+    audit(rng, powders, labels)
+
+
+def audit_oxide(rng, oxide):
+    """One powder is rich in the oxide, so that a slip in its row of the table shows on the cards."""
+    rich = {other: "0.5" for other in OXIDES} | {oxide: "85.4321", "price": "19.99"}
+    others = [(name, POWDERS[name]) for name in ["Feldspar", "Whiting", "Kaolin"]]
+    powders = dict(rng.sample(others + [("Rich", rich)], 4))
+    other = rng.choice([other for other in ["SiO2", "Al2O3", "CaO"] if other != oxide])
+    ratio = ":".join(rng.sample([oxide, other], 2))
+    audit(rng, powders, [oxide, ratio, rng.choice(STANDARD)])
 
 
 for seed in range(40):
     print("classroom", seed, flush=True)
-    audit(seed)
+    audit_usual_powders(random.Random(seed))
+
+for seed, oxide in enumerate(OXIDES):
+    print("classroom with", oxide, flush=True)
+    audit_oxide(random.Random(seed), oxide)
