@@ -3,7 +3,7 @@
 // Every measure is one weighted sum of the blend's four parts divided by another. That one form
 // serves both the vector loops, which estimate it, and the exact check of a card.
 import unicode
-import ./materials { Material, Materials, Slot }
+import ./materials { Material, Materials, Slot, by_slot }
 import ./oxides { Oxide, Role }
 
 // How much of each material a blend has, in any unit: divisions of the grid, or steps of the scale.
@@ -63,28 +63,92 @@ pub fn by_label(label: Str, powders: Materials) -> Measure? {
   standard.first_where(measure => measure.label(powders).equals_no_case_ascii(label))
 }
 
-pub fn Measure.ratio(self, powders: Materials) -> Ratio {
-  var ratio = Ratio { above: [0; 4], below: [0; 4] }
-  for slot, powder in powders {
-    (above, below) = @terms(slot, powder)
-    ratio.above[slot] = above
-    ratio.below[slot] = below
+// What README.md says that a measure is for a blend, as a numerator and a denominator. The groups
+// are listed again here, so that a slip in the table of oxides breaks a proof.
+pub spec fn definition(measure: Measure, powders: Materials, blend: Blend) -> (Int, Int) {
+  formers = mixed(blend, slot => formers_in(powders[slot]))
+  stiffeners = mixed(blend, slot => moles(powders[slot], :alumina))
+  melters = mixed(blend, slot => melters_in(powders[slot]))
+  match measure {
+    :formers => (100 * formers, formers + stiffeners + melters)
+    :stiffeners => (100 * stiffeners, formers + stiffeners + melters)
+    :melters => (100 * melters, formers + stiffeners + melters)
+    :expansion => (
+      mixed(blend, slot => expansion_of(powders[slot])),
+      10 * mixed(blend, slot => fired_weight(powders[slot])),
+    )
+    :cost => (mixed(blend, slot => powders[slot].price_per_kg.units), 10_000 * mixed(blend, _ => 1))
+    :unity(oxide) => (mixed(blend, slot => moles(powders[slot], oxide)), melters)
+    :oxide_ratio(first, second) => (
+      mixed(blend, slot => moles(powders[slot], first)),
+      mixed(blend, slot => moles(powders[slot], second)),
+    )
+    :share(slot) => (100 * blend[slot], mixed(blend, _ => 1))
   }
+}
 
-  ratio
+spec fn mixed(blend: Blend, per_part: fn(Slot) -> Int) -> Int {
+  per_part(0) * blend[0] + per_part(1) * blend[1] + per_part(2) * blend[2] + per_part(3) * blend[3]
+}
+
+// The picomoles in a gram, rounded down. A unit of the analysis is a microgram in each gram.
+spec fn moles(powder: Material, oxide: Oxide) -> Int {
+  (powder.analysis.get(oxide) else 0).units * 1_000_000_000 / oxide.molar_mass
+}
+
+spec fn formers_in(powder: Material) -> Int {
+  moles(powder, :silica) + moles(powder, :boron) + moles(powder, :phosphorus)
+}
+
+spec fn melters_in(powder: Material) -> Int {
+  alkalis = moles(powder, :lithium) + moles(powder, :sodium) + moles(powder, :potassium)
+  earths = moles(powder, :magnesium)
+    + moles(powder, :calcium)
+    + moles(powder, :strontium)
+    + moles(powder, :barium)
+  alkalis + earths + moles(powder, :zinc) + moles(powder, :lead)
+}
+
+spec fn fired_weight(powder: Material) -> Int {
+  powder.analysis.entry_list().sum(entry => entry.value.units)
+}
+
+spec fn expansion_of(powder: Material) -> Int {
+  powder.analysis.entry_list().sum(entry => entry.value.units * entry.key.expansion)
+}
+
+pub spec fn weighted_sum(terms: [Term; 4], blend: Blend) -> Int {
+  terms[0] * blend[0] + terms[1] * blend[1] + terms[2] * blend[2] + terms[3] * blend[3]
+}
+
+pub spec fn Ratio.computes(self, measure: Measure, powders: Materials) -> Bool {
+  every blend: Blend {
+    (weighted_sum(@above, blend), weighted_sum(@below, blend))
+      == definition(measure, powders, blend)
+  }
+}
+
+pub fn Measure.ratio(self, powders: Materials) -> Ratio {
+  claim result.computes(self, powders)
+
+  terms = by_slot(slot => @terms(slot, powders[slot]))
+  Ratio { above: by_slot(slot => terms[slot].0), below: by_slot(slot => terms[slot].1) }
 }
 
 // What a gram of one material adds to the top and to the bottom of the measure's ratio.
-fn Measure.terms(self, slot: Slot, powder: Material) -> (Int, Int) {
-  glass = picomoles(powder, oxide => oxide.role != :other)
+fn Measure.terms(self, slot: Slot, powder: Material) -> (Term, Term) {
+  formers = picomoles_in_role(powder, :former)
+  stiffeners = picomoles_in_role(powder, :stiffener)
+  melters = picomoles_in_role(powder, :melter)
+  glass = formers + stiffeners + melters
   match self {
-    :formers => (100 * picomoles_in_role(powder, :former), glass)
-    :stiffeners => (100 * picomoles_in_role(powder, :stiffener), glass)
-    :melters => (100 * picomoles_in_role(powder, :melter), glass)
-    :expansion => (weighted(powder, oxide => oxide.expansion), weighted(powder, _ => 10))
+    :formers => (100 * formers, glass)
+    :stiffeners => (100 * stiffeners, glass)
+    :melters => (100 * melters, glass)
+    :expansion => expansion_terms(powder)
     :cost => (powder.price_per_kg.units, one)
-    :unity(oxide) => (picomoles_of(powder, oxide), picomoles_in_role(powder, :melter))
-    :oxide_ratio(first, second) => (picomoles_of(powder, first), picomoles_of(powder, second))
+    :unity(oxide) => (picomoles(powder, oxide), melters)
+    :oxide_ratio(first, second) => (picomoles(powder, first), picomoles(powder, second))
     :share(chosen) => (if chosen == slot { 100 } else { 0 }, 1)
   }
 }
@@ -92,24 +156,33 @@ fn Measure.terms(self, slot: Slot, powder: Material) -> (Int, Int) {
 // The number 1, in the units of a number with four decimal places.
 pub const one = 10_000
 
-// The picomoles of these oxides in a gram of the powder. This is the only inexact step: each
-// oxide's count is rounded down to a whole picomole.
-fn picomoles(powder: Material, is_counted: fn(Oxide) -> Bool) -> Int {
-  var total = 0
-  for oxide, percent in powder.analysis {
-    if is_counted(oxide) { total += percent.units * 1_000_000_000 / oxide.molar_mass }
-  }
+// The picomoles of the oxide in a gram of the powder. This is the only inexact step: the count is
+// rounded down to a whole picomole.
+fn picomoles(powder: Material, oxide: Oxide) -> Int {
+  claim result == moles(powder, oxide)
 
-  total
+  percent = powder.analysis.get(oxide) else return 0
+  percent.units * 1_000_000_000 / oxide.molar_mass
 }
 
-fn picomoles_of(powder: Material, oxide: Oxide) -> Int { picomoles(powder, o => o == oxide) }
-fn picomoles_in_role(powder: Material, role: Role) -> Int { picomoles(powder, o => o.role == role) }
+fn picomoles_in_role(powder: Material, role: Role) -> Int {
+  claim if role == :former { result == formers_in(powder) }
+  claim if role == :stiffener { result == moles(powder, :alumina) }
+  claim if role == :melter { result == melters_in(powder) }
 
-fn weighted(powder: Material, factor: fn(Oxide) -> Int) -> Int {
-  var total = 0
-  for oxide, percent in powder.analysis { total += percent.units * factor(oxide) }
-  total
+  Oxide.all.sum(oxide => if oxide.role == role { picomoles(powder, oxide) } else { 0 })
+}
+
+fn expansion_terms(powder: Material) -> (Term, Term) {
+  claim result.0 == expansion_of(powder) and result.1 == 10 * fired_weight(powder)
+
+  var expansion = 0, weight = 0
+  for oxide, percent in powder.analysis {
+    expansion += percent.units * oxide.expansion
+    weight += percent.units
+  }
+
+  (expansion, 10 * weight)
 }
 
 pub fn dot(terms: [Term; 4], blend: Blend) -> i128 {

@@ -1,12 +1,19 @@
 // The teacher's target ranges, and the exact test of whether a blend meets them.
-import ./chemistry { Blend, Measure, Ratio, dot, one }
+import ./chemistry { Blend, Measure, Ratio, dot, one, weighted_sum }
 import ./materials { Materials }
 import ./sheet { Number, Row }
 
 // Both ends of the range are inside it.
 pub data Target { measure: Measure, ratio: Ratio, low: Number?, high: Number? }
 
+// Each target's terms are the right ones for its measure and for these powders.
+pub spec fn are_about(targets: [Target], powders: Materials) -> Bool {
+  every target in targets { target.ratio.computes(target.measure, powders) }
+}
+
 pub fn read(text: Str, powders: Materials) -> List<Target> {
+  claim if succeeds { are_about(result, powders) }
+
   var found = List<Target>()
   for row in sheet.read(text, ["measure", "min", "max"], _ => false) {
     target = read_target(row, powders)
@@ -21,6 +28,8 @@ pub fn read(text: Str, powders: Materials) -> List<Target> {
 }
 
 fn read_target(row: Row, powders: Materials) -> Target {
+  claim if succeeds { result.ratio.computes(result.measure, powders) }
+
   label = row.text("measure") else fail row.mistake("measure is blank")
   measure = chemistry.by_label(label, powders) else fail row.mistake(
     "\"{label}\" isn't a measure. Use formers, stiffeners, melters, expansion, cost, "
@@ -34,10 +43,6 @@ fn read_target(row: Row, powders: Materials) -> Target {
   Target { measure, ratio: measure.ratio(powders), low, high }
 }
 
-spec fn weighted_sum(terms: [chemistry.Term; 4], blend: Blend) -> Int {
-  terms[0] * blend[0] + terms[1] * blend[1] + terms[2] * blend[2] + terms[3] * blend[3]
-}
-
 // The measure has a value, and that value is in the range. Cut to four places, it mustn't be under
 // the minimum when it's rounded down, nor over the maximum when it's rounded up.
 pub spec fn is_in_range(target: Target, blend: Blend) -> Bool {
@@ -46,6 +51,19 @@ pub spec fn is_in_range(target: Target, blend: Blend) -> Bool {
   below > 0
     and (target.low is not some(low) or low.units <= above / below)
     and (target.high is not some(high) or above.ceil_div(below) <= high.units)
+}
+
+// The same rule from the analyses alone, with none of the target's terms.
+pub spec fn has_chemistry(target: Target, powders: Materials, blend: Blend) -> Bool {
+  (above, below) = chemistry.definition(target.measure, powders, blend)
+  below > 0
+    and (target.low is not some(low) or low.units * below <= 10_000 * above)
+    and (target.high is not some(high) or 10_000 * above <= high.units * below)
+}
+
+pub proof fn range_is_chemistry(target: Target, powders: Materials, blend: Blend) {
+  require target.ratio.computes(target.measure, powders)
+  claim is_in_range(target, blend) == has_chemistry(target, powders, blend)
 }
 
 pub fn Target.is_met_by(self, blend: Blend) -> Bool {
