@@ -32,7 +32,8 @@ numbered on it, the cards, and what is left on the shelf. The first example's ca
     └─────────────────────────────┘ └─────────────────────────────┘
 
 It exits with 0 if every tile has a card, 1 if it found fewer (it prints those, and says why), 2 for
-a mistake in a file or an option, and 3 if the output couldn't be written. On four cores with
+a mistake in a file or an option, and 3 if the output couldn't be written. A pipe that closes early,
+as with `| head`, ends it quietly with 141, as it does other commands. On four cores with
 AVX-512, the default grid's 168 million blends take about 10 ms, or 20 ms on a short shelf, and the
 finest grid's 167 billion about 6 s. With only AVX2 it takes about three times as long.
 slow/afternoon.py times forty typical runs.

@@ -24,3 +24,13 @@ printf 'measure,min,max\ncost,1000000,1000000\nSiO2:Al2O3,0.0001,1000000\n' > wi
 expect_cards 0 3 huge.csv wide.csv --tiles 3 --batch 1000000 --step 0.001
 expect_cards 0 1000 huge.csv wide.csv --tiles 1000
 expect_cards 0 30 huge.csv wide.csv --grid 2000 --step 0.001
+grep -q ' of 1,337,337,001 blends' out
+
+# Output that is lost gives 3, even if there were too few cards as well.
+for tiles in 3 99; do
+  code=0
+  "$PROGRAM" "$examples/materials.csv" "$examples/targets.csv" --grid 20 --tiles $tiles \
+    >&- 2> err || code=$?
+  [ $code = 3 ] || { echo "expected exit code 3 for lost output, but got $code"; exit 1; }
+  grep -q '^glaze-tiles: the output is incomplete' err
+done
