@@ -1,8 +1,9 @@
 // A target cuts the grid with flat planes. This finds exactly where they cross each row.
-import ./chemistry { one }
-import ./grid { Bundle, Divisions }
+import ./chemistry { Blend, Ratio, one, weighted_sum }
+import ./grid { Bundle, Divisions, is_on_grid }
 import ./materials { by_slot }
-import ./targets { Target }
+import ./sheet { Number }
+import ./targets { Target, is_in_range }
 import ./vector { Lanes, greater, lane_numbers, lanes, lanes_where, lesser, whole }
 
 // The blends on one side of a plane. A blend is inside if `constant`, plus each of its first three
@@ -12,27 +13,83 @@ pub type Bound { constant: i128, factors: [i128; 3], is_floor: Bool, guess: Gues
 // Where the plane crosses a row, in floats, and the most that this can be out by.
 data Guess { origin: F64, per_first: F64, per_second: F64, per_lane: F32, error: F32 }
 
-// A blend of the grid meets the target exactly when it's inside all of these.
+pub spec fn Bound.has(self, first: Int, second: Int, third: Int) -> Bool {
+  @constant + @factors[0] * first + @factors[1] * second + @factors[2] * third >= 0
+}
+
+pub spec fn is_inside(bounds: [Bound], first: Int, second: Int, third: Int) -> Bool {
+  every bound in bounds { bound.has(first, second, third) }
+}
+
+spec fn weighed(terms: [i128; 4], blend: Blend) -> Int {
+  terms[0] * blend[0] + terms[1] * blend[1] + terms[2] * blend[2] + terms[3] * blend[3]
+}
+
 pub fn of_target(target: Target, divisions: Divisions) -> List<Bound> {
-  above = by_slot(slot => i128(target.ratio.above[slot]) * one)
-  below = by_slot(slot => i128(target.ratio.below[slot]))
-  has_value = by_slot(slot => min(below[slot], 1))
-  var sums: List<([i128; 4], Int)> = [(has_value, 1)]
-  if target.low is some(low) {
-    sums.push((by_slot(slot => above[slot] - below[slot] * low.units), 0))
+  // A blend of the grid meets the target exactly when it's inside all of these.
+  claim every blend: Blend {
+    if is_on_grid(blend, divisions) {
+      is_inside(result, blend[0], blend[1], blend[2]) == is_in_range(target, blend)
+    }
   }
 
-  if target.high is some(high) {
-    sums.push((by_slot(slot => below[slot] * high.units - above[slot]), 0))
+  ratio = target.ratio
+  has_value = at_least(by_slot(slot => i128(min(ratio.below[slot], 1))), 1, divisions)
+  over_low = if target.low is some(low) { at_least(excess(ratio, low), 0, divisions) } else { [] }
+  under_high = if target.high is some(high) {
+    terms = excess(ratio, high)
+    at_least(by_slot(slot => -terms[slot]), 0, divisions)
+  } else {
+    []
   }
 
-  sums
-    .filter(((terms, least)) => terms.any(term => term < least))
-    .map(((terms, least)) => Bound.of(terms, least, divisions))
+  prove every blend: Blend {
+    if is_on_grid(blend, divisions) {
+      is_inside(has_value, blend[0], blend[1], blend[2]) == (weighted_sum(ratio.below, blend) > 0)
+    }
+  }
+
+  found = has_value + over_low + under_high
+  prove every blend: Blend {
+    if is_on_grid(blend, divisions) {
+      is_inside(found, blend[0], blend[1], blend[2]) == is_in_range(target, blend)
+    }
+  } by {
+    targets.without_dividing(target, blend)
+  }
+
+  found
+}
+
+// Terms that add up to more than 0 for a blend whose measure is over the limit.
+fn excess(ratio: Ratio, limit: Number) -> [i128; 4] {
+  claim every blend: Blend {
+    weighed(result, blend)
+      == one * weighted_sum(ratio.above, blend) - limit.units * weighted_sum(ratio.below, blend)
+  }
+
+  by_slot(slot => i128(ratio.above[slot]) * one - i128(ratio.below[slot]) * limit.units)
+}
+
+// Returns no bound if every blend would be inside it.
+fn at_least(terms: [i128; 4], least: Size, divisions: Divisions) -> List<Bound> {
+  claim every blend: Blend {
+    if is_on_grid(blend, divisions) {
+      is_inside(result, blend[0], blend[1], blend[2]) == (weighed(terms, blend) >= least)
+    }
+  }
+
+  if terms.all(term => term >= least) { [] } else { [Bound.of(terms, least, divisions)] }
 }
 
 // The blends whose amounts, weighted by these terms, add up to `least` or more.
 fn Bound.of(terms: [i128; 4], least: Int, divisions: Divisions) -> Bound {
+  claim every blend: Blend {
+    if is_on_grid(blend, divisions) {
+      result.has(blend[0], blend[1], blend[2]) == (weighed(terms, blend) >= least)
+    }
+  }
+
   // In lowest terms, a plane that runs right through many blends has small factors.
   common = max(gcd(gcd(terms[0] - terms[3], terms[1] - terms[3]), terms[2] - terms[3]), 1)
   constant = (terms[3] * divisions - least).floor_div(common)
@@ -42,6 +99,23 @@ fn Bound.of(terms: [i128; 4], least: Int, divisions: Divisions) -> Bound {
     (terms[2] - terms[3]) / common,
   ]
 
+  prove factors[0] * common == terms[0] - terms[3]
+  prove factors[1] * common == terms[1] - terms[3]
+  prove factors[2] * common == terms[2] - terms[3]
+  prove every blend: Blend {
+    if is_on_grid(blend, divisions) {
+      (constant + factors[0] * blend[0] + factors[1] * blend[1] + factors[2] * blend[2] >= 0)
+        == (weighed(terms, blend) >= least)
+    }
+  } by {
+    spec sum = factors[0] * blend[0] + factors[1] * blend[1] + factors[2] * blend[2]
+    prove if is_on_grid(blend, divisions) {
+      weighed(terms, blend) == terms[3] * divisions + sum * common
+    }
+
+    floor_keeps_sign(terms[3] * divisions - least, common, constant, sum)
+  }
+
   Bound {
     constant,
     factors,
@@ -50,7 +124,18 @@ fn Bound.of(terms: [i128; 4], least: Int, divisions: Divisions) -> Bound {
   }
 }
 
+proof fn floor_keeps_sign(whole: Int, common: Int, floor: Int, sum: Int) {
+  require common > 0, floor * common <= whole < (floor + 1) * common
+  claim (floor + sum >= 0) == (whole + sum * common >= 0)
+}
+
 fn gcd(a: i128, b: i128) -> i128 {
+  claim if result == 0 {
+    a == 0 and b == 0
+  } else {
+    result > 0 and a % result == 0 and b % result == 0
+  }
+
   if b == 0 { a.abs() } else { gcd(b, a % b) }
 }
 

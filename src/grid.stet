@@ -1,8 +1,13 @@
 // The grid of blends: every way to share out a number of equal divisions among four materials.
+import ./chemistry { Blend }
 import ./vector { Lanes, greater, lane_numbers, lanes }
 
 // The finest grid has 167 billion blends, and takes several seconds to sweep.
 pub type Divisions = Int where 1 <= it <= 10_000
+
+pub spec fn is_on_grid(blend: Blend, divisions: Divisions) -> Bool {
+  blend[0] + blend[1] + blend[2] + blend[3] == divisions
+}
 
 // Neighboring blends that have the same amounts of the first two materials. They have from `start`
 // up to but not including `end` divisions of the third, and the fourth makes up the rest.

@@ -53,12 +53,25 @@ pub spec fn is_in_range(target: Target, blend: Blend) -> Bool {
     and (target.high is not some(high) or above.ceil_div(below) <= high.units)
 }
 
-// The same rule from the analyses alone, with none of the target's terms.
-pub spec fn has_chemistry(target: Target, powders: Materials, blend: Blend) -> Bool {
-  (above, below) = chemistry.definition(target.measure, powders, blend)
+pub proof fn without_dividing(target: Target, blend: Blend) {
+  claim is_in_range(target, blend) == is_between(
+    target,
+    weighted_sum(target.ratio.above, blend),
+    weighted_sum(target.ratio.below, blend),
+  )
+}
+
+// The fraction has a value, and that value is in the target's range.
+pub spec fn is_between(target: Target, above: Int, below: Int) -> Bool {
   below > 0
     and (target.low is not some(low) or low.units * below <= 10_000 * above)
     and (target.high is not some(high) or 10_000 * above <= high.units * below)
+}
+
+// Whether the blend meets the target, from the analyses alone, with none of the target's terms.
+pub spec fn has_chemistry(target: Target, powders: Materials, blend: Blend) -> Bool {
+  (above, below) = chemistry.definition(target.measure, powders, blend)
+  is_between(target, above, below)
 }
 
 pub proof fn range_is_chemistry(target: Target, powders: Materials, blend: Blend) {
