@@ -2,19 +2,16 @@
 import ./chemistry { Blend, Ratio, one, weighted_sum }
 import ./grid { Bundle, Divisions, is_on_grid }
 import ./materials { by_slot }
+import ./plane { Plane, Slopes }
 import ./sheet { Number }
 import ./targets { Target, is_in_range }
-import ./vector { Lanes, greater, lane_numbers, lanes, lanes_where, lesser, whole }
+import ./vector { Amounts, lanes, lanes_where, narrowed }
 
-// The blends on one side of a plane. A blend is inside if `constant`, plus each of its first three
-// amounts times that material's factor, isn't negative.
-pub type Bound { constant: i128, factors: [i128; 3], is_floor: Bool, guess: Guess }
-
-// Where the plane crosses a row, in floats, and the most that this can be out by.
-data Guess { origin: F64, per_first: F64, per_second: F64, per_lane: F32, error: F32 }
+// The blends on one side of a plane: those past it if it's a floor, and otherwise those before it.
+pub type Bound { plane: Plane, is_floor: Bool }
 
 pub spec fn Bound.has(self, first: Int, second: Int, third: Int) -> Bool {
-  @constant + @factors[0] * first + @factors[1] * second + @factors[2] * third >= 0
+  @plane.slopes.is_before(first, second, third) != @is_floor
 }
 
 pub spec fn is_inside(bounds: [Bound], first: Int, second: Int, third: Int) -> Bool {
@@ -116,12 +113,24 @@ fn Bound.of(terms: [i128; 4], least: Int, divisions: Divisions) -> Bound {
     floor_keeps_sign(terms[3] * divisions - least, common, constant, sum)
   }
 
-  Bound {
-    constant,
-    factors,
-    is_floor: factors[2] >= 0,
-    guess: Guess.of(constant, factors, divisions),
+  is_floor = factors[2] >= 0
+  slopes = if is_floor {
+    Slopes {
+      origin: -constant,
+      per_first: -factors[0],
+      per_second: -factors[1],
+      per_third: factors[2],
+    }
+  } else {
+    Slopes {
+      origin: constant + 1,
+      per_first: factors[0],
+      per_second: factors[1],
+      per_third: -factors[2],
+    }
   }
+
+  Bound { plane: Plane(slopes), is_floor }
 }
 
 proof fn floor_keeps_sign(whole: Int, common: Int, floor: Int, sum: Int) {
@@ -139,84 +148,33 @@ fn gcd(a: i128, b: i128) -> i128 {
   if b == 0 { a.abs() } else { gcd(b, a % b) }
 }
 
-fn Guess.of(constant: i128, factors: [i128; 3], divisions: Divisions) -> Guess {
-  // The sums are whole numbers, so adding a half moves the plane clear of the blends that are on
-  // it. A plane that runs along the rows is tilted, by too little to pass any blend.
-  size = F64(divisions)
-  slope = if factors[2] == 0 { 0.25 / size } else { F64(factors[2]) }
-  origin = 1.0 - (F64(constant) + 0.5) / slope
-  per_first = -F64(factors[0]) / slope
-  per_second = -F64(factors[1]) / slope
-
-  // The first lane is worked out in F64, and the rest from it in F32.
-  f64_error = 1e-15 * (origin.abs() + size * (per_first.abs() + per_second.abs()))
-  f32_error = 2.4e-7 * (size + 2.0 + F64(lanes) * per_second.abs())
-  Guess {
-    origin,
-    per_first,
-    per_second,
-    per_lane: F32(per_second),
-    error: F32(f64_error + f32_error),
-  }
-}
-
 // The runs of a bundle while they're being cut down. One that starts past its end is empty.
-pub data Cut { starts: Lanes, ends: Lanes }
+pub data Cut { starts: Amounts, ends: Amounts }
 
 // Cuts down the rows from `second` on, which have these sizes, to what is inside all the bounds.
-pub inline fn cut(bounds: [Bound], first: Int, second: Int, sizes: Lanes) -> Cut {
-  var starts = [F32(0); lanes], ends = sizes
+pub inline fn cut(bounds: [Bound], first: Int, second: Int, sizes: Amounts) -> Cut {
+  var starts = [i32(0); lanes], ends = sizes
   for bound in bounds {
-    edges = bound.edges(first, second, sizes)
+    edges = bound.plane.edges(first, second)
     if bound.is_floor {
-      for k in 0..lanes { starts[k] = greater(edges[k], starts[k]) }
+      for k in 0..lanes { starts[k] = max(edges[k], starts[k]) }
     } else {
-      for k in 0..lanes { ends[k] = lesser(edges[k], ends[k]) }
+      for k in 0..lanes { ends[k] = min(edges[k], ends[k]) }
     }
+  }
+
+  for k in 0..lanes {
+    (starts[k], ends[k]) = (min(starts[k], sizes[k]), max(ends[k], 0))
   }
 
   Cut { starts, ends }
 }
 
-// How many blends of each row come before the plane.
-inline fn Bound.edges(self, first: Int, second: Int, sizes: Lanes) -> Lanes {
-  base = F32(@guess.origin + @guess.per_first * F64(first) + @guess.per_second * F64(second))
-  var least = [F32(0); lanes], most = [F32(0); lanes]
-  for k in 0..lanes {
-    crossing = base + @guess.per_lane * lane_numbers[k]
-    least[k] = lesser(greater((crossing - @guess.error).floor(), 0.0), sizes[k])
-    most[k] = lesser(greater((crossing + @guess.error).floor(), 0.0), sizes[k])
-  }
-
-  if lanes_where(k => least[k] < most[k]) == 0 { return least }
-  @exact_edges(first, second, least, most)
-}
-
-// Decides the edges that the floats left between `least` and `most`.
-fn Bound.exact_edges(self, first: Int, second: Int, least: Lanes, most: Lanes) -> Lanes {
-  var edges = least
-  for k in 0..lanes {
-    if least[k] == most[k] { continue }
-    sum = @constant + @factors[0] * first + @factors[1] * (second + k)
-    edge = if @factors[2] == 0 {
-      if sum >= 0 { least[k] } else { most[k] }
-    } else if @is_floor {
-      F32(-sum.floor_div(@factors[2]))
-    } else {
-      F32(sum.floor_div(-@factors[2]) + 1)
-    }
-
-    edges[k] = edge.clamp(least[k], most[k])
-  }
-
-  edges
-}
-
 pub inline fn Cut.overlap(self, other: Cut) -> Cut {
   var starts = @starts, ends = @ends
   for k in 0..lanes {
-    starts[k] = greater(other.starts[k], starts[k])
-    ends[k] = lesser(other.ends[k], ends[k])
+    starts[k] = max(other.starts[k], starts[k])
+    ends[k] = min(other.ends[k], ends[k])
   }
 
   Cut { starts, ends }
@@ -227,6 +185,6 @@ pub inline fn Cut.bundle(self, first: Int, second: Int) -> Bundle? {
   if lanes_where(k => @starts[k] < @ends[k]) == 0 { return none }
 
   var ends = @ends
-  for k in 0..lanes { ends[k] = greater(@starts[k], ends[k]) }
-  Bundle { first: u16(first), second: u16(second), starts: whole(@starts), ends: whole(ends) }
+  for k in 0..lanes { ends[k] = max(@starts[k], ends[k]) }
+  Bundle { first: u16(first), second: u16(second), starts: narrowed(@starts), ends: narrowed(ends) }
 }

@@ -45,3 +45,15 @@ test "a plane is exact however steep, and however close to a blend" (divisions: 
     blend => weighted(terms, blend) >= least,
   )
 }
+
+test "the largest terms and limits don't overflow" {
+  most = 1_000_000_000_000_000
+  ratio = Ratio {
+    above: [0, most, each(1, most), most - 1],
+    below: [1, most - 1, each(0, most), most],
+  }
+
+  target = Target { measure: :cost, ratio, low: each(sheet.Number(1), 1_000_000), high: 1_000_000 }
+  near: Blend = each([0, 0, 0, 10_000], [9999, 1, 0, 0], [0, 9990, 5, 5])
+  expect_exact(of_target(target, 10_000), 10_000, near, blend => target.is_met_by(blend))
+}

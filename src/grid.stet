@@ -1,6 +1,6 @@
 // The grid of blends: every way to share out a number of equal divisions among four materials.
 import ./chemistry { Blend }
-import ./vector { Lanes, greater, lane_numbers, lanes }
+import ./vector { Amounts, lanes }
 
 // The finest grid has 167 billion blends, and takes several seconds to sweep.
 pub type Divisions = Int where 1 <= it <= 10_000
@@ -40,17 +40,22 @@ pub simd fn size_of(bundles: [Bundle]) -> Int {
 }
 
 // How many blends there are in each row of a bundle. Lanes past the edge of the grid have none.
-pub inline fn row_sizes(divisions: Divisions, first: Int, second: Int) -> Lanes {
-  longest = F32(divisions - first - second + 1)
-  var sizes = [F32(0); lanes]
-  for k in 0..lanes { sizes[k] = greater(longest - lane_numbers[k], 0.0) }
+pub inline fn row_sizes(divisions: Divisions, first: Int, second: Int) -> Amounts {
+  longest = i32(divisions - first - second + 1)
+  var sizes = [i32(0); lanes]
+  for k in 0..lanes { sizes[k] = max(longest -% i32(k), 0) }
   sizes
 }
 
 // The whole of `lanes` rows, from `second` on.
 pub inline fn rows(divisions: Divisions, first: Int, second: Int) -> Bundle {
   sizes = row_sizes(divisions, first, second)
-  Bundle { first: u16(first), second: u16(second), starts: [0; lanes], ends: vector.whole(sizes) }
+  Bundle {
+    first: u16(first),
+    second: u16(second),
+    starts: [0; lanes],
+    ends: vector.narrowed(sizes),
+  }
 }
 
 // A layer is the blends that have the same amount of the first material.

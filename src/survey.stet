@@ -7,7 +7,7 @@ import ./grid { Bundle, Divisions }
 import ./materials { Materials }
 import ./region { Extent, Region }
 import ./targets { Target }
-import ./vector { Lanes, greater, lanes }
+import ./vector { Amounts, lanes }
 
 // A measure that the report shows, and its target if it has one.
 pub data Column { measure: Measure, ratio: Ratio, target: Target? }
@@ -97,22 +97,19 @@ simd fn sift(
   edit findings: [Finding],
   edit promising: List<Bundle>,
 ) {
-  // A lane counts fewer than 2²⁴ blends, so floats are exact.
-  var counts = List<Lanes>.filled(limits.size, [0; lanes])
+  var counts = List<Amounts>.filled(limits.size, [0; lanes])
   for second in 0..=divisions - first by lanes {
     sizes = grid.row_sizes(divisions, first, second)
     var kept = Cut { starts: [0; lanes], ends: sizes }
     for at, limit in limits {
       inside = bounds.cut(limit, first, second, sizes)
       edit count = counts[at]
-      for k in 0..lanes { count[k] += greater(inside.ends[k] - inside.starts[k], 0.0) }
+      for k in 0..lanes { count[k] +%= max(inside.ends[k] -% inside.starts[k], 0) }
       kept = kept.overlap(inside)
     }
 
     if kept.bundle(first, second) is some(bundle) { promising.push(bundle) }
   }
 
-  for at, count in counts {
-    findings[at].on_target += count.sum(n => n.to_int() else panic("it's a count"))
-  }
+  for at, count in counts { findings[at].on_target += count.sum(n => Int(n)) }
 }

@@ -3,6 +3,7 @@ import masks
 
 pub const lanes = 16
 pub type Lanes = [F32; lanes]
+pub type Amounts = [i32; lanes]
 pub const lane_numbers: Lanes = [0, 1, 2, 3, 4, 5, 6, 7, 8, 9, 10, 11, 12, 13, 14, 15]
 
 // These are one instruction each, and return `kept` if `new` is NaN.
@@ -27,9 +28,9 @@ inline fn folded(values: Lanes, join: fn(F32, F32) -> F32) -> F32 {
   join(join(row[0], row[1]), join(row[2], row[3]))
 }
 
-// Converts whole numbers that fit a u16.
-pub inline fn whole(values: Lanes) -> [u16; lanes] {
+// Converts amounts that fit a u16.
+pub inline fn narrowed(amounts: Amounts) -> [u16; lanes] {
   var numbers = [u16(0); lanes]
-  for k in 0..lanes { numbers[k] = u16(values[k].to_int_clamped(0, 0xffff)) }
+  for k in 0..lanes { numbers[k] = u16.wrap(amounts[k]) }
   numbers
 }
