@@ -1,11 +1,11 @@
 // A target cuts the grid with flat planes. This finds exactly where they cross each row.
 import ./chemistry { Blend, Ratio, one, weighted_sum }
-import ./grid { Bundle, Divisions, is_on_grid }
+import ./grid { Amount, Bundle, Divisions, is_on_grid, row_size }
 import ./materials { by_slot }
 import ./plane { Plane, Slopes }
 import ./sheet { Number }
 import ./targets { Target, is_in_range }
-import ./vector { Amounts, lanes, lanes_where, narrowed }
+import ./vector { Amounts, highest, lanes, lanes_where, lowest, narrowed }
 
 // The blends on one side of a plane: those past it if it's a floor, and otherwise those before it.
 pub type Bound { plane: Plane, is_floor: Bool }
@@ -151,40 +151,77 @@ fn gcd(a: i128, b: i128) -> i128 {
 // The runs of a bundle while they're being cut down. One that starts past its end is empty.
 pub data Cut { starts: Amounts, ends: Amounts }
 
-// Cuts down the rows from `second` on, which have these sizes, to what is inside all the bounds.
-pub inline fn cut(bounds: [Bound], first: Int, second: Int, sizes: Amounts) -> Cut {
-  var starts = [i32(0); lanes], ends = sizes
-  for bound in bounds {
+// Each lane's run has just those blends of its row that are inside the bounds.
+pub spec fn Cut.is_of(
+  self,
+  bounds: [Bound],
+  divisions: Divisions,
+  first: Int,
+  second: Int,
+) -> Bool {
+  every k in 0..lanes {
+    is_run_of(bounds, divisions, first, second + k, @starts[k], @ends[k])
+  }
+}
+
+pub spec fn is_run_of(
+  bounds: [Bound],
+  divisions: Divisions,
+  first: Int,
+  second: Int,
+  start: Int,
+  end: Int,
+) -> Bool {
+  size = row_size(divisions, first, second)
+  0 <= start <= size and 0 <= end <= size and every third in 0..size {
+    (start <= third < end) == is_inside(bounds, first, second, third)
+  }
+}
+
+// Cuts down the rows from `second` on to what is inside all the bounds.
+pub inline fn cut(bounds: [Bound], divisions: Divisions, first: Amount, second: Amount) -> Cut {
+  claim result.is_of(bounds, divisions, first, second)
+
+  sizes = grid.row_sizes(divisions, first, second)
+  var runs = Cut { starts: [0; lanes], ends: sizes }
+  for at, bound in bounds {
+    invariant every k in 0..lanes {
+      runs.starts[k] >= 0 and runs.ends[k] <= sizes[k] and every third in 0..Int(sizes[k]) {
+        (runs.starts[k] <= third < runs.ends[k])
+          == is_inside(bounds[..at], first, second + k, third)
+      }
+    }
+
     edges = bound.plane.edges(first, second)
     if bound.is_floor {
-      for k in 0..lanes { starts[k] = max(edges[k], starts[k]) }
+      runs.starts = highest(edges, runs.starts)
     } else {
-      for k in 0..lanes { ends[k] = min(edges[k], ends[k]) }
+      runs.ends = lowest(edges, runs.ends)
     }
   }
 
-  for k in 0..lanes {
-    (starts[k], ends[k]) = (min(starts[k], sizes[k]), max(ends[k], 0))
-  }
-
-  Cut { starts, ends }
+  Cut { starts: lowest(runs.starts, sizes), ends: highest(runs.ends, [0; lanes]) }
 }
 
 pub inline fn Cut.overlap(self, other: Cut) -> Cut {
-  var starts = @starts, ends = @ends
-  for k in 0..lanes {
-    starts[k] = max(other.starts[k], starts[k])
-    ends[k] = min(other.ends[k], ends[k])
-  }
-
-  Cut { starts, ends }
+  Cut { starts: highest(@starts, other.starts), ends: lowest(@ends, other.ends) }
 }
 
 // Returns none if every run is empty.
-pub inline fn Cut.bundle(self, first: Int, second: Int) -> Bundle? {
-  if lanes_where(k => @starts[k] < @ends[k]) == 0 { return none }
+pub inline fn Cut.bundle(self, first: Amount, second: Amount) -> Bundle? {
+  proved require every k in 0..lanes { 0 <= @starts[k] <= 10_001 and 0 <= @ends[k] <= 10_001 }
+  claim (result is none) == every k in 0..lanes { @starts[k] >= @ends[k] }
+  claim if result is some(bundle) {
+    bundle.first == first and bundle.second == second and every k in 0..lanes {
+      bundle.starts[k] == @starts[k] and bundle.ends[k] == max(@starts[k], @ends[k])
+    }
+  }
 
-  var ends = @ends
-  for k in 0..lanes { ends[k] = max(@starts[k], ends[k]) }
-  Bundle { first: u16(first), second: u16(second), starts: narrowed(@starts), ends: narrowed(ends) }
+  if lanes_where(k => @starts[k] < @ends[k]) == 0 { return none }
+  Bundle {
+    first: u16(first),
+    second: u16(second),
+    starts: narrowed(@starts),
+    ends: narrowed(highest(@starts, @ends)),
+  }
 }

@@ -5,7 +5,7 @@ import ./fixtures { any_powders, any_targets, blend_in }
 // Checks each run of a bundle at its ends and just past them, which is where floats could slip.
 fn expect_exact(found: [Bound], divisions: Divisions, near: Blend, is_inside: fn(Blend) -> Bool) {
   (first, second) = (near[0], max(near[1] - Sim.below(lanes), 0))
-  bundle = cut(found, first, second, grid.row_sizes(divisions, first, second)).bundle(first, second)
+  bundle = cut(found, divisions, first, second).bundle(first, second)
   for lane in 0..min(lanes, divisions - first - second + 1) {
     row = grid.rows(divisions, first, second).run(lane)
     run = bundle.map(runs => runs.run(lane)) else grid.Run { ..row, end: 0 }

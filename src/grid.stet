@@ -5,6 +5,9 @@ import ./vector { Amounts, lanes }
 // The finest grid has 167 billion blends, and takes several seconds to sweep.
 pub type Divisions = Int where 1 <= it <= 10_000
 
+// How much of one material a blend of the grid has, in divisions.
+pub type Amount = Int where 0 <= it <= 10_000
+
 pub spec fn is_on_grid(blend: Blend, divisions: Divisions) -> Bool {
   blend[0] + blend[1] + blend[2] + blend[3] == divisions
 }
@@ -28,7 +31,17 @@ pub fn Bundle.run(self, lane: Int) -> Run {
   Run { first: @first, second: @second + u16(lane), start: @starts[lane], end: @ends[lane] }
 }
 
+// Whether the bundle's runs have the blend with these first three amounts.
+pub spec fn Bundle.has(self, first: Int, second: Int, third: Int) -> Bool {
+  lane = second - @second
+  first == @first and 0 <= lane < lanes and @starts[lane] <= third < @ends[lane]
+}
+
+pub spec fn Bundle.size(self) -> Int { range_list(0, lanes).sum(k => @ends[k] - @starts[k]) }
+
 pub simd fn size_of(bundles: [Bundle]) -> Int {
+  claim result == bundles.sum(bundle => bundle.size())
+
   var size = 0
   for bundle in bundles {
     var sum: i32 = 0
@@ -39,11 +52,18 @@ pub simd fn size_of(bundles: [Bundle]) -> Int {
   size
 }
 
-// How many blends there are in each row of a bundle. Lanes past the edge of the grid have none.
-pub inline fn row_sizes(divisions: Divisions, first: Int, second: Int) -> Amounts {
+// How many blends there are in a row. One that's past the edge of the grid has none.
+pub spec fn row_size(divisions: Int, first: Int, second: Int) -> Int {
+  max(divisions - first - second + 1, 0)
+}
+
+// The sizes of the rows of a bundle.
+pub inline fn row_sizes(divisions: Divisions, first: Amount, second: Amount) -> Amounts {
+  claim every k in 0..lanes { result[k] == row_size(divisions, first, second + k) }
+
   longest = i32(divisions - first - second + 1)
   var sizes = [i32(0); lanes]
-  for k in 0..lanes { sizes[k] = max(longest -% i32(k), 0) }
+  for k in 0..lanes { sizes[k] = max(longest - i32(k), 0) }
   sizes
 }
 

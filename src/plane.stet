@@ -2,13 +2,11 @@
 //
 // A guess in fixed point settles sixteen rows at once. It's never too high, and is low by only a
 // trace, so the slow way is left with the rows whose crossing is just short of a whole number.
+import ./grid { Amount }
 import ./vector { Amounts, lanes, lanes_where }
 
 // The most blends that a row can have.
 const longest_row = 10_001
-
-// An amount of the first or the second material, in divisions.
-pub type Amount = Int where 0 <= it < longest_row
 
 pub data Slopes { origin: i128, per_first: i128, per_second: i128, per_third: i128 }
   where per_third >= 0

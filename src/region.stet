@@ -50,7 +50,7 @@ simd fn Region.cut_layer(self, first: Int) -> List<Bundle> {
   var bundles = List<Bundle>()
   bundles.reserve((end - start).ceil_div(lanes))
   for second in start..end by lanes {
-    inside = bounds.cut(@bounds, first, second, grid.row_sizes(@divisions, first, second))
+    inside = bounds.cut(@bounds, @divisions, first, second)
     if inside.bundle(first, second) is some(bundle) { bundles.push(bundle) }
   }
 

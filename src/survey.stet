@@ -102,7 +102,7 @@ simd fn sift(
     sizes = grid.row_sizes(divisions, first, second)
     var kept = Cut { starts: [0; lanes], ends: sizes }
     for at, limit in limits {
-      inside = bounds.cut(limit, first, second, sizes)
+      inside = bounds.cut(limit, divisions, first, second)
       edit count = counts[at]
       for k in 0..lanes { count[k] +%= max(inside.ends[k] -% inside.starts[k], 0) }
       kept = kept.overlap(inside)

@@ -28,8 +28,26 @@ inline fn folded(values: Lanes, join: fn(F32, F32) -> F32) -> F32 {
   join(join(row[0], row[1]), join(row[2], row[3]))
 }
 
-// Converts amounts that fit a u16.
+pub inline fn lowest(one: Amounts, other: Amounts) -> Amounts {
+  claim every k in 0..lanes { result[k] == min(one[k], other[k]) }
+
+  var amounts = one
+  for k in 0..lanes { amounts[k] = min(one[k], other[k]) }
+  amounts
+}
+
+pub inline fn highest(one: Amounts, other: Amounts) -> Amounts {
+  claim every k in 0..lanes { result[k] == max(one[k], other[k]) }
+
+  var amounts = one
+  for k in 0..lanes { amounts[k] = max(one[k], other[k]) }
+  amounts
+}
+
 pub inline fn narrowed(amounts: Amounts) -> [u16; lanes] {
+  proved require every k in 0..lanes { 0 <= amounts[k] <= 0xffff }
+  claim every k in 0..lanes { result[k] == amounts[k] }
+
   var numbers = [u16(0); lanes]
   for k in 0..lanes { numbers[k] = u16.wrap(amounts[k]) }
   numbers
