@@ -203,6 +203,15 @@ pub inline fn cut(bounds: [Bound], divisions: Divisions, first: Amount, second: 
   Cut { starts: lowest(runs.starts, sizes), ends: highest(runs.ends, [0; lanes]) }
 }
 
+pub spec fn Cut.size(self) -> Int { range_list(0, lanes).sum(k => max(@ends[k] - @starts[k], 0)) }
+
+// Adds the size of each run to its lane's count.
+pub inline fn Cut.count_into(self, edit counts: Amounts) {
+  claim counts.sum() == (old counts).sum() + @size()
+
+  for k in 0..lanes { counts[k] += max(@ends[k] - @starts[k], 0) }
+}
+
 pub inline fn Cut.overlap(self, other: Cut) -> Cut {
   Cut { starts: highest(@starts, other.starts), ends: lowest(@ends, other.ends) }
 }

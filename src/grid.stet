@@ -31,27 +31,6 @@ pub fn Bundle.run(self, lane: Int) -> Run {
   Run { first: @first, second: @second + u16(lane), start: @starts[lane], end: @ends[lane] }
 }
 
-// Whether the bundle's runs have the blend with these first three amounts.
-pub spec fn Bundle.has(self, first: Int, second: Int, third: Int) -> Bool {
-  lane = second - @second
-  first == @first and 0 <= lane < lanes and @starts[lane] <= third < @ends[lane]
-}
-
-pub spec fn Bundle.size(self) -> Int { range_list(0, lanes).sum(k => @ends[k] - @starts[k]) }
-
-pub simd fn size_of(bundles: [Bundle]) -> Int {
-  claim result == bundles.sum(bundle => bundle.size())
-
-  var size = 0
-  for bundle in bundles {
-    var sum: i32 = 0
-    for k in 0..lanes { sum += i32(bundle.ends[k]) - i32(bundle.starts[k]) }
-    size += sum
-  }
-
-  size
-}
-
 // How many blends there are in a row. One that's past the edge of the grid has none.
 pub spec fn row_size(divisions: Int, first: Int, second: Int) -> Int {
   max(divisions - first - second + 1, 0)
@@ -87,6 +66,9 @@ pub simd fn layer(divisions: Divisions, first: Int) -> List<Bundle> {
 pub fn slab_count(divisions: Divisions) -> Size { (divisions + 1).ceil_div(lanes) }
 
 pub fn layers_of(slab: Int, divisions: Divisions) -> List<Int> {
+  claim result.size == min(lanes, divisions + 1 - slab * lanes)
+  claim every at, first in result { first == slab * lanes + at }
+
   start = slab * lanes
   List.filled_by(min(lanes, divisions + 1 - start), at => start + at)
 }

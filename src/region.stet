@@ -1,7 +1,7 @@
 // A set of blends that is cut from the grid by flat planes, so that each row has one run at most.
 import parallel
 import random
-import ./bounds { Bound }
+import ./bounds { Bound, is_inside }
 import ./chemistry { Blend }
 import ./grid { Bundle, Divisions }
 import ./materials
@@ -10,9 +10,19 @@ import ./vector { lanes, lanes_where }
 // The amounts of the second material that a layer's blends may have, from `start` up to `end`.
 pub data Extent { start: u16, end: u16 }
 
-pub fn Extent.of(layer: [Bundle]) -> Extent {
-  if layer.is_empty() { return Extent { start: 0, end: 0 } }
-  Extent { start: layer[0].second, end: layer[layer.size - 1].second + lanes }
+// In a layer's first `rows`, no blend that's inside the bounds is left out.
+pub spec fn Extent.covers(
+  self,
+  limits: [Bound],
+  divisions: Divisions,
+  first: Int,
+  rows: Int,
+) -> Bool {
+  every second in 0..rows {
+    every third in 0..grid.row_size(divisions, first, second) {
+      if is_inside(limits, first, second, third) { @start <= second < @end }
+    }
+  }
 }
 
 // A fine grid has millions of runs, so a layer's are cut afresh when they're wanted.

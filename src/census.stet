@@ -1,0 +1,65 @@
+// The grid's blends counted one at a time, which is what the survey's counts are proved to equal.
+// None of this is built.
+import ./bounds { Bound, Cut, is_inside, is_run_of }
+import ./grid { Divisions, row_size }
+import ./vector { lanes }
+
+spec fn count_in_row(limits: [Bound], divisions: Int, first: Int, second: Int) -> Int {
+  thirds = range_list(0, row_size(divisions, first, second))
+  thirds.count(third => is_inside(limits, first, second, third))
+}
+
+// In a layer's first `rows`.
+pub spec fn count_in_rows(limits: [Bound], divisions: Int, first: Int, rows: Int) -> Int {
+  range_list(0, rows).sum(second => count_in_row(limits, divisions, first, second))
+}
+
+pub spec fn count_in_layer(limits: [Bound], divisions: Int, first: Int) -> Int {
+  count_in_rows(limits, divisions, first, divisions - first + 1)
+}
+
+proof fn count_of_run(
+  limits: [Bound],
+  divisions: Divisions,
+  first: Int,
+  second: Int,
+  start: Int,
+  end: Int,
+) {
+  require is_run_of(limits, divisions, first, second, start, end)
+  claim count_in_row(limits, divisions, first, second) == max(end - start, 0)
+
+  prove every n in 0..=row_size(divisions, first, second) {
+    range_list(0, n).count(third => is_inside(limits, first, second, third))
+      == max(min(n, end) - start, 0)
+  }
+}
+
+pub proof fn count_of_cut(
+  runs: Cut,
+  limits: [Bound],
+  divisions: Divisions,
+  first: Int,
+  second: Int,
+) {
+  require second >= 0, runs.is_of(limits, divisions, first, second)
+  claim count_in_rows(limits, divisions, first, second + lanes)
+    == count_in_rows(limits, divisions, first, second) + runs.size()
+
+  prove every k in 0..lanes {
+    count_in_row(limits, divisions, first, second + k) == max(runs.ends[k] - runs.starts[k], 0)
+  } by {
+    count_of_run(limits, divisions, first, second + k, runs.starts[k], runs.ends[k])
+  }
+
+  prove every n in 0..=lanes {
+    count_in_rows(limits, divisions, first, second + n)
+      == count_in_rows(limits, divisions, first, second)
+        + range_list(0, n).sum(k => max(runs.ends[k] - runs.starts[k], 0))
+  }
+}
+
+pub proof fn rows_past_edge_are_empty(limits: [Bound], divisions: Int, first: Int, rows: Int) {
+  require rows >= divisions - first + 1 >= 0
+  claim count_in_rows(limits, divisions, first, rows) == count_in_layer(limits, divisions, first)
+}
