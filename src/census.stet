@@ -2,7 +2,41 @@
 // None of this is built.
 import ./bounds { Bound, Cut, is_inside, is_run_of }
 import ./grid { Divisions, row_size }
+import ./targets { Target, is_in_range }
 import ./vector { lanes }
+
+pub spec fn meets(
+  wanted: [Target],
+  divisions: Divisions,
+  first: Int,
+  second: Int,
+  third: Int,
+) -> Bool {
+  every target in wanted {
+    is_in_range(target, grid.blend_at(divisions, first, second, third))
+  }
+}
+
+// How many blends of the grid meet all of these targets.
+pub spec fn count_meeting(wanted: [Target], divisions: Divisions) -> Int {
+  range_list(0, divisions + 1).sum(first => {
+    range_list(0, divisions - first + 1).sum(second => {
+      range_list(0, divisions - first - second + 1)
+        .count(third => meets(wanted, divisions, first, second, third))
+    })
+  })
+}
+
+// The bounds keep just the blends of the grid that meet the targets.
+pub spec fn stand_for(limits: [Bound], wanted: [Target], divisions: Divisions) -> Bool {
+  every first in 0..=divisions {
+    every second in 0..=divisions - first {
+      every third in 0..=divisions - first - second {
+        is_inside(limits, first, second, third) == meets(wanted, divisions, first, second, third)
+      }
+    }
+  }
+}
 
 spec fn count_in_row(limits: [Bound], divisions: Int, first: Int, second: Int) -> Int {
   thirds = range_list(0, row_size(divisions, first, second))
@@ -16,6 +50,16 @@ pub spec fn count_in_rows(limits: [Bound], divisions: Int, first: Int, rows: Int
 
 pub spec fn count_in_layer(limits: [Bound], divisions: Int, first: Int) -> Int {
   count_in_rows(limits, divisions, first, divisions - first + 1)
+}
+
+// In the layers from `start` up to `end`.
+pub spec fn count_in_layers(limits: [Bound], divisions: Int, start: Int, end: Int) -> Int {
+  range_list(start, end).sum(first => count_in_layer(limits, divisions, first))
+}
+
+pub proof fn counts_agree(limits: [Bound], wanted: [Target], divisions: Divisions) {
+  require stand_for(limits, wanted, divisions)
+  claim count_in_layers(limits, divisions, 0, divisions + 1) == count_meeting(wanted, divisions)
 }
 
 proof fn count_of_run(

@@ -12,6 +12,16 @@ pub spec fn is_on_grid(blend: Blend, divisions: Divisions) -> Bool {
   blend[0] + blend[1] + blend[2] + blend[3] == divisions
 }
 
+// Whether the grid has a blend with these amounts of the first three materials.
+pub spec fn has(divisions: Divisions, first: Int, second: Int, third: Int) -> Bool {
+  first >= 0 and second >= 0 and third >= 0 and first + second + third <= divisions
+}
+
+pub spec fn blend_at(divisions: Divisions, first: Int, second: Int, third: Int) -> Blend {
+  if not has(divisions, first, second, third) { return [0; 4] }
+  [first, second, third, divisions - first - second - third]
+}
+
 // Neighboring blends that have the same amounts of the first two materials. They have from `start`
 // up to but not including `end` divisions of the third, and the fourth makes up the rest.
 pub data Run { first: u16, second: u16, start: u16, end: u16 } where start <= end

@@ -50,6 +50,8 @@ fn read_sheet<T: Owned>(file: cli.File, read: fn(Str) -> T fails Mistake) -> T {
 data Plan { found: Survey, choice: Choice, chart: Text?, weighing: List<Text> }
 
 fn make_plan(order: Order, powders: Materials, divisions: Divisions) -> Plan {
+  proved require targets.are_distinct(order.targets)
+
   found = survey.run(powders, order.targets, divisions)
   choice = picking.choose(order, found.promising)
   picture = chart.text(found, found.promising_spans(), choice.tray.cards)

@@ -11,8 +11,14 @@ pub spec fn are_about(targets: [Target], powders: Materials) -> Bool {
   every target in targets { target.ratio.computes(target.measure, powders) }
 }
 
+pub spec fn are_distinct(targets: [Target]) -> Bool {
+  every at in 0..targets.size {
+    every earlier in 0..at { targets[earlier].measure != targets[at].measure }
+  }
+}
+
 pub fn read(text: Str, powders: Materials) -> List<Target> {
-  claim if succeeds { are_about(result, powders) }
+  claim if succeeds { are_about(result, powders) and are_distinct(result) }
 
   var found = List<Target>()
   for row in sheet.read(text, ["measure", "min", "max"], _ => false) {

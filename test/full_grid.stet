@@ -10,8 +10,9 @@ import /src/materials { by_slot }
 import /src/picking
 import /src/ranges
 import /src/shading { height, width }
+import /src/sifting { Finding }
 import /src/summary
-import /src/survey { Column, Finding, Survey }
+import /src/survey { Column }
 import /src/targets
 import /src/tray { Order }
 import /src/weighing { Batch }
