@@ -107,3 +107,31 @@ pub proof fn rows_past_edge_are_empty(limits: [Bound], divisions: Int, first: In
   require rows >= divisions - first + 1 >= 0
   claim count_in_rows(limits, divisions, first, rows) == count_in_layer(limits, divisions, first)
 }
+
+pub proof fn count_of_whole_grid(divisions: Divisions) {
+  claim count_in_layers([], divisions, 0, divisions + 1) == grid.blend_count(divisions)
+
+  prove every first in 0..=divisions {
+    2 * count_in_layer([], divisions, first) == (divisions - first + 1) * (divisions - first + 2)
+  } by {
+    count_of_whole_layer(divisions, first)
+  }
+
+  prove every end in 0..=divisions + 1 {
+    left = divisions + 1 - end
+    6 * count_in_layers([], divisions, 0, end)
+      == (divisions + 1) * (divisions + 2) * (divisions + 3) - left * (left + 1) * (left + 2)
+  }
+}
+
+proof fn count_of_whole_layer(divisions: Divisions, first: Int) {
+  require 0 <= first <= divisions
+  claim 2 * count_in_layer([], divisions, first)
+    == (divisions - first + 1) * (divisions - first + 2)
+
+  spec size = divisions - first + 1
+  prove every second in 0..size { count_in_row([], divisions, first, second) == size - second }
+  prove every rows in 0..=size {
+    2 * count_in_rows([], divisions, first, rows) == rows * (2 * size - rows + 1)
+  }
+}

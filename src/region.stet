@@ -2,8 +2,9 @@
 import parallel
 import random
 import ./bounds { Bound, is_inside }
+import ./census { count_in_layers }
 import ./chemistry { Blend }
-import ./grid { Bundle, Divisions }
+import ./grid { Amount, Bundle, Divisions }
 import ./materials
 import ./vector { lanes, lanes_where }
 
@@ -25,29 +26,87 @@ pub spec fn Extent.covers(
   }
 }
 
-// A fine grid has millions of runs, so a layer's are cut afresh when they're wanted.
-pub data Region {
+// Each of the bundle's runs has just those blends of its row that are inside the bounds.
+spec fn is_cut_from(bundle: Bundle, limits: [Bound], divisions: Divisions) -> Bool {
+  every k in 0..lanes {
+    bounds.is_run_of(
+      limits,
+      divisions,
+      bundle.first,
+      bundle.second + k,
+      bundle.starts[k],
+      bundle.ends[k],
+    )
+  }
+}
+
+// The bundles have all of the layer's blends that are inside the bounds, and no others.
+spec fn is_layer(bundles: [Bundle], limits: [Bound], divisions: Divisions, first: Int) -> Bool {
+  (every bundle in bundles {
+    bundle.first == first and is_cut_from(bundle, limits, divisions)
+  }) and has_rows(bundles, limits, divisions, first, divisions - first + 1)
+}
+
+spec fn has_rows(
+  bundles: [Bundle],
+  limits: [Bound],
   divisions: Divisions,
-  size: Int,
-  bounds: List<Bound>,
+  first: Int,
+  rows: Int,
+) -> Bool {
+  every second in 0..rows {
+    every third in 0..grid.row_size(divisions, first, second) {
+      if is_inside(limits, first, second, third) {
+        any bundle in bundles { bundle.second <= second < bundle.second + lanes }
+      }
+    }
+  }
+}
+
+pub spec fn cover_grid(extents: [Extent], limits: [Bound], divisions: Divisions) -> Bool {
+  extents.size == divisions + 1 and every first, extent in extents {
+    extent.covers(limits, divisions, first, divisions - first + 1)
+  }
+}
+
+// A fine grid has millions of runs, so a layer's are cut afresh when they're wanted.
+pub type Region {
+  pub readonly divisions: Divisions,
+  pub readonly size: Int,
+  pub readonly bounds: List<Bound>,
   extents: List<Extent>,            // one for each layer
   stored: List<List<Bundle>> = [],  // each layer's runs, if `store` was called
 }
+  claim @size == count_in_layers(@bounds, @divisions, 0, @divisions + 1)
+  claim cover_grid(@extents, @bounds, @divisions)
+  claim every first, layer in @stored { is_layer(layer, @bounds, @divisions, first) }
+
+pub fn Region.new(
+  divisions: Divisions,
+  take limits: List<Bound>,
+  size: Int,
+  take extents: List<Extent>,
+) -> Region {
+  proved require size == count_in_layers(limits, divisions, 0, divisions + 1)
+  proved require cover_grid(extents, limits, divisions)
+  claim result.divisions == divisions and result.size == size and result.bounds == old limits
+
+  Region { divisions, size, bounds: limits, extents }
+}
 
 pub fn Region.whole(divisions: Divisions) -> Region {
-  Region {
-    divisions,
-    size: grid.blend_count(divisions),
-    bounds: [],
-    extents: List.filled_by(divisions + 1, first => Extent {
-      start: 0,
-      end: u16(divisions - first + 1),
-    }),
-  }
+  claim result.divisions == divisions and result.bounds.is_empty()
+
+  extents =
+    List.filled_by(divisions + 1, first => Extent { start: 0, end: u16(divisions - first + 1) })
+  proof census.count_of_whole_grid(divisions)
+  Region(divisions, [], grid.blend_count(divisions), extents)
 }
 
 // Returns the same region with its runs kept, for a caller who will go through them many times.
 pub fn Region.store(self) -> Region {
+  claim result.divisions == @divisions and result.bounds == @bounds
+
   Region { ..self, stored: parallel.filled_by(@extents.size, first => @cut_layer(first)) }
 }
 
@@ -55,11 +114,21 @@ pub inline fn Region.with_layer(self, first: Int, visit: fn([Bundle])) {
   if @stored.is_empty() { visit(@cut_layer(first)) } else { visit(@stored[first]) }
 }
 
-simd fn Region.cut_layer(self, first: Int) -> List<Bundle> {
+simd fn Region.cut_layer(self, first: Amount) -> List<Bundle> {
+  claim is_layer(result, @bounds, @divisions, first)
+
   (start, end) = (Int(@extents[first].start), Int(@extents[first].end))
+  most = (end - start).ceil_div(lanes)
   var bundles = List<Bundle>()
-  bundles.reserve((end - start).ceil_div(lanes))
-  for second in start..end by lanes {
+  bundles.reserve(most)
+  for done in 0..most {
+    invariant every bundle in bundles {
+      bundle.first == first and is_cut_from(bundle, @bounds, @divisions)
+    }
+
+    invariant has_rows(bundles, @bounds, @divisions, first, start + done * lanes)
+
+    second = start + done * lanes
     inside = bounds.cut(@bounds, @divisions, first, second)
     if inside.bundle(first, second) is some(bundle) { bundles.push(bundle) }
   }

@@ -59,13 +59,7 @@ pub fn run(powders: Materials, wanted: [Target], divisions: Divisions) -> Survey
     census.counts_agree(limits[at], column.targets(), divisions)
   }
 
-  promising = Region {
-    divisions,
-    size: whole.size,
-    bounds: limits.flatten(),
-    extents: whole.extents,
-  }
-
+  promising = Region(divisions, limits.flatten(), whole.size, whole.extents)
   Survey { columns, findings: whole.findings, promising }
 }
 
