@@ -1,6 +1,7 @@
 // Picks the tiles from the promising region. This is a search, and it only proposes: each card
 // still has to be accepted by the Tray.
 import parallel
+import ./census
 import ./chemistry { Blend }
 import ./materials { by_slot }
 import ./pool { Pool, Weights, weights_of }
@@ -8,6 +9,7 @@ import ./region { Portion, Region }
 import ./spread { Stock }
 import ./thrift
 import ./tray { Order, Tray }
+import ./weighing
 
 // Why there are fewer cards than tiles.
 pub type Shortfall = no_blends | few_cards | low_shelf
@@ -19,6 +21,10 @@ pub const usual_sample_size = 16_384
 
 // The cards come in order of their weights, so that neighboring tiles are easy to compare.
 pub fn choose(order: Order, promising: Region, sample_size: Size = usual_sample_size) -> Choice {
+  proved require promising.is_promising(order.targets)
+  claim identical(result.tray.order, order)
+  claim (result.shortfall is none) == (result.tray.cards.size == order.tiles)
+
   stock = by_slot(slot => Int(order.batch.steps_in(order.shelf[slot])))
   search = Search { order, promising, stock, sample_size }
 
@@ -47,13 +53,24 @@ pub fn choose(order: Order, promising: Region, sample_size: Size = usual_sample_
 }
 
 type Search { order: read Order, promising: read Region, stock: Stock, sample_size: Size }
+  claim @promising.is_promising(@order.targets)
+
+// Each card totals the batch and meets every target, so the Tray won't refuse it for those reasons.
+spec fn are_sound(cards: [Weights], order: Order) -> Bool {
+  every card in cards {
+    (every slot in 0..4 { 0 <= card[slot] <= order.batch.steps })
+      and tray.weighs_a_batch(order, pool.blend_of(card))
+      and tray.is_on_target(order, pool.blend_of(card))
+  }
+}
 
 // Rounds a sample of the portion to cards. There are at least `needed`, if the portion has them.
 fn Search.cards_in(self, portion: Portion, needed: Int) -> List<Weights> {
+  proved require portion.region.is_promising(@order.targets)
+  claim are_sound(result, @order)
+
   var tried = max(@sample_size, 4 * min(needed, portion.size))
-  if @order.batch.steps % @promising.divisions == 0 {
-    return scaled_sample(portion, tried, @order.batch.steps / @promising.divisions)
-  }
+  if @order.batch.steps % portion.region.divisions == 0 { return @scaled_sample(portion, tried) }
 
   loop {
     cards = @rounded_sample(portion, tried)
@@ -63,18 +80,37 @@ fn Search.cards_in(self, portion: Portion, needed: Int) -> List<Weights> {
 }
 
 // If a division is a whole number of steps, each blend is a card just as it is.
-simd fn scaled_sample(portion: Portion, count: Size, scale: Int) -> List<Weights> {
+simd fn Search.scaled_sample(self, portion: Portion, count: Size) -> List<Weights> {
+  require @order.batch.steps % portion.region.divisions == 0
+  proved require portion.region.is_promising(@order.targets)
+  claim are_sound(result, @order)
+
+  scale = @order.batch.steps / portion.region.divisions
   var cards = List<Weights>()
   cards.reserve(min(count, portion.size))
-  portion.sample(count, blend => cards.push(by_slot(slot => i32(blend[slot] * scale))))
+  portion.sample(count, blend => {
+    invariant are_sound(cards, @order)
+
+    prove portion.region.has(blend)
+    prove census.meets(@order.targets, portion.region.divisions, blend[0], blend[1], blend[2])
+    prove tray.is_on_target(@order, blend)
+    card = weighing.scaled(blend, scale)
+    prove tray.is_on_target(@order, card) and tray.weighs_a_batch(@order, card)
+    cards.push(weights_of(card))
+  })
+
   cards
 }
 
 simd fn Search.rounded_sample(self, portion: Portion, count: Size) -> List<Weights> {
+  claim are_sound(result, @order)
+
   // Rounding moves a weight by less than a step, so it can't join blends that are two steps apart.
   may_repeat = @order.batch.steps < 2 * @promising.divisions
   var cards = List<Weights>(), seen = Set<Weights>()
   portion.sample(count, blend => {
+    invariant are_sound(cards, @order)
+
     card = @order.batch.card_for(blend, @promising.divisions, @order.targets) else return
     if not may_repeat or seen.add(weights_of(card)) { cards.push(weights_of(card)) }
   })
@@ -125,6 +161,8 @@ fn Search.best_set(self, offered: Pool, count: Size) -> List<Blend>? {
 
 // Each rung includes the one before it, so portions of the same size are the same.
 fn distinct_portions(blends: Region, ladder: [[Int; 4]]) -> List<Portion> {
+  claim every portion in result { identical(portion.region, blends) }
+
   var portions = List<Portion>()
   for caps in ladder {
     portion = blends.at_most(caps)
@@ -145,6 +183,8 @@ fn Search.caps(self, allowance: Int, count: Size) -> [Int; 4] {
 
 // Returns none if no set of the portion's cards could do. The sample is freed before the search.
 fn Search.pool_from(self, portion: Portion, count: Size) -> Pool? {
+  proved require portion.region.is_promising(@order.targets)
+
   sample = @cards_in(portion, count)
   if sample.size < count { return none }
   for slot in 0..4 {
@@ -155,6 +195,8 @@ fn Search.pool_from(self, portion: Portion, count: Size) -> Pool? {
 }
 
 fn Search.set_from(self, portion: Portion, offered: Pool, count: Size) -> List<Blend>? {
+  proved require portion.region.is_promising(@order.targets)
+
   thrifty = try @pool_from(portion, count)
   var cards = spread.scatter(thrifty, count)
   thrift.settle(thrifty, edit cards, @stock)

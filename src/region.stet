@@ -6,7 +6,8 @@ import ./census { count_in_layers }
 import ./chemistry { Blend }
 import ./grid { Amount, Bundle, Divisions }
 import ./materials
-import ./vector { lanes, lanes_where }
+import ./targets { Target }
+import ./vector { Amounts, lanes, lanes_where }
 
 // The amounts of the second material that a layer's blends may have, from `start` up to `end`.
 pub data Extent { start: u16, end: u16 }
@@ -144,6 +145,8 @@ pub fn Region.all(self) -> Portion {
 }
 
 pub simd fn Region.at_most(self, caps: [Int; 4]) -> Portion {
+  claim identical(result.region, self)
+
   var portion = Portion {
     region: self,
     caps: materials.by_slot(slot => u16(min(caps[slot], @divisions))),
@@ -166,9 +169,18 @@ pub simd fn Region.at_most(self, caps: [Int; 4]) -> Portion {
 }
 
 // A layer has under 2²⁶ blends, so sums of these can't wrap. `+%` and `-%` only spare the guards.
-data Runs { starts: [i32; lanes], sizes: [i32; lanes] }
+data Runs { starts: Amounts, sizes: Amounts }
+
+spec fn Runs.are_within(self, bundle: Bundle) -> Bool {
+  every k in 0..lanes {
+    @starts[k] >= bundle.starts[k]
+      and (@sizes[k] == 0 or 0 < @sizes[k] <= bundle.ends[k] - @starts[k])
+  }
+}
 
 inline fn Portion.runs_of(self, bundle: Bundle) -> Runs {
+  claim result.are_within(bundle)
+
   var starts = [i32(0); lanes], sizes = [i32(0); lanes]
   for k in 0..lanes {
     second = i32(bundle.second) + i32(k)
@@ -181,6 +193,16 @@ inline fn Portion.runs_of(self, bundle: Bundle) -> Runs {
   Runs { starts, sizes }
 }
 
+// The region is the blends that meet these targets.
+pub spec fn Region.is_promising(self, wanted: [Target]) -> Bool {
+  census.stand_for(@bounds, wanted, @divisions)
+}
+
+// The blend is on the grid, and in the region.
+pub spec fn Region.has(self, blend: Blend) -> Bool {
+  grid.is_on_grid(blend, @divisions) and is_inside(@bounds, blend[0], blend[1], blend[2])
+}
+
 // Visits `count` different blends from all over the portion, or all of them if it has fewer.
 pub inline fn Portion.sample(self, count: Size, visit: fn(Blend)) {
   var draws = Draws(@size, min(count, @size)), skipped = 0
@@ -191,11 +213,7 @@ pub inline fn Portion.sample(self, count: Size, visit: fn(Blend)) {
         runs = @runs_of(bundle)
         totals = running_totals(runs.sizes)
         while position - skipped < totals[lanes - 1] {
-          at = i32(position - skipped)
-          lane = lanes_where(k => totals[k] <= at).count_ones()
-          second = bundle.second + lane
-          third = Int(runs.starts[lane]) + runs.sizes[lane] - totals[lane] + at
-          visit([first, second, third, @region.divisions - first - second - third])
+          visit(@region.blend_in(bundle, runs, totals, position - skipped))
           position = draws.next()
         }
 
@@ -205,11 +223,43 @@ pub inline fn Portion.sample(self, count: Size, visit: fn(Blend)) {
   }
 }
 
-inline fn running_totals(sizes: [i32; lanes]) -> [i32; lanes] {
+// The blend that has `before` others ahead of it in these runs.
+inline fn Region.blend_in(
+  self,
+  bundle: Bundle,
+  runs: Runs,
+  totals: Amounts,
+  before: Size,
+) -> Blend {
+  proved require is_cut_from(bundle, @bounds, @divisions) and runs.are_within(bundle)
+  proved require are_totals_of(totals, runs.sizes) and before < totals[lanes - 1]
+  claim @has(result)
+
+  at = i32(before)
+  lane = lanes_where(k => totals[k] > at).trailing_zeros()
+  prove lane < lanes and totals[lane] > at and (lane == 0 or totals[lane - 1] <= at)
+  (first, second) = (Int(bundle.first), bundle.second + lane)
+  third = Int(runs.starts[lane]) + runs.sizes[lane] - totals[lane] + at
+  [first, second, third, @divisions - first - second - third]
+}
+
+spec fn are_totals_of(totals: Amounts, sizes: Amounts) -> Bool {
+  totals[0] == sizes[0] and every k in 1..lanes { totals[k] == totals[k - 1] + sizes[k] }
+}
+
+inline fn running_totals(sizes: Amounts) -> Amounts {
+  proved require every k in 0..lanes { 0 <= sizes[k] <= 0xffff }
+  claim are_totals_of(result, sizes)
+
   plus_earlier(plus_earlier(plus_earlier(plus_earlier(sizes, 1), 2), 4), 8)
 }
 
-inline fn plus_earlier(row: [i32; lanes], back: Int) -> [i32; lanes] {
+inline fn plus_earlier(row: Amounts, back: Int) -> Amounts {
+  proved require back > 0 and every k in 0..lanes { 0 <= row[k] <= 1 << 24 }
+  claim every k in 0..lanes {
+    result[k] == row[k] + (if k >= back { row[k - back] } else { 0 })
+  }
+
   var sums = row
   for k in 0..lanes {
     sums[k] = row[k] +% (if k >= back { row[k - back] } else { 0 })

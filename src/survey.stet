@@ -37,8 +37,7 @@ pub fn run(powders: Materials, wanted: [Target], divisions: Divisions) -> Survey
   proved require targets.are_distinct(wanted)
 
   // A blend is counted as promising exactly when it meets every target.
-  claim result.promising.divisions == divisions
-    and stand_for(result.promising.bounds, wanted, divisions)
+  claim result.promising.divisions == divisions and result.promising.is_promising(wanted)
   claim result.promising.size == count_meeting(wanted, divisions)
 
   // Each target has a column, with the number of blends that meet it.

@@ -67,6 +67,19 @@ pub proof fn without_dividing(target: Target, blend: Blend) {
   )
 }
 
+pub proof fn size_of_batch_is_ignored(target: Target, blend: Blend, larger: Blend, scale: Int) {
+  require scale >= 1, every slot in 0..4 { larger[slot] == blend[slot] * scale }
+  claim is_in_range(target, larger) == is_in_range(target, blend)
+
+  spec above = weighted_sum(target.ratio.above, blend)
+  spec below = weighted_sum(target.ratio.below, blend)
+  prove weighted_sum(target.ratio.above, larger) == above * scale
+  prove weighted_sum(target.ratio.below, larger) == below * scale
+  prove is_between(target, above * scale, below * scale) == is_between(target, above, below)
+  without_dividing(target, blend)
+  without_dividing(target, larger)
+}
+
 // The fraction has a value, and that value is in the target's range.
 pub spec fn is_between(target: Target, above: Int, below: Int) -> Bool {
   below > 0

@@ -13,11 +13,11 @@ pub data Order { tiles: Tiles, batch: Batch, targets: List<Target>, shelf: [Gram
 
 spec fn milligrams(order: Order, steps: Int) -> Int { steps * order.batch.step.units }
 
-spec fn weighs_a_batch(order: Order, card: Blend) -> Bool {
+pub spec fn weighs_a_batch(order: Order, card: Blend) -> Bool {
   milligrams(order, card[0] + card[1] + card[2] + card[3]) == order.batch.weight.units
 }
 
-spec fn is_on_target(order: Order, card: Blend) -> Bool {
+pub spec fn is_on_target(order: Order, card: Blend) -> Bool {
   every target in order.targets { is_in_range(target, card) }
 }
 

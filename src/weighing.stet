@@ -79,6 +79,25 @@ pub fn Batch.card_for(self, blend: Blend, divisions: Divisions, wanted: [Target]
   best
 }
 
+// If a division is a whole number of steps, a blend needs no rounding, and keeps its chemistry.
+pub inline fn scaled(blend: Blend, steps_per_division: Int) -> Blend {
+  require steps_per_division >= 1
+  claim total(result) == total(blend) * steps_per_division
+  claim every target: Target { is_in_range(target, result) == is_in_range(target, blend) }
+
+  card: Blend = [
+    blend[0] * steps_per_division,
+    blend[1] * steps_per_division,
+    blend[2] * steps_per_division,
+    blend[3] * steps_per_division,
+  ]
+  prove every target: Target { is_in_range(target, card) == is_in_range(target, blend) } by {
+    targets.size_of_batch_is_ignored(target, blend, card, steps_per_division)
+  }
+
+  card
+}
+
 fn share(steps: Part, part: Part, divisions: Divisions, is_rounded_up: Bool) -> Part {
   require part <= divisions
   claim -divisions < result * divisions - part * steps < divisions
