@@ -11,7 +11,7 @@ pub type Tiles = Int where it >= 1, "has to be at least 1"
 // What the teacher asked for, and what she has to make it from.
 pub data Order { tiles: Tiles, batch: Batch, targets: List<Target>, shelf: [Grams; 4] }
 
-spec fn milligrams(order: Order, steps: Int) -> Int { steps * order.batch.step.units }
+pub spec fn milligrams(order: Order, steps: Int) -> Int { steps * order.batch.step.units }
 
 pub spec fn weighs_a_batch(order: Order, card: Blend) -> Bool {
   milligrams(order, card[0] + card[1] + card[2] + card[3]) == order.batch.weight.units
