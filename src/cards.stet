@@ -12,6 +12,8 @@ const page_width = 80
 
 // Cards are printed two abreast, if they fit.
 pub fn text(tray: Tray, powders: Materials, columns: [Column]) -> Text {
+  proved require tray.suits(powders)
+
   bodies = tray.cards.map(card => body(tray.order, card, powders, columns))
   width =
     bodies.flat_map(lines => lines.map(line => unicode.display_width(line))).max() else return ""

@@ -50,11 +50,12 @@ fn read_sheet<T: Owned>(file: cli.File, read: fn(Str) -> T fails Mistake) -> T {
 data Plan { found: Survey, choice: Choice, chart: Text?, weighing: List<Text> }
 
 fn make_plan(order: Order, powders: Materials, divisions: Divisions) -> Plan {
-  proved require targets.are_distinct(order.targets)
+  proved require order.is_for(powders)
 
   found = survey.run(powders, order.targets, divisions)
   choice = picking.choose(order, found.promising)
   picture = chart.text(found, found.promising_spans(), choice.tray.cards)
+  proof tray.suits_its_powders(choice.tray, powders)
   weighing: List<Text> = if choice.tray.cards.is_empty() {
     []
   } else {
@@ -64,7 +65,26 @@ fn make_plan(order: Order, powders: Materials, divisions: Divisions) -> Plan {
   Plan { found, choice, chart: picture, weighing }
 }
 
-fn run(options: Options) -> Outcome {
+data Request { powders: Materials, order: Order, divisions: Divisions }
+
+fn read_request(options: Options) -> Request {
+  // It has the options that were given, and all that was read from the two files.
+  claim if succeeds {
+    order = result.order
+    order.tiles == options.tiles
+      and order.batch.weight == options.batch
+      and order.batch.step == options.step
+      and (any materials.read(_) returned read { identical(read, result.powders) })
+      and (any targets.read(_, _) returned read { identical(read, order.targets) })
+  }
+
+  claim if succeeds { result.order.is_for(result.powders) }
+
+  // The grid is the one that was asked for, unless the scale is coarser.
+  claim if succeeds {
+    result.divisions == min(options.grid, result.order.batch.steps)
+  }
+
   batch = Batch.of(options.batch, options.step)
     else fail BadInput { message: "--batch has to be a whole number of --step, and both above 0" }
 
@@ -76,8 +96,13 @@ fn run(options: Options) -> Outcome {
     shelf: materials.by_slot(slot => powders[slot].shelf),
   }
 
+  Request { powders, order, divisions: batch.useful_divisions(options.grid) }
+}
+
+fn run(options: Options) -> Outcome {
+  Request { powders, order, divisions } = read_request(options)
+
   // The sweep over every blend takes longest, and fills the cores that the plan leaves idle.
-  divisions = batch.useful_divisions(options.grid)
   (plan, overall) = parallel.both_complete(
     () => make_plan(order, powders, divisions),
     () => ranges.overall(powders, survey.columns_for(powders, order.targets), divisions),
@@ -112,6 +137,16 @@ fn report_error(exit_code: u8, message: Str) -> u8 {
 }
 
 fn main() -> u8 {
+  // Nothing is printed after a mistake in a file or an option.
+  claim before io.with_stdout(_) { run returned _ }
+  claim never uses Stdout except [io.with_stdout, cli.read, cli.report]
+
+  // Once there is a report, 0 means that it was written, and that there was no warning.
+  claim if result == 0 { not run called or io.with_stdout returned _ }
+  claim if result == 0 {
+    every run(_) returned outcome { outcome.warning is none }
+  }
+
   options = cli.read<Options>("glaze-tiles") catch e { return cli.report(e) }
   outcome = run(options) catch e { return report_error(2, e.message) }
   io.with_stdout(add => add(outcome.report)) catch e {

@@ -1,7 +1,7 @@
 // The tiles that will be fired. Cards are only printed from a Tray, so its claims cover them all,
 // however they were chosen.
 import ./chemistry { Blend }
-import ./materials { Slot }
+import ./materials { Materials, Slot }
 import ./sheet { Grams }
 import ./targets { Target, is_in_range }
 import ./weighing { Batch }
@@ -10,6 +10,13 @@ pub type Tiles = Int where it >= 1, "has to be at least 1"
 
 // What the teacher asked for, and what she has to make it from.
 pub data Order { tiles: Tiles, batch: Batch, targets: List<Target>, shelf: [Grams; 4] }
+
+// The shelf and the targets' terms are those of these powders.
+pub spec fn Order.is_for(self, powders: Materials) -> Bool {
+  (every slot in 0..4 { @shelf[slot] == powders[slot].shelf })
+    and targets.are_about(@targets, powders)
+    and targets.are_distinct(@targets)
+}
 
 pub spec fn milligrams(order: Order, steps: Int) -> Int { steps * order.batch.step.units }
 
@@ -33,6 +40,28 @@ pub type Tray { pub readonly order: Order, pub readonly cards: List<Blend> }
   // No two cards are the same, and each has a tile.
   claim every card in @cards { @cards.count(other => other == card) == 1 }
   claim @cards.size <= @order.tiles
+
+// By these powders' own analyses and stocks, each card meets every target, and the shelf has
+// enough.
+pub spec fn Tray.suits(self, powders: Materials) -> Bool {
+  (every slot in 0..4 {
+    milligrams(@order, steps_used(@cards, slot)) <= powders[slot].shelf.units
+  })
+    and every card in @cards {
+      every target in @order.targets { targets.has_chemistry(target, powders, card) }
+    }
+}
+
+pub proof fn suits_its_powders(filled: Tray, powders: Materials) {
+  require filled.order.is_for(powders)
+  claim filled.suits(powders)
+
+  prove every card in filled.cards {
+    every target in filled.order.targets { targets.has_chemistry(target, powders, card) }
+  } by {
+    targets.range_is_chemistry(target, powders, card)
+  }
+}
 
 pub fn Tray.new(take order: Order) -> Tray {
   claim identical(result.order, old order) and result.cards.is_empty()
