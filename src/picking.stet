@@ -91,9 +91,7 @@ simd fn Search.scaled_sample(self, portion: Portion, count: Size) -> List<Weight
   portion.sample(count, blend => {
     invariant are_sound(cards, @order)
 
-    prove portion.region.has(blend)
     prove census.meets(@order.targets, portion.region.divisions, blend[0], blend[1], blend[2])
-    prove tray.is_on_target(@order, blend)
     card = weighing.scaled(blend, scale)
     prove tray.is_on_target(@order, card) and tray.weighs_a_batch(@order, card)
     cards.push(weights_of(card))

@@ -56,11 +56,7 @@ fn Slopes.exact_edges(self, first: Amount, second: Amount) -> Amounts {
   if nearest > whole_row and farthest > whole_row { return [longest_row; lanes] }
 
   var edges = [i32(0); lanes]
-  for k in 0..lanes {
-    invariant every done in 0..k { @has_edge(first, second + done, edges[done]) }
-
-    edges[k] = exact_edge(nearest + @per_second * k, @per_third)
-  }
+  for k in 0..lanes { edges[k] = exact_edge(nearest + @per_second * k, @per_third) }
 
   edges
 }
@@ -159,15 +155,17 @@ proof fn guess_is_edge(slopes: Slopes, guess: Guess, first: Int, second: Int, ed
   spec step = slopes.per_third
   spec reach = slopes.origin + slopes.per_first * first + slopes.per_second * second
   spec crossing = guess.origin + guess.per_first * first + guess.per_second * second
-  prove step > 0
   prove guess.per_first * first * step
     <= slopes.per_first * first * unit
     <= (guess.per_first + 1) * first * step
   prove guess.per_second * second * step
     <= slopes.per_second * second * unit
     <= (guess.per_second + 1) * second * step
+
+  // The three roundings leave the crossing low by less than 1 + first + second, which is under
+  // `error`.
   prove crossing * step <= (reach + step) * unit - unit / 2 < (crossing + 1 + first + second) * step
-  prove edge * unit * step <= crossing * step
-  prove (crossing + 1 + first + second) * step <= (edge + 1) * unit * step
+
+  // So the true crossing has the same whole part.
   prove (edge - 1) * step < reach <= edge * step
 }

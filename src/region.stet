@@ -237,6 +237,8 @@ inline fn Region.blend_in(
 
   at = i32(before)
   lane = lanes_where(k => totals[k] > at).trailing_zeros()
+
+  // It's in the first run that takes the total past it.
   prove lane < lanes and totals[lane] > at and (lane == 0 or totals[lane - 1] <= at)
   (first, second) = (Int(bundle.first), bundle.second + lane)
   third = Int(runs.starts[lane]) + runs.sizes[lane] - totals[lane] + at

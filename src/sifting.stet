@@ -85,8 +85,6 @@ fn sift_slab(gauges: [Gauge], limits: [List<Bound>], divisions: Divisions, slab:
   }
 
   for at, meter in gauges {
-    invariant found.are_of(limits, divisions, slab * lanes, min((slab + 1) * lanes, divisions + 1))
-
     meter.widen(edit found.findings[at].promising, divisions, bundles)
   }
 
@@ -108,7 +106,6 @@ simd fn sift_layer(
   var extent = Extent { start: 0, end: 0 }
   bundle_count = (divisions - first + 1).ceil_div(lanes)
   for done in 0..bundle_count {
-    invariant counts.size == limits.size
     invariant every at, limit in limits {
       counts[at].sum() == count_in_rows(limit, divisions, first, done * lanes)
     }
@@ -131,12 +128,6 @@ simd fn sift_layer(
   }
 
   proof census.rows_past_edge_are_empty(joined(limits), divisions, first, bundle_count * lanes)
-  prove every limit in limits {
-    count_in_rows(limit, divisions, first, bundle_count * lanes)
-      == count_in_layer(limit, divisions, first)
-  } by {
-    census.rows_past_edge_are_empty(limit, divisions, first, bundle_count * lanes)
-  }
 
   Layers {
     findings: counts.map(count => Finding { on_target: total(count) }),
@@ -173,14 +164,6 @@ inline fn sift_rows(
   var kept = Cut { starts: [0; lanes], ends: grid.row_sizes(divisions, first, second) }
   for at, limit in limits {
     invariant kept.is_of(joined(limits[..at]), divisions, first, second)
-    invariant every other in 0..limits.size {
-      counts[other].sum() == count_in_rows(
-        limits[other],
-        divisions,
-        first,
-        if other < at { second + lanes } else { second },
-      )
-    }
 
     inside = bounds.cut(limit, divisions, first, second)
     proof census.count_of_cut(inside, limit, divisions, first, second)

@@ -1,6 +1,6 @@
 // Counts the blends that meet each target, and finds the region that meets them all.
 import ./bounds { Bound }
-import ./census { count_in_layers, count_meeting, stand_for }
+import ./census { count_meeting, stand_for }
 import ./chemistry { Measure, Ratio }
 import ./gauge { Gauge, Span }
 import ./grid { Divisions }
@@ -51,12 +51,6 @@ pub fn run(powders: Materials, wanted: [Target], divisions: Divisions) -> Survey
   proof joined_stand_for(limits, columns, wanted, divisions)
   whole = sifting.sift_grid(columns.map(column => Gauge.of(column.ratio)), limits, divisions)
   proof census.counts_agree(joined(limits), wanted, divisions)
-  prove every at, column in columns {
-    count_in_layers(limits[at], divisions, 0, divisions + 1)
-      == count_meeting(column.targets(), divisions)
-  } by {
-    census.counts_agree(limits[at], column.targets(), divisions)
-  }
 
   promising = Region(divisions, limits.flatten(), whole.size, whole.extents)
   Survey { columns, findings: whole.findings, promising }

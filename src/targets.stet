@@ -73,11 +73,8 @@ pub proof fn size_of_batch_is_ignored(target: Target, blend: Blend, larger: Blen
 
   spec above = weighted_sum(target.ratio.above, blend)
   spec below = weighted_sum(target.ratio.below, blend)
-  prove weighted_sum(target.ratio.above, larger) == above * scale
-  prove weighted_sum(target.ratio.below, larger) == below * scale
   prove is_between(target, above * scale, below * scale) == is_between(target, above, below)
   without_dividing(target, blend)
-  without_dividing(target, larger)
 }
 
 // The fraction has a value, and that value is in the target's range.
