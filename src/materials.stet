@@ -23,6 +23,9 @@ const lowest_total: FourPlaces = 95
 const highest_total: FourPlaces = 105
 
 pub fn read(text: Str) -> Materials {
+  // No bad number is passed over.
+  claim if succeeds { Row.number never failed and Row.grams never failed }
+
   rows = sheet.read(
     text,
     ["name", "shelf_g", "price_per_kg"],

@@ -48,3 +48,17 @@ test "points out a mistake in the file as a whole" {
   expect mistake_in("name,shelf_g,price_per_kg,CaO,cao\n").starts_with("1: ")
   expect mistake_in_row("D,1,1").starts_with("5: ")
 }
+
+test "a bad number is pointed out in every column" {
+  columns = ["shelf_g", "price_per_kg", "LOI"] + Oxide.all.map(oxide => oxide.formula)
+  bad = each(0..25)
+  good_row = columns.map(_ => "4.4").join(",")
+  bad_row = List.filled_by(columns.size, at => if at == bad { "4..4" } else { "4.4" }).join(",")
+  expect mistake_in("name,{columns.join(",")}\nA,{good_row}\nB,{bad_row}\n")
+    .starts_with("3: {columns[bad]} has to be a number")
+}
+
+test "the limits on an analysis's total are exact" {
+  expect mistake_in_row("D,1,1,60,30,4.9999") == "5: the analysis totals 94.9999%, not about 100%"
+  expect mistake_in_row("D,1,1,60,45.0001,") == "5: the analysis totals 105.0001%, not about 100%"
+}

@@ -20,6 +20,15 @@ pub spec fn are_distinct(targets: [Target]) -> Bool {
 pub fn read(text: Str, powders: Materials) -> List<Target> {
   claim if succeeds { are_about(result, powders) and are_distinct(result) }
 
+  // No row is left out, and no bad number is passed over.
+  claim if succeeds {
+    any sheet.read(_, _, _) returned rows {
+      result.size == rows.size and every at, row in rows { has_ends_of(result[at], row) }
+    }
+  }
+
+  claim if succeeds { Row.number never failed }
+
   var found = List<Target>()
   for row in sheet.read(text, ["measure", "min", "max"], _ => false) {
     target = read_target(row, powders)
@@ -33,8 +42,21 @@ pub fn read(text: Str, powders: Materials) -> List<Target> {
   found
 }
 
+// The target has the row's min and max, and they make a range.
+spec fn has_ends_of(target: Target, row: Row) -> Bool {
+  (row.number("min") returns low and low == target.low)
+    and (row.number("max") returns high and high == target.high)
+    and match (target.low, target.high) {
+      (some(from), some(to)) => from <= to
+      (none, none) => false
+      else => true
+    }
+}
+
 fn read_target(row: Row, powders: Materials) -> Target {
-  claim if succeeds { result.ratio.computes(result.measure, powders) }
+  claim if succeeds {
+    result.ratio.computes(result.measure, powders) and has_ends_of(result, row)
+  }
 
   label = row.text("measure") else fail row.mistake("measure is blank")
   measure = chemistry.by_label(label, powders) else fail row.mistake(

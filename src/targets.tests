@@ -1,4 +1,6 @@
-import ./fixtures { example_targets, targets_of }
+import ./fixtures { example_targets, powders, targets_of }
+import ./oxides { Oxide }
+import ./sheet { Mistake }
 
 fn mistake_in(rows: Str) -> Text {
   _ = targets_of(rows) catch e { return "{e.line else 0}: {e.message}" }
@@ -29,4 +31,29 @@ test "points out a mistake in a target" {
   expect mistake_in("cost,1,\nCOST,,2") == "3: cost is listed twice"
   expect mistake_in("gloss,1,2").starts_with("2: \"gloss\" isn't a measure.")
   expect mistake_in("formers,60%,").starts_with("2: min has to be a number")
+}
+
+test "points out a bad max, and a column that is missing or unknown" {
+  expect mistake_in("cost,1,3.4.0").starts_with("2: max has to be a number")
+  expect read("measure,min\ncost,1", powders()) fails Mistake {
+    message: "there is no column max",
+    ..,
+  }
+
+  expect read("measure,min,max,most\ncost,1,,2", powders()) fails Mistake {
+    message: "the column \"most\" isn't known",
+    ..,
+  }
+}
+
+test "every row of a long file is read, up to a mistake in the last" {
+  labels = Oxide.all.flat_map(first => Oxide.all.map(second => "{first.formula}:{second.formula}"))
+  rows = List.filled_by(labels.size, at => "{labels[at]},{at},{at}.5\n").join("")
+  found = targets_of(rows)
+  expect found.map(target => target.measure.label(powders())) == labels
+  for at, target in found {
+    expect target.low?.units == at * one and target.high?.units == at * one + 5000
+  }
+
+  expect mistake_in(rows + "cost,2,1") == "{labels.size + 2}: min is above max"
 }
