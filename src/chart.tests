@@ -84,3 +84,32 @@ test "a long label on the last tick stays within 80 columns" {
   page = framed(List.filled(off_chart, Char(' ')), axis, Axis { ..axis, cells: height })
   expect page.lines()[height + 2].ends_with(" 49.25%") and page.lines()[height + 2].size == 80
 }
+
+test "each of thirty tiles is numbered next to its cell, or is listed as not shown" {
+  found = survey.run(powders(), example_targets(), 24)
+  cards = blends_of(found.promising).first_items(30)
+  frames = found.promising_spans()
+  across = Axis.of(found.columns, frames, :melters, cards, width) else panic("there is glass")
+  up = Axis.of(found.columns, frames, :stiffeners, cards, height) else panic("there is glass")
+  lines = (text(found, frames, cards) else panic("there is glass")).lines()
+
+  var shown = List<Int>()
+  for row in 0..height {
+    var plain = ""
+    for c in lines[height - row].char_list()[margin..] {
+      plain.push_char(if c.is_digit() { c } else { ' ' })
+    }
+
+    for word in plain.words() {
+      number = word.to_int() else panic("it's digits")
+      cell = plain_cell(across, up, cards[number - 1]) else panic("a card is off the chart")
+      start = " {plain} ".find_bytes(" {word} ") else panic("it's in this row")
+      expect (cell / width - row).abs() <= 1 and (cell % width - start - word.size / 2).abs() <= 2
+      shown.push(number)
+    }
+  }
+
+  hidden = lines[lines.size - 1].strip_prefix("Not shown: ") else ""
+  numbers = shown + hidden.split(',').filter_map(word => word.trim().to_int())
+  expect shown.size >= 25 and numbers.sorted() == List.filled_by(30, at => at + 1)
+}

@@ -59,3 +59,13 @@ test "a measure that is the same for all blends still spans the noise of its est
   for edit powder in mixed { powder.price_per_kg = 999_999.9999 }
   expect_plain_survey(mixed, fixtures.targets_of("Silica %,20,70"), 33)
 }
+
+fn places_for(range: Str) -> Int {
+  columns_for(powders(), fixtures.targets_of("formers,{range}"))[0].places()
+}
+
+test "a value is shown to as many places as its target has, and at least two" {
+  expect places_for(each("1,2", "1.25,", ",0.1")) == 2
+  expect places_for(each("1.125,2", "1,2.001")) == 3
+  expect places_for(each("1.0001,2.125", ",2.9999")) == 4
+}

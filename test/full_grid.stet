@@ -130,6 +130,21 @@ fn expect_chart(report: Str, cells: [Char]) {
   }
 }
 
+// The printed counts are checked with none of the code that prints them.
+fn expect_counts(report: Str, columns: [Column], plain: Tally) {
+  lines = report.lines()
+  if not lines[0].starts_with("Promising: {plain.promising.with_commas()} of 167,668,501 blends") {
+    panic("{plain.promising} blends are promising:\n{report}")
+  }
+
+  for at, column in columns {
+    percent = (F64(plain.findings[at].on_target) / 1_676_685.01).to_fixed(1)
+    if column.target is not none and not lines[3 + at].contains(" {percent}% ") {
+      panic("{percent}% of the blends meet target {at}:\n{report}")
+    }
+  }
+}
+
 fn expect_plain_report(materials_csv: Str, targets_csv: Str) {
   io.save("m.csv", materials_csv)
   io.save("t.csv", targets_csv)
@@ -167,6 +182,7 @@ fn expect_plain_report(materials_csv: Str, targets_csv: Str) {
     panic("the summary is wrong:\n{report}")
   }
 
+  expect_counts(report, found.columns, plain)
   expect_chart(report, plain.cells)
 }
 
