@@ -1,6 +1,7 @@
 // Turns a blend of the grid into weights that the classroom's scale can show.
 import ./chemistry { Blend, Part }
 import ./grid { Divisions }
+import ./materials { by_slot }
 import ./sheet { Grams, Milligrams }
 import ./targets { Target, is_in_range }
 
@@ -46,6 +47,10 @@ spec fn is_close(card: Blend, steps: Int, blend: Blend, divisions: Int) -> Bool 
   }
 }
 
+spec fn Batch.would_do(self, card: Blend, wanted: [Target]) -> Bool {
+  total(card) == @steps and every target in wanted { is_in_range(target, card) }
+}
+
 // Rounds each weight up or down so that they total the batch. Of the ways to do that, it returns
 // the closest that meets the targets, or none if none does.
 pub fn Batch.card_for(self, blend: Blend, divisions: Divisions, wanted: [Target]) -> Blend? {
@@ -58,14 +63,23 @@ pub fn Batch.card_for(self, blend: Blend, divisions: Divisions, wanted: [Target]
     every target in wanted { is_in_range(target, card) }
   }
 
+  // A blend is only dropped if no way of rounding it would do.
+  claim if result is none {
+    every card: Blend {
+      if is_close(card, @steps, blend, divisions) { not @would_do(card, wanted) }
+    }
+  }
+
   var best: Blend? = none, least_error = Int.max_value()
   for ups in u8(0)..16 {
-    card: Blend = [
-      share(@steps, blend[0], divisions, (ups & 1) != 0),
-      share(@steps, blend[1], divisions, (ups & 2) != 0),
-      share(@steps, blend[2], divisions, (ups & 4) != 0),
-      share(@steps, blend[3], divisions, (ups & 8) != 0),
-    ]
+    invariant best is not none or least_error == Int.max_value()
+    invariant if best is none {
+      every tried in u8(0)..ups {
+        not @would_do(rounded(@steps, blend, divisions, tried), wanted)
+      }
+    }
+
+    card = rounded(@steps, blend, divisions, ups)
     if total(card) != @steps { continue }
 
     var error = 0
@@ -76,7 +90,40 @@ pub fn Batch.card_for(self, blend: Blend, divisions: Divisions, wanted: [Target]
     if error < least_error and targets.are_met(wanted, card) { (best, least_error) = (card, error) }
   }
 
+  prove every card: Blend {
+    if best is none and is_close(card, @steps, blend, divisions) { not @would_do(card, wanted) }
+  } by {
+    if is_close(card, @steps, blend, divisions) {
+      close_card_is_tried(card, @steps, blend, divisions)
+    }
+  }
+
   best
+}
+
+// `ups` has a bit for each weight that is rounded up.
+inline fn rounded(steps: Part, blend: Blend, divisions: Divisions, ups: u8) -> Blend {
+  require total(blend) == divisions
+
+  [
+    share(steps, blend[0], divisions, (ups & 1) != 0),
+    share(steps, blend[1], divisions, (ups & 2) != 0),
+    share(steps, blend[2], divisions, (ups & 4) != 0),
+    share(steps, blend[3], divisions, (ups & 8) != 0),
+  ]
+}
+
+proof fn close_card_is_tried(card: Blend, steps: Part, blend: Blend, divisions: Divisions) {
+  require total(blend) == divisions, is_close(card, steps, blend, divisions)
+  claim any ups in u8(0)..16 { card == rounded(steps, blend, divisions, ups) }
+
+  spec is_up = by_slot(slot => card[slot] * divisions > blend[slot] * steps)
+  spec ups = u8(Int(is_up[0]) + 2 * Int(is_up[1]) + 4 * Int(is_up[2]) + 8 * Int(is_up[3]))
+  prove every slot in 0..4 {
+    card[slot] == share(steps, blend[slot], divisions, is_up[slot])
+  }
+
+  prove card == rounded(steps, blend, divisions, ups)
 }
 
 // If a division is a whole number of steps, a blend needs no rounding, and keeps its chemistry.
@@ -101,6 +148,11 @@ pub inline fn scaled(blend: Blend, steps_per_division: Int) -> Blend {
 fn share(steps: Part, part: Part, divisions: Divisions, is_rounded_up: Bool) -> Part {
   require part <= divisions
   claim -divisions < result * divisions - part * steps < divisions
+  claim if is_rounded_up {
+    result * divisions >= part * steps
+  } else {
+    result * divisions <= part * steps
+  }
 
   if is_rounded_up { (part * steps).ceil_div(divisions) } else { part * steps / divisions }
 }
