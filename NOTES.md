@@ -36,6 +36,7 @@
 - A targets file with no rows makes every blend promising.
 - The grid is never finer than the scale: `--grid` is lowered to the number of steps in a batch.
 - If the closest rounding of a blend misses a target, another is used, or else the blend is dropped.
+- A blend within about one part in a million of a chart cell's edge may shade the cell next to it.
 - The counts and the chart's shading go by the targets alone, whatever is on the shelf.
 - On a tight shelf, having every tile comes before having them far apart.
 - The same files and options always give the same cards, numbered in order of their weights.

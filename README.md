@@ -33,10 +33,10 @@ numbered on it, the cards, and what is left on the shelf. The first example's ca
 
 It exits with 0 if every tile has a card, 1 if it found fewer (it prints those, and says why), 2 for
 a mistake in a file or an option, and 3 if the output couldn't be written. A pipe that closes early,
-as with `| head`, ends it quietly with 141, as it does other commands. On four cores with
-AVX-512, the default grid's 168 million blends take about 10 ms, or 20 ms on a short shelf, and the
-finest grid's 167 billion about 6 s. With only AVX2 it takes about three times as long.
-slow/afternoon.py times forty typical runs.
+as with `| head`, ends it quietly with 141, as it does other commands. On four cores with AVX-512,
+the default grid's 168 million blends take about 10 ms, or 20 ms on a short shelf, and the finest
+grid's 167 billion about 6 s. With only AVX2 it takes about three times as long. slow/afternoon.py
+times forty typical runs.
 
 ## The two files
 Both are CSV, and may have a `notes` column. Start from the ones in examples/.
@@ -62,22 +62,45 @@ percent of the unfired weight. `LOI`, the loss on ignition, is optional. The oxi
 Meeting the targets doesn't make a glaze safe for food.
 
 ## What's proved, and what isn't
-**Proved.** Rounding a blend gives whole scale steps that total exactly the batch, each less than a
-step from the blend's exact share, and never gives a card that misses a target. The test of a target
-is exact, given each material's contribution to the measure. If a division of the grid is a whole
-number of steps, as by default, nothing is rounded, and the cards rely on the check below.
+The proofs are about runs that finish. They don't rule out a crash, and they assume Stet's libraries.
+
+**Proved**
+- **The chemistry.** Each measure of a blend is what the table above says, from the analyses and
+  the three groups of oxides, with each oxide's moles in a gram rounded down to a picomole. The test
+  of a target is exact. The molar masses and expansion factors are taken as given.
+- **The cards.** Each totals the batch that you asked for, in whole steps, and meets every target by
+  that chemistry. No two are the same, there are no more than tiles, and together they fit the
+  shelf. This rests on the check below.
+- **The grams.** Each weight and running total on a card, and each material's grams on the shelf,
+  used and left, are written exactly. The proof stops at each cell's text, before the layout.
+- **The counts.** On any grid, the number of promising blends, and the number that meet each target,
+  are what testing one blend at a time would give. The runs of blends that are cut for the chart and
+  the search have all the promising blends, and no others. The proof stops before the counts are
+  printed, and before the chart is shaded.
+- **Rounding.** Each card that the search is offered totals the batch and meets every target,
+  whether it was rounded or, as by default, only scaled up. Rounding moves a weight by less than a
+  step, and only drops a blend if no such card meets the targets.
+- **Mistakes.** If a cell is read as a number and isn't one, its file is refused. Each row that's read
+  from the targets file becomes a target with that row's min and max. No report is printed after a
+  refusal, and the exit code isn't 0 if the report couldn't be written.
 
 **Checked on every run, by proved code** (src/tray.stet). Cards are printed from a tray, which takes
 a card exactly when it totals the batch, meets every target, differs from the others, has a tile,
-and leaves the tiles together within the shelf. The search that proposes cards isn't proved. If it
-proposed a bad one, the program would stop before printing anything.
+and leaves the tiles together within the shelf. The search that chooses among the offered cards
+isn't proved. If it proposed a bad one, the program would stop before printing anything.
 
-**Only tested.**
-- Reading the files, turning an analysis into its contributions, and all that's printed.
-  test/audit.py checks the printed cards of 40 made-up classrooms in exact fractions.
-- The vector loops: that they convert every blend, count and chart just the blends that meet the
-  targets, and find each measure's range. They're compared with plain versions, a blend at a time.
-- That rounding finds the closest card if there is one, and that the search chooses the same cards
-  as the plain one in src/plain.tests.
+**Only tested**
+- Splitting the files into rows, reading numbers and names, and finding the other mistakes in them.
+- The molar masses, against atomic weights. The expansion factors are only compared with a second
+  copy, which catches a later slip but not a wrong source.
+- Laying out the report and putting it together, the measures that are printed on a card, and the
+  costs. test/audit.py checks the printed cards and the shelf's account of 62 made-up classrooms in
+  exact fractions, with all 22 oxides.
+- All that's in floats: converting every blend, each measure's range, and the chart's shading and
+  numbers. These are compared with plain versions, a blend at a time. test/full_grid.stet does that
+  for the counts, the ranges and the shading of two classrooms on the default grid, which takes
+  about 20 s. On finer grids, nothing checks the ranges or the shading.
+- That rounding finds the closest card, and that the search chooses the same cards as the plain one
+  in src/plain.tests.
 - That the tiles are well spread, and that a tight shelf gives as many as it can. The search
   usually comes close, but may not find the best set.

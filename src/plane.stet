@@ -155,6 +155,8 @@ proof fn guess_is_edge(slopes: Slopes, guess: Guess, first: Int, second: Int, ed
   spec step = slopes.per_third
   spec reach = slopes.origin + slopes.per_first * first + slopes.per_second * second
   spec crossing = guess.origin + guess.per_first * first + guess.per_second * second
+
+  // Each slope is low by less than 1, and that is multiplied by its amount.
   prove guess.per_first * first * step
     <= slopes.per_first * first * unit
     <= (guess.per_first + 1) * first * step
