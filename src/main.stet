@@ -7,6 +7,7 @@ import io
 import parallel
 import system
 import ./cards
+import ./census
 import ./chart
 import ./grid { Divisions }
 import ./materials { Materials }
@@ -16,7 +17,7 @@ import ./sheet { Grams, Mistake }
 import ./summary
 import ./survey { Survey }
 import ./targets
-import ./tray { Order, Tiles }
+import ./tray { Order, Tiles, Tray }
 import ./weighing { Batch }
 
 // Chooses a varied set of glaze blends to fire as test tiles.
@@ -44,25 +45,6 @@ fn read_sheet<T: Owned>(file: cli.File, read: fn(Str) -> T fails Mistake) -> T {
     place = if mistake.line is some(line) { "{file.text()}:{line}" } else { "{file.text()}" }
     fail BadInput { message: "{place}: {mistake.message}" }
   }
-}
-
-// All that can be worked out from the promising blends. `weighing` has the report's last sections.
-data Plan { found: Survey, choice: Choice, chart: Text?, weighing: List<Text> }
-
-fn make_plan(order: Order, powders: Materials, divisions: Divisions) -> Plan {
-  proved require order.is_for(powders)
-
-  found = survey.run(powders, order.targets, divisions)
-  choice = picking.choose(order, found.promising)
-  picture = chart.text(found, found.promising_spans(), choice.tray.cards)
-  proof tray.suits_its_powders(choice.tray, powders)
-  weighing: List<Text> = if choice.tray.cards.is_empty() {
-    []
-  } else {
-    [cards.text(choice.tray, powders, found.columns), cards.shelf_text(choice.tray, powders)]
-  }
-
-  Plan { found, choice, chart: picture, weighing }
 }
 
 data Request { powders: Materials, order: Order, divisions: Divisions }
@@ -99,12 +81,45 @@ fn read_request(options: Options) -> Request {
   Request { powders, order, divisions: batch.useful_divisions(options.grid) }
 }
 
+spec fn is_for_request(filled: Tray, powders: Materials, request: Request) -> Bool {
+  identical(filled.order, request.order) and identical(powders, request.powders)
+}
+
+// All that can be worked out from the promising blends. `weighing` has the report's last sections.
+data Plan { found: Survey, choice: Choice, chart: Text?, weighing: List<Text> }
+
+fn make_plan(request: Request) -> Plan {
+  proved require request.order.is_for(request.powders)
+
+  // The cards and the counts are for the whole request, just as it was read.
+  claim before cards.text(filled, mixed, _) { is_for_request(filled, mixed, request) }
+  claim before cards.shelf_text(filled, mixed) { is_for_request(filled, mixed, request) }
+  claim result.found.promising.size
+    == census.count_meeting(request.order.targets, request.divisions)
+
+  Request { powders, order, divisions } = request
+  found = survey.run(powders, order.targets, divisions)
+  choice = picking.choose(order, found.promising)
+  picture = chart.text(found, found.promising_spans(), choice.tray.cards)
+  proof tray.suits_its_powders(choice.tray, powders)
+  weighing: List<Text> = if choice.tray.cards.is_empty() {
+    []
+  } else {
+    [cards.text(choice.tray, powders, found.columns), cards.shelf_text(choice.tray, powders)]
+  }
+
+  Plan { found, choice, chart: picture, weighing }
+}
+
 fn run(options: Options) -> Outcome {
-  Request { powders, order, divisions } = read_request(options)
+  claim if succeeds { read_request never failed }
+
+  request = read_request(options)
+  Request { powders, order, divisions } = request
 
   // The sweep over every blend takes longest, and fills the cores that the plan leaves idle.
   (plan, overall) = parallel.both_complete(
-    () => make_plan(order, powders, divisions),
+    () => make_plan(request),
     () => ranges.overall(powders, survey.columns_for(powders, order.targets), divisions),
   )
 

@@ -55,12 +55,29 @@ pub fn Row.text(self, column: Str) -> Str? {
 }
 
 pub fn Row.number(self, column: Str) -> Number? {
+  // Only a blank cell gives none, and any other gives just the number that's written in it.
+  claim if succeeds {
+    if @text(column) is some(cell) {
+      result is some(number) and FourPlaces.read(cell) == number
+    } else {
+      result is none
+    }
+  }
+
   cell = try @text(column)
   if FourPlaces.read(cell) is some(value) and Number.of(value) is some(number) { return number }
   fail @mistake("{column} has to be a number from 0 to 1000000, with at most 4 decimal places")
 }
 
 pub fn Row.grams(self, column: Str) -> Grams? {
+  claim if succeeds {
+    if @text(column) is some(cell) {
+      result is some(grams) and Milligrams.read(cell) == grams
+    } else {
+      result is none
+    }
+  }
+
   cell = try @text(column)
   if Milligrams.read(cell) is some(value) and Grams.of(value) is some(grams) { return grams }
   fail @mistake("{column} has to be a number from 0 to 1000000, with at most 3 decimal places")
