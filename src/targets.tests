@@ -57,3 +57,9 @@ test "every row of a long file is read, up to a mistake in the last" {
 
   expect mistake_in(rows + "cost,2,1") == "{labels.size + 2}: min is above max"
 }
+
+test "ditto marks in the notes don't hide a target" {
+  text =
+    "measure,min,max,notes\nformers,66,76,from the book\nstiffeners,6,10,\"\nmelters,16,25,\"\n"
+  expect read(text, powders()) fails Mistake { line: 3, .. }
+}
