@@ -30,6 +30,8 @@
 - An analysis is refused if it totals over 105%, under 95% with its LOI given, or nothing at all.
   It isn't scaled to 100%. A blank oxide is 0, but a blank shelf or price is refused.
 - An unknown column, a repeated material and a repeated measure are refused. Names match in any case.
+- A quoted note may have several lines. But if its first and last lines have the commas to be rows
+  of the file, as when two ditto marks (") pair up, the file is refused.
 - Each oxide's moles in a gram of a material are rounded down to a picomole, so a blend that is
   within that rounding of a limit on moles may fall on either side of it.
 - A measure that would divide by zero, such as a unity formula with no melters, meets no target.

@@ -15,7 +15,7 @@ pub type Row { line: Int, cells: Map<Text, Text> }
 // Column names are matched in any case. A column that isn't known is refused, since it may be a
 // misspelled one that matters. A column named `notes` is always allowed, and is ignored.
 pub fn read(text: Str, required: [Str], is_optional: fn(Str) -> Bool) -> List<Row> {
-  (columns, rows) = parse(text) catch e {
+  (columns, rows) = parse(text) catch csv.ParseError(e) {
     fail Mistake { line: e.line, message: "{e.kind.message()}" }
   }
 
@@ -39,11 +39,29 @@ fn parse(text: Str) -> (List<Text>, List<Row>) {
   reader.rename_columns(name => unicode.trim(name).lower_ascii())
   while reader.next() {
     var cells = Map<Text, Text>()
-    for at, name in reader.names { cells[name] = unicode.trim(reader.row[at]) }
+    for at, name in reader.names {
+      if joins_rows(reader.row[at], at, reader.names.size) {
+        fail Mistake {
+          line: reader.line,
+          message: "a quote (\") isn't closed until a later row, which would be lost",
+        }
+      }
+
+      cells[name] = unicode.trim(reader.row[at])
+    }
+
     if cells.any((_, cell) => not cell.is_empty()) { rows.push(Row { line: reader.line, cells }) }
   }
 
   (reader.names, rows)
+}
+
+// Two stray quotes, such as ditto marks, are valid CSV for one cell with all the lines between
+// them. That cell starts with the rest of one row, and ends with the start of another.
+fn joins_rows(cell: Str, column: Int, columns: Size) -> Bool {
+  (first_line, some(rest)) = cell.cut('\n') else return false
+  last_line = rest.cut_last('\n').1 else rest
+  first_line.count(",") >= columns - 1 - column and last_line.count(",") >= column
 }
 
 pub fn Row.mistake(self, message: Str) -> Mistake { Mistake { line: @line, message } }
