@@ -43,6 +43,25 @@ test "says why there are fewer cards than tiles" {
   expect chosen(10, "cost,,1", plenty).shortfall == :no_blends
 }
 
+test "a card that is rounded down to the last of a powder is made" {
+  // A thirtieth of the batch is 3⅓ g, which is weighed as 3 g.
+  wanted = targets_of("Kaolin %,3,")
+  order = Order { tiles: 1, batch: batch_of(100, 1), targets: wanted, shelf: [99, 99, 99, 3] }
+  choice = choose(order, survey.run(powders(), wanted, 30).promising)
+  expect choice.tray.cards.map(card => card[3]) == [3]
+}
+
+test "the search doesn't stop while there is powder left for another card" {
+  order = Order { tiles: 50, batch: batch_of(5, 1), targets: [], shelf: [23, 61, 23, 9999] }
+  filled = choose(order, survey.run(powders(), [], 5).promising).tray
+  expect all_blends(5).filter(card => has_room_for(filled, card)) == []
+}
+
+fn has_room_for(filled: Tray, card: Blend) -> Bool {
+  var trial = copy filled
+  trial.add(card)
+}
+
 test "a huge number of tiles is no more work than the shelf can fill" {
   choice = chosen(Int.max_value(), "", [20, 20, 20, 30])
   expect choice.shortfall == :low_shelf and choice.tray.cards.size == 4
