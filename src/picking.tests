@@ -1,3 +1,4 @@
+import sim
 import ./fixtures {
   all_blends, any_powders, any_targets, batch_of, closest_pair, powders, targets_of,
 }
@@ -123,4 +124,35 @@ test "any order is filled within the rules, as the plain version would" (
   expect choice.tray.cards == plain.cards()
   expect (choice.shortfall is none) == (choice.tray.cards.size == tiles)
   expect choice.tray.cards.is_sorted()
+}
+
+type Many = Int where 1 <= it <= 40
+
+// This knows nothing of how the search works, so it holds for any other.
+test "if a tile has no card, the shelf has no room for that of any promising blend" (
+  tiles: Many,
+  steps: Steps,
+  grid: Few,
+) {
+  set_time_limit(120s)
+  mixed = any_powders()
+  batch = batch_of(Milligrams(steps), 1)
+  divisions = batch.useful_divisions(grid)
+  order = Order {
+    tiles,
+    batch,
+    targets: any_targets(mixed, all_blends(divisions)),
+    shelf: by_slot(_ => any_shelf(steps * sim.one_of([1, tiles]))),
+  }
+
+  promising = survey.run(mixed, order.targets, divisions).promising
+  filled = choose(order, promising, sample_size: sim.one_of([1, 20])).tray
+  for blend in fixtures.blends_of(promising) {
+    card = batch.card_for(blend, divisions, order.targets) else continue
+    expect not has_room_for(filled, card)
+  }
+}
+
+fn any_shelf(most: Int) -> Grams {
+  Grams.of(Milligrams(Sim.below(most + 1))) else panic("in range")
 }
