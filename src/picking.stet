@@ -139,7 +139,26 @@ fn Search.pick_thriftily(self, offered: Pool, count: Size) -> List<Blend> {
     tried = (best.size + too_many) / 2
   }
 
+  // `best_set` can miss a set that fits, even one that is just these cards and another.
+  while best.size < count { best.push(@spare_card(best) else break) }
+
   best
+}
+
+// Returns another card, far from these, unless no other fits in what they leave of the stock.
+fn Search.spare_card(self, cards: [Blend]) -> Blend? {
+  left = spread.left_after(@stock, cards)
+  portion = @promising.at_most(
+    by_slot(slot => @order.batch.most_divisions(left[slot], @promising.divisions))
+  )
+
+  var needed = cards.size + 1
+  loop {
+    sample = @cards_in(portion, needed)
+    card = spread.farthest_within(Pool.of(sample), cards, left)
+    if card is not none or sample.size < needed { return card }
+    needed = sample.size + 1
+  }
 }
 
 // A tile's fair share of a material is the stock divided by the number of tiles. Keeping all the
@@ -174,8 +193,8 @@ fn distinct_portions(blends: Region, ladder: [[Int; 4]]) -> List<Portion> {
 // `allowance` and the caps are in divisions of the grid.
 fn Search.caps(self, allowance: Int, count: Size) -> [Int; 4] {
   by_slot(slot => {
-    fair_share = @in_divisions(@stock[slot] / count)
-    min(fair_share + allowance, @in_divisions(@stock[slot]))
+    fair_share = @stock[slot] / count * @promising.divisions / @order.batch.steps
+    min(fair_share + allowance, @order.batch.most_divisions(@stock[slot], @promising.divisions))
   })
 }
 
@@ -201,9 +220,4 @@ fn Search.set_from(self, portion: Portion, offered: Pool, count: Size) -> List<B
   if not @can_afford(cards) { return none }
   spread.push_apart([thrifty, offered], edit cards, @stock)
   cards
-}
-
-// This rounds down, so a blend that's within the result is within `steps` however it's rounded.
-fn Search.in_divisions(self, steps: Int) -> Int {
-  steps * @promising.divisions / @order.batch.steps
 }

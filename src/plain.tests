@@ -77,7 +77,26 @@ pub fn PlainSearch.cards(self) -> List<Blend> {
     tried = (best.size + too_many) / 2
   }
 
+  while best.size < count { best.push(@spare_card(best) else break) }
   best.sorted()
+}
+
+// The promising blends that are within the stock if each weight is rounded down.
+fn PlainSearch.may_fit(self, stock: Stock) -> List<Blend> {
+  @promising.filter(
+    blend => [0, 1, 2, 3].all(slot => blend[slot] * @order.batch.steps / @divisions <= stock[slot])
+  )
+}
+
+fn PlainSearch.spare_card(self, cards: [Blend]) -> Blend? {
+  var needed = cards.size + 1
+  loop {
+    sample = @cards_in(@may_fit(left_after(@stock(), cards)), needed)
+    affordable = sample.filter(card => debt(@stock(), cards + [card]) == 0)
+    if farthest(affordable, cards, 0) is some(card) { return card }
+    if sample.size < needed { return none }
+    needed = sample.size + 1
+  }
 }
 
 fn PlainSearch.cards_in(self, blends: [Blend], needed: Int) -> List<Blend> {
@@ -94,12 +113,8 @@ fn PlainSearch.cards_in(self, blends: [Blend], needed: Int) -> List<Blend> {
 fn PlainSearch.best_set(self, offered: [Blend], count: Size) -> List<Blend>? {
   var sets = List<List<Blend>>(), allowance = 0
   loop {
-    caps = by_slot(slot => {
-      in_all = @stock()[slot] * @divisions / @order.batch.steps
-      min(@stock()[slot] / count * @divisions / @order.batch.steps + allowance, in_all)
-    })
-
-    within = @promising.filter(blend => [0, 1, 2, 3].all(slot => blend[slot] <= caps[slot]))
+    caps = by_slot(slot => @stock()[slot] / count * @divisions / @order.batch.steps + allowance)
+    within = @may_fit(@stock()).filter(blend => [0, 1, 2, 3].all(slot => blend[slot] <= caps[slot]))
     thrifty = @cards_in(within, count)
     var cards = plain_scatter(thrifty, count)
     plain_settle(thrifty, edit cards, @stock())

@@ -31,6 +31,13 @@ pub fn scatter(offered: Pool, count: Size) -> List<Blend> {
   chosen.cards.map(blend_of)
 }
 
+// Of the other cards that take no more than is `left`, finds the one that is farthest from these.
+pub fn farthest_within(offered: Pool, cards: [Blend], left: Stock) -> Blend? {
+  var scout = Scout(offered)
+  caps = materials.by_slot(slot => i32(left[slot]))
+  scout.widest(Chosen.of(cards), none, caps, 0).card.map(blend_of)
+}
+
 // Later rounds gain next to nothing.
 const max_rounds = 12
 

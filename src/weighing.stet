@@ -31,6 +31,14 @@ pub fn Batch.steps_in(self, powder: Grams) -> Part {
   powder.units / @step.units
 }
 
+// The most divisions of a material that can be rounded to no more than this many steps.
+pub fn Batch.most_divisions(self, steps: Size, divisions: Divisions) -> Int {
+  // Any more would take over `steps`, even if it were rounded down.
+  claim result * @steps < (steps + 1) * divisions <= (result + 1) * @steps
+
+  ((steps + 1) * divisions - 1) / @steps
+}
+
 // A grid that is finer than the scale would only give the same cards again.
 pub fn Batch.useful_divisions(self, wanted: Divisions) -> Divisions { min(wanted, @steps) }
 
