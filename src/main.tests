@@ -57,6 +57,16 @@ test "exits with 1 and says why if there are fewer cards than tiles" with scenar
   })
 }
 
+test "a smaller batch isn't suggested when a powder that's needed has run out" with scenarios {
+  with_tool(() => {
+    write_file("m.csv", fixtures.materials_csv.replace("Whiting,800", "Whiting,0"))
+    result = run_command("m.csv t.csv --grid 20")
+    expect result.exit_code == 1
+      and result.stderr
+        == "glaze-tiles: found 0 of 30 tiles: the rest would need a material that isn't on the shelf\n"
+  })
+}
+
 test "the report has the summary, the chart with its tiles, the cards and the shelf's account"
     with scenarios {
   with_tool(() => {
