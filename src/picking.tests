@@ -128,13 +128,8 @@ test "any order is filled within the rules, as the plain version would" (
 
 type Many = Int where 1 <= it <= 40
 
-// This knows nothing of how the search works, so it holds for any other.
-test "if a tile has no card, the shelf has no room for that of any promising blend" (
-  tiles: Many,
-  steps: Steps,
-  grid: Few,
-) {
-  set_time_limit(120s)
+// An order for made-up powders on a shelf that is often short, and its promising blends.
+fn any_short_order(tiles: Many, steps: Steps, grid: Few) -> (Order, Region) {
   mixed = any_powders()
   batch = batch_of(Milligrams(steps), 1)
   divisions = batch.useful_divisions(grid)
@@ -146,13 +141,39 @@ test "if a tile has no card, the shelf has no room for that of any promising ble
   }
 
   promising = survey.run(mixed, order.targets, divisions).promising
-  filled = choose(order, promising, sample_size: sim.one_of([1, 20])).tray
-  for blend in fixtures.blends_of(promising) {
-    card = batch.card_for(blend, divisions, order.targets) else continue
-    expect not has_room_for(filled, card)
-  }
+  (order, promising)
 }
 
 fn any_shelf(most: Int) -> Grams {
   Grams.of(Milligrams(Sim.below(most + 1))) else panic("in range")
+}
+
+// This knows nothing of how the search works, so it holds for any other.
+test "if a tile has no card, the shelf has no room for that of any promising blend" (
+  tiles: Many,
+  steps: Steps,
+  grid: Few,
+) {
+  set_time_limit(120s)
+  (order, promising) = any_short_order(tiles, steps, grid)
+  filled = choose(order, promising, sample_size: sim.one_of([1, 20])).tray
+  for blend in fixtures.blends_of(promising) {
+    card = order.batch.card_for(blend, promising.divisions, order.targets) else continue
+    expect not has_room_for(filled, card)
+  }
+}
+
+test "a smaller batch is suggested exactly when it would give more tiles" (
+  tiles: Many,
+  steps: Steps,
+  grid: Few,
+) {
+  set_time_limit(120s)
+  (order, promising) = any_short_order(tiles, steps, grid)
+  choice = choose(order, promising, sample_size: 20)
+
+  // With a tiny batch, there would be plenty of each powder that there is any of.
+  shelf = by_slot(slot => if order.shelf[slot] == 0 { order.shelf[slot] } else { plenty[slot] })
+  most = choose(Order { ..order, shelf }, promising, sample_size: 20).tray.cards.size
+  expect (choice.shortfall == :low_shelf) == (most > choice.tray.cards.size)
 }
