@@ -41,5 +41,6 @@
 - A blend within about one part in a million of a chart cell's edge may shade the cell next to it.
 - The counts and the chart's shading go by the targets alone, whatever is on the shelf.
 - It only says that the shelf runs out if what is left won't make another promising blend's card.
+  If all the other cards need a material with under a step on the shelf, it says that instead.
 - On a tight shelf, having every tile comes before having them far apart.
 - The same files and options always give the same cards, numbered in order of their weights.

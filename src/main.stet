@@ -142,9 +142,10 @@ fn run(options: Options) -> Outcome {
 }
 
 table explain(shortfall: Shortfall) -> Str {
-  :no_blends => "no blend of the grid meets every target"
-  :few_cards => "too few promising blends still meet the targets as different cards on this scale"
-  :low_shelf => "the shelf runs out. A smaller --batch would go further"
+  :no_blends    => "no blend of the grid meets every target"
+  :few_cards    => "too few promising blends still meet the targets as different cards on this scale"
+  :low_shelf    => "the shelf runs out. A smaller --batch would go further"
+  :out_of_stock => "the rest would need a material that isn't on the shelf"
 }
 
 fn report_error(exit_code: u8, message: Str) -> u8 {

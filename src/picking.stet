@@ -12,7 +12,7 @@ import ./tray { Order, Tray }
 import ./weighing
 
 // Why there are fewer cards than tiles.
-pub type Shortfall = no_blends | few_cards | low_shelf
+pub type Shortfall = no_blends | few_cards | low_shelf | out_of_stock
 
 pub data Choice { tray: Tray, shortfall: Shortfall? }
 
@@ -45,8 +45,10 @@ pub fn choose(order: Order, promising: Region, sample_size: Size = usual_sample_
     :no_blends
   } else if tray.cards.size == offered.size {
     :few_cards
-  } else {
+  } else if search.could_make_more_than(tray.cards.size) {
     :low_shelf
+  } else {
+    :out_of_stock
   }
 
   Choice { tray, shortfall }
@@ -114,6 +116,12 @@ simd fn Search.rounded_sample(self, portion: Portion, count: Size) -> List<Weigh
   })
 
   cards
+}
+
+// Whether over `count` cards use only the materials that are in stock, however little there is.
+fn Search.could_make_more_than(self, count: Size) -> Bool {
+  caps = by_slot(slot => if @stock[slot] == 0 { 0 } else { Int(@promising.divisions) })
+  @cards_in(@promising.at_most(caps), count + 1).size > count
 }
 
 fn Search.can_afford(self, cards: [Blend]) -> Bool {
