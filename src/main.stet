@@ -9,6 +9,7 @@ import system
 import ./cards
 import ./census
 import ./chart
+import ./gauge { Span }
 import ./grid { Divisions }
 import ./materials { Materials }
 import ./picking { Choice, Shortfall }
@@ -88,14 +89,18 @@ spec fn is_for_request(filled: Tray, powders: Materials, request: Request) -> Bo
 // All that can be worked out from the promising blends. `weighing` has the report's last sections.
 data Plan { found: Survey, choice: Choice, chart: Text?, weighing: List<Text> }
 
+spec fn Plan.is_for(self, request: Request) -> Bool {
+  identical(@choice.tray.order, request.order)
+    and @found.promising.size == census.count_meeting(request.order.targets, request.divisions)
+}
+
 fn make_plan(request: Request) -> Plan {
   proved require request.order.is_for(request.powders)
 
   // The cards and the counts are for the whole request, just as it was read.
   claim before cards.text(filled, mixed, _) { is_for_request(filled, mixed, request) }
   claim before cards.shelf_text(filled, mixed) { is_for_request(filled, mixed, request) }
-  claim result.found.promising.size
-    == census.count_meeting(request.order.targets, request.divisions)
+  claim result.is_for(request)
 
   Request { powders, order, divisions } = request
   found = survey.run(powders, order.targets, divisions)
@@ -111,18 +116,30 @@ fn make_plan(request: Request) -> Plan {
   Plan { found, choice, chart: picture, weighing }
 }
 
-fn run(options: Options) -> Outcome {
-  claim if succeeds { read_request never failed }
+// The sweep over every blend takes longest, and fills the cores that the plan leaves idle.
+fn plan_and_sweep(request: Request) -> (Plan, List<Span>) {
+  proved require request.order.is_for(request.powders)
+  claim result.0.is_for(request)
 
-  request = read_request(options)
   Request { powders, order, divisions } = request
-
-  // The sweep over every blend takes longest, and fills the cores that the plan leaves idle.
-  (plan, overall) = parallel.both_complete(
+  parallel.both_complete(
     () => make_plan(request),
     () => ranges.overall(powders, survey.columns_for(powders, order.targets), divisions),
   )
+}
 
+fn run(options: Options) -> Outcome {
+  claim if succeeds { read_request never failed }
+
+  // The plan is for the request that these options gave, with nothing changed on the way.
+  claim before read_request(given) { identical(given, options) }
+  claim before plan_and_sweep(planned) {
+    any read_request(_) returned read { identical(read, planned) }
+  }
+
+  request = read_request(options)
+  Request { powders, order, .. } = request
+  (plan, overall) = plan_and_sweep(request)
   Choice { tray, shortfall } = plan.choice
   var sections: List<Text> = [summary.text(plan.found, overall, powders)]
 
@@ -153,6 +170,11 @@ fn report_error(exit_code: u8, message: Str) -> u8 {
 }
 
 fn main() -> u8 {
+  // The options are those of the command line.
+  claim before run(given) {
+    any cli.read<Options>(_) returned read { identical(read, given) }
+  }
+
   // Nothing is printed after a mistake in a file or an option.
   claim before io.with_stdout(_) { run returned _ }
   claim never uses Stdout except [io.with_stdout, cli.read, cli.report]
