@@ -1,6 +1,13 @@
 # Notes
 
 ## Open questions
+- Should an analysis that totals under 95% have to give its LOI? Without one, it can't be told from
+  a slip, which leaves a hole in rule 6. If the example's feldspar is typed as fractions (0.685 for
+  68.5) with no LOI, thirty cards are printed for the wrong chemistry, with no warning. Requiring
+  the LOI would catch that, but would refuse a whiting that is given as just its CaO.
+- On a tight shelf, should there be fewer tiles that are further apart? The number comes first, so
+  with 500 g of silica the example gives 26 tiles whose weights all agree to within 3 g. The other
+  way needs a least difference that is worth firing, and SPEC.md gives none.
 - SPEC.md doesn't say how "proportions" are counted. Formers, stiffeners and melters are
   percentages of the moles of those three groups. Boron counts as a former, though some potters
   count it as a melter. Colorants and opacifiers are in none of the groups.
@@ -29,7 +36,8 @@
   and nothing is set aside for spills.
 - An analysis is refused if it totals over 105%, under 95% with its LOI given, or nothing at all.
   It isn't scaled to 100%. A blank oxide is 0, but a blank shelf or price is refused.
-- An unknown column, a repeated material and a repeated measure are refused. Names match in any case.
+- An unknown column, even an empty one with no name, is refused. So are a repeated material and a
+  repeated measure. Names match in any case.
 - A quoted note may have several lines. But if its first and last lines have the commas to be rows
   of the file, as when two ditto marks (") pair up, the file is refused.
 - Each oxide's moles in a gram of a material are rounded down to a picomole, so a blend that is
@@ -39,6 +47,9 @@
 - The grid is never finer than the scale: `--grid` is lowered to the number of steps in a batch.
 - If the closest rounding of a blend misses a target, another is used, or else the blend is dropped.
 - A blend within about one part in a million of a chart cell's edge may shade the cell next to it.
+- The summary's ranges are right to about one part in a million, so a price of 121001 may show
+  there as 121001.01.
+- The total cost is rounded once, so it may differ by a cent or two from the sum of the lines above.
 - The counts and the chart's shading go by the targets alone, whatever is on the shelf.
 - It only says that the shelf runs out if what is left won't make another promising blend's card.
   If all the other cards need a material with under a step on the shelf, it says that instead.

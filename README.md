@@ -35,14 +35,16 @@ It exits with 0 if every tile has a card, 1 if it found fewer (it prints those, 
 a mistake in a file or an option, and 3 if the output couldn't be written. A pipe that closes early,
 as with `| head`, ends it quietly with 141, as it does other commands. On four cores with AVX-512,
 the default grid's 168 million blends take about 10 ms, or 20 ms on a short shelf, and the finest
-grid's 167 billion about 6 s. With only AVX2 it takes about three times as long. slow/afternoon.py
+grid's 167 billion about 6 s. With only AVX2 it takes about three times as long. If a measure is the
+same for every blend, as with four equal prices, the finest grid can take 45 s. slow/afternoon.py
 times forty typical runs.
 
 ## The two files
 Both are CSV, and may have a `notes` column. Start from the ones in examples/.
 
 **Materials** has four rows, with `name`, `shelf_g`, `price_per_kg`, and a column for each oxide in
-percent of the unfired weight. `LOI`, the loss on ignition, is optional. The oxides are:
+percent of the unfired weight. `LOI`, the loss on ignition, is optional, but without it an analysis
+that totals too little isn't noticed. The oxides are:
 - formers: SiO2, B2O3, P2O5
 - stiffeners: Al2O3
 - melters: Li2O, Na2O, K2O, MgO, CaO, SrO, BaO, ZnO, PbO
@@ -63,6 +65,8 @@ Meeting the targets doesn't make a glaze safe for food.
 
 ## What's proved, and what isn't
 The proofs are about runs that finish. They don't rule out a crash, and they assume Stet's libraries.
+They start from the analyses, stocks and targets as they were read. That those are the ones in your
+files is only tested.
 
 **Proved**
 - **The chemistry.** Each measure of a blend is what the table above says, from the analyses and
@@ -72,7 +76,7 @@ The proofs are about runs that finish. They don't rule out a crash, and they ass
   that chemistry. No two are the same, there are no more than tiles, and together they fit the
   shelf. This rests on the check below.
 - **The grams.** Each weight and running total on a card, and each material's grams on the shelf,
-  used and left, are written exactly. The proof stops at each cell's text, before the layout.
+  used and left, are written exactly. Putting each on the right card and row is only tested.
 - **The counts.** On any grid, the number of promising blends, and the number that meet each target,
   are what testing one blend at a time would give. The runs of blends that are cut for the chart and
   the search have all the promising blends, and no others. The proof stops before the counts are
@@ -102,5 +106,7 @@ isn't proved. If it proposed a bad one, the program would stop before printing a
   about 20 s. On finer grids, nothing checks the ranges or the shading.
 - That rounding finds the closest card, and that the search chooses the same cards as the plain one
   in src/plain.tests.
-- That the tiles are well spread, and that a tight shelf gives as many as it can. The search
-  usually comes close, but may not find the best set.
+- That there are as many cards as there could be, and the reason that's given when there are fewer.
+  The search stops only when what is left on the shelf won't make another card, but on a tight shelf
+  a different set might have had more tiles.
+- That the tiles are well spread. On a tight shelf they can be nearly alike.
