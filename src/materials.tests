@@ -62,3 +62,14 @@ test "the limits on an analysis's total are exact" {
   expect mistake_in_row("D,1,1,60,30,4.9999") == "5: the analysis totals 94.9999%, not about 100%"
   expect mistake_in_row("D,1,1,60,45.0001,") == "5: the analysis totals 105.0001%, not about 100%"
 }
+
+test "an analysis that is typed as fractions is refused, though it has no LOI" {
+  text = """
+    name,shelf_g,price_per_kg,SiO2,Al2O3,Na2O,K2O,CaO,B2O3
+    Feldspar,1500,4.20,0.685,0.17,0.03,0.10,0.003,
+    Silica,1000,2.60,99.7,0.1,,,,
+    Wollastonite,800,3.10,51.7,,,,48.3,
+    Frit,600,9.00,46.5,,10.3,,20.1,23.1
+    """
+  expect mistake_in(text) == "2: the analysis totals 0.988%, not about 100%. The LOI may be missing"
+}
