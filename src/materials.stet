@@ -22,7 +22,19 @@ pub type Materials = [Material; 4]
 const lowest_total: FourPlaces = 95
 const highest_total: FourPlaces = 105
 
+// The oxides that the cards are worked out from, and the row's LOI if any, total from 95% to 105%.
+spec fn totals_about_100(analysis: Map<Oxide, Number>, row: Row) -> Bool {
+  oxide_units = analysis.entry_list().sum(entry => entry.value.units)
+  row.number("LOI") returns loss and 950_000 <= oxide_units + (loss else 0).units <= 1_050_000
+}
+
 pub fn read(text: Str) -> Materials {
+  claim if succeeds {
+    any sheet.read(_, _, _) returned rows {
+      rows.size == 4 and every at, row in rows { totals_about_100(result[at].analysis, row) }
+    }
+  }
+
   // No bad number is passed over.
   claim if succeeds { Row.number never failed and Row.grams never failed }
 
@@ -49,6 +61,8 @@ pub fn read(text: Str) -> Materials {
 }
 
 fn read_material(row: Row) -> Material {
+  claim if succeeds { totals_about_100(result.analysis, row) }
+
   name = row.text("name") else fail row.mistake("name is blank")
   if name.chars.any(c => c.is_unsafe_to_print() or c is '\n' | '\t') {
     fail row.mistake("name has a line break or another control character")
@@ -63,6 +77,8 @@ fn read_material(row: Row) -> Material {
 }
 
 fn read_analysis(row: Row) -> Map<Oxide, Number> {
+  claim if succeeds { totals_about_100(result, row) }
+
   loss_on_ignition = row.number("LOI")
   var analysis = Map<Oxide, Number>(), total: FourPlaces = loss_on_ignition else 0
   for oxide in Oxide.all {

@@ -1,3 +1,5 @@
+import sim
+
 const header = "name,shelf_g,price_per_kg,SiO2,CaO,LOI\n"
 const three_rows = "A,10,1,100,,\nB,10,1,50,50,\nC,10,1,,56,44\n"
 
@@ -72,4 +74,32 @@ test "an analysis that is typed as fractions is refused, though it has no LOI" {
     Frit,600,9.00,46.5,,10.3,,20.1,23.1
     """
   expect mistake_in(text) == "2: the analysis totals 0.988%, not about 100%. The LOI may be missing"
+}
+
+type Loss = no_column | blank | given
+
+// The total is drawn first, in ten-thousandths of a percent, and then shared out among the columns.
+test "an analysis is read exactly when it totals from 95% to 105%, with any LOI" (loss: Loss) {
+  total = sim.one_of([0, 10_000, 950_000, 1_050_000, Sim.below(1_200_000)]) + Sim.below(3) - 1
+  if total < 0 { return }
+  lost = if loss is :given { Sim.below(total + 1) } else { 0 }
+  silica = Sim.below(total - lost + 1)
+  other = sim.one_of(Oxide.all.filter(oxide => oxide != :silica))
+
+  var rows: List<Text> = ["A,1,1,100,", "B,1,1,100,", "C,1,1,100,"]
+  at = Sim.below(4)
+  rows.insert(at, "D,1,1,{FourPlaces.units(silica)},{FourPlaces.units(total - lost - silica)}")
+  rows.insert(0, "name,shelf_g,price_per_kg,SiO2,{other.formula}")
+  if loss is not :no_column {
+    for edit row in rows { row.add(",") }
+    rows[0].add("LOI")
+    if loss is :given { rows[at + 1].add("{FourPlaces.units(lost)}") }
+  }
+
+  found = mistake_in(rows.join("\n"))
+  percent = FourPlaces.units(total)
+  expect (found == "none") == (95 <= percent <= 105)
+  expect found == "none"
+    or found.starts_with("{at + 2}: the analysis totals {percent.text().without_trailing_zeros()}%")
+  expect found.contains("LOI may be missing") == (percent < 95 and loss is not :given)
 }
