@@ -1,10 +1,6 @@
 # Notes
 
 ## Open questions
-- Should an analysis that totals under 95% have to give its LOI? Without one, it can't be told from
-  a slip, which leaves a hole in rule 6. If the example's feldspar is typed as fractions (0.685 for
-  68.5) with no LOI, thirty cards are printed for the wrong chemistry, with no warning. Requiring
-  the LOI would catch that, but would refuse a whiting that is given as just its CaO.
 - On a tight shelf, should there be fewer tiles that are further apart? The number comes first, so
   with 500 g of silica the example gives 26 tiles whose weights all agree to within 3 g. The other
   way needs a least difference that is worth firing, and SPEC.md gives none.
@@ -28,14 +24,14 @@
 4. No tile is wasted: no two cards are the same, and I get no more cards than I have tiles.
 5. A blend of the grid is counted and charted as promising exactly when it meets my targets.
 6. A mistake in my files is pointed out, and never quietly turned into a recipe.
+7. No card is made from an analysis that, with any LOI, totals outside 95% to 105%.
 
 ## Other rules
 - Weights have at most 3 decimal places, and other numbers 4. All are from 0 to 1,000,000, which
   keeps the arithmetic exact. A number with more places is refused, not rounded.
 - The batch has to be a whole number of scale steps. Powder short of a whole step stays on the shelf,
   and nothing is set aside for spills.
-- An analysis is refused if it totals over 105%, under 95% with its LOI given, or nothing at all.
-  It isn't scaled to 100%. A blank oxide is 0, but a blank shelf or price is refused.
+- An analysis isn't scaled to 100%. A blank oxide is 0, but a blank shelf or price is refused.
 - An unknown column, even an empty one with no name, is refused. So are a repeated material and a
   repeated measure. Names match in any case.
 - A quoted note may have several lines. But if its first and last lines have the commas to be rows

@@ -43,8 +43,9 @@ times forty typical runs.
 Both are CSV, and may have a `notes` column. Start from the ones in examples/.
 
 **Materials** has four rows, with `name`, `shelf_g`, `price_per_kg`, and a column for each oxide in
-percent of the unfired weight. `LOI`, the loss on ignition, is optional, but without it an analysis
-that totals too little isn't noticed. The oxides are:
+percent of the unfired weight. `LOI` is the loss on ignition, and counts as 0 if it's blank or
+missing. With it, each analysis has to total from 95% to 105%, so whiting has to give its LOI. A
+slip that leaves the total in that range isn't noticed. The oxides are:
 - formers: SiO2, B2O3, P2O5
 - stiffeners: Al2O3
 - melters: Li2O, Na2O, K2O, MgO, CaO, SrO, BaO, ZnO, PbO
@@ -84,9 +85,10 @@ files is only tested.
 - **Rounding.** Each card that the search is offered totals the batch and meets every target,
   whether it was rounded or, as by default, only scaled up. Rounding moves a weight by less than a
   step, and only drops a blend if no such card meets the targets.
-- **Mistakes.** If a cell is read as a number and isn't one, its file is refused. Each row that's read
-  from the targets file becomes a target with that row's min and max. No report is printed after a
-  refusal, and the exit code isn't 0 if the report couldn't be written.
+- **Mistakes.** If a cell is read as a number and isn't one, its file is refused. Each analysis
+  that's used totals from 95% to 105%, with its row's LOI. Each row that's read from the targets
+  file becomes a target with that row's min and max. No report is printed after a refusal, and the
+  exit code isn't 0 if the report couldn't be written.
 
 **Checked on every run, by proved code** (src/tray.stet). Cards are printed from a tray, which takes
 a card exactly when it totals the batch, meets every target, differs from the others, has a tile,

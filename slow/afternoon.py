@@ -80,8 +80,9 @@ def classroom(rng, short):
         shares = sorted(blend[name + " %"] for blend in met)
         shelf[name] = round(30 * shares[int(len(shares) * rng.uniform(0.2, 0.4))])
 
-    materials = [["name", "shelf_g", "price_per_kg", *OXIDES]] + [
+    materials = [["name", "shelf_g", "price_per_kg", *OXIDES, "LOI"]] + [
         [name, shelf[name], powder["price"], *(powder.get(oxide, "") for oxide in OXIDES)]
+        + [round(100 - sum(powder.get(oxide, 0) for oxide in OXIDES), 1)]
         for name, powder in powders.items()
     ]
     return materials, [["measure", "min", "max"]] + [[n, *ends] for n, ends in ranges.items()]

@@ -45,7 +45,10 @@ pub fn read(text: Str) -> Materials {
   )
 
   var found = List<Material>(), names = Set<Text>()
-  for row in rows {
+  for done, row in rows {
+    invariant found.size == done
+      and every at, powder in found { totals_about_100(powder.analysis, rows[at]) }
+
     material = read_material(row)
     if not names.add(unicode.name_key(material.name)) {
       fail row.mistake("{material.name} is listed twice")
@@ -80,18 +83,17 @@ fn read_analysis(row: Row) -> Map<Oxide, Number> {
   claim if succeeds { totals_about_100(result, row) }
 
   loss_on_ignition = row.number("LOI")
-  var analysis = Map<Oxide, Number>(), total: FourPlaces = loss_on_ignition else 0
+  var analysis = Map<Oxide, Number>()
   for oxide in Oxide.all {
-    if row.number(oxide.formula) is some(percent) {
-      analysis[oxide] = percent
-      total += percent
-    }
+    if row.number(oxide.formula) is some(percent) { analysis[oxide] = percent }
   }
 
-  // With no LOI, whatever the oxides leave over is taken to burn away.
-  is_too_low = if loss_on_ignition is none { total == 0 } else { total < lowest_total }
-  if is_too_low or total > highest_total {
-    fail row.mistake("the analysis totals {total.text().without_trailing_zeros()}%, not about 100%")
+  var total: FourPlaces = loss_on_ignition else 0
+  for _, percent in analysis { total += percent }
+  if total < lowest_total or total > highest_total {
+    message = "the analysis totals {total.text().without_trailing_zeros()}%, not about 100%"
+    may_lack_loi = total < lowest_total and loss_on_ignition is none
+    fail row.mistake(if may_lack_loi { "{message}. The LOI may be missing" } else { message })
   }
 
   analysis

@@ -13,12 +13,12 @@ fn mistake_in_row(row: Str) -> Text { mistake_in(header + three_rows + row) }
 test "reads a file as a spreadsheet saves it" {
   found = read(
     "\u{feff}Name, Shelf_G ,price_per_kg,sio2,CAO,Notes\r\n"
-      + "\"Spar, soda\", 12.5 ,4.2,68.1234,,old bag\r\n"
-      + "B,0,0,1,,\r\nC,1,1,,56,\r\nD,1,1,1,1,\r\n,,,,,\r\n"
+      + "\"Spar, soda\", 12.5 ,4.2,68.1234,30,old bag\r\n"
+      + "B,0,0,100,,\r\nC,1,1,,96,\r\nD,1,1,50,50,\r\n,,,,,\r\n"
   )
   expect found[0].name == "Spar, soda" and found[0].shelf == 12.5 and found[0].price_per_kg == 4.2
-  expect found[0].analysis.get(:silica) == 68.1234 and not found[0].analysis.has(:calcium)
-  expect found[2].analysis.get(:calcium) == 56
+  expect found[0].analysis.get(:silica) == 68.1234 and not found[1].analysis.has(:calcium)
+  expect found[2].analysis.get(:calcium) == 96
 }
 
 test "points out a mistake in a row" {
@@ -36,15 +36,18 @@ test "points out a mistake in a row" {
 }
 
 test "an analysis has to total about 100%" {
-  expect mistake_in_row(each("D,1,1,60,45,", "D,1,1,60,30,5", "D,1,1,,56,")) == "none"
+  expect mistake_in_row(each("D,1,1,60,45,", "D,1,1,60,30,5", "D,1,1,,56,44")) == "none"
+  expect mistake_in_row("D,1,1,,56,")
+    == "5: the analysis totals 56%, not about 100%. The LOI may be missing"
   expect mistake_in_row("D,1,1,60,45,0.1") == "5: the analysis totals 105.1%, not about 100%"
   expect mistake_in_row("D,1,1,0.6,0.3,0.1") == "5: the analysis totals 1%, not about 100%"
-  expect mistake_in_row("D,1,1,,,") == "5: the analysis totals 0%, not about 100%"
+  expect mistake_in_row("D,1,1,,,")
+    == "5: the analysis totals 0%, not about 100%. The LOI may be missing"
 }
 
 test "points out a mistake in the file as a whole" {
   expect mistake_in(header + three_rows) == "0: there have to be 4 materials, not 3"
-  expect mistake_in_row("D,1,1,9,,\nE,1,1,9,,") == "0: there have to be 4 materials, not 5"
+  expect mistake_in_row("D,1,1,99,,\nE,1,1,99,,") == "0: there have to be 4 materials, not 5"
   expect mistake_in("") == "0: there is no column name"
   expect mistake_in("name,shelf_g,price_per_kg,Si02\n") == "0: the column \"si02\" isn't known"
   expect mistake_in("name,shelf_g,price_per_kg,CaO,cao\n").starts_with("1: ")

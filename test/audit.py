@@ -118,10 +118,11 @@ def audit(rng, powders, labels):
     ]
 
     with open("m.csv", "w") as file:
-        print("name,shelf_g,price_per_kg", *OXIDES, sep=",", file=file)
+        print("name,shelf_g,price_per_kg", *OXIDES, "LOI", sep=",", file=file)
         for (name, powder), grams in zip(powders.items(), shelf):
             analysis = [powder.get(oxide, "") for oxide in OXIDES]
-            print(name, grams, powder["price"], *analysis, sep=",", file=file)
+            loss = 100 - sum(F(percent or 0) for percent in analysis)
+            print(name, grams, powder["price"], *analysis, f"{float(loss):.4f}", sep=",", file=file)
     with open("t.csv", "w") as file:
         print("measure,min,max", *(f"{k},{a},{b}" for k, (a, b) in targets.items()), sep="\n", file=file)
 
