@@ -63,3 +63,10 @@ test "ditto marks in the notes don't hide a target" {
     "measure,min,max,notes\nformers,66,76,from the book\nstiffeners,6,10,\"\nmelters,16,25,\"\n"
   expect read(text, powders()) fails Mistake { line: 3, .. }
 }
+
+test "a decimal comma in a max doesn't turn its cents into a note" {
+  expect read("measure,min,max,notes\nformers,66,76,\ncost,,3,40\n", powders()) fails Mistake {
+    line: 3,
+    message: "the note \"40\" is only a number, so it may come from a decimal comma",
+  }
+}
