@@ -1,3 +1,5 @@
+import sim
+
 // Three columns, with the notes at any place among them.
 type Place = Int where 0 <= it <= 2
 
@@ -49,4 +51,29 @@ test "a note may have several lines, as a spreadsheet saves it" {
     each("\"runs\nsee the book\"", "\"runs, crazes\r\n\r\n2\"\" tile\"", "\"a\nb, c, d, e\nf\"")
   text = file_of([note, "", note], each(0..=2))
   expect_every_row(read(text, ["key", "value"], _ => false), 3)
+}
+
+type Width = Int where 1 <= it <= 5
+
+// Every cell of this row is filled, so the comma pushes a number into the notes or past the end.
+test "a row of numbers with a decimal comma is refused, wherever the notes are" (width: Width) {
+  var names = List.filled_by(width, at => "n{at}")
+  var cells = names.map(_ => sim.one_of(["{Sim.below(100)}", "{Sim.below(9)}.{Sim.below(100)}"]))
+  cells[Sim.below(width)] = "{Sim.below(100)},{Sim.below(100)}"
+
+  place = Sim.below(width + 1)
+  names.insert(place, "notes")
+  if sim.one_of([true, false]) { cells.insert(place, sim.one_of(["", "cone 6"])) }
+  expect read("{names.join(",")}\n{cells.join(",")}\n", [], _ => true) fails Mistake { line: 2, .. }
+}
+
+test "a note is refused exactly when it's digits with at most one point" (place: Place) {
+  note = List.filled_by(Sim.below(5), _ => sim.one_of(["0", "7", ".", ".", " ", "-", "e"])).join("")
+  digits = note.trim().replace(".", "")
+  text = file_of(["cone 6", note], place)
+  if digits.parse_digits(10) is not none and note.count(".") <= 1 {
+    expect read(text, ["key", "value"], _ => false) fails Mistake { line: 3, .. }
+  } else {
+    expect_every_row(read(text, ["key", "value"], _ => false), 2)
+  }
 }
