@@ -42,6 +42,10 @@ times forty typical runs.
 ## The two files
 Both are CSV, and may have a `notes` column. Start from the ones in examples/.
 
+Write decimals with a point. A note that is only a number is refused, since it may come from a
+decimal comma, as in `cost,,3,40`. Not every decimal comma can be noticed: under
+`measure,min,max,notes`, the row `cost,3,40,` is read as from 3 to 40.
+
 **Materials** has four rows, with `name`, `shelf_g`, `price_per_kg`, and a column for each oxide in
 percent of the unfired weight. `LOI` is the loss on ignition, and counts as 0 if it's blank or
 missing. With it, each analysis has to total from 95% to 105%, so whiting has to give its LOI. A

@@ -106,3 +106,10 @@ test "an analysis is read exactly when it totals from 95% to 105%, with any LOI"
     or found.starts_with("{at + 2}: the analysis totals {percent.text().without_trailing_zeros()}%")
   expect found.contains("LOI may be missing") == (percent < 95 and loss is not :given)
 }
+
+test "a decimal comma that leaves the total in range is refused by its note" {
+  text = "name,shelf_g,price_per_kg,SiO2,Al2O3,Na2O,K2O,CaO,LOI,notes\n"
+    + "Feldspar,1500,4.20,68,5,17.0,3.0,10.0,0.3,0.3\n"
+  expect mistake_in(text)
+    == "2: the note \"0.3\" is only a number, so it may come from a decimal comma"
+}

@@ -13,7 +13,8 @@ pub data Mistake { line: Int?, message: Text }
 pub type Row { line: Int, cells: Map<Text, Text> }
 
 // Column names are matched in any case. A column that isn't known is refused, since it may be a
-// misspelled one that matters. A column named `notes` is always allowed, and is ignored.
+// misspelled one that matters. A column named `notes` is always allowed, and is ignored unless
+// a note is only a number.
 pub fn read(text: Str, required: [Str], is_optional: fn(Str) -> Bool) -> List<Row> {
   (columns, rows) = parse(text) catch csv.ParseError(e) {
     fail Mistake { line: e.line, message: "{e.kind.message()}" }
@@ -31,7 +32,18 @@ pub fn read(text: Str, required: [Str], is_optional: fn(Str) -> Bool) -> List<Ro
     }
   }
 
+  for row in rows {
+    if row.text("notes") is some(note) and is_only_a_number(note) {
+      fail row.mistake("the note \"{note}\" is only a number, so it may come from a decimal comma")
+    }
+  }
+
   rows
+}
+
+fn is_only_a_number(note: Str) -> Bool {
+  points = note.count(".")
+  points <= 1 and note.size > points and note.bytes.all(c => c.is_digit() or c == '.')
 }
 
 fn parse(text: Str) -> (List<Text>, List<Row>) {
