@@ -1,21 +1,7 @@
 # Notes
 
 ## Open questions
-- On a tight shelf, should there be fewer tiles that are further apart? The number comes first, so
-  with 500 g of silica the example gives 26 tiles whose weights all agree to within 3 g. The other
-  way needs a least difference that is worth firing, and SPEC.md gives none.
-- SPEC.md doesn't say how "proportions" are counted. Formers, stiffeners and melters are
-  percentages of the moles of those three groups. Boron counts as a former, though some potters
-  count it as a melter. Colorants and opacifiers are in none of the groups.
-- SPEC.md names no model of expansion. The estimate adds up a factor for each oxide, by its share
-  of the fired weight. The factors in src/oxides.stet are the customary ones, but were written
-  down with no reference at hand, so a potter should look them over.
-- "Well-spread" is taken to mean far apart as recipes, and not far apart in chemistry.
-- SPEC.md doesn't say what to do when there can't be as many tiles as were asked for. The command
-  prints the cards that it found, says why they are fewer, and exits with 1.
-- SPEC.md calls for SIMD loops that convert every blend, so src/sweep.stet does, and that is about
-  three quarters of the running time. The report only needs it to locate each measure's extremes,
-  which the grid's corners would also do. If that method isn't required, the sweep could go.
+None.
 
 ## Rules that must always hold
 1. Each card's weights are whole steps of my scale, and total exactly the batch size.
@@ -25,8 +11,14 @@
 5. A blend of the grid is counted and charted as promising exactly when it meets my targets.
 6. A mistake in my files is pointed out, and never quietly turned into a recipe.
 7. No card is made from an analysis that, with any LOI, totals outside 95% to 105%.
+8. Any two cards differ by at least `--apart` percent of the batch in some material.
 
 ## Other rules
+- Boron counts as a former, though some potters count it as a melter. Colorants and opacifiers are
+  in none of the three groups.
+- The estimate of expansion adds up a factor for each oxide, by its share of the fired weight.
+- "Well-spread" means far apart as recipes, and not far apart in chemistry.
+- The sweep converts every blend, as SPEC.md asks, though the grid's corners would give its ranges.
 - Weights have at most 3 decimal places, and other numbers 4. All are from 0 to 1,000,000, which
   keeps the arithmetic exact. A number with more places is refused, not rounded.
 - The batch has to be a whole number of scale steps. Powder short of a whole step stays on the shelf,
@@ -47,7 +39,11 @@
   there as 121001.01.
 - The total cost is rounded once, so it may differ by a cent or two from the sum of the lines above.
 - The counts and the chart's shading go by the targets alone, whatever is on the shelf.
-- It only says that the shelf runs out if what is left won't make another promising blend's card.
-  If all the other cards need a material with under a step on the shelf, it says that instead.
-- On a tight shelf, having every tile comes before having them far apart.
+- It only stops short if no promising blend's card is both far enough from all the printed ones and
+  within what is left on the shelf.
+- If there are other cards, but each is too close to a printed one, it blames `--apart`. It only
+  blames the shelf for holding back a card that is far enough from them all. If every such card
+  needs a material with under a step on the shelf, it says that, and doesn't advise a smaller batch.
+- Within `--apart`, the number of tiles comes first, and then their spread.
+- `--apart` changes nothing if the cards that `--apart 0` gives are already far enough apart.
 - The same files and options always give the same cards, numbered in order of their weights.

@@ -66,6 +66,7 @@ slip that leaves the total in that range isn't noticed. The oxides are:
 | Two oxides, such as `SiO2:Al2O3` | The ratio of their moles |
 | A material and `%`, such as `Kaolin %` | Percent of the batch |
 
+The factors behind `expansion` weren't checked against a reference.
 Meeting the targets doesn't make a glaze safe for food.
 
 ## What's proved, and what isn't
