@@ -130,3 +130,8 @@ pub fn plain_sample(blends: [Blend], count: Size) -> List<Blend> {
 
   sample
 }
+
+// The most that two cards differ in any one material.
+pub fn largest_difference(card: Blend, other: Blend) -> Int {
+  List.filled_by(4, slot => (card[slot] - other[slot]).abs()).max() else panic("there are four")
+}

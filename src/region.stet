@@ -4,7 +4,7 @@ import random
 import ./bounds { Bound, is_inside }
 import ./census { count_in_layers }
 import ./chemistry { Blend }
-import ./grid { Amount, Bundle, Divisions }
+import ./grid { Amount, Bundle, Divisions, Run }
 import ./materials
 import ./targets { Target }
 import ./vector { Amounts, lanes, lanes_where }
@@ -135,6 +135,31 @@ simd fn Region.cut_layer(self, first: Amount) -> List<Bundle> {
   }
 
   bundles
+}
+
+// Visits, in order, the runs of a layer's blends that have from `lows` to `highs` of each of the
+// last three materials.
+pub inline fn Region.runs_between(
+  self,
+  first: Amount,
+  lows: [Int; 4],
+  highs: [Int; 4],
+  visit: fn(Run),
+) {
+  (extent, rest) = (@extents[first], @divisions - first)
+  from = max(max(Int(extent.start), lows[1]), rest - highs[2] - highs[3])
+  to = min(min(Int(extent.end) - 1, highs[1]), rest - lows[2] - lows[3])
+  for row in from..=to by lanes {
+    inside = bounds.cut(@bounds, @divisions, first, row)
+    for k in 0..min(lanes, to + 1 - row) {
+      second = row + k
+      start = max(max(Int(inside.starts[k]), lows[2]), rest - second - highs[3])
+      end = min(min(Int(inside.ends[k]), highs[2] + 1), rest - second - lows[3] + 1)
+      if start < end {
+        visit(Run { first: u16(first), second: u16(second), start: u16(start), end: u16(end) })
+      }
+    }
+  }
 }
 
 // The region's blends that have no more than `caps` of each material.

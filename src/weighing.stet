@@ -39,6 +39,16 @@ pub fn Batch.most_divisions(self, steps: Size, divisions: Divisions) -> Int {
   ((steps + 1) * divisions - 1) / @steps
 }
 
+// The fewest divisions of a material that can be rounded to at least this many steps.
+pub fn Batch.least_divisions(self, steps: Size, divisions: Divisions) -> Int {
+  // Any fewer would take under `steps`, even if it were rounded up.
+  claim if steps > 0 {
+    (result - 1) * @steps <= (steps - 1) * divisions < result * @steps
+  }
+
+  if steps == 0 { 0 } else { (steps - 1) * divisions / @steps + 1 }
+}
+
 // A grid that is finer than the scale would only give the same cards again.
 pub fn Batch.useful_divisions(self, wanted: Divisions) -> Divisions { min(wanted, @steps) }
 
@@ -46,6 +56,11 @@ pub fn total(blend: Blend) -> Int {
   claim result == range_list(0, 4).sum(slot => blend[slot])
 
   blend[0] + blend[1] + blend[2] + blend[3]
+}
+
+// Whether two cards differ by at least this many steps in some material.
+pub fn are_apart(card: Blend, other: Blend, steps: Int) -> Bool {
+  [0, 1, 2, 3].any(slot => (card[slot] - other[slot]).abs() >= steps)
 }
 
 // Each weight is less than one step from the blend's exact share of the batch.

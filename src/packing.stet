@@ -1,0 +1,101 @@
+// Packs cards into the promising region, as closely as a least difference between them allows.
+// It takes no sample, so if it finds no room for another card, then there is none.
+import ./chemistry { Blend }
+import ./materials { by_slot }
+import ./region { Region }
+import ./spread { Stock }
+import ./targets { Target }
+import ./weighing { Batch, are_apart }
+
+// Any two cards have to differ by `apart` steps in some material.
+pub data Packer { promising: read Region, batch: Batch, targets: [Target], apart: Int }
+
+// How much it matters to spare each material. This has nothing to do with money.
+pub type Prices = [Price; 4]
+type Price = Int where it >= 0
+
+// The cards that have from `lows` to `highs` steps of each material.
+data Zone { lows: [Int; 4], highs: [Int; 4] }
+
+// The cheapest blend whose card is in the zone. The grid's order breaks a tie.
+data Offer { price: Int, blend: Blend, card: Blend, zone: Zone }
+
+fn is_cheaper(offer: Offer, other: Offer) -> Bool {
+  (offer.price, offer.blend[..]) < (other.price, other.blend[..])
+}
+
+// Adds the cheapest card that is apart from the others and within the stock, again and again, until
+// there are `count` or none is left. The offers' zones hold every card that may still be added.
+pub fn Packer.fill(self, edit cards: List<Blend>, count: Size, stock: Stock, prices: Prices) {
+  var left = spread.left_after(stock, cards), offers = Heap<Offer>()
+  var zones: List<Zone> = [Zone { lows: [0; 4], highs: [Int(@batch.steps); 4] }]
+  while cards.size < count {
+    for zone in zones {
+      if @cheapest(zone.within(left), prices) is some(offer) { offers.push(offer, is_cheaper) }
+    }
+
+    Offer { card, zone, .. } = offers.pop(is_cheaper) else return
+    if cards.last_where(other => not are_apart(card, other, @apart)) is some(near) {
+      zones = zone.away_from(near, @apart)
+    } else if [0, 1, 2, 3].any(slot => card[slot] > left[slot]) {
+      zones = [zone]
+    } else {
+      cards.push(card)
+      left = spread.left_after(left, [card])
+      zones = zone.away_from(card, @apart)
+    }
+  }
+}
+
+fn Zone.within(self, stock: Stock) -> Zone {
+  Zone { lows: @lows, highs: by_slot(slot => min(@highs[slot], stock[slot])) }
+}
+
+// Cuts the zone into pieces that don't overlap, and leaves out what is too close to the card. Some
+// of it has to be.
+fn Zone.away_from(self, card: Blend, apart: Int) -> List<Zone> {
+  var pieces = List<Zone>(), rest = self
+  for slot in 0..4 {
+    var below = rest, above = rest
+    below.highs[slot] = card[slot] - apart
+    above.lows[slot] = card[slot] + apart
+    pieces.extend([below, above].filter(piece => piece.lows[slot] <= piece.highs[slot]))
+    rest.lows[slot] = max(rest.lows[slot], card[slot] - apart + 1)
+    rest.highs[slot] = min(rest.highs[slot], card[slot] + apart - 1)
+  }
+
+  pieces
+}
+
+fn Zone.has(self, card: Blend) -> Bool {
+  [0, 1, 2, 3].all(slot => @lows[slot] <= card[slot] <= @highs[slot])
+}
+
+simd fn Packer.cheapest(self, zone: Zone, prices: Prices) -> Offer? {
+  divisions = @promising.divisions
+  lows = by_slot(slot => @batch.least_divisions(zone.lows[slot], divisions))
+  highs = by_slot(slot => @batch.most_divisions(zone.highs[slot], divisions))
+
+  var best: Offer? = none, to_beat = Int.max_value()
+  for first in lows[0]..=min(highs[0], divisions) {
+    if price_of([first, lows[1], lows[2], lows[3]], prices) >= to_beat { break }
+    @promising.runs_between(first, lows, highs, run => {
+      // Go along the run from its cheaper end.
+      for passed in 0..Int(run.end - run.start) {
+        third = if prices[2] >= prices[3] { run.start + passed } else { run.end - 1 - passed }
+        blend: Blend = [first, Int(run.second), third, run.rest(divisions) - third]
+        price = price_of(blend, prices)
+        if price >= to_beat { break }
+        if @batch.card_for(blend, divisions, @targets) is some(card) and zone.has(card) {
+          (best, to_beat) = (Offer { price, blend, card, zone }, price)
+        }
+      }
+    })
+  }
+
+  best
+}
+
+inline fn price_of(blend: Blend, prices: Prices) -> Int {
+  [0, 1, 2, 3].sum(slot => blend[slot] * prices[slot])
+}

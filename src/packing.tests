@@ -1,0 +1,48 @@
+import sim
+import ./fixtures { all_blends, any_powders, any_targets, batch_of, largest_difference, powders }
+import ./sheet { Milligrams }
+import ./survey
+
+test "cards that differ by exactly enough are taken, the cheapest first" {
+  wanted = fixtures.targets_of("Whiting %,0,0\nKaolin %,0,0")
+  promising = survey.run(powders(), wanted, 10).promising
+  packer = Packer { promising, batch: batch_of(10, 1), targets: wanted, apart: 4 }
+  var cards = List<Blend>()
+  packer.fill(edit cards, 9, [99; 4], [0, 1, 0, 0])
+  expect cards == [[10, 0, 0, 0], [6, 4, 0, 0], [2, 8, 0, 0]]
+}
+
+type Count = Int where 0 <= it <= 30
+type Steps = Int where 1 <= it <= 50
+type Grid = Int where 1 <= it <= 20
+
+test "fill agrees with trying every blend in order of price" (
+  count: Count,
+  steps: Steps,
+  grid: Grid,
+) {
+  set_time_limit(120s)
+  (mixed, batch) = (any_powders(), batch_of(Milligrams(steps), 1))
+  divisions = batch.useful_divisions(grid)
+  wanted = any_targets(mixed, all_blends(divisions))
+  promising = survey.run(mixed, wanted, divisions).promising
+  packer = Packer { promising, batch, targets: wanted, apart: 1 + Sim.below(1 + steps / 3) }
+  prices: Prices = by_slot(_ => Price(Sim.below(4)))
+
+  start = List.filled_by(Sim.below(3), _ => sim.one_of(all_blends(min(steps, 8))))
+  stock = by_slot(slot => start.sum(card => card[slot]) + Sim.below(count * steps + 1))
+  var fast = copy start, plain = copy start
+  packer.fill(edit fast, count, stock, prices)
+
+  by_price = fixtures.blends_of(promising)
+    .sorted_by(blend => [0, 1, 2, 3].sum(slot => blend[slot] * prices[slot]))
+  for card in by_price.filter_map(blend => batch.card_for(blend, divisions, wanted)) {
+    if plain.size < count
+        and plain.all(other => largest_difference(card, other) >= packer.apart)
+        and spread.left_after(stock, plain + [card]).all(left => left >= 0) {
+      plain.push(card)
+    }
+  }
+
+  expect fast == plain
+}
