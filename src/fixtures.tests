@@ -135,3 +135,13 @@ pub fn plain_sample(blends: [Blend], count: Size) -> List<Blend> {
 pub fn largest_difference(card: Blend, other: Blend) -> Int {
   List.filled_by(4, slot => (card[slot] - other[slot]).abs()).max() else panic("there are four")
 }
+
+// The same for the two cards that are most alike.
+pub fn least_difference(cards: [Blend]) -> Int {
+  var least = Int.max_value()
+  for at, card in cards {
+    for other in cards[..at] { least = min(least, largest_difference(card, other)) }
+  }
+
+  least
+}

@@ -1,5 +1,6 @@
 // These tests run the real main on a simulated machine.
 import server/scenarios { CommandResult, run_command, start_command, write_file }
+import ./chemistry
 import ./fixtures
 
 fn with_tool(scene: fn()) {
@@ -168,5 +169,32 @@ test "a closed pipe ends it quietly, and not as a success" with scenarios {
     tool = start_command("m.csv t.csv --tiles 5 --grid 20")
     tool.close_output()
     expect tool.wait_for_exit(1m) == 141 and tool.stderr() == ""
+  })
+}
+
+// The four weights on each printed card, in milligrams.
+fn printed_cards(report: Str) -> List<chemistry.Blend> {
+  columns = ["Feldspar", "Silica", "Whiting", "Kaolin"].map(name => {
+    report.split_text("☐ {name}").list()[1..].map(rest => {
+      grams = sheet.Milligrams.read(rest.trim_start().cut(' ').0) else panic("it's a weight")
+      grams.units
+    })
+  })
+
+  List.filled_by(
+    columns[0].size,
+    at => materials.by_slot(slot => chemistry.Part(columns[slot][at])),
+  )
+}
+
+test "a tight shelf gives fewer tiles that differ, and not the same glaze many times"
+    with scenarios {
+  with_tool(() => {
+    write_file("m.csv", fixtures.materials_csv.replace("Silica,1000", "Silica,500"))
+    result = run_command("m.csv t.csv --grid 100")
+    printed = printed_cards(result.stdout)
+    expect fixtures.least_difference(printed) >= 2000
+    expect printed.size >= 21 and result.exit_code == 1
+    expect result.stderr.ends_with("the shelf runs out. A smaller --batch would go further\n")
   })
 }
