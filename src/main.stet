@@ -1,4 +1,5 @@
 // glaze-tiles MATERIALS TARGETS [--tiles N] [--batch GRAMS] [--step GRAMS] [--grid N]
+//   [--apart PERCENT]
 //
 // Surveys a grid of glaze blends, and prints weighing cards for a varied set that meets the
 // targets.
@@ -18,7 +19,7 @@ import ./sheet { Grams, Mistake }
 import ./summary
 import ./survey { Survey }
 import ./targets
-import ./tray { Order, Tiles, Tray }
+import ./tray { Order, Percent, Tiles, Tray }
 import ./weighing { Batch }
 
 // Chooses a varied set of glaze blends to fire as test tiles.
@@ -29,10 +30,15 @@ data Options {
   batch: Grams = 100,      // the weight of each tile's batch
   step: Grams = 0.1,       // the smallest step that the scale shows
   grid: Divisions = 1000,  // try blends in steps of 1/N of the batch
+  apart: Percent = 2,      // any two cards differ in some material by this much of the batch
 }
 
 Options is cli.Cli {
-  materials as "MATERIALS", targets as "TARGETS", batch as "--batch GRAMS", step as "--step GRAMS"
+  materials as "MATERIALS",
+  targets as "TARGETS",
+  batch as "--batch GRAMS",
+  step as "--step GRAMS",
+  apart as "--apart PERCENT"
 }
 
 data BadInput { message: Text }
@@ -57,6 +63,7 @@ fn read_request(options: Options) -> Request {
     order.tiles == options.tiles
       and order.batch.weight == options.batch
       and order.batch.step == options.step
+      and order.apart == options.apart
       and (any materials.read(_) returned read { identical(read, result.powders) })
       and (any targets.read(_, _) returned read { identical(read, order.targets) })
   }
@@ -75,6 +82,7 @@ fn read_request(options: Options) -> Request {
   order = Order {
     tiles: options.tiles,
     batch,
+    apart: options.apart,
     targets: read_sheet(options.targets, text => targets.read(text, powders)),
     shelf: materials.by_slot(slot => powders[slot].shelf),
   }
@@ -161,6 +169,7 @@ fn run(options: Options) -> Outcome {
 table explain(shortfall: Shortfall) -> Str {
   :no_blends    => "no blend of the grid meets every target"
   :few_cards    => "too few promising blends still meet the targets as different cards on this scale"
+  :too_close    => "the rest would be closer than --apart allows"
   :low_shelf    => "the shelf runs out. A smaller --batch would go further"
   :out_of_stock => "the rest would need a material that isn't on the shelf"
 }

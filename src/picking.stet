@@ -12,7 +12,7 @@ import ./tray { Order, Tray }
 import ./weighing
 
 // Why there are fewer cards than tiles.
-pub type Shortfall = no_blends | few_cards | low_shelf | out_of_stock
+pub type Shortfall = no_blends | few_cards | too_close | low_shelf | out_of_stock
 
 pub data Choice { tray: Tray, shortfall: Shortfall? }
 

@@ -3,7 +3,7 @@ import ./fixtures {
   all_blends, any_powders, any_targets, batch_of, closest_pair, powders, targets_of,
 }
 import ./plain { PlainSearch }
-import ./sheet { Grams, Milligrams }
+import ./sheet { FourPlaces, Grams, Milligrams }
 import ./survey
 
 const plenty: [Grams; 4] = [9999, 9999, 9999, 9999]
@@ -176,4 +176,66 @@ test "a smaller batch is suggested exactly when it would give more tiles" (
   shelf = by_slot(slot => if order.shelf[slot] == 0 { order.shelf[slot] } else { plenty[slot] })
   most = choose(Order { ..order, shelf }, promising, sample_size: 20).tray.cards.size
   expect (choice.shortfall == :low_shelf) == (most > choice.tray.cards.size)
+}
+
+// The order has a least difference, and a shelf that is as likely to be ample as short.
+fn any_spaced_order(tiles: Many, steps: Steps, grid: Few) -> (Order, Region) {
+  (order, promising) = any_short_order(tiles, steps, grid)
+  units = sim.one_of([Sim.below(1_000_001), Sim.below(400_000), 50_000 * Sim.below(21)])
+  apart = tray.Percent.of(FourPlaces.units(units)) else panic("in range")
+  (Order { ..order, apart, shelf: sim.one_of([order.shelf, plenty]) }, promising)
+}
+
+fn is_far_from(cards: [Blend], card: Blend, order: Order) -> Bool {
+  cards.all(other => {
+    grams = order.batch.grams(fixtures.largest_difference(card, other))
+    grams > 0 and 100 * 10_000 * grams.units >= order.apart.units * order.batch.weight.units
+  })
+}
+
+fn are_all_far(cards: [Blend], order: Order) -> Bool {
+  List.filled_by(cards.size, at => at).all(at => is_far_from(cards[..at], cards[at], order))
+}
+
+// This tries the card of every promising blend, and knows nothing of how the search works.
+test "the cards are far enough apart, and are only too few for the reason that is given" (
+  tiles: Many,
+  steps: Steps,
+  grid: Few,
+) {
+  set_time_limit(120s)
+  (order, promising) = any_spaced_order(tiles, steps, grid)
+  choice = choose(order, promising, sample_size: sim.one_of([1, 20]))
+  cards = choice.tray.cards
+  expect are_all_far(cards, order)
+  why = choice.shortfall else return
+
+  others = fixtures.blends_of(promising)
+    .filter_map(blend => order.batch.card_for(blend, promising.divisions, order.targets))
+    .filter(card => not cards.has(card))
+  far = others.filter(card => is_far_from(cards, card, order))
+  stock = by_slot(slot => order.shelf[slot].units / order.batch.step.units)
+  expect far.all(card => spread.left_after(stock, cards + [card]).any(left => left < 0))
+
+  is_in_stock = far.any(card => [0, 1, 2, 3].all(slot => card[slot] == 0 or stock[slot] > 0))
+  expect match why {
+    :no_blends => promising.size == 0
+    :few_cards => promising.size > 0 and others.is_empty()
+    :too_close => not others.is_empty() and far.is_empty()
+    :low_shelf => is_in_stock
+    :out_of_stock => not far.is_empty() and not is_in_stock
+  }
+}
+
+test "a least difference changes no cards that already have it" (
+  tiles: Many,
+  steps: Steps,
+  grid: Few,
+) {
+  set_time_limit(120s)
+  (order, promising) = any_spaced_order(tiles, steps, grid)
+  usual = choose(Order { ..order, apart: 0 }, promising, sample_size: 20).tray.cards
+  if are_all_far(usual, order) {
+    expect choose(order, promising, sample_size: 20).tray.cards == usual
+  }
 }

@@ -2,14 +2,21 @@
 // however they were chosen.
 import ./chemistry { Blend }
 import ./materials { Materials, Slot }
-import ./sheet { Grams }
+import ./sheet { FourPlaces, Grams }
 import ./targets { Target, is_in_range }
 import ./weighing { Batch }
 
 pub type Tiles = Int where it >= 1, "has to be at least 1"
+pub type Percent = FourPlaces where 0 <= it <= 100, "has to be from 0 to 100"
 
 // What the teacher asked for, and what she has to make it from.
-pub data Order { tiles: Tiles, batch: Batch, targets: List<Target>, shelf: [Grams; 4] }
+pub data Order {
+  tiles: Tiles,
+  batch: Batch,
+  apart: Percent = 0,
+  targets: List<Target>,
+  shelf: [Grams; 4],
+}
 
 // The shelf and the targets' terms are those of these powders.
 pub spec fn Order.is_for(self, powders: Materials) -> Bool {
@@ -28,6 +35,15 @@ pub spec fn is_on_target(order: Order, card: Blend) -> Bool {
   every target in order.targets { is_in_range(target, card) }
 }
 
+// In some material, the weights differ by at least `apart` percent of the batch. That is in
+// ten-thousandths of a percent.
+spec fn differ_enough(order: Order, card: Blend, other: Blend) -> Bool {
+  any slot in 0..4 {
+    milligrams(order, (card[slot] - other[slot]).abs()) * 1_000_000
+      >= order.apart.units * order.batch.weight.units
+  }
+}
+
 spec fn steps_used(cards: [Blend], slot: Slot) -> Int { cards.sum(card => card[slot]) }
 
 pub type Tray { pub readonly order: Order, pub readonly cards: List<Blend> }
@@ -40,6 +56,10 @@ pub type Tray { pub readonly order: Order, pub readonly cards: List<Blend> }
   // No two cards are the same, and each has a tile.
   claim every card in @cards { @cards.count(other => other == card) == 1 }
   claim @cards.size <= @order.tiles
+  // Any two cards are far enough apart to be worth firing.
+  claim every at, card in @cards {
+    every earlier in 0..at { differ_enough(@order, card, @cards[earlier]) }
+  }
 
 // By these powders' own analyses and stocks, each card meets every target, and the shelf has
 // enough.
