@@ -30,6 +30,10 @@ test "bad options are refused" with scenarios {
       == refusal("--batch has to be a whole number of --step, and both above 0")
     expect run_command("m.csv t.csv --tiles 0")
       == refusal("--tiles: has to be at least 1 (see --help)")
+    expect run_command("m.csv t.csv --apart {each("100.5", "100.0001", "-0.0001")}")
+      == refusal("--apart: has to be from 0 to 100 (see --help)")
+    expect run_command("m.csv t.csv --apart {each("1.00001", "2%", "1,5")}")
+      == refusal("--apart has to be a number with at most 4 decimal places (see --help)")
   })
 }
 
@@ -196,5 +200,44 @@ test "a tight shelf gives fewer tiles that differ, and not the same glaze many t
     expect fixtures.least_difference(printed) >= 2000
     expect printed.size >= 21 and result.exit_code == 1
     expect result.stderr.ends_with("the shelf runs out. A smaller --batch would go further\n")
+  })
+}
+
+// Three blends meet these targets, and each differs from the next by 1% of the batch.
+fn run_on_three_blends(options: Str) -> CommandResult {
+  write_file(
+    "m.csv",
+    """
+      name,shelf_g,price_per_kg,SiO2,Al2O3,Na2O,K2O,CaO,LOI,notes
+      Feldspar,1500,4.20,68.5,17.0,3.0,10.0,0.3,0.3,lot 12
+      Silica,1000,2.60,95,,,,,,200 mesh
+      Whiting,800,2.10,,,,,55.5,43.9,
+      Kaolin,600,3.40,45.7,37.4,0.1,0.3,0.2,14.9,
+      """,
+  )
+  write_file(
+    "t.csv",
+    "measure,min,max,notes\nFeldspar %,49,51,cone 6\nWhiting %,20,20,\nKaolin %,10,10,\n",
+  )
+  run_command("m.csv t.csv --tiles 3 --grid 100 {options}".trim())
+}
+
+fn expect_too_close(options: Str, feldspar_milligrams: [Int]) {
+  result = run_on_three_blends(options)
+  expect printed_cards(result.stdout).map(card => Int(card[0])) == feldspar_milligrams
+  expect result.exit_code == 1
+    and result.stderr
+      == "glaze-tiles: found 2 of 3 tiles: the rest would be closer than --apart allows\n"
+}
+
+test "cards differ by --apart percent of the batch, and exactly that is enough" with scenarios {
+  with_tool(() => {
+    expect_too_close("", [49_000, 51_000])
+    expect_too_close("--batch 250 --step 0.5 --apart 1.0001", [122_500, 127_500])
+
+    all_three = run_on_three_blends("--apart 1")
+    expect all_three.exit_code == 0 and printed_cards(all_three.stdout).size == 3
+    expect run_on_three_blends("--apart 0") == all_three
+    expect printed_cards(run_on_three_blends("--apart 100").stdout).size == 1
   })
 }

@@ -1,5 +1,6 @@
 // Packs cards into the promising region, as closely as a least difference between them allows.
 // It takes no sample, so if it finds no room for another card, then there is none.
+import parallel
 import ./chemistry { Blend }
 import ./materials { by_slot }
 import ./region { Region }
@@ -11,7 +12,7 @@ import ./weighing { Batch, are_apart }
 pub data Packer { promising: read Region, batch: Batch, targets: [Target], apart: Int }
 
 // How much it matters to spare each material. This has nothing to do with money.
-pub type Prices = [Price; 4]
+type Prices = [Price; 4]
 type Price = Int where it >= 0
 
 // The cards that have from `lows` to `highs` steps of each material.
@@ -24,9 +25,36 @@ fn is_cheaper(offer: Offer, other: Offer) -> Bool {
   (offer.price, offer.blend[..]) < (other.price, other.blend[..])
 }
 
+pub fn Packer.allows(self, cards: [Blend]) -> Bool {
+  for at, card in cards {
+    if not cards[..at].all(other => are_apart(card, other, @apart)) { return false }
+  }
+
+  true
+}
+
+// Whether another card is apart from all of these, and takes no more than `caps` of each material.
+pub fn Packer.has_another(self, cards: [Blend], caps: Stock) -> Bool {
+  var more = copy cards
+  @fill(edit more, cards.size + 1, by_slot(slot => cards.sum(card => card[slot]) + caps[slot]))
+  more.size > cards.size
+}
+
+// Returns the most cards that it can fit in the stock, up to `count`. It spares each material in
+// turn.
+pub fn Packer.pack(self, count: Size, stock: Stock) -> List<Blend> {
+  sets = parallel.filled_by(4, spared => {
+    var cards = List<Blend>()
+    @fill(edit cards, count, stock, by_slot(slot => Price(Int(slot == spared))))
+    cards
+  })
+
+  sets.max_by(cards => cards.size) else panic("there are four")
+}
+
 // Adds the cheapest card that is apart from the others and within the stock, again and again, until
 // there are `count` or none is left. The offers' zones hold every card that may still be added.
-pub fn Packer.fill(self, edit cards: List<Blend>, count: Size, stock: Stock, prices: Prices) {
+fn Packer.fill(self, edit cards: List<Blend>, count: Size, stock: Stock, prices: Prices = [0; 4]) {
   var left = spread.left_after(stock, cards), offers = Heap<Offer>()
   var zones: List<Zone> = [Zone { lows: [0; 4], highs: [Int(@batch.steps); 4] }]
   while cards.size < count {

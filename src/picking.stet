@@ -4,6 +4,7 @@ import parallel
 import ./census
 import ./chemistry { Blend }
 import ./materials { by_slot }
+import ./packing { Packer }
 import ./pool { Pool, Weights, weights_of }
 import ./region { Portion, Region }
 import ./spread { Stock }
@@ -34,21 +35,37 @@ pub fn choose(order: Order, promising: Region, sample_size: Size = usual_sample_
   offered = Pool.of(search.cards_in(promising.all(), most + 1))
   count = min(most, offered.size)
 
+  // The usual search spreads the cards best, so they're only packed if it leaves two too close.
+  packer = Packer {
+    promising,
+    batch: order.batch,
+    targets: order.targets,
+    apart: order.steps_apart(),
+  }
+
+  var cards = search.pick(offered, count)
+  if not packer.allows(cards) { cards = packer.pack(count, stock) }
+
   var tray = Tray(order)
-  for card in search.pick(offered, count).sorted() {
+  for card in cards.sorted() {
     if not tray.add(card) { panic("the search proposed a card that breaks a rule") }
   }
 
+  // A small enough batch could have any amount of each material that there is some of.
+  any_amount = [Int(order.batch.steps); 4]
+  in_stock = by_slot(slot => if stock[slot] == 0 { 0 } else { any_amount[slot] })
   shortfall: Shortfall? = if tray.cards.size == order.tiles {
     none
   } else if promising.size == 0 {
     :no_blends
   } else if tray.cards.size == offered.size {
     :few_cards
-  } else if search.could_make_more_than(tray.cards.size) {
+  } else if packer.has_another(tray.cards, in_stock) {
     :low_shelf
-  } else {
+  } else if packer.has_another(tray.cards, any_amount) {
     :out_of_stock
+  } else {
+    :too_close
   }
 
   Choice { tray, shortfall }
@@ -116,12 +133,6 @@ simd fn Search.rounded_sample(self, portion: Portion, count: Size) -> List<Weigh
   })
 
   cards
-}
-
-// Whether over `count` cards use only the materials that are in stock, however little there is.
-fn Search.could_make_more_than(self, count: Size) -> Bool {
-  caps = by_slot(slot => if @stock[slot] == 0 { 0 } else { Int(@promising.divisions) })
-  @cards_in(@promising.at_most(caps), count + 1).size > count
 }
 
 fn Search.can_afford(self, cards: [Blend]) -> Bool {

@@ -44,6 +44,13 @@ spec fn differ_enough(order: Order, card: Blend, other: Blend) -> Bool {
   }
 }
 
+// The fewest steps by which two cards may differ. Even with no `apart`, they can't be the same.
+pub fn Order.steps_apart(self) -> Int {
+  claim result >= 1
+
+  max((@apart.units * @batch.steps).ceil_div(1_000_000), 1)
+}
+
 spec fn steps_used(cards: [Blend], slot: Slot) -> Int { cards.sum(card => card[slot]) }
 
 pub type Tray { pub readonly order: Order, pub readonly cards: List<Blend> }
@@ -105,11 +112,14 @@ pub fn Tray.add(edit self, card: Blend) -> Bool {
       and is_on_target(@order, card)
       and (old @cards).size < @order.tiles
       and not (old @cards).has(card)
+      and (every other in old @cards { differ_enough(@order, card, other) })
       and every slot in 0..4 {
         milligrams(@order, steps_used(old @cards, slot) + card[slot]) <= @order.shelf[slot].units
       })
 
-  if @cards.size == @order.tiles or @cards.has(card) { return false }
+  apart = @order.steps_apart()
+  if @cards.size == @order.tiles { return false }
+  if not @cards.all(other => weighing.are_apart(card, other, apart)) { return false }
   if weighing.total(card) != @order.batch.steps { return false }
   if not targets.are_met(@order.targets, card) { return false }
   for slot in 0..4 {

@@ -3,6 +3,7 @@
 
 This shares no code with the program. It works in exact fractions, straight from the analyses.
 """
+import itertools
 import os
 import random
 import re
@@ -102,6 +103,13 @@ def check_account(report, powders, shelf, cards):
         assert abs(F(cost) - F(used) * F(powders[name]["price"]) / 1000) <= F("0.005"), name
 
 
+def are_apart(cards, percent):
+    return all(
+        any(100 * abs(a - b) >= F(percent) * sum(card) for a, b in zip(card, other))
+        for card, other in itertools.combinations(cards, 2)
+    )
+
+
 def audit(rng, powders, labels):
     batch, step = rng.choice([("100", "0.1"), ("250", "0.1"), ("75", "0.5"), ("33.3", "0.02")])
 
@@ -126,18 +134,28 @@ def audit(rng, powders, labels):
     with open("t.csv", "w") as file:
         print("measure,min,max", *(f"{k},{a},{b}" for k, (a, b) in targets.items()), sep="\n", file=file)
 
-    command = [os.environ["PROGRAM"], "m.csv", "t.csv", "--batch", batch, "--step", step]
-    result = subprocess.run(command, capture_output=True, encoding="utf-8")
-    cards = [checked_weights(lines, powders, targets) for lines in printed_cards(result.stdout)]
-    assert result.returncode == (0 if len(cards) == 30 else 1), result.stderr
-    assert min(affordable, 30) <= len(set(cards)) == len(cards) <= 30, len(cards)
-    for slot, name in enumerate(powders):
-        assert sum(card[slot] for card in cards) <= F(shelf[slot]), name
-    for card in cards:
-        assert sum(card) == F(batch) and all(weight % F(step) == 0 for weight in card), card
-        for label, (low, high) in targets.items():
-            assert F(low) <= measure(label, powders, card) <= F(high), (card, label)
-    check_account(result.stdout, powders, shelf, cards)
+    def checked_cards(apart):
+        options = ["--batch", batch, "--step", step, "--apart", apart]
+        command = [os.environ["PROGRAM"], "m.csv", "t.csv", *options]
+        result = subprocess.run(command, capture_output=True, encoding="utf-8")
+        cards = [checked_weights(lines, powders, targets) for lines in printed_cards(result.stdout)]
+        assert result.returncode == (0 if len(cards) == 30 else 1), result.stderr
+        assert 1 <= len(set(cards)) == len(cards) <= 30, len(cards)
+        assert are_apart(cards, apart), cards
+        for slot, name in enumerate(powders):
+            assert sum(card[slot] for card in cards) <= F(shelf[slot]), name
+        for card in cards:
+            assert sum(card) == F(batch) and all(weight % F(step) == 0 for weight in card), card
+            for label, (low, high) in targets.items():
+                assert F(low) <= measure(label, powders, card) <= F(high), (card, label)
+        check_account(result.stdout, powders, shelf, cards)
+        return cards
+
+    usual = checked_cards("0")
+    assert len(usual) >= min(affordable, 30), len(usual)
+    apart = rng.choice(["2", "2", "3.3333", "10"])
+    if not are_apart(usual, apart):
+        checked_cards(apart)
 
 
 def audit_usual_powders(rng):

@@ -17,11 +17,17 @@ expect_cards 0 30 "$examples/materials.csv" "$examples/targets.csv"
 grep -q '^Promising: 4,480,881 of 167,668,501 blends' out
 
 # The shelf has 3,900 g in all.
-expect_cards 1 39 "$examples/materials.csv" "$examples/targets.csv" --tiles 9223372036854775807
+expect_cards 1 39 "$examples/materials.csv" "$examples/targets.csv" --tiles 9223372036854775807 \
+  --apart 0
+
+sed 's/^Silica,1000/Silica,500/' "$examples/materials.csv" > tight.csv
+expect_cards 1 23 tight.csv "$examples/targets.csv"
+expect_cards 1 26 tight.csv "$examples/targets.csv" --apart 0
 
 awk -F, -v OFS=, 'NR > 1 { $2 = 1000000; $3 = 1000000 } 1' "$examples/materials.csv" > huge.csv
 printf 'measure,min,max\ncost,1000000,1000000\nSiO2:Al2O3,0.0001,1000000\n' > wide.csv
 expect_cards 0 3 huge.csv wide.csv --tiles 3 --batch 1000000 --step 0.001
+expect_cards 1 3 huge.csv wide.csv --batch 1000000 --step 0.001 --apart 100
 expect_cards 0 1000 huge.csv wide.csv --tiles 1000
 expect_cards 0 30 huge.csv wide.csv --grid 2000 --step 0.001
 grep -q ' of 1,337,337,001 blends' out
