@@ -40,16 +40,33 @@ pub fn Packer.has_another(self, cards: [Blend], caps: Stock) -> Bool {
   more.size > cards.size
 }
 
-// Returns the most cards that it can fit in the stock, up to `count`. It spares each material in
-// turn.
-pub fn Packer.pack(self, count: Size, stock: Stock) -> List<Blend> {
-  sets = parallel.filled_by(4, spared => {
-    var cards = List<Blend>()
-    @fill(edit cards, count, stock, by_slot(slot => Price(Int(slot == spared))))
-    cards
-  })
+// More rounds of pricing gain next to nothing.
+const pricing_rounds = 3
 
-  sets.max_by(cards => cards.size) else panic("there are four")
+// Returns the most cards that it can fit in the stock, up to `count`. Each round doubles the best
+// prices so far, and tries adding one to every choice of them, so the steps get finer.
+pub fn Packer.pack(self, count: Size, stock: Stock) -> List<Blend> {
+  var best = Packing { prices: [0; 4], cards: [] }
+  for _ in 0..pricing_rounds {
+    // Raising all four would change nothing, since every card totals the batch.
+    tried = parallel.filled_by(0b1111, raised => {
+      prices: Prices = by_slot(slot => Price(2 * best.prices[slot] + ((raised >> slot) & 1)))
+      @packed_at(prices, count, stock)
+    })
+
+    best = tried.max_by(packing => packing.cards.size) else panic("some were tried")
+    if best.cards.size == count { break }
+  }
+
+  best.cards
+}
+
+data Packing { prices: Prices, cards: List<Blend> }
+
+fn Packer.packed_at(self, prices: Prices, count: Size, stock: Stock) -> Packing {
+  var cards = List<Blend>()
+  @fill(edit cards, count, stock, prices)
+  Packing { prices, cards }
 }
 
 // Adds the cheapest card that is apart from the others and within the stock, again and again, until

@@ -46,3 +46,12 @@ test "fill agrees with trying every blend in order of price" (
 
   expect fast == plain
 }
+
+test "several scarce materials are spared together" {
+  wanted = fixtures.example_targets()
+  promising = survey.run(powders(), wanted, 100).promising
+  packer = Packer { promising, batch: batch_of(100, 1), targets: wanted, apart: 2 }
+
+  // Sparing any one of them makes 20 at most.
+  expect packer.pack(30, [1500, 600, 500, 300]).size >= 25
+}
