@@ -12,8 +12,8 @@ import ./weighing { Batch, are_apart }
 pub data Packer { promising: read Region, batch: Batch, targets: [Target], apart: Int }
 
 // How much it matters to spare each material. This has nothing to do with money.
-type Prices = [Price; 4]
-type Price = Int where it >= 0
+pub type Prices = [Price; 4]
+pub type Price = Int where it >= 0
 
 // The cards that have from `lows` to `highs` steps of each material.
 data Zone { lows: [Int; 4], highs: [Int; 4] }
@@ -25,12 +25,14 @@ fn is_cheaper(offer: Offer, other: Offer) -> Bool {
   (offer.price, offer.blend[..]) < (other.price, other.blend[..])
 }
 
-pub fn Packer.allows(self, cards: [Blend]) -> Bool {
-  for at, card in cards {
-    if not cards[..at].all(other => are_apart(card, other, @apart)) { return false }
+// Leaves out each card that is too close to one that was kept before it.
+pub fn Packer.thinned(self, cards: [Blend]) -> List<Blend> {
+  var kept = List<Blend>()
+  for card in cards {
+    if kept.all(other => are_apart(card, other, @apart)) { kept.push(card) }
   }
 
-  true
+  kept
 }
 
 // Whether another card is apart from all of these, and takes no more than `caps` of each material.
@@ -71,7 +73,13 @@ fn Packer.packed_at(self, prices: Prices, count: Size, stock: Stock) -> Packing 
 
 // Adds the cheapest card that is apart from the others and within the stock, again and again, until
 // there are `count` or none is left. The offers' zones hold every card that may still be added.
-fn Packer.fill(self, edit cards: List<Blend>, count: Size, stock: Stock, prices: Prices = [0; 4]) {
+pub fn Packer.fill(
+  self,
+  edit cards: List<Blend>,
+  count: Size,
+  stock: Stock,
+  prices: Prices = [0; 4],
+) {
   var left = spread.left_after(stock, cards), offers = Heap<Offer>()
   var zones: List<Zone> = [Zone { lows: [0; 4], highs: [Int(@batch.steps); 4] }]
   while cards.size < count {

@@ -44,7 +44,9 @@ pub fn choose(order: Order, promising: Region, sample_size: Size = usual_sample_
   }
 
   var cards = search.pick(offered, count)
-  if not packer.allows(cards) { cards = packer.pack(count, stock) }
+  if packer.thinned(cards).size < cards.size {
+    cards = search.pick_apart(packer, offered, cards, count)
+  }
 
   var tray = Tray(order)
   for card in cards.sorted() {
@@ -148,6 +150,27 @@ fn Search.pick(self, offered: Pool, count: Size) -> List<Blend> {
 
   spread.push_apart([offered], edit cards, @stock)
   cards
+}
+
+// `crowded` has cards that are too close. Thinning them out tends to keep a better spread, and
+// packing afresh to fit more, so this tries both.
+fn Search.pick_apart(
+  self,
+  packer: Packer,
+  offered: Pool,
+  crowded: [Blend],
+  count: Size,
+) -> List<Blend> {
+  var sets = [packer.thinned(crowded), packer.pack(count, @stock)]
+  for edit cards in sets {
+    packer.fill(edit cards, count, @stock)
+    spread.push_apart([offered], edit cards, @stock, i32(packer.apart))
+
+    // Moving the cards may have made room for another.
+    packer.fill(edit cards, count, @stock)
+  }
+
+  sets.max_by(cards => (cards.size, spread.smallest_gap(cards))) else panic("there are two")
 }
 
 // Returns as many cards as it can fit on the shelf, up to `count`.

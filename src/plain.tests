@@ -1,6 +1,6 @@
 // The search for tiles, written plainly. The fast one has to choose just the same cards.
 import ./chemistry { Blend }
-import ./fixtures { closest_pair, plain_sample, squared_distance }
+import ./fixtures { closest_pair, largest_difference, plain_sample, squared_distance }
 import ./materials { by_slot }
 import ./spread { Stock, left_after }
 import ./tray { Order }
@@ -21,13 +21,15 @@ pub fn plain_scatter(offered: [Blend], count: Size) -> List<Blend> {
   cards
 }
 
-pub fn plain_push_apart(offered: [Blend], edit cards: List<Blend>, stock: Stock) {
+pub fn plain_push_apart(offered: [Blend], edit cards: List<Blend>, stock: Stock, apart: Int = 1) {
   if cards.size < 2 { return }
   for _ in 0..12 {
     for at in 0..cards.size {
       moved = cards.remove(at)
       affordable = offered.filter(card => left_after(stock, cards + [card]).all(left => left >= 0))
-      better = farthest(affordable, cards, nearest(moved, cards))
+      allowed =
+        affordable.filter(card => cards.all(other => largest_difference(card, other) >= apart))
+      better = farthest(allowed, cards, nearest(moved, cards))
       cards.insert(at, better else moved)
     }
   }

@@ -42,10 +42,11 @@ pub fn farthest_within(offered: Pool, cards: [Blend], left: Stock) -> Blend? {
 const max_rounds = 12
 
 // Moves each card in turn to where it's farthest from the others, as far as the stock allows. The
-// two closest cards never get closer. An earlier pool wins a tie.
-pub fn push_apart(pools: [read Pool], edit cards: List<Blend>, stock: Stock) {
+// two closest cards never get closer. An earlier pool wins a tie. A card only moves to where it
+// differs from each of the others by `apart` steps in some material.
+pub fn push_apart(pools: [read Pool], edit cards: List<Blend>, stock: Stock, apart: i32 = 1) {
   if cards.size < 2 { return }
-  var chosen = Chosen.of(cards), scouts = pools.map(offered => Scout(offered))
+  var chosen = Chosen.of(cards), scouts = pools.map(offered => Scout(offered, apart))
   var left = left_after(stock, cards), unmoved = 0
   for turn in 0..max_rounds * cards.size {
     if unmoved == cards.size { return }
@@ -121,6 +122,7 @@ simd fn Chosen.gap_around(self, at: Int) -> F32 {
 // A cell has no limits, and needs no upkeep, until the stock first allows one of its cards.
 type Scout {
   pool: read Pool,
+  apart: i32,
   by_group: List<Limits>,
   by_cell: List<Limits>,
   neighbors: List<Weights> = [],  // scratch space
@@ -156,9 +158,10 @@ inline fn Limits.widen(edit self, other: Limits) {
   }
 }
 
-fn Scout.new(offered: Pool) -> Scout {
+fn Scout.new(offered: Pool, apart: i32 = 1) -> Scout {
   var scout = Scout {
     pool: offered,
+    apart,
     by_group: List.filled(offered.groups.size, Limits.all(F32.infinity())),
     by_cell: List.filled(offered.boxes.size, Limits.all(-F32.infinity())),
   }
@@ -250,7 +253,7 @@ inline fn Scout.look_at(
     is_measured = true
     limits = Limits.all(F32.infinity())
     for neighbor in @neighbors { limits.add(gaps_to(group.cards, neighbor)) }
-    best.consider(group, limits.nearest, caps)
+    best.consider(group, @unless_too_close(group.cards, limits.nearest), caps)
     limits.add(own)
     @by_group[at] = limits
   }
@@ -261,11 +264,30 @@ inline fn Scout.look_at(
   @limit_cell(cell, widest)
 }
 
-// Lists the chosen cards, other than `moved`, that may be one of the two nearest to a cell's card.
+// A card that is too close to a neighbor counts as having no gap.
+inline fn Scout.unless_too_close(self, cards: Cards, gaps: Lanes) -> Lanes {
+  if @apart == 1 { return gaps }
+  var kept = gaps
+  for neighbor in @neighbors {
+    for k in 0..lanes {
+      var difference: u32 = 0
+      for slot in 0..4 {
+        difference = max(difference, (cards[slot][k] - neighbor[slot]).abs())
+      }
+
+      kept[k] = if difference < u32(@apart) { 0.0 } else { kept[k] }
+    }
+  }
+
+  kept
+}
+
+// Lists the chosen cards, other than `moved`, that may be one of the two nearest to a cell's card,
+// or too close to one.
 inline fn Scout.find_neighbors(edit self, cell: Int, chosen: Chosen, moved: Int?) {
   (row, lane) = (cell / lanes, cell % lanes)
   (low, high) = (weights_in(@pool.boxes[row].lows, lane), weights_in(@pool.boxes[row].highs, lane))
-  reach = @by_cell[row].runner_up[lane]
+  reach = greater(@by_cell[row].runner_up[lane], 4.0 * F32(@apart - 1) * F32(@apart - 1))
   @neighbors.clear()
   for at, cards in chosen.rows {
     near = gaps_by((slot, k) => outside(cards[slot][k], low[slot], high[slot]))

@@ -47,8 +47,15 @@ test "pools of many cells agree with the plain version" (count: Count, slack: [S
 
   var fast = List.filled_by(count, _ => blends[Sim.below(blends.size)]), plain = copy fast
   stock = materials.by_slot(slot => fast.sum(card => card[slot]) + slack[slot])
-  push_apart([first, second], edit fast, stock)
-  plain_push_apart(some_blends + others, edit plain, stock)
+  apart = i32(sim.one_of([1, 2 + Sim.below(6)]))
+  push_apart([first, second], edit fast, stock, apart)
+  plain_push_apart(some_blends + others, edit plain, stock, apart)
   expect fast == plain
   expect fast.size < 2 or smallest_gap(fast) == F32(closest_pair(fast))
+}
+
+test "a card doesn't move to a wider gap where every weight is too close" {
+  var cards: List<Blend> = [[8, 8, 8, 8], [11, 7, 7, 7]]
+  push_apart([pool_of([[13, 9, 5, 5]])], edit cards, [99; 4], 3)
+  expect cards == [[8, 8, 8, 8], [13, 9, 5, 5]]
 }
