@@ -60,7 +60,23 @@ pub fn Packer.pack(self, count: Size, stock: Stock) -> List<Blend> {
     if best.cards.size == count { break }
   }
 
-  best.cards
+  @loosened(best, count, stock).cards
+}
+
+// Packs again with a larger difference, for as long as that loses no card. It stops within 2%.
+fn Packer.loosened(self, packing: Packing, count: Size, stock: Stock) -> Packing {
+  var best = packing, enough = @apart, too_far = @batch.steps + 1
+  while too_far - enough > 1 + enough / 50 {
+    apart = (enough + too_far) / 2
+    wider = Packer { ..self, apart }.packed_at(best.prices, count, stock)
+    if wider.cards.size < best.cards.size {
+      too_far = apart
+    } else {
+      (best, enough) = (wider, apart)
+    }
+  }
+
+  best
 }
 
 data Packing { prices: Prices, cards: List<Blend> }

@@ -55,3 +55,10 @@ test "several scarce materials are spared together" {
   // Sparing any one of them makes 20 at most.
   expect packer.pack(30, [1500, 600, 500, 300]).size >= 25
 }
+
+test "stock that won't make another card goes to widening the differences" {
+  wanted = fixtures.targets_of("Whiting %,0,0\nKaolin %,0,0")
+  promising = survey.run(powders(), wanted, 20).promising
+  packer = Packer { promising, batch: batch_of(20, 1), targets: wanted, apart: 2 }
+  expect packer.pack(9, [999, 11, 0, 0]).map(card => card[1]).sorted() == [0, 3, 6]
+}

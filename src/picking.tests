@@ -239,3 +239,13 @@ test "a least difference changes no cards that already have it" (
     expect choose(order, promising, sample_size: 20).tray.cards == usual
   }
 }
+
+test "cards that had to be chosen again are still spread out, with room to spare" {
+  wanted = fixtures.example_targets()
+  promising = survey.run(powders(), wanted, 100).promising
+  order = Order { tiles: 12, batch: batch_of(100, 1), targets: wanted, shelf: plenty }
+  usual = choose(order, promising).tray.cards
+  apart = tray.Percent.of(FourPlaces(fixtures.least_difference(usual) + 1)) else panic("in range")
+  cards = choose(Order { ..order, apart }, promising).tray.cards
+  expect cards.size == 12 and 10 * closest_pair(cards) >= 8 * closest_pair(usual)
+}
