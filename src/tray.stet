@@ -46,7 +46,9 @@ spec fn differ_enough(order: Order, card: Blend, other: Blend) -> Bool {
 
 // The fewest steps by which two cards may differ. Even with no `apart`, they can't be the same.
 pub fn Order.steps_apart(self) -> Int {
-  claim result >= 1
+  claim every card: Blend, other: Blend {
+    weighing.are_apart(card, other, result) == (card != other and differ_enough(self, card, other))
+  }
 
   max((@apart.units * @batch.steps).ceil_div(1_000_000), 1)
 }
