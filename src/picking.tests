@@ -198,14 +198,8 @@ fn are_all_far(cards: [Blend], order: Order) -> Bool {
 }
 
 // This tries the card of every promising blend, and knows nothing of how the search works.
-test "the cards are far enough apart, and are only too few for the reason that is given" (
-  tiles: Many,
-  steps: Steps,
-  grid: Few,
-) {
-  set_time_limit(120s)
-  (order, promising) = any_spaced_order(tiles, steps, grid)
-  choice = choose(order, promising, sample_size: sim.one_of([1, 20]))
+fn expect_right_choice(order: Order, promising: Region, sample_size: Size) {
+  choice = choose(order, promising, sample_size)
   cards = choice.tray.cards
   expect are_all_far(cards, order)
   why = choice.shortfall else return
@@ -225,6 +219,29 @@ test "the cards are far enough apart, and are only too few for the reason that i
     :low_shelf => is_in_stock
     :out_of_stock => not far.is_empty() and not is_in_stock
   }
+}
+
+test "the cards are far enough apart, and are only too few for the reason that is given" (
+  tiles: Many,
+  steps: Steps,
+  grid: Few,
+) {
+  set_time_limit(120s)
+  (order, promising) = any_spaced_order(tiles, steps, grid)
+  expect_right_choice(order, promising, sim.one_of([1, 20]))
+}
+
+test "that holds on a grid with far more blends than the sample, rounded or not" {
+  set_time_limit(120s)
+  order = Order {
+    tiles: 99,
+    batch: batch_of(100, each(Milligrams(1), 0.4)),
+    apart: 6.1,
+    targets: fixtures.example_targets(),
+    shelf: each(plenty, [1500, 500, 800, 600], [0, 9999, 9999, 9999]),
+  }
+
+  expect_right_choice(order, survey.run(powders(), order.targets, 100).promising, 20)
 }
 
 test "a least difference changes no cards that already have it" (

@@ -1,4 +1,5 @@
-// The search for tiles, written plainly. The fast one has to choose just the same cards.
+// The search for tiles, written plainly. The fast one has to choose just the same cards, unless
+// two of them are closer than the order allows. packing.tests has the plain way to pack them then.
 import ./chemistry { Blend }
 import ./fixtures { closest_pair, largest_difference, plain_sample, squared_distance }
 import ./materials { by_slot }
