@@ -38,7 +38,8 @@ None.
 - The summary's ranges are right to about one part in a million, so a price of 121001 may show
   there as 121001.01.
 - The total cost is rounded once, so it may differ by a cent or two from the sum of the lines above.
-- The counts and the chart's shading go by the targets alone, whatever is on the shelf.
+- The counts and the chart's shading go by the targets alone, whatever the shelf and `--apart` allow.
+- A note with a sign, an exponent or any other character, such as `-3`, doesn't count as a number.
 - It only stops short if no promising blend's card is both far enough from all the printed ones and
   within what is left on the shelf.
 - If there are other cards, but each is too close to a printed one, it blames `--apart`. It only

@@ -13,6 +13,7 @@ your target ranges, and prints weighing cards for a varied set that your shelf c
 | `--batch GRAMS` | 100 | The dry weight for each tile |
 | `--step GRAMS` | 0.1 | The smallest step that the scale shows |
 | `--grid N` | 1000 | Try blends in steps of 1/N of the batch, for N up to 10000 |
+| `--apart PERCENT` | 2 | Any two cards differ in some material by at least this much of the batch, from 0 to 100 |
 
 It prints how many blends meet each target, a chart of stiffeners against melters with the tiles
 numbered on it, the cards, and what is left on the shelf. The first example's cards begin:
@@ -38,6 +39,11 @@ the default grid's 168 million blends take about 10 ms, or 20 ms on a short shel
 grid's 167 billion about 6 s. With only AVX2 it takes about three times as long. If a measure is the
 same for every blend, as with four equal prices, the finest grid can take 45 s. slow/afternoon.py
 times forty typical runs.
+
+You get fewer tiles rather than two that are closer than `--apart`. With 500 g of silica, the
+example gives 23 that differ by 2 g or more, where `--apart 0` gives 26 that are nearly alike. If
+the first choice of cards has two too close, choosing again takes about 0.1 s on the default grid.
+On the finest grid, or with thousands of tiles, it can take up to a minute or so.
 
 ## The two files
 Both are CSV, and may have a `notes` column. Start from the ones in examples/.
@@ -79,14 +85,15 @@ files is only tested.
   the three groups of oxides, with each oxide's moles in a gram rounded down to a picomole. The test
   of a target is exact. The molar masses and expansion factors are taken as given.
 - **The cards.** Each totals the batch that you asked for, in whole steps, and meets every target by
-  that chemistry. No two are the same, there are no more than tiles, and together they fit the
-  shelf. This rests on the check below.
+  that chemistry. No two are the same, and any two differ by at least `--apart` percent of the batch
+  in some material. There are no more than tiles, and together they fit the shelf. This rests on the
+  check below.
 - **The grams.** Each weight and running total on a card, and each material's grams on the shelf,
   used and left, are written exactly. Putting each on the right card and row is only tested.
 - **The counts.** On any grid, the number of promising blends, and the number that meet each target,
   are what testing one blend at a time would give. The runs of blends that are cut for the chart and
-  the search have all the promising blends, and no others. The proof stops before the counts are
-  printed, and before the chart is shaded.
+  the first choice of cards have all the promising blends, and no others. The proof stops before the
+  counts are printed, and before the chart is shaded.
 - **Rounding.** Each card that the search is offered totals the batch and meets every target,
   whether it was rounded or, as by default, only scaled up. Rounding moves a weight by less than a
   step, and only drops a blend if no such card meets the targets.
@@ -96,12 +103,13 @@ files is only tested.
   exit code isn't 0 if the report couldn't be written.
 
 **Checked on every run, by proved code** (src/tray.stet). Cards are printed from a tray, which takes
-a card exactly when it totals the batch, meets every target, differs from the others, has a tile,
-and leaves the tiles together within the shelf. The search that chooses among the offered cards
-isn't proved. If it proposed a bad one, the program would stop before printing anything.
+a card exactly when it totals the batch, meets every target, is far enough from the others, has a
+tile, and leaves the tiles together within the shelf. The search that chooses among the offered
+cards isn't proved. If it proposed a bad one, the program would stop before printing anything.
 
 **Only tested**
-- Splitting the files into rows, reading numbers and names, and finding the other mistakes in them.
+- Splitting the files into rows, reading numbers and names, and finding the other mistakes in them,
+  such as a note that is only a number.
 - The molar masses, against atomic weights. The expansion factors are only compared with a second
   copy, which catches a later slip but not a wrong source.
 - Laying out the report and putting it together, the measures that are printed on a card, and the
@@ -112,8 +120,10 @@ isn't proved. If it proposed a bad one, the program would stop before printing a
   for the counts, the ranges and the shading of two classrooms on the default grid, which takes
   about 20 s. On finer grids, nothing checks the ranges or the shading.
 - That rounding finds the closest card, and that the search chooses the same cards as the plain one
-  in src/plain.tests.
+  in src/plain.tests, unless two of those are too close. Packing them afresh (src/packing.stet) is
+  compared with trying every blend in turn.
 - That there are as many cards as there could be, and the reason that's given when there are fewer.
-  The search stops only when what is left on the shelf won't make another card, but on a tight shelf
-  a different set might have had more tiles.
-- That the tiles are well spread. On a tight shelf they can be nearly alike.
+  The search stops only when no promising blend's card is both far enough from the others and within
+  what is left on the shelf. On a tight shelf, or where `--apart` leaves little room, a different
+  set might have had more tiles.
+- That the tiles are well spread, beyond the least difference.
