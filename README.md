@@ -43,7 +43,7 @@ times forty typical runs.
 You get fewer tiles rather than two that are closer than `--apart`. With 500 g of silica, the
 example gives 23 that differ by 2 g or more, where `--apart 0` gives 26 that are nearly alike. If
 the first choice of cards has two too close, choosing again takes about 0.1 s on the default grid.
-On the finest grid, or with thousands of tiles, it can take up to a minute or so.
+On the finest grid, or with thousands of tiles, it can take from seconds to over a minute.
 
 ## The two files
 Both are CSV, and may have a `notes` column. Start from the ones in examples/.
