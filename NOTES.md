@@ -1,7 +1,8 @@
 # Notes
 
 ## Open questions
-None.
+- Should tile numbers go past 1,000,000? A record's numbers stop there, as in my other files, and
+  what `--csv` prints has to read back. So for now a run is refused if a new card would pass it.
 
 ## Rules that must always hold
 1. Each card's weights are whole steps of my scale, and total exactly the batch size.
@@ -12,12 +13,17 @@ None.
 6. A mistake in my files is pointed out, and never quietly turned into a recipe.
 7. No card is made from an analysis that, with any LOI, totals outside 95% to 105%.
 8. Any two cards differ by at least `--apart` percent of the batch in some material.
+9. No new card repeats a fired tile, or is closer to one than `--apart`.
+10. If any fired tile is good, each new card is within `--near` of a good one, and no bad tile is
+    nearer to it than its nearest good one.
+11. What `--csv` prints, `--fired` reads back as exactly the same recipes.
 
 ## Other rules
 - Boron counts as a former, though some potters count it as a melter. Colorants and opacifiers are
   in none of the three groups.
 - The estimate of expansion adds up a factor for each oxide, by its share of the fired weight.
-- "Well-spread" means far apart as recipes, and not far apart in chemistry.
+- "Well-spread" means far apart as recipes, from each other and from the fired tiles, and not far
+  apart in chemistry.
 - The sweep converts every blend, as SPEC.md asks, though the grid's corners would give its ranges.
 - Weights have at most 3 decimal places, and other numbers 4. All are from 0 to 1,000,000, which
   keeps the arithmetic exact. A number with more places is refused, not rounded.
@@ -38,13 +44,19 @@ None.
 - The summary's ranges are right to about one part in a million, so a price of 121001 may show
   there as 121001.01.
 - The total cost is rounded once, so it may differ by a cent or two from the sum of the lines above.
-- The counts and the chart's shading go by the targets alone, whatever the shelf and `--apart` allow.
+- The counts and the chart's shading go by the targets alone, whatever else limits the cards.
 - A note with a sign, an exponent or any other character, such as `-3`, doesn't count as a number.
-- It only stops short if no promising blend's card is both far enough from all the printed ones and
-  within what is left on the shelf.
-- If there are other cards, but each is too close to a printed one, it blames `--apart`. It only
-  blames the shelf for holding back a card that is far enough from them all. If every such card
-  needs a material with under a step on the shelf, it says that, and doesn't advise a smaller batch.
+- It only stops short if no promising blend's card keeps rules 8 to 10 and is within what is left on
+  the shelf.
+- It only blames the shelf for holding back a card that keeps those rules. If every such card needs
+  a material with under a step on the shelf, it says that, and doesn't advise a smaller batch.
+- Otherwise it blames rule 10, if a card is far enough from every tile, new or fired. Otherwise it
+  blames `--apart`, if there is a card that doesn't repeat one of those tiles.
 - Within `--apart`, the number of tiles comes first, and then their spread.
 - `--apart` changes nothing if the cards that `--apart 0` gives are already far enough apart.
 - The same files and options always give the same cards, numbered in order of their weights.
+- A record may have no rows. A tile number may be written as `7.0`. A missing or unknown column is
+  reported at the line of the record's header.
+- `--near` does nothing unless a fired tile is good. If it's under `--apart`, no card can be made.
+- The chart isn't widened for fired tiles. Numbers get their room first, then good tiles, then bad
+  ones, and a mark that has no room is left out.
