@@ -85,9 +85,23 @@ fn boxed(title: Str, lines: [Text], width: Int) -> List<Text> {
   box
 }
 
-// Shows as many decimal places as the scale does, or more if it takes more to be exact.
 fn grams(weight: Milligrams, batch: Batch) -> Text {
   claim shows(result, weight.units)
+
+  "{figure(weight, batch)} g"
+}
+
+// This is `shows` without the unit.
+pub spec fn is_figure_of(cell: Str, milligrams: Int) -> Bool {
+  cell.bytes == fixed_point_text(milligrams, 3)
+    or (milligrams % 10 == 0 and cell.bytes == fixed_point_text(milligrams / 10, 2))
+    or (milligrams % 100 == 0 and cell.bytes == fixed_point_text(milligrams / 100, 1))
+    or (milligrams % 1000 == 0 and cell.bytes == fixed_point_text(milligrams / 1000, 0))
+}
+
+// Shows as many decimal places as the scale does, or more if it takes more to be exact.
+pub fn figure(weight: Milligrams, batch: Batch) -> Text {
+  claim is_figure_of(result, weight.units)
 
   places = if is_multiple(weight, batch, 1000) {
     0
@@ -99,7 +113,7 @@ fn grams(weight: Milligrams, batch: Batch) -> Text {
     3
   }
 
-  "{decimal.text(weight.units / 10.pow(3 - places), places)} g"
+  decimal.text(weight.units / 10.pow(3 - places), places)
 }
 
 fn is_multiple(weight: Milligrams, batch: Batch, unit: Int) -> Bool {

@@ -1,5 +1,5 @@
 // glaze-tiles MATERIALS TARGETS [--tiles N] [--batch GRAMS] [--step GRAMS] [--grid N]
-//   [--apart PERCENT]
+//   [--apart PERCENT] [--csv]
 //
 // Surveys a grid of glaze blends, and prints weighing cards for a varied set that meets the
 // targets.
@@ -15,6 +15,7 @@ import ./grid { Divisions }
 import ./materials { Materials }
 import ./picking { Choice, Shortfall }
 import ./ranges
+import ./record
 import ./sheet { Grams, Mistake }
 import ./summary
 import ./survey { Survey }
@@ -31,6 +32,7 @@ data Options {
   step: Grams = 0.1,       // the smallest step that the scale shows
   grid: Divisions = 1000,  // try blends in steps of 1/N of the batch
   apart: Percent = 2,      // any two cards differ in some material by this much of the batch
+  csv: Bool,               // print the cards as a record to fill in, in place of the report
 }
 
 Options is cli.Cli {
@@ -64,7 +66,7 @@ fn read_request(options: Options) -> Request {
       and order.batch.weight == options.batch
       and order.batch.step == options.step
       and order.apart == options.apart
-      and (any materials.read(_) returned read { identical(read, result.powders) })
+      and (any materials.read(_, _) returned read { identical(read, result.powders) })
       and (any targets.read(_, _) returned read { identical(read, order.targets) })
   }
 
@@ -78,7 +80,8 @@ fn read_request(options: Options) -> Request {
   batch = Batch.of(options.batch, options.step)
     else fail BadInput { message: "--batch has to be a whole number of --step, and both above 0" }
 
-  powders = read_sheet(options.materials, text => materials.read(text))
+  record_columns: [Text] = if options.csv { record.own_columns } else { [] }
+  powders = read_sheet(options.materials, text => materials.read(text, record_columns))
   order = Order {
     tiles: options.tiles,
     batch,
@@ -136,6 +139,18 @@ fn plan_and_sweep(request: Request) -> (Plan, List<Span>) {
   )
 }
 
+fn Plan.report(self, overall: [Span], powders: Materials) -> Text {
+  var sections: List<Text> = [summary.text(@found, overall, powders)]
+
+  // If there's no promising blend to frame, the chart frames them all.
+  if (@chart else chart.text(@found, overall, @choice.tray.cards)) is some(picture) {
+    sections.push(picture)
+  }
+
+  sections.extend(@weighing)
+  sections.join("\n")
+}
+
 fn run(options: Options) -> Outcome {
   claim if succeeds { read_request never failed }
 
@@ -145,21 +160,16 @@ fn run(options: Options) -> Outcome {
     any read_request(_) returned read { identical(read, planned) }
   }
 
+  claim before record.text(filled, mixed) {
+    any read_request(_) returned read { is_for_request(filled, mixed, read) }
+  }
+
   request = read_request(options)
   Request { powders, order, .. } = request
   (plan, overall) = plan_and_sweep(request)
   Choice { tray, shortfall } = plan.choice
-  var sections: List<Text> = [summary.text(plan.found, overall, powders)]
-
-  // If there's no promising blend to frame, the chart frames them all.
-  if (plan.chart else chart.text(plan.found, overall, tray.cards)) is some(picture) {
-    sections.push(picture)
-  }
-
-  sections.extend(plan.weighing)
-
   Outcome {
-    report: sections.join("\n"),
+    report: if options.csv { record.text(tray, powders) } else { plan.report(overall, powders) },
     warning: shortfall.map(
       why => "found {tray.cards.size} of {order.tiles.with_noun("tile", "tiles")}: {explain(why)}"
     ),

@@ -241,3 +241,35 @@ test "cards differ by --apart percent of the batch, and exactly that is enough" 
     expect printed_cards(run_on_three_blends("--apart 100").stdout).size == 1
   })
 }
+
+// The blends that meet these targets lie on a line, with feldspar in place of silica.
+fn write_line_of_blends(feldspar_percents: Str) {
+  write_file(
+    "t.csv",
+    "measure,min,max\nFeldspar %,{feldspar_percents}\nWhiting %,20,20\nKaolin %,10,10\n",
+  )
+}
+
+const record_header = "tile,batch_g,Feldspar,Silica,Whiting,Kaolin,result,notes\n"
+
+test "--csv prints the cards in place of the report, with the same exit code and warning"
+    with scenarios {
+  with_tool(() => {
+    write_line_of_blends("48,52")
+    rows = "1,100.0,48.0,22.0,20.0,10.0,,\n2,100.0,50.0,20.0,20.0,10.0,,\n3,100.0,52.0,18.0,20.0,10.0,,\n"
+    command = "m.csv t.csv --grid 100 --tiles {each(3, 4)}"
+    expect run_command("{command} --csv")
+      == CommandResult { ..run_command(command), stdout: record_header + rows }
+  })
+}
+
+test "a material can't be named like one of the record's columns, if there is a record"
+    with scenarios {
+  with_tool(() => {
+    name = each("Tile", "batch_g", "RESULT", "notes")
+    write_file("m.csv", fixtures.materials_csv.replace("Silica", name))
+    expect run_command("m.csv t.csv --grid 20 --tiles 1").exit_code == 0
+    expect run_command("m.csv t.csv --csv")
+      == refusal("m.csv:3: {name} is the name of one of the record's own columns")
+  })
+}

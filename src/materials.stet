@@ -28,7 +28,8 @@ spec fn totals_about_100(analysis: Map<Oxide, Number>, row: Row) -> Bool {
   row.number("LOI") returns loss and 950_000 <= oxide_units + (loss else 0).units <= 1_050_000
 }
 
-pub fn read(text: Str) -> Materials {
+// No material may be named like one of `record_columns`.
+pub fn read(text: Str, record_columns: [Text] = []) -> Materials {
   claim if succeeds {
     any sheet.read(_, _, _) returned rows {
       rows.size == 4 and every at, row in rows { totals_about_100(result[at].analysis, row) }
@@ -52,6 +53,10 @@ pub fn read(text: Str) -> Materials {
     material = read_material(row)
     if not names.add(unicode.name_key(material.name)) {
       fail row.mistake("{material.name} is listed twice")
+    }
+
+    if record_columns.has(unicode.name_key(material.name)) {
+      fail row.mistake("{material.name} is the name of one of the record's own columns")
     }
 
     found.push(material)
