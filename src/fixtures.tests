@@ -94,6 +94,18 @@ pub fn batch_of(weight: Grams, step: Grams) -> Batch {
   Batch.of(weight, step) else panic("the test's batch isn't a whole number of steps")
 }
 
+// Shares out the total at random. Now and then a material has none of it, or all.
+pub fn any_blend(total: Int) -> Blend {
+  cuts = List
+    .filled_by(3, _ => if Sim.below(8) == 0 { total * Sim.below(2) } else { Sim.below(total + 1) })
+    .sorted()
+  [cuts[0], cuts[1] - cuts[0], cuts[2] - cuts[1], total - cuts[2]]
+}
+
+pub fn grams_of(milligrams: Int) -> Grams {
+  Grams.of(sheet.Milligrams.units(milligrams)) else panic("the test's weight is out of range")
+}
+
 pub fn squared_distance(card: Blend, other: Blend) -> Int {
   List.filled_by(4, slot => (card[slot] - other[slot]).pow(2)).sum()
 }

@@ -1,7 +1,9 @@
 // The record of a firing: a CSV file with a row for each tile, whose result the teacher fills in.
 import ./cards { figure, is_figure_of }
 import ./chemistry { Blend }
+import ./fired { Tile, TileNumber, Verdict }
 import ./materials { Materials }
+import ./sheet { Grams, Mistake, Row }
 import ./tray { Order, Tray, milligrams }
 
 // Each of the other columns is named after a material.
@@ -33,4 +35,66 @@ fn weight_cells(order: Order, card: Blend) -> List<Text> {
     5,
     at => figure(if at == 0 { batch.weight } else { batch.grams(card[at - 1]) }, batch),
   )
+}
+
+// `earlier` has the tiles of the other records, whose numbers can't be used again.
+pub fn read(text: Str, powders: Materials, earlier: [Tile]) -> List<Tile> {
+  // No row is left out, and no bad number is passed over.
+  claim if succeeds {
+    any sheet.read(_, _, _, _) returned rows {
+      result.size == rows.size and every at, row in rows { is_tile_of(result[at], row, powders) }
+    }
+  }
+
+  names = powders.map(powder => powder.name)
+  rows = sheet.read(text, ["tile", "batch_g", "result"], _ => false, names) catch mistake {
+    fail Mistake { ..mistake, line: mistake.line else sheet.header_line(text) }
+  }
+
+  var tiles = List<Tile>(), numbers = Set.of(earlier.map(tile => tile.number))
+  for row in rows {
+    tile = read_tile(row, powders)
+    if not numbers.add(tile.number) { fail row.mistake("tile {tile.number} is listed twice") }
+    tiles.push(tile)
+  }
+
+  tiles
+}
+
+// The tile has the row's batch, and the weight that is under each material's name.
+spec fn is_tile_of(tile: Tile, row: Row, powders: Materials) -> Bool {
+  (row.grams("batch_g") returns batch and batch == tile.batch) and every slot in 0..4 {
+    row.grams(powders[slot].name) returns weight and weight == tile.weights[slot]
+  }
+}
+
+fn read_tile(row: Row, powders: Materials) -> Tile {
+  claim if succeeds { is_tile_of(result, row, powders) }
+
+  number = tile_number(row) else fail row.mistake("tile has to be a whole number from 1 to 1000000")
+  batch = read_weight(row, "batch_g")
+  if batch == 0 { fail row.mistake("batch_g has to be above 0") }
+
+  var weights: [Grams; 4] = [0; 4]
+  for slot in 0..4 { weights[slot] = read_weight(row, powders[slot].name) }
+  Tile.of(number, batch, weights, read_verdict(row))
+    else fail row.mistake("the weights don't total batch_g")
+}
+
+fn tile_number(row: Row) -> TileNumber? {
+  number = try sheet.FourPlaces.read(try row.text("tile"))
+  if number.units % 10_000 == 0 { TileNumber.of(number.units / 10_000) } else { none }
+}
+
+fn read_weight(row: Row, column: Str) -> Grams {
+  row.grams(column) else fail row.mistake("{column} is blank")
+}
+
+fn read_verdict(row: Row) -> Verdict {
+  word = row.text("result") else return :unsure
+  match word.lower_ascii() {
+    "good" => :good
+    "bad" => :bad
+    else => fail row.mistake("result has to be good, bad or blank")
+  }
 }

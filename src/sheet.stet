@@ -14,20 +14,28 @@ pub type Row { line: Int, cells: Map<Text, Text> }
 
 // Column names are matched in any case. A column that isn't known is refused, since it may be a
 // misspelled one that matters. A column named `notes` is always allowed, and is ignored unless
-// a note is only a number.
-pub fn read(text: Str, required: [Str], is_optional: fn(Str) -> Bool) -> List<Row> {
-  (columns, rows) = parse(text) catch csv.ParseError(e) {
+// a note is only a number. The columns in `materials` are required too, and match as names do.
+pub fn read(
+  text: Str,
+  required: [Str],
+  is_optional: fn(Str) -> Bool,
+  materials: [Text] = [],
+) -> List<Row> {
+  (columns, rows) = parse(text, materials) catch csv.ParseError(e) {
     fail Mistake { line: e.line, message: "{e.kind.message()}" }
   }
 
-  for name in required {
-    if not columns.has(name) {
+  wanted = required.map(name => Text(name)) + materials
+  for name in wanted {
+    if not columns.has(name.lower_ascii()) {
       fail Mistake { line: none, message: "there is no column {name}" }
     }
   }
 
   for name in columns {
-    if not (required.has(name) or is_optional(name) or name == "notes") {
+    if not (wanted.any(known => known.lower_ascii() == name)
+        or is_optional(name)
+        or name == "notes") {
       fail Mistake { line: none, message: "the column \"{name}\" isn't known" }
     }
   }
@@ -46,9 +54,19 @@ fn is_only_a_number(note: Str) -> Bool {
   points <= 1 and note.size > points and note.bytes.all(c => c.is_digit() or c == '.')
 }
 
-fn parse(text: Str) -> (List<Text>, List<Row>) {
+// Any blank lines come before it.
+pub fn header_line(text: Str) -> Int {
+  (text.trim_prefix("\u{feff}").lines().find_where(line => not line.is_empty()) else 0) + 1
+}
+
+fn column_key(heading: Str, materials: [Text]) -> Text {
+  material = materials.first_where(name => unicode.name_key(name) == unicode.name_key(heading))
+  if material is some(name) { name.lower_ascii() } else { unicode.trim(heading).lower_ascii() }
+}
+
+fn parse(text: Str, materials: [Text]) -> (List<Text>, List<Row>) {
   var reader = csv.named_reader(text, ','), rows = List<Row>()
-  reader.rename_columns(name => unicode.trim(name).lower_ascii())
+  reader.rename_columns(heading => column_key(heading, materials))
   while reader.next() {
     var cells = Map<Text, Text>()
     for at, name in reader.names {
