@@ -1,4 +1,6 @@
-// The tiles of earlier firings.
+// The tiles of earlier firings, and exactly how far a card is from them.
+import ./chemistry { Blend, Part }
+import ./materials { Slot }
 import ./sheet { Grams }
 
 // Like every number in the teacher's files, a tile's is a million at most.
@@ -32,4 +34,67 @@ pub fn Tile.of(number: TileNumber, batch: Grams, weights: [Grams; 4], verdict: V
 
   if batch == 0 or weights.sum(weight => weight.units) != batch.units { return none }
   Tile { number, batch, weights, verdict }
+}
+
+// The difference between a material's share of the card and its share of the tile, once both are
+// over the product of the card's `steps` and the tile's milligrams.
+pub spec fn Tile.difference(self, card: Blend, steps: Int, slot: Slot) -> Int {
+  (card[slot] * @batch.units - @weights[slot].units * steps).abs()
+}
+
+// Its largest difference from the card is less than the other tile's.
+pub spec fn Tile.is_nearer(self, other: Tile, card: Blend, steps: Int) -> Bool {
+  any largest in 0..4 {
+    every slot in 0..4 {
+      @difference(card, steps, slot) * other.batch.units
+        < other.difference(card, steps, largest) * @batch.units
+    }
+  }
+}
+
+// A number of the scale's steps, as a fraction.
+pub data Distance { above: Numerator, below: Denominator }
+pub type Numerator = Int where 0 <= it <= 1_000_000_000_000_000_000
+pub type Denominator = Int where 1 <= it <= 1_000_000_000
+
+pub inline fn Distance.is_under(self, other: Distance) -> Bool {
+  i128(@above) * other.below < i128(other.above) * @below
+}
+
+// The largest difference in any one material, if the tile were scaled to the card's `steps`.
+pub inline fn Tile.distance(self, card: Blend, steps: Part) -> Distance {
+  claim result.below == @batch.units
+  claim every slot in 0..4 { @difference(card, steps, slot) <= result.above }
+  claim any slot in 0..4 { @difference(card, steps, slot) == result.above }
+
+  gaps =
+    materials.by_slot(slot => Int((card[slot] * @batch.units - @weights[slot].units * steps).abs()))
+  Distance { above: max(max(gaps[0], gaps[1]), max(gaps[2], gaps[3])), below: @batch.units }
+}
+
+// Of the tiles with this verdict, finds the nearest to the card. The lowest number wins a tie.
+pub fn nearest(tiles: [Tile], verdict: Verdict, card: Blend, steps: Part) -> Tile? {
+  claim (result is none) == every tile in tiles { tile.verdict != verdict }
+  claim if result is some(found) {
+    tiles.has(found) and found.verdict == verdict and every tile in tiles {
+      if tile.verdict == verdict { not comes_before(tile, found, card, steps) }
+    }
+  }
+
+  var best: Tile? = none
+  for tile in tiles {
+    if tile.verdict != verdict { continue }
+    if best is not some(other) or comes_before(tile, other, card, steps) { best = tile }
+  }
+
+  best
+}
+
+inline fn comes_before(tile: Tile, other: Tile, card: Blend, steps: Part) -> Bool {
+  claim result
+    == (tile.is_nearer(other, card, steps)
+      or (not other.is_nearer(tile, card, steps) and tile.number < other.number))
+
+  (own, others) = (tile.distance(card, steps), other.distance(card, steps))
+  own.is_under(others) or (not others.is_under(own) and tile.number < other.number)
 }

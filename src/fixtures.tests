@@ -2,6 +2,7 @@
 import random
 import sim
 import ./chemistry { Blend, Measure }
+import ./fired { Tile, TileNumber, Verdict }
 import ./grid { Divisions, Run }
 import ./materials { Material, Materials }
 import ./oxides { Oxide }
@@ -104,6 +105,12 @@ pub fn any_blend(total: Int) -> Blend {
 
 pub fn grams_of(milligrams: Int) -> Grams {
   Grams.of(sheet.Milligrams.units(milligrams)) else panic("the test's weight is out of range")
+}
+
+// Its weights are these numbers of milligrams.
+pub fn tile_of(number: TileNumber, weights: Blend, verdict: Verdict = :unsure) -> Tile {
+  grams = materials.by_slot(slot => grams_of(weights[slot]))
+  Tile.of(number, grams_of(weights.sum()), grams, verdict) else panic("the test's tile is empty")
 }
 
 pub fn squared_distance(card: Blend, other: Blend) -> Int {

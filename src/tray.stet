@@ -1,6 +1,7 @@
 // The tiles that will be fired. Cards are only printed from a Tray, so its claims cover them all,
 // however they were chosen.
 import ./chemistry { Blend }
+import ./fired { Distance, Tile }
 import ./materials { Materials, Slot }
 import ./sheet { FourPlaces, Grams }
 import ./targets { Target, is_in_range }
@@ -16,6 +17,8 @@ pub data Order {
   apart: Percent = 0,
   targets: List<Target>,
   shelf: [Grams; 4],
+  fired: List<Tile> = [],
+  near: Percent = 5,
 }
 
 // The shelf and the targets' terms are those of these powders.
@@ -53,6 +56,62 @@ pub fn Order.steps_apart(self) -> Int {
   max((@apart.units * @batch.steps).ceil_div(1_000_000), 1)
 }
 
+// The card isn't the tile's recipe, and in some material their shares differ by `apart` percent.
+spec fn differs_from_fired(order: Order, card: Blend, tile: Tile) -> Bool {
+  steps = order.batch.steps
+  any slot in 0..4 {
+    difference = tile.difference(card, steps, slot)
+    difference > 0 and difference * 1_000_000 >= order.apart.units * steps * tile.batch.units
+  }
+}
+
+spec fn is_near(order: Order, card: Blend, tile: Tile) -> Bool {
+  steps = order.batch.steps
+  every slot in 0..4 {
+    tile.difference(card, steps, slot) * 1_000_000 <= order.near.units * steps * tile.batch.units
+  }
+}
+
+// If any tile is good, the card is near a good one, and no bad one is nearer than that.
+spec fn follows_results(order: Order, card: Blend) -> Bool {
+  (every tile in order.fired { tile.verdict != :good }) or any good in order.fired {
+    good.verdict == :good and is_near(order, card, good) and every bad in order.fired {
+      bad.verdict != :bad or not bad.is_nearer(good, card, order.batch.steps)
+    }
+  }
+}
+
+pub fn Order.distance_of(self, percent: Percent) -> Distance {
+  Distance { above: percent.units * @batch.steps, below: 1_000_000 }
+}
+
+pub inline fn Order.is_too_close(self, card: Blend, tile: Tile) -> Bool {
+  claim result == not differs_from_fired(self, card, tile)
+
+  distance = tile.distance(card, @batch.steps)
+  distance.above == 0 or distance.is_under(@distance_of(@apart))
+}
+
+pub fn Order.is_on_course(self, card: Blend) -> Bool {
+  claim result == follows_results(self, card)
+
+  good = fired.nearest(@fired, :good, card, @batch.steps) else return true
+  distance = good.distance(card, @batch.steps)
+  not @distance_of(@near).is_under(distance)
+    and not @fired.any(
+      tile => tile.verdict == :bad and tile.distance(card, @batch.steps).is_under(distance)
+    )
+}
+
+// Whether the fired tiles leave room for this card.
+pub fn Order.allows(self, card: Blend) -> Bool {
+  claim result
+    == (follows_results(self, card)
+      and every tile in @fired { differs_from_fired(self, card, tile) })
+
+  not @fired.any(tile => @is_too_close(card, tile)) and @is_on_course(card)
+}
+
 spec fn steps_used(cards: [Blend], slot: Slot) -> Int { cards.sum(card => card[slot]) }
 
 pub type Tray { pub readonly order: Order, pub readonly cards: List<Blend> }
@@ -69,6 +128,11 @@ pub type Tray { pub readonly order: Order, pub readonly cards: List<Blend> }
   claim every at, card in @cards {
     every earlier in 0..at { differ_enough(@order, card, @cards[earlier]) }
   }
+  // No card repeats a fired tile or is too close to one, and each goes by their results.
+  claim every card in @cards {
+    every tile in @order.fired { differs_from_fired(@order, card, tile) }
+  }
+  claim every card in @cards { follows_results(@order, card) }
 
 // By these powders' own analyses and stocks, each card meets every target, and the shelf has
 // enough.
@@ -115,6 +179,8 @@ pub fn Tray.add(edit self, card: Blend) -> Bool {
       and (old @cards).size < @order.tiles
       and not (old @cards).has(card)
       and (every other in old @cards { differ_enough(@order, card, other) })
+      and (every tile in @order.fired { differs_from_fired(@order, card, tile) })
+      and follows_results(@order, card)
       and every slot in 0..4 {
         milligrams(@order, steps_used(old @cards, slot) + card[slot]) <= @order.shelf[slot].units
       })
@@ -124,6 +190,7 @@ pub fn Tray.add(edit self, card: Blend) -> Bool {
   if not @cards.all(other => weighing.are_apart(card, other, apart)) { return false }
   if weighing.total(card) != @order.batch.steps { return false }
   if not targets.are_met(@order.targets, card) { return false }
+  if not @order.allows(card) { return false }
   for slot in 0..4 {
     if @used(slot) + card[slot] > @order.batch.steps_in(@order.shelf[slot]) { return false }
   }

@@ -1,4 +1,4 @@
-import ./fixtures { batch_of, targets_of }
+import ./fixtures { batch_of, targets_of, tile_of }
 
 test "refuses each kind of bad card" {
   var tray = Tray(Order {
@@ -31,4 +31,39 @@ test "refuses a card that is too close to any other, and exactly enough is enoug
   expect tray.add([40, 30, 20, 10]) and tray.add([10, 20, 30, 40])
   expect not tray.add([42, 32, 18, 8])
   expect tray.add([41, 31, 21, 7])
+}
+
+// A step is 1% of the batch.
+fn takes(card: Blend, tiles: [Tile], apart: Percent, near: Percent = 5) -> Bool {
+  var tray = Tray(Order {
+    tiles: 1,
+    batch: batch_of(50, 0.5),
+    apart,
+    targets: [],
+    shelf: [50; 4],
+    fired: tiles,
+    near,
+  })
+
+  tray.add(card)
+}
+
+test "refuses a card that is too close to a fired tile, by the shares of its own batch" {
+  tiles = [tile_of(1, [1, 0, 0, 0]), tile_of(2, [15, 6, 6, 3], each(fired.Verdict.bad, :unsure))]
+  expect not takes([50, 20, 20, 10], tiles, 0) and takes([51, 19, 20, 10], tiles, 0)
+  expect takes([52, 19, 19, 10], tiles, 2) and not takes([52, 19, 19, 10], tiles, 2.0001)
+
+  // A third is 0.666…% from 34%.
+  thirds = [tile_of(1, [1, 1, 1, 0])]
+  expect takes([34, 33, 33, 0], thirds, 0.6666) and not takes([34, 33, 33, 0], thirds, 0.6667)
+}
+
+test "a card has to be near a good tile and no nearer to a bad one, and a tie will do" {
+  good = tile_of(1, [50, 20, 20, 10], :good)
+  expect takes([45, 22, 23, 10], [good], 2) and not takes([45, 22, 23, 10], [good], 2, 4.9999)
+
+  bad = tile_of(2, [580, 120, 200, 100], :bad)
+  expect takes([54, 16, 20, 10], [good, bad], 2) and not takes([55, 15, 20, 10], [good, bad], 2)
+  expect takes([55, 15, 20, 10], [good, bad, tile_of(3, [55, 12, 23, 10], :good)], 2)
+  expect takes([55, 15, 20, 10], [bad], 2) and takes([0, 0, 0, 100], [bad], 2)
 }
