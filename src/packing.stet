@@ -5,18 +5,16 @@ import ./chemistry { Blend }
 import ./materials { by_slot }
 import ./region { Region }
 import ./spread { Stock }
-import ./targets { Target }
-import ./weighing { Batch, are_apart }
+import ./tray { Order }
+import ./weighing { are_apart }
+import ./zone { Zone }
 
 // Any two cards have to differ by `apart` steps in some material.
-pub data Packer { promising: read Region, batch: Batch, targets: [Target], apart: Int }
+pub data Packer { promising: read Region, order: read Order, apart: Int }
 
 // How much it matters to spare each material. This has nothing to do with money.
 pub type Prices = [Price; 4]
 pub type Price = Int where it >= 0
-
-// The cards that have from `lows` to `highs` steps of each material.
-data Zone { lows: [Int; 4], highs: [Int; 4] }
 
 // The cheapest blend whose card is in the zone. The grid's order breaks a tie.
 data Offer { price: Int, blend: Blend, card: Blend, zone: Zone }
@@ -65,7 +63,7 @@ pub fn Packer.pack(self, count: Size, stock: Stock) -> List<Blend> {
 
 // Packs again with a larger difference, for as long as that loses no card. It stops within 2%.
 fn Packer.loosened(self, packing: Packing, count: Size, stock: Stock) -> Packing {
-  var best = packing, enough = @apart, too_far = @batch.steps + 1
+  var best = packing, enough = @apart, too_far = @order.batch.steps + 1
   while too_far - enough > 1 + enough / 50 {
     apart = (enough + too_far) / 2
     wider = Packer { ..self, apart }.packed_at(best.prices, count, stock)
@@ -97,53 +95,30 @@ pub fn Packer.fill(
   prices: Prices = [0; 4],
 ) {
   var left = spread.left_after(stock, cards), offers = Heap<Offer>()
-  var zones: List<Zone> = [Zone { lows: [0; 4], highs: [Int(@batch.steps); 4] }]
+  var zones: List<Zone> = [Zone.whole(@order.batch)]
   while cards.size < count {
     for zone in zones {
-      if @cheapest(zone.within(left), prices) is some(offer) { offers.push(offer, is_cheaper) }
+      affordable = zone.overlap(Zone { lows: [0; 4], highs: left })
+      if @cheapest(affordable, prices) is some(offer) { offers.push(offer, is_cheaper) }
     }
 
     Offer { card, zone, .. } = offers.pop(is_cheaper) else return
     if cards.last_where(other => not are_apart(card, other, @apart)) is some(near) {
-      zones = zone.away_from(near, @apart)
+      zones = zone.without(Zone.around(near, @apart))
     } else if [0, 1, 2, 3].any(slot => card[slot] > left[slot]) {
       zones = [zone]
     } else {
       cards.push(card)
       left = spread.left_after(left, [card])
-      zones = zone.away_from(card, @apart)
+      zones = zone.without(Zone.around(card, @apart))
     }
   }
 }
 
-fn Zone.within(self, stock: Stock) -> Zone {
-  Zone { lows: @lows, highs: by_slot(slot => min(@highs[slot], stock[slot])) }
-}
-
-// Cuts the zone into pieces that don't overlap, and leaves out what is too close to the card. Some
-// of it has to be.
-fn Zone.away_from(self, card: Blend, apart: Int) -> List<Zone> {
-  var pieces = List<Zone>(), rest = self
-  for slot in 0..4 {
-    var below = rest, above = rest
-    below.highs[slot] = card[slot] - apart
-    above.lows[slot] = card[slot] + apart
-    pieces.extend([below, above].filter(piece => piece.lows[slot] <= piece.highs[slot]))
-    rest.lows[slot] = max(rest.lows[slot], card[slot] - apart + 1)
-    rest.highs[slot] = min(rest.highs[slot], card[slot] + apart - 1)
-  }
-
-  pieces
-}
-
-fn Zone.has(self, card: Blend) -> Bool {
-  [0, 1, 2, 3].all(slot => @lows[slot] <= card[slot] <= @highs[slot])
-}
-
 simd fn Packer.cheapest(self, zone: Zone, prices: Prices) -> Offer? {
   divisions = @promising.divisions
-  lows = by_slot(slot => @batch.least_divisions(zone.lows[slot], divisions))
-  highs = by_slot(slot => @batch.most_divisions(zone.highs[slot], divisions))
+  lows = by_slot(slot => @order.batch.least_divisions(zone.lows[slot], divisions))
+  highs = by_slot(slot => @order.batch.most_divisions(zone.highs[slot], divisions))
 
   var best: Offer? = none, to_beat = Int.max_value()
   for first in lows[0]..=min(highs[0], divisions) {
@@ -155,7 +130,8 @@ simd fn Packer.cheapest(self, zone: Zone, prices: Prices) -> Offer? {
         blend: Blend = [first, Int(run.second), third, run.rest(divisions) - third]
         price = price_of(blend, prices)
         if price >= to_beat { break }
-        if @batch.card_for(blend, divisions, @targets) is some(card) and zone.has(card) {
+        if @order.batch.card_for(blend, divisions, @order.targets) is some(card)
+            and zone.has(card) {
           (best, to_beat) = (Offer { price, blend, card, zone }, price)
         }
       }

@@ -2,11 +2,19 @@ import sim
 import ./fixtures { all_blends, any_powders, any_targets, batch_of, largest_difference, powders }
 import ./sheet { Milligrams }
 import ./survey
+import ./targets { Target }
+import ./weighing { Batch }
+
+// A packer is given its count and its stock separately.
+fn order_of(batch: Batch, wanted: [Target]) -> Order {
+  Order { tiles: 1, batch, targets: wanted, shelf: [0; 4] }
+}
 
 test "cards that differ by exactly enough are taken, the cheapest first" {
   wanted = fixtures.targets_of("Whiting %,0,0\nKaolin %,0,0")
   promising = survey.run(powders(), wanted, 10).promising
-  packer = Packer { promising, batch: batch_of(10, 1), targets: wanted, apart: 4 }
+  order = order_of(batch_of(10, 1), wanted)
+  packer = Packer { promising, order, apart: 4 }
   var cards = List<Blend>()
   packer.fill(edit cards, 9, [99; 4], [0, 1, 0, 0])
   expect cards == [[10, 0, 0, 0], [6, 4, 0, 0], [2, 8, 0, 0]]
@@ -26,7 +34,8 @@ test "fill agrees with trying every blend in order of price" (
   divisions = batch.useful_divisions(grid)
   wanted = any_targets(mixed, all_blends(divisions))
   promising = survey.run(mixed, wanted, divisions).promising
-  packer = Packer { promising, batch, targets: wanted, apart: 1 + Sim.below(1 + steps / 3) }
+  order = order_of(batch, wanted)
+  packer = Packer { promising, order, apart: 1 + Sim.below(1 + steps / 3) }
   prices: Prices = by_slot(_ => Price(Sim.below(4)))
 
   start = List.filled_by(Sim.below(3), _ => sim.one_of(all_blends(min(steps, 8))))
@@ -50,7 +59,8 @@ test "fill agrees with trying every blend in order of price" (
 test "several scarce materials are spared together" {
   wanted = fixtures.example_targets()
   promising = survey.run(powders(), wanted, 100).promising
-  packer = Packer { promising, batch: batch_of(100, 1), targets: wanted, apart: 2 }
+  order = order_of(batch_of(100, 1), wanted)
+  packer = Packer { promising, order, apart: 2 }
 
   // Sparing any one of them makes 20 at most.
   expect packer.pack(30, [1500, 600, 500, 300]).size >= 25
@@ -59,6 +69,7 @@ test "several scarce materials are spared together" {
 test "stock that won't make another card goes to widening the differences" {
   wanted = fixtures.targets_of("Whiting %,0,0\nKaolin %,0,0")
   promising = survey.run(powders(), wanted, 20).promising
-  packer = Packer { promising, batch: batch_of(20, 1), targets: wanted, apart: 2 }
+  order = order_of(batch_of(20, 1), wanted)
+  packer = Packer { promising, order, apart: 2 }
   expect packer.pack(9, [999, 11, 0, 0]).map(card => card[1]).sorted() == [0, 3, 6]
 }

@@ -36,13 +36,7 @@ pub fn choose(order: Order, promising: Region, sample_size: Size = usual_sample_
   count = min(most, offered.size)
 
   // The usual search spreads the cards best, so they're only packed if it leaves two too close.
-  packer = Packer {
-    promising,
-    batch: order.batch,
-    targets: order.targets,
-    apart: order.steps_apart(),
-  }
-
+  packer = Packer { promising, order, apart: order.steps_apart() }
   var cards = search.pick(offered, count)
   if packer.thinned(cards).size < cards.size {
     cards = search.pick_apart(packer, offered, cards, count)
