@@ -9,6 +9,7 @@ import ./oxides { Oxide }
 import ./region { Region }
 import ./sheet { FourPlaces, Grams }
 import ./targets { Target }
+import ./tray { Percent }
 import ./vector
 import ./weighing { Batch }
 
@@ -111,6 +112,25 @@ pub fn grams_of(milligrams: Int) -> Grams {
 pub fn tile_of(number: TileNumber, weights: Blend, verdict: Verdict = :unsure) -> Tile {
   grams = materials.by_slot(slot => grams_of(weights[slot]))
   Tile.of(number, grams_of(weights.sum()), grams, verdict) else panic("the test's tile is empty")
+}
+
+// Up to six tiles, numbered from 1. Their batches often line up with these steps, to make ties.
+pub fn any_fired(steps: Int) -> List<Tile> {
+  List.filled_by(Sim.below(7), at => {
+    total = sim.one_of([
+      steps,
+      min(2 * steps, 1_000_000_000),
+      1 + Sim.below(40),
+      1_000_000_000 - Sim.below(9),
+    ])
+    tile_of(at + 1, any_blend(total), sim.one_of(Verdict.all))
+  })
+}
+
+// `most` is in ten-thousandths of a percent. Half are multiples of 5%, to make ties.
+pub fn any_percent(most: Int) -> Percent {
+  units = sim.one_of([Sim.below(most + 1), 50_000 * Sim.below(most / 50_000 + 1)])
+  Percent.of(FourPlaces.units(units)) else panic("in range")
 }
 
 pub fn squared_distance(card: Blend, other: Blend) -> Int {

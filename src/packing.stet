@@ -3,13 +3,15 @@
 import parallel
 import ./chemistry { Blend }
 import ./materials { by_slot }
+import ./obstacles
 import ./region { Region }
 import ./spread { Stock }
 import ./tray { Order }
 import ./weighing { are_apart }
 import ./zone { Zone }
 
-// Any two cards have to differ by `apart` steps in some material.
+// Any two cards have to differ by `apart` steps in some material, and the order's fired tiles have
+// to allow each one.
 pub data Packer { promising: read Region, order: read Order, apart: Int }
 
 // How much it matters to spare each material. This has nothing to do with money.
@@ -107,6 +109,8 @@ pub fn Packer.fill(
       zones = zone.without(Zone.around(near, @apart))
     } else if [0, 1, 2, 3].any(slot => card[slot] > left[slot]) {
       zones = [zone]
+    } else if obstacles.around(@order, card) is some(obstacle) {
+      zones = zone.without(obstacle)
     } else {
       cards.push(card)
       left = spread.left_after(left, [card])

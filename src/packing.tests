@@ -1,5 +1,6 @@
 import sim
 import ./fixtures { all_blends, any_powders, any_targets, batch_of, largest_difference, powders }
+import ./plain { plain_follows_results, plain_is_new }
 import ./sheet { Milligrams }
 import ./survey
 import ./targets { Target }
@@ -34,7 +35,13 @@ test "fill agrees with trying every blend in order of price" (
   divisions = batch.useful_divisions(grid)
   wanted = any_targets(mixed, all_blends(divisions))
   promising = survey.run(mixed, wanted, divisions).promising
-  order = order_of(batch, wanted)
+  order = Order {
+    ..order_of(batch, wanted),
+    apart: fixtures.any_percent(200_000),
+    fired: each([], fixtures.any_fired(steps)),
+    near: fixtures.any_percent(1_000_000),
+  }
+
   packer = Packer { promising, order, apart: 1 + Sim.below(1 + steps / 3) }
   prices: Prices = by_slot(_ => Price(Sim.below(4)))
 
@@ -48,6 +55,8 @@ test "fill agrees with trying every blend in order of price" (
   for card in by_price.filter_map(blend => batch.card_for(blend, divisions, wanted)) {
     if plain.size < count
         and plain.all(other => largest_difference(card, other) >= packer.apart)
+        and plain_is_new(order, card)
+        and plain_follows_results(order, card)
         and spread.left_after(stock, plain + [card]).all(left => left >= 0) {
       plain.push(card)
     }

@@ -1,10 +1,11 @@
 // The search for tiles, written plainly. The fast one has to choose just the same cards, unless
 // two of them are closer than the order allows. packing.tests has the plain way to pack them then.
 import ./chemistry { Blend }
+import ./fired { Tile }
 import ./fixtures { closest_pair, largest_difference, plain_sample, squared_distance }
 import ./materials { by_slot }
 import ./spread { Stock, left_after }
-import ./tray { Order }
+import ./tray { Order, Percent }
 
 fn nearest(card: Blend, others: [Blend]) -> Int {
   others.map(other => squared_distance(card, other)).min() else Int.max_value()
@@ -129,4 +130,42 @@ fn PlainSearch.best_set(self, offered: [Blend], count: Size) -> List<Blend>? {
     if allowance >= @divisions { return sets.max_by(set => closest_pair(set)) }
     allowance += 1 + allowance / 3
   }
+}
+
+// The rules about fired tiles, in the ticket's words. A percentage is a numerator and a
+// denominator.
+type Fraction = (i128, i128)
+
+fn is_at_most(one: Fraction, other: Fraction) -> Bool { one.0 * other.1 <= other.0 * one.1 }
+
+fn percentage(percent: Percent) -> Fraction { (percent.units, 10_000) }
+
+fn plain_distance(card: Blend, tile: Tile) -> Fraction {
+  (own, others) = (i128(card.sum()), i128(tile.batch.units))
+  differences =
+    by_slot(slot => (100 * others * card[slot] - 100 * own * tile.weights[slot].units).abs())
+  (differences.max() else panic("there are four"), own * others)
+}
+
+// Both have the card's total in their denominators, which is left out so that nothing overflows.
+fn is_no_farther(card: Blend, tile: Tile, other: Tile) -> Bool {
+  is_at_most(
+    (plain_distance(card, tile).0, tile.batch.units),
+    (plain_distance(card, other).0, other.batch.units),
+  )
+}
+
+pub fn plain_is_new(order: Order, card: Blend) -> Bool {
+  order.fired.all(tile => {
+    distance = plain_distance(card, tile)
+    distance.0 > 0 and is_at_most(percentage(order.apart), distance)
+  })
+}
+
+pub fn plain_follows_results(order: Order, card: Blend) -> Bool {
+  goods = order.fired.filter(tile => tile.verdict == :good)
+  best =
+    goods.first_where(good => goods.all(other => is_no_farther(card, good, other))) else return true
+  is_at_most(plain_distance(card, best), percentage(order.near))
+    and order.fired.all(tile => tile.verdict != :bad or is_no_farther(card, best, tile))
 }
