@@ -17,21 +17,28 @@ fn farthest(offered: [Blend], others: [Blend], to_beat: Int) -> Blend? {
   offered.first_where(card => widest > to_beat and nearest(card, others) == widest)
 }
 
-pub fn plain_scatter(offered: [Blend], count: Size) -> List<Blend> {
+pub fn plain_scatter(offered: [Blend], count: Size, fixed: [Blend] = []) -> List<Blend> {
   var cards = List<Blend>()
-  while cards.size < count { cards.push(farthest(offered, cards, 0) else break) }
+  while cards.size < count { cards.push(farthest(offered, cards + fixed, 0) else break) }
   cards
 }
 
-pub fn plain_push_apart(offered: [Blend], edit cards: List<Blend>, stock: Stock, apart: Int = 1) {
-  if cards.size < 2 { return }
+pub fn plain_push_apart(
+  offered: [Blend],
+  edit cards: List<Blend>,
+  stock: Stock,
+  apart: Int = 1,
+  fixed: [Blend] = [],
+) {
+  if cards.size + fixed.size < 2 { return }
   for _ in 0..12 {
     for at in 0..cards.size {
       moved = cards.remove(at)
       affordable = offered.filter(card => left_after(stock, cards + [card]).all(left => left >= 0))
+      others = cards + fixed
       allowed =
-        affordable.filter(card => cards.all(other => largest_difference(card, other) >= apart))
-      better = farthest(allowed, cards, nearest(moved, cards))
+        affordable.filter(card => others.all(other => largest_difference(card, other) >= apart))
+      better = farthest(allowed, others, nearest(moved, others))
       cards.insert(at, better else moved)
     }
   }

@@ -1,5 +1,6 @@
 // Chooses cards that are far apart, by the straight-line distance between their four weights. A gap
-// is the square of that distance.
+// is the square of that distance. `fixed` recipes are kept away from as the cards are, but they
+// never move, and take nothing from the stock.
 import ./chemistry { Blend }
 import ./pool { Boxes, Cards, Pool, Weights, blend_of, weights_in, weights_of }
 import ./vector { Lanes, greater, greatest, lanes, lanes_where, lesser }
@@ -20,15 +21,15 @@ pub fn left_after(stock: Stock, cards: [Blend]) -> Stock {
 
 // Takes cards one at a time, each as far as can be from those before it, with no thought for the
 // stock. It returns fewer than `count` only if the pool runs out.
-pub fn scatter(offered: Pool, count: Size) -> List<Blend> {
-  var chosen = Chosen {}, scout = Scout(offered)
-  while chosen.cards.size < count {
+pub fn scatter(offered: Pool, count: Size, fixed: [Blend] = []) -> List<Blend> {
+  var chosen = Chosen.of(fixed), scout = Scout(offered)
+  while chosen.cards.size - fixed.size < count {
     card = scout.widest(chosen, none, [i32.max_value(); 4], 0).card else break
     chosen.push(card)
     scout.note_move(none, card)
   }
 
-  chosen.cards.map(blend_of)
+  chosen.cards[fixed.size..].map(blend_of)
 }
 
 // Of the other cards that take no more than is `left`, finds the one that is farthest from these.
@@ -44,9 +45,15 @@ const max_rounds = 12
 // Moves each card in turn to where it's farthest from the others, as far as the stock allows. The
 // two closest cards never get closer. An earlier pool wins a tie. A card only moves to where it
 // differs from each of the others by `apart` steps in some material.
-pub fn push_apart(pools: [read Pool], edit cards: List<Blend>, stock: Stock, apart: i32 = 1) {
-  if cards.size < 2 { return }
-  var chosen = Chosen.of(cards), scouts = pools.map(offered => Scout(offered, apart))
+pub fn push_apart(
+  pools: [read Pool],
+  edit cards: List<Blend>,
+  stock: Stock,
+  apart: i32 = 1,
+  fixed: [Blend] = [],
+) {
+  if cards.size + fixed.size < 2 { return }
+  var chosen = Chosen.of(cards + fixed), scouts = pools.map(offered => Scout(offered, apart))
   var left = left_after(stock, cards), unmoved = 0
   for turn in 0..max_rounds * cards.size {
     if unmoved == cards.size { return }
@@ -69,9 +76,9 @@ pub fn push_apart(pools: [read Pool], edit cards: List<Blend>, stock: Stock, apa
   }
 }
 
-// The gap between the two closest cards, which is infinite if there aren't two.
-pub fn smallest_gap(cards: [Blend]) -> F32 {
-  chosen = Chosen.of(cards)
+// The least gap from a card to another or to a fixed recipe, which is infinite if there is none.
+pub fn smallest_gap(cards: [Blend], fixed: [Blend] = []) -> F32 {
+  chosen = Chosen.of(cards + fixed)
   var smallest = F32.infinity()
   for at in 0..cards.size { smallest = lesser(chosen.gap_around(at), smallest) }
   smallest

@@ -59,3 +59,24 @@ test "a card doesn't move to a wider gap where every weight is too close" {
   push_apart([pool_of([[13, 9, 5, 5]])], edit cards, [99; 4], 3)
   expect cards == [[8, 8, 8, 8], [13, 9, 5, 5]]
 }
+
+test "cards keep away from fixed recipes as the plain version's do" (
+  count: Count,
+  slack: [Slack; 4],
+) {
+  blends = all_blends(12)
+  offered = blends.filter(_ => Sim.below(3) > 0)
+  fixed = List.filled_by(1 + Sim.below(20), _ => sim.one_of(blends))
+  var fast = scatter(pool_of(offered), count, fixed), plain = plain_scatter(offered, count, fixed)
+  expect fast == plain
+
+  stock = materials.by_slot(slot => fast.sum(card => card[slot]) + slack[slot])
+  apart = i32(1 + Sim.below(3))
+  push_apart([pool_of(offered)], edit fast, stock, apart, fixed)
+  plain_push_apart(offered, edit plain, stock, apart, fixed)
+  expect fast == plain
+}
+
+test "the gap between two fixed recipes doesn't count" {
+  expect smallest_gap([[3, 0, 0, 0]], [[0, 3, 0, 0], [0, 3, 0, 0]]) == 18.0
+}
