@@ -162,25 +162,37 @@ pub inline fn Region.runs_between(
   }
 }
 
-// The region's blends that have no more than `caps` of each material.
-pub type Portion { pub readonly region: read Region, caps: [u16; 4], pub readonly size: Int }
-
-pub fn Region.all(self) -> Portion {
-  Portion { region: self, caps: [u16(@divisions); 4], size: @size }
+// The region's blends that have from `floors` to `caps` of each material.
+pub type Portion {
+  pub readonly region: read Region,
+  floors: [u16; 4],
+  caps: [u16; 4],
+  pub readonly size: Int,
 }
 
-pub simd fn Region.at_most(self, caps: [Int; 4]) -> Portion {
+pub fn Region.all(self) -> Portion {
+  Portion { region: self, floors: [0; 4], caps: [u16(@divisions); 4], size: @size }
+}
+
+pub fn Region.at_most(self, caps: [Int; 4]) -> Portion {
   claim identical(result.region, self)
 
+  @all().between([0; 4], caps)
+}
+
+pub simd fn Portion.between(take self, floors: [Int; 4], caps: [Int; 4]) -> Portion {
+  claim identical(result.region, old @region)
+
   var portion = Portion {
-    region: self,
-    caps: materials.by_slot(slot => u16(min(caps[slot], @divisions))),
+    region: @region,
+    floors: materials.by_slot(slot => u16(max(floors[slot], Int(@floors[slot])))),
+    caps: materials.by_slot(slot => u16(min(caps[slot], Int(@caps[slot])))),
     size: 0,
   }
 
-  for first in 0..=Int(portion.caps[0]) {
+  for first in Int(portion.floors[0])..=Int(portion.caps[0]) {
     var sizes = [i32(0); lanes]
-    @with_layer(first, bundles => {
+    @region.with_layer(first, bundles => {
       for bundle in bundles {
         runs = portion.runs_of(bundle)
         for k in 0..lanes { sizes[k] +%= runs.sizes[k] }
@@ -210,9 +222,10 @@ inline fn Portion.runs_of(self, bundle: Bundle) -> Runs {
   for k in 0..lanes {
     second = i32(bundle.second) + i32(k)
     rest = i32(@region.divisions) - i32(bundle.first) - second
-    starts[k] = max(i32(bundle.starts[k]), rest - i32(@caps[3]))
-    end = min(i32(bundle.ends[k]), i32(@caps[2]) + 1)
-    sizes[k] = if second <= i32(@caps[1]) { max(end - starts[k], 0) } else { 0 }
+    starts[k] = max(i32(bundle.starts[k]), max(i32(@floors[2]), rest - i32(@caps[3])))
+    end = min(i32(bundle.ends[k]), min(i32(@caps[2]), rest - i32(@floors[3])) + 1)
+    is_within = (i32(@floors[1]) <= second) & (second <= i32(@caps[1]))
+    sizes[k] = if is_within { max(end - starts[k], 0) } else { 0 }
   }
 
   Runs { starts, sizes }
@@ -232,7 +245,7 @@ pub spec fn Region.has(self, blend: Blend) -> Bool {
 pub inline fn Portion.sample(self, count: Size, visit: fn(Blend)) {
   var draws = Draws(@size, min(count, @size)), skipped = 0
   var position = draws.next()
-  for first in 0..=Int(@caps[0]) {
+  for first in Int(@floors[0])..=Int(@caps[0]) {
     @region.with_layer(first, bundles => {
       for bundle in bundles {
         runs = @runs_of(bundle)

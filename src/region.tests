@@ -1,3 +1,4 @@
+import sim
 import ./fixtures { all_blends, blends_of, example_targets, plain_sample, powders }
 import ./survey
 
@@ -36,3 +37,20 @@ test "a sample agrees with the plain version, whether or not the runs are stored
   expect sampled(promising.at_most(caps), count) == expected
   expect sampled(promising.store().at_most(caps), count) == expected
 }
+
+test "a portion of a portion has just the blends between its floors and both sets of caps" (
+  seed: u8,
+) {
+  divisions = 1 + Int(seed) % 20
+  (outer, caps) = (any_amounts(2 * divisions), any_amounts(2 * divisions))
+  floors = any_amounts(divisions / 3)
+  whole = Region.whole(divisions)
+  portion = whole.at_most(outer).between(floors, caps)
+  visited = sampled(portion, 9999)
+  expect portion.size == visited.size
+    and visited == all_blends(divisions).filter(
+      blend => [0, 1, 2, 3].all(slot => floors[slot] <= blend[slot] <= min(outer[slot], caps[slot]))
+    )
+}
+
+fn any_amounts(most: Int) -> [Int; 4] { materials.by_slot(_ => Sim.below(most + 1)) }
