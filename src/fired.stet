@@ -36,6 +36,13 @@ pub fn Tile.of(number: TileNumber, batch: Grams, weights: [Grams; 4], verdict: V
   Tile { number, batch, weights, verdict }
 }
 
+pub fn Tile.without_verdict(self) -> Tile { Tile { ..self, verdict: :unsure } }
+
+// Each weight is rounded to the nearest step, so they may not total `steps`.
+pub fn Tile.scaled_to(self, steps: Part) -> Blend {
+  materials.by_slot(slot => Part((@weights[slot].units * steps + @batch.units / 2) / @batch.units))
+}
+
 // The difference between a material's share of the card and its share of the tile, once both are
 // over the product of the card's `steps` and the tile's milligrams.
 pub spec fn Tile.difference(self, card: Blend, steps: Int, slot: Slot) -> Int {

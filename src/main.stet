@@ -180,6 +180,7 @@ table explain(shortfall: Shortfall) -> Str {
   :no_blends    => "no blend of the grid meets every target"
   :few_cards    => "too few promising blends still meet the targets as different cards on this scale"
   :too_close    => "the rest would be closer than --apart allows"
+  :off_course   => "the rest would be too far from a good tile, or nearer to a bad one"
   :low_shelf    => "the shelf runs out. A smaller --batch would go further"
   :out_of_stock => "the rest would need a material that isn't on the shelf"
 }

@@ -37,7 +37,7 @@ pub fn around(order: Order, card: Blend) -> Zone? {
 // The cards that are within `near` of the tile.
 pub fn near(order: Order, tile: Tile) -> Zone {
   reach = order.distance_of(order.near)
-  zone_of(order, tile, reach.above, reach.below, :closed)
+  zone_of(order, tile, reach.above, reach.below, :closed).overlap(Zone.whole(order.batch))
 }
 
 // A zone around the card where the bad tile is nearer than the good one, as it is to the card. Its

@@ -5,14 +5,19 @@ import ./chemistry { Blend }
 import ./materials { by_slot }
 import ./obstacles
 import ./region { Region }
+import ./sheet { FourPlaces }
 import ./spread { Stock }
-import ./tray { Order }
+import ./tray { Order, Percent }
 import ./weighing { are_apart }
 import ./zone { Zone }
 
 // Any two cards have to differ by `apart` steps in some material, and the order's fired tiles have
 // to allow each one.
 pub data Packer { promising: read Region, order: read Order, apart: Int }
+
+pub fn Packer.of(order: Order, promising: Region) -> Packer {
+  Packer { promising, order, apart: order.steps_apart() }
+}
 
 // How much it matters to spare each material. This has nothing to do with money.
 pub type Prices = [Price; 4]
@@ -63,12 +68,15 @@ pub fn Packer.pack(self, count: Size, stock: Stock) -> List<Blend> {
   @loosened(best, count, stock).cards
 }
 
-// Packs again with a larger difference, for as long as that loses no card. It stops within 2%.
+// Packs again with a larger difference, from the fired tiles too, for as long as that loses no
+// card. It stops within 2%.
 fn Packer.loosened(self, packing: Packing, count: Size, stock: Stock) -> Packing {
   var best = packing, enough = @apart, too_far = @order.batch.steps + 1
+  var order = copy @order
   while too_far - enough > 1 + enough / 50 {
     apart = (enough + too_far) / 2
-    wider = Packer { ..self, apart }.packed_at(best.prices, count, stock)
+    order.apart = Percent(FourPlaces.units(apart * 1_000_000 / order.batch.steps))
+    wider = Packer { promising: @promising, order, apart }.packed_at(best.prices, count, stock)
     if wider.cards.size < best.cards.size {
       too_far = apart
     } else {
@@ -121,8 +129,7 @@ pub fn Packer.fill(
 
 simd fn Packer.cheapest(self, zone: Zone, prices: Prices) -> Offer? {
   divisions = @promising.divisions
-  lows = by_slot(slot => @order.batch.least_divisions(zone.lows[slot], divisions))
-  highs = by_slot(slot => @order.batch.most_divisions(zone.highs[slot], divisions))
+  (lows, highs) = zone.on_grid(@order.batch, divisions)
 
   var best: Offer? = none, to_beat = Int.max_value()
   for first in lows[0]..=min(highs[0], divisions) {

@@ -4,6 +4,7 @@ import parallel
 import ./census
 import ./chemistry { Blend }
 import ./materials { by_slot }
+import ./obstacles
 import ./packing { Packer }
 import ./pool { Pool, Weights, weights_of }
 import ./region { Portion, Region }
@@ -13,7 +14,7 @@ import ./tray { Order, Tray }
 import ./weighing
 
 // Why there are fewer cards than tiles.
-pub type Shortfall = no_blends | few_cards | too_close | low_shelf | out_of_stock
+pub type Shortfall = no_blends | few_cards | too_close | off_course | low_shelf | out_of_stock
 
 pub data Choice { tray: Tray, shortfall: Shortfall? }
 
@@ -27,18 +28,22 @@ pub fn choose(order: Order, promising: Region, sample_size: Size = usual_sample_
   claim (result.shortfall is none) == (result.tray.cards.size == order.tiles)
 
   stock = by_slot(slot => Int(order.batch.steps_in(order.shelf[slot])))
-  search = Search { order, promising, stock, sample_size }
+  fixed = order.fired.map(tile => tile.scaled_to(order.batch.steps))
+  search = Search { order, promising, stock, sample_size, fixed }
 
   most = min(order.tiles, stock.sum() / order.batch.steps)
 
-  // Asking for one more shows whether it's the cards that run out, or the shelf.
+  // With no fired tiles, asking for one more shows whether it's the cards that run out, or the
+  // shelf. With some, only the packer can tell that there are no more cards.
   offered = Pool.of(search.cards_in(promising.all(), most + 1))
-  count = min(most, offered.size)
+  count = if order.fired.is_empty() { min(most, offered.size) } else { most }
 
-  // The usual search spreads the cards best, so they're only packed if it leaves two too close.
-  packer = Packer { promising, order, apart: order.steps_apart() }
-  var cards = search.pick(offered, count)
-  if packer.thinned(cards).size < cards.size {
+  // The usual search spreads the cards best, so they're only packed if it leaves two too close,
+  // or may have missed some.
+  packer = Packer.of(order, promising)
+  var cards = search.pick(offered, min(count, offered.size))
+  may_have_missed = not order.fired.is_empty() and cards.size < count
+  if may_have_missed or packer.thinned(cards).size < cards.size {
     cards = search.pick_apart(packer, offered, cards, count)
   }
 
@@ -47,28 +52,46 @@ pub fn choose(order: Order, promising: Region, sample_size: Size = usual_sample_
     if not tray.add(card) { panic("the search proposed a card that breaks a rule") }
   }
 
-  // A small enough batch could have any amount of each material that there is some of.
-  any_amount = [Int(order.batch.steps); 4]
-  in_stock = by_slot(slot => if stock[slot] == 0 { 0 } else { any_amount[slot] })
   shortfall: Shortfall? = if tray.cards.size == order.tiles {
     none
   } else if promising.size == 0 {
     :no_blends
-  } else if tray.cards.size == offered.size {
+  } else if order.fired.is_empty() and tray.cards.size == offered.size {
     :few_cards
-  } else if packer.has_another(tray.cards, in_stock) {
-    :low_shelf
-  } else if packer.has_another(tray.cards, any_amount) {
-    :out_of_stock
   } else {
-    :too_close
+    search.what_stops(tray.cards)
   }
 
   Choice { tray, shortfall }
 }
 
-type Search { order: read Order, promising: read Region, stock: Stock, sample_size: Size }
+// `fixed` has the fired tiles in steps of today's scale, which is close enough for spreading out.
+type Search {
+  order: read Order,
+  promising: read Region,
+  stock: Stock,
+  sample_size: Size,
+  fixed: [Blend] = [],
+}
   claim @promising.is_promising(@order.targets)
+
+// Waives one rule after another, until there is room for a card beside these.
+fn Search.what_stops(self, cards: [Blend]) -> Shortfall {
+  // A small enough batch could have any amount of each material that there is some of.
+  any_amount = [Int(@order.batch.steps); 4]
+  in_stock = by_slot(slot => if @stock[slot] == 0 { 0 } else { any_amount[slot] })
+  if Packer.of(@order, @promising).has_another(cards, in_stock) { return :low_shelf }
+  if Packer.of(@order, @promising).has_another(cards, any_amount) { return :out_of_stock }
+
+  var waived = Order { ..@order, fired: @order.fired.map(tile => tile.without_verdict()) }
+  if @order.fired.any(tile => tile.verdict == :good)
+      and Packer.of(waived, @promising).has_another(cards, any_amount) {
+    return :off_course
+  }
+
+  waived.apart = 0
+  if Packer.of(waived, @promising).has_another(cards, any_amount) { :too_close } else { :few_cards }
+}
 
 // Each card totals the batch and meets every target, so the Tray won't refuse it for those reasons.
 spec fn are_sound(cards: [Weights], order: Order) -> Bool {
@@ -79,12 +102,50 @@ spec fn are_sound(cards: [Weights], order: Order) -> Bool {
   }
 }
 
-// Rounds a sample of the portion to cards. There are at least `needed`, if the portion has them.
+// A sample of the portion's cards that the fired tiles allow. Only if there are no such tiles does
+// it have `needed` cards whenever the portion has.
 fn Search.cards_in(self, portion: Portion, needed: Int) -> List<Weights> {
   proved require portion.region.is_promising(@order.targets)
   claim are_sound(result, @order)
 
-  var tried = max(@sample_size, 4 * min(needed, portion.size))
+  if @order.fired.is_empty() { return @sample(portion, needed, @sample_size) }
+  parts = @parts_near_good_tiles(portion)
+  var cards = List<Weights>(), seen = Set<Weights>()
+  for part in parts {
+    for card in @sample(part, needed, @sample_size.ceil_div(parts.size)) {
+      if @order.allows(pool.blend_of(card)) and seen.add(card) { cards.push(card) }
+    }
+  }
+
+  cards
+}
+
+// A sample of the whole portion could miss these. It's returned whole if no tile is good, or if the
+// parts add up to more than it.
+fn Search.parts_near_good_tiles(self, portion: Portion) -> List<Portion> {
+  claim every part in result { identical(part.region, portion.region) }
+
+  if @order.fired.all(tile => tile.verdict != :good) { return [portion] }
+  var parts = List<Portion>(), size = 0
+  for tile in @order.fired {
+    if tile.verdict != :good { continue }
+    (floors, caps) = obstacles.near(@order, tile).on_grid(@order.batch, @promising.divisions)
+    part = portion.between(floors, caps)
+    size += part.size
+    if size > portion.size { return [portion] }
+    if part.size > 0 { parts.push(part) }
+  }
+
+  parts
+}
+
+// Rounds `count` or more blends of the portion to cards. There are at least `needed`, if the
+// portion has them.
+fn Search.sample(self, portion: Portion, needed: Int, count: Size) -> List<Weights> {
+  proved require portion.region.is_promising(@order.targets)
+  claim are_sound(result, @order)
+
+  var tried = max(count, 4 * min(needed, portion.size))
   if @order.batch.steps % portion.region.divisions == 0 { return @scaled_sample(portion, tried) }
 
   loop {
@@ -136,18 +197,18 @@ fn Search.can_afford(self, cards: [Blend]) -> Bool {
 }
 
 fn Search.pick(self, offered: Pool, count: Size) -> List<Blend> {
-  var cards = spread.scatter(offered, count)
+  var cards = spread.scatter(offered, count, @fixed)
   if not @can_afford(cards) {
     stored = @promising.store()
     return Search { ..self, promising: stored }.pick_thriftily(offered, count)
   }
 
-  spread.push_apart([offered], edit cards, @stock)
+  spread.push_apart([offered], edit cards, @stock, fixed: @fixed)
   cards
 }
 
-// `crowded` has cards that are too close. Thinning them out tends to keep a better spread, and
-// packing afresh to fit more, so this tries both.
+// `crowded` has cards that are too close, or too few. Thinning them out tends to keep a better
+// spread, and packing afresh to fit more, so this tries both.
 fn Search.pick_apart(
   self,
   packer: Packer,
@@ -158,13 +219,13 @@ fn Search.pick_apart(
   var sets = [packer.thinned(crowded), packer.pack(count, @stock)]
   for edit cards in sets {
     packer.fill(edit cards, count, @stock)
-    spread.push_apart([offered], edit cards, @stock, i32(packer.apart))
+    spread.push_apart([offered], edit cards, @stock, i32(packer.apart), @fixed)
 
     // Moving the cards may have made room for another.
     packer.fill(edit cards, count, @stock)
   }
 
-  sets.max_by(cards => (cards.size, spread.smallest_gap(cards))) else panic("there are two")
+  sets.max_by(cards => (cards.size, spread.smallest_gap(cards, @fixed))) else panic("there are two")
 }
 
 // Returns as many cards as it can fit on the shelf, up to `count`.
@@ -181,7 +242,8 @@ fn Search.pick_thriftily(self, offered: Pool, count: Size) -> List<Blend> {
   best
 }
 
-// Returns another card, far from these, unless no other fits in what they leave of the stock.
+// Returns another card, far from these, unless none that `cards_in` finds fits in what they leave
+// of the stock.
 fn Search.spare_card(self, cards: [Blend]) -> Blend? {
   left = spread.left_after(@stock, cards)
   portion = @promising.at_most(
@@ -191,7 +253,7 @@ fn Search.spare_card(self, cards: [Blend]) -> Blend? {
   var needed = cards.size + 1
   loop {
     sample = @cards_in(portion, needed)
-    card = spread.farthest_within(Pool.of(sample), cards, left)
+    card = spread.farthest_within(Pool.of(sample), cards + @fixed, left)
     if card is not none or sample.size < needed { return card }
     needed = sample.size + 1
   }
@@ -209,7 +271,7 @@ fn Search.best_set(self, offered: Pool, count: Size) -> List<Blend>? {
 
   portions = distinct_portions(@promising, allowances.map(over => @caps(over, count)))
   sets = parallel.map(portions, portion => @set_from(portion, offered, count))
-  sets.filter_map(set => set).max_by(cards => spread.smallest_gap(cards))
+  sets.filter_map(set => set).max_by(cards => spread.smallest_gap(cards, @fixed))
 }
 
 // Each rung includes the one before it, so portions of the same size are the same.
@@ -251,9 +313,10 @@ fn Search.set_from(self, portion: Portion, offered: Pool, count: Size) -> List<B
   proved require portion.region.is_promising(@order.targets)
 
   thrifty = try @pool_from(portion, count)
-  var cards = spread.scatter(thrifty, count)
+  var cards = spread.scatter(thrifty, count, @fixed)
+  if cards.size < count { return none }  // The rest are fired tiles, to the nearest step.
   thrift.settle(thrifty, edit cards, @stock)
   if not @can_afford(cards) { return none }
-  spread.push_apart([thrifty, offered], edit cards, @stock)
+  spread.push_apart([thrifty, offered], edit cards, @stock, fixed: @fixed)
   cards
 }

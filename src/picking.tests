@@ -2,7 +2,8 @@ import sim
 import ./fixtures {
   all_blends, any_powders, any_targets, batch_of, closest_pair, powders, targets_of,
 }
-import ./plain { PlainSearch }
+import ./fired { Tile, Verdict }
+import ./plain { PlainSearch, plain_follows_results, plain_is_new }
 import ./sheet { FourPlaces, Grams, Milligrams }
 import ./survey
 
@@ -202,22 +203,25 @@ fn expect_right_choice(order: Order, promising: Region, sample_size: Size) {
   choice = choose(order, promising, sample_size)
   cards = choice.tray.cards
   expect are_all_far(cards, order)
+  expect cards.all(card => plain_is_new(order, card) and plain_follows_results(order, card))
   why = choice.shortfall else return
 
   others = fixtures.blends_of(promising)
     .filter_map(blend => order.batch.card_for(blend, promising.divisions, order.targets))
-    .filter(card => not cards.has(card))
-  far = others.filter(card => is_far_from(cards, card, order))
+    .filter(card => not cards.has(card) and plain_is_new(Order { ..order, apart: 0 }, card))
+  far = others.filter(card => is_far_from(cards, card, order) and plain_is_new(order, card))
+  allowed = far.filter(card => plain_follows_results(order, card))
   stock = by_slot(slot => order.shelf[slot].units / order.batch.step.units)
-  expect far.all(card => spread.left_after(stock, cards + [card]).any(left => left < 0))
+  expect allowed.all(card => spread.left_after(stock, cards + [card]).any(left => left < 0))
 
-  is_in_stock = far.any(card => [0, 1, 2, 3].all(slot => card[slot] == 0 or stock[slot] > 0))
+  is_in_stock = allowed.any(card => [0, 1, 2, 3].all(slot => card[slot] == 0 or stock[slot] > 0))
   expect match why {
     :no_blends => promising.size == 0
     :few_cards => promising.size > 0 and others.is_empty()
     :too_close => not others.is_empty() and far.is_empty()
+    :off_course => not far.is_empty() and allowed.is_empty()
     :low_shelf => is_in_stock
-    :out_of_stock => not far.is_empty() and not is_in_stock
+    :out_of_stock => not allowed.is_empty() and not is_in_stock
   }
 }
 
@@ -265,4 +269,77 @@ test "cards that had to be chosen again are still spread out, with room to spare
   apart = tray.Percent.of(FourPlaces(fixtures.least_difference(usual) + 1)) else panic("in range")
   cards = choose(Order { ..order, apart }, promising).tray.cards
   expect cards.size == 12 and 10 * closest_pair(cards) >= 8 * closest_pair(usual)
+}
+
+test "after a firing, the cards keep every rule, and are only too few for the reason that is given" (
+  tiles: Many,
+  steps: Steps,
+  grid: Few,
+) {
+  set_time_limit(120s)
+  var (order, promising) = any_spaced_order(tiles, steps, grid)
+  order.apart = sim.one_of([0, order.apart])
+  order.near = fixtures.any_percent(1_000_000)
+  order.fired = fixtures.any_fired(steps)
+
+  // Some of the tiles are often the very cards that would be chosen again.
+  for card in choose(order, promising, sample_size: 20).tray.cards
+      .first_items(sim.one_of([0, 2, 40])) {
+    order.fired.push(fixtures.tile_of(order.fired.size + 1, card, sim.one_of(Verdict.all)))
+  }
+
+  expect_right_choice(order, promising, sim.one_of([1, 20]))
+}
+
+test "after a firing, that holds on a grid with far more blends than the sample" {
+  set_time_limit(120s)
+  order = Order {
+    tiles: 99,
+    batch: batch_of(100, each(Milligrams(1), 0.4)),
+    apart: 3.1,
+    targets: fixtures.example_targets(),
+    shelf: each(plenty, [1500, 200, 800, 600]),
+    fired: [
+      fixtures.tile_of(1, [251, 340, 219, 190], :good),
+      fixtures.tile_of(2, [25, 34, 21, 20], :bad),
+      fixtures.tile_of(3, [4, 3, 2, 1], :good),
+      fixtures.tile_of(4, [12, 9, 7, 5], :bad),
+    ],
+    near: 8.5,
+  }
+
+  expect_right_choice(order, survey.run(powders(), order.targets, 100).promising, 20)
+}
+
+// The example's thirty cards as fired tiles, and the twelve cards that follow them.
+fn second_firing(verdict_of: fn(Int) -> Verdict) -> (List<Blend>, List<Blend>) {
+  order = Order {
+    tiles: 30,
+    batch: batch_of(100, 0.1),
+    apart: 2,
+    targets: fixtures.example_targets(),
+    shelf: by_slot(slot => powders()[slot].shelf),
+  }
+
+  promising = survey.run(powders(), order.targets, 1000).promising
+  first = choose(order, promising).tray.cards
+  tiles = List.filled_by(30, at => fixtures.tile_of(at + 1, first[at], verdict_of(at + 1)))
+  (first, choose(Order { ..order, tiles: 12, fired: tiles }, promising).tray.cards)
+}
+
+test "twelve more cards of the example are each 4% from any other tile" {
+  set_time_limit(120s)
+  (first, second) = second_firing(_ => :unsure)
+  expect second.size == 12 and fixtures.least_difference(second) >= 40
+  expect second.all(card => first.all(tile => fixtures.largest_difference(card, tile) >= 40))
+}
+
+test "each of three good tiles of the example is nearest to at least two of twelve cards" {
+  set_time_limit(120s)
+  goods = [10, 16, 26]
+  (first, second) = second_firing(number => if goods.has(number) { :good } else { :bad })
+  nearest = second.filter_map(
+    card => goods.min_by(number => fixtures.largest_difference(card, first[number - 1]))
+  )
+  expect second.size == 12 and goods.all(good => nearest.count(number => number == good) >= 2)
 }

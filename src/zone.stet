@@ -1,5 +1,6 @@
 // A box of cards.
 import ./chemistry { Blend }
+import ./grid { Divisions }
 import ./materials { by_slot }
 import ./weighing { Batch }
 
@@ -25,6 +26,14 @@ pub fn Zone.overlap(self, other: Zone) -> Zone {
     lows: by_slot(slot => max(@lows[slot], other.lows[slot])),
     highs: by_slot(slot => min(@highs[slot], other.highs[slot])),
   }
+}
+
+// The least and the most divisions of each material in a blend whose card may be in the zone.
+pub fn Zone.on_grid(self, batch: Batch, divisions: Divisions) -> ([Int; 4], [Int; 4]) {
+  (
+    by_slot(slot => batch.least_divisions(@lows[slot], divisions)),
+    by_slot(slot => batch.most_divisions(@highs[slot], divisions)),
+  )
 }
 
 // Cuts the zone into pieces that don't overlap, and leaves out the hole. The two have to overlap.
