@@ -10,7 +10,7 @@ const margin = 9  // the columns that the left axis takes
 
 // `frames` has the span to show of each column. There's no chart if no blend in them has any
 // formers, stiffeners or melters.
-pub fn text(found: Survey, frames: [Span], cards: [Blend]) -> Text? {
+pub fn text(found: Survey, frames: [Span], cards: [Blend], first_number: Int = 1) -> Text? {
   across = try Axis.of(found.columns, frames, :melters, cards, width)
   up = try Axis.of(found.columns, frames, :stiffeners, cards, height)
   promising = shading.marked(found.promising, across, up)
@@ -26,7 +26,7 @@ pub fn text(found: Survey, frames: [Span], cards: [Blend]) -> Text? {
 
   var unlabeled = List<Text>()
   for at, card in cards {
-    number = "{at + 1}"
+    number = "{first_number + at}"
     is_labeled = across.cell(value(across.ratio, card)) is some(x)
       and up.cell(value(up.ratio, card)) is some(y)
       and label(edit canvas, x, y, number)

@@ -4,7 +4,8 @@ import ./materials { Slot }
 import ./sheet { Grams }
 
 // Like every number in the teacher's files, a tile's is a million at most.
-pub type TileNumber = Int where 1 <= it <= 1_000_000
+pub const highest_number = 1_000_000
+pub type TileNumber = Int where 1 <= it <= highest_number
 
 pub type Verdict = good | bad | unsure
 

@@ -1,5 +1,5 @@
 // glaze-tiles MATERIALS TARGETS [--tiles N] [--batch GRAMS] [--step GRAMS] [--grid N]
-//   [--apart PERCENT] [--csv]
+//   [--apart PERCENT] [--csv] [--fired FILE]... [--near PERCENT]
 //
 // Surveys a grid of glaze blends, and prints weighing cards for a varied set that meets the
 // targets.
@@ -10,6 +10,7 @@ import system
 import ./cards
 import ./census
 import ./chart
+import ./fired { Tile }
 import ./gauge { Span }
 import ./grid { Divisions }
 import ./materials { Materials }
@@ -33,6 +34,8 @@ data Options {
   grid: Divisions = 1000,  // try blends in steps of 1/N of the batch
   apart: Percent = 2,      // any two cards differ in some material by this much of the batch
   csv: Bool,               // print the cards as a record to fill in, in place of the report
+  fired: List<cli.File>,   // a record of an earlier firing, with its results
+  near: Percent = 5,       // each card is within this much of a good fired tile
 }
 
 Options is cli.Cli {
@@ -40,7 +43,9 @@ Options is cli.Cli {
   targets as "TARGETS",
   batch as "--batch GRAMS",
   step as "--step GRAMS",
-  apart as "--apart PERCENT"
+  apart as "--apart PERCENT",
+  fired as "--fired FILE",
+  near as "--near PERCENT"
 }
 
 data BadInput { message: Text }
@@ -56,16 +61,35 @@ fn read_sheet<T: Owned>(file: cli.File, read: fn(Str) -> T fails Mistake) -> T {
   }
 }
 
+fn read_records(files: [cli.File], powders: Materials) -> List<Tile> {
+  // No tile of any record is left out.
+  claim if succeeds {
+    record.read.calls.size == files.size and every record.read(_, _, _) returned read {
+      every tile in read { result.has(tile) }
+    }
+  }
+
+  var tiles = List<Tile>()
+  for file in files {
+    more = read_sheet(file, text => record.read(text, powders, tiles))
+    tiles.extend(more)
+  }
+
+  tiles
+}
+
 data Request { powders: Materials, order: Order, divisions: Divisions }
 
 fn read_request(options: Options) -> Request {
-  // It has the options that were given, and all that was read from the two files.
+  // It has the options that were given, and all that was read from the files.
   claim if succeeds {
     order = result.order
     order.tiles == options.tiles
       and order.batch.weight == options.batch
       and order.batch.step == options.step
       and order.apart == options.apart
+      and order.near == options.near
+      and (any read_records(_, _) returned read { identical(read, order.fired) })
       and (any materials.read(_, _) returned read { identical(read, result.powders) })
       and (any targets.read(_, _) returned read { identical(read, order.targets) })
   }
@@ -80,7 +104,8 @@ fn read_request(options: Options) -> Request {
   batch = Batch.of(options.batch, options.step)
     else fail BadInput { message: "--batch has to be a whole number of --step, and both above 0" }
 
-  record_columns: [Text] = if options.csv { record.own_columns } else { [] }
+  has_record = options.csv or not options.fired.is_empty()
+  record_columns: [Text] = if has_record { record.own_columns } else { [] }
   powders = read_sheet(options.materials, text => materials.read(text, record_columns))
   order = Order {
     tiles: options.tiles,
@@ -88,6 +113,8 @@ fn read_request(options: Options) -> Request {
     apart: options.apart,
     targets: read_sheet(options.targets, text => targets.read(text, powders)),
     shelf: materials.by_slot(slot => powders[slot].shelf),
+    fired: read_records(options.fired, powders),
+    near: options.near,
   }
 
   Request { powders, order, divisions: batch.useful_divisions(options.grid) }
@@ -116,7 +143,7 @@ fn make_plan(request: Request) -> Plan {
   Request { powders, order, divisions } = request
   found = survey.run(powders, order.targets, divisions)
   choice = picking.choose(order, found.promising)
-  picture = chart.text(found, found.promising_spans(), choice.tray.cards)
+  picture = chart.text(found, found.promising_spans(), choice.tray.cards, order.first_number())
   proof tray.suits_its_powders(choice.tray, powders)
   weighing: List<Text> = if choice.tray.cards.is_empty() {
     []
@@ -143,7 +170,9 @@ fn Plan.report(self, overall: [Span], powders: Materials) -> Text {
   var sections: List<Text> = [summary.text(@found, overall, powders)]
 
   // If there's no promising blend to frame, the chart frames them all.
-  if (@chart else chart.text(@found, overall, @choice.tray.cards)) is some(picture) {
+  if (@chart
+        else chart.text(@found, overall, @choice.tray.cards, @choice.tray.order.first_number()))
+      is some(picture) {
     sections.push(picture)
   }
 
@@ -168,6 +197,13 @@ fn run(options: Options) -> Outcome {
   Request { powders, order, .. } = request
   (plan, overall) = plan_and_sweep(request)
   Choice { tray, shortfall } = plan.choice
+  last_number = order.first_number() + tray.cards.size - 1
+  if last_number > fired.highest_number {
+    fail BadInput {
+      message: "the last card would be tile {last_number}, and a record's numbers stop at {fired.highest_number}",
+    }
+  }
+
   Outcome {
     report: if options.csv { record.text(tray, powders) } else { plan.report(overall, powders) },
     warning: shortfall.map(

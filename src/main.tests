@@ -32,6 +32,8 @@ test "bad options are refused" with scenarios {
       == refusal("--tiles: has to be at least 1 (see --help)")
     expect run_command("m.csv t.csv --apart {each("100.5", "100.0001", "-0.0001")}")
       == refusal("--apart: has to be from 0 to 100 (see --help)")
+    expect run_command("m.csv t.csv --near 100.0001")
+      == refusal("--near: has to be from 0 to 100 (see --help)")
     expect run_command("m.csv t.csv --apart {each("1.00001", "2%", "1,5")}")
       == refusal("--apart has to be a number with at most 4 decimal places (see --help)")
   })
@@ -269,7 +271,106 @@ test "a material can't be named like one of the record's columns, if there is a 
     name = each("Tile", "batch_g", "RESULT", "notes")
     write_file("m.csv", fixtures.materials_csv.replace("Silica", name))
     expect run_command("m.csv t.csv --grid 20 --tiles 1").exit_code == 0
-    expect run_command("m.csv t.csv --csv")
+    write_file("first.csv", record_header)
+    expect run_command("m.csv t.csv {each("--csv", "--fired first.csv")}")
       == refusal("m.csv:3: {name} is the name of one of the record's own columns")
+  })
+}
+
+// Runs with --csv on a line of blends, after a firing with these rows.
+fn run_after(rows: Str, feldspar_percents: Str, options: Str) -> CommandResult {
+  write_line_of_blends(feldspar_percents)
+  write_file("first.csv", record_header + rows)
+  run_command("m.csv t.csv --csv --fired first.csv {options}")
+}
+
+// What is printed for the line's 100 g cards that have these grams of feldspar.
+fn line_cards(first_number: Int, feldspar: [Int], warning: Str? = none) -> CommandResult {
+  rows = List.filled_by(
+    feldspar.size,
+    at => "{first_number + at},100.0,{feldspar[at]}.0,{70 - feldspar[at]}.0,20.0,10.0,,\n",
+  )
+  CommandResult {
+    exit_code: if warning is none { 0 } else { 1 },
+    stdout: record_header + rows.join(""),
+    stderr: warning.map(why => "glaze-tiles: {why}\n") else "",
+  }
+}
+
+test "new cards keep away from fired tiles, which take nothing from the shelf" with scenarios {
+  with_tool(() => {
+    write_file("m.csv", fixtures.materials_csv.replace("Feldspar,1500", "Feldspar,100"))
+    rows = "3,100,46,24,20,10,,\n7,250,125,50,50,25,bad,\n1,100.0,54.0,16.0,20.0,10.0,,\n"
+    expect run_after(rows, "46,54", "--grid 100 --tiles 2") == line_cards(8, [48, 52])
+  })
+}
+
+test "even with --apart 0, a fired recipe isn't repeated" with scenarios {
+  with_tool(() => {
+    why = "too few promising blends still meet the targets as different cards on this scale"
+    expect run_after("1,30,15,6,6,3,,\n", "49,51", "--grid 100 --tiles 3 --apart 0")
+      == line_cards(2, [49, 51], "found 2 of 3 tiles: {why}")
+  })
+}
+
+test "new cards are within 5% of a good tile, on any batch and scale" with scenarios {
+  with_tool(() => {
+    rows = "12,100.0,50.0,20.0,20.0,10.0,Good,\"glossy, no crazing\"\n"
+    cards =
+      "13,200,92,48,40,20,,\n14,200,96,44,40,20,,\n15,200,104,36,40,20,,\n16,200,108,32,40,20,,\n"
+    expect run_after(rows, "30,60", "--grid 50 --tiles 4 --batch 200 --step 1")
+      == CommandResult { stdout: record_header + cards }
+  })
+}
+
+test "no new card is nearer to a bad tile, from any of the records" with scenarios {
+  with_tool(() => {
+    write_file("second.csv", record_header + "2,100,58,12,20,10,BAD,ran\n")
+    why = "the rest would be too far from a good tile, or nearer to a bad one"
+    expect run_after(
+      "1,100,50,20,20,10,good,\n",
+      "30,60",
+      "--fired second.csv --grid 50 --tiles 6 --near 6",
+    ) == line_cards(3, [44, 46, 48, 52, 54], "found 5 of 6 tiles: {why}")
+  })
+}
+
+test "the shelf is blamed for holding back a card near a good tile" with scenarios {
+  with_tool(() => {
+    write_file("m.csv", fixtures.materials_csv.replace("Feldspar,1500", "Feldspar,47"))
+    expect run_after("5,100,44,26,20,10,good,\n", "46,60", "--grid 50 --tiles 2") == line_cards(
+      6,
+      [46],
+      "found 1 of 2 tiles: the shelf runs out. A smaller --batch would go further",
+    )
+  })
+}
+
+test "a mistake in a record is reported with its file and line" with scenarios {
+  with_tool(() => {
+    good = "1,100.0,50.0,20.0,20.0,10.0,good,\n"
+    expect run_after("{good}2,100.0,456,24.4,20.0,10.0,bad,\n", "30,60", "--grid 50")
+      == refusal("first.csv:3: the weights don't total batch_g")
+
+    write_file("second.csv", record_header + "1,100,58,12,20,10,bad,\n")
+    expect run_after(good, "30,60", "--fired second.csv")
+      == refusal("second.csv:2: tile 1 is listed twice")
+    expect run_after(good, "30,60", "--fired t.csv") == refusal("t.csv:1: there is no column tile")
+  })
+}
+
+test "no card gets a number that couldn't be read back" with scenarios {
+  with_tool(() => {
+    rows = "999999,100,50,20,20,10,,\n"
+    expect run_after(rows, "50,52", "--grid 50 --tiles 1") == line_cards(1_000_000, [52])
+    expect run_after(rows, "48,52", "--grid 50")
+      == refusal("the last card would be tile 1000001, and a record's numbers stop at 1000000")
+  })
+}
+
+test "a record with no rows changes no card" with scenarios {
+  with_tool(() => {
+    expect run_after("", "30,60", "--grid 50 --near 0")
+      == run_command("m.csv t.csv --csv --grid 50")
   })
 }

@@ -11,8 +11,9 @@ pub const own_columns: List<Text> = ["tile", "batch_g", "result", "notes"]
 
 pub fn text(tray: Tray, powders: Materials) -> Text {
   var page = "tile,batch_g,{powders.map(powder => quoted(powder.name)).join(",")},result,notes\n"
+  first = tray.order.first_number()
   for at, card in tray.cards {
-    page.add("{at + 1},{weight_cells(tray.order, card).join(",")},,\n")
+    page.add("{first + at},{weight_cells(tray.order, card).join(",")},,\n")
   }
 
   page
@@ -71,7 +72,8 @@ spec fn is_tile_of(tile: Tile, row: Row, powders: Materials) -> Bool {
 fn read_tile(row: Row, powders: Materials) -> Tile {
   claim if succeeds { is_tile_of(result, row, powders) }
 
-  number = tile_number(row) else fail row.mistake("tile has to be a whole number from 1 to 1000000")
+  number = tile_number(row)
+    else fail row.mistake("tile has to be a whole number from 1 to {fired.highest_number}")
   batch = read_weight(row, "batch_g")
   if batch == 0 { fail row.mistake("batch_g has to be above 0") }
 
