@@ -2,6 +2,7 @@
 import decimal
 import unicode
 import ./chemistry { Blend }
+import ./fired
 import ./materials { Materials, Slot }
 import ./sheet { Milligrams }
 import ./survey { Column }
@@ -17,7 +18,7 @@ pub fn text(tray: Tray, powders: Materials, columns: [Column]) -> Text {
   bodies = tray.cards.map(card => body(tray.order, card, powders, columns))
   width =
     bodies.flat_map(lines => lines.map(line => unicode.display_width(line))).max() else return ""
-  first = tray.order.first_number()
+  first = fired.next_number(tray.order.fired)
   boxes = List.filled_by(bodies.size, at => boxed("Tile {first + at}", bodies[at], width))
   abreast = if 2 * (width + 4) + 1 <= page_width { 2 } else { 1 }
 
@@ -73,9 +74,13 @@ fn body(order: Order, card: Blend, powders: Materials, columns: [Column]) -> Lis
     measures.push([column.measure.label(powders), value, column.measure.unit()])
   }
 
-  table = unicode.format_table(weights, [:left, :right, :right])
+  var table = unicode.format_table(weights, [:left, :right, :right])
     + "\n"
     + unicode.format_table(measures, [:left, :right])
+  if fired.nearest(order.fired, :good, card, order.batch.steps) is some(good) {
+    table.add("\nNearest good tile: {good.number}\n")
+  }
+
   table.lines().map(line => Text(line))
 }
 

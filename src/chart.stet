@@ -1,6 +1,7 @@
 // Charts the blends in the terminal, with melters across and stiffeners up. Formers are the rest.
 import ./axis { Axis, value }
 import ./chemistry { Blend }
+import ./fired { Tile, Verdict }
 import ./gauge { Span }
 import ./region { Region }
 import ./shading { height, off_chart, width }
@@ -9,8 +10,8 @@ import ./survey { Survey }
 const margin = 9  // the columns that the left axis takes
 
 // `frames` has the span to show of each column. There's no chart if no blend in them has any
-// formers, stiffeners or melters.
-pub fn text(found: Survey, frames: [Span], cards: [Blend], first_number: Int = 1) -> Text? {
+// formers, stiffeners or melters. The fired `tiles` don't widen it.
+pub fn text(found: Survey, frames: [Span], cards: [Blend], tiles: [Tile] = []) -> Text? {
   across = try Axis.of(found.columns, frames, :melters, cards, width)
   up = try Axis.of(found.columns, frames, :stiffeners, cards, height)
   promising = shading.marked(found.promising, across, up)
@@ -25,18 +26,33 @@ pub fn text(found: Survey, frames: [Span], cards: [Blend], first_number: Int = 1
   })
 
   var unlabeled = List<Text>()
+  first_number = fired.next_number(tiles)
   for at, card in cards {
     number = "{first_number + at}"
-    is_labeled = across.cell(value(across.ratio, card)) is some(x)
-      and up.cell(value(up.ratio, card)) is some(y)
-      and label(edit canvas, x, y, number)
-    if not is_labeled { unlabeled.push(number) }
+    if not place(edit canvas, across, up, card, number) { unlabeled.push(number) }
+  }
+
+  for (verdict, mark) in [(Verdict.good, "+"), (Verdict.bad, "x")] {
+    for tile in tiles {
+      if tile.verdict == verdict { _ = place(edit canvas, across, up, tile.milligrams(), mark) }
+    }
   }
 
   var page = framed(canvas, across, up)
   page.add("░ promising   · off target   Numbers are tiles, moved a little where they crowd.\n")
+  if tiles.any(tile => tile.verdict != :unsure) {
+    page.add("+ good   x bad   These are fired tiles, also moved a little, where there's room.\n")
+  }
+
   if not unlabeled.is_empty() { page.add("Not shown: {unlabeled.join(", ")}\n") }
   page
+}
+
+// Returns false if the blend is off the chart, or there's no room for its word.
+fn place(edit canvas: [Char], across: Axis, up: Axis, blend: Blend, word: Str) -> Bool {
+  across.cell(value(across.ratio, blend)) is some(x)
+    and up.cell(value(up.ratio, blend)) is some(y)
+    and label(edit canvas, x, y, word)
 }
 
 const nudges = [
@@ -53,16 +69,18 @@ const nudges = [
   (1, -1),
 ]
 
-// Writes the number at or next to the cell, unless it would run into another wherever it went.
-fn label(edit canvas: [Char], x: Int, y: Int, number: Str) -> Bool {
+// Writes a number or a mark at or next to the cell, unless it would run into a number or cover a
+// mark wherever it went.
+fn label(edit canvas: [Char], x: Int, y: Int, word: Str) -> Bool {
   for (right, above) in nudges {
-    (start, row) = (x + right - number.size / 2, y + above)
-    end = start + number.size
+    (start, row) = (x + right - word.size / 2, y + above)
+    end = start + word.size
     if start < 0 or end > width or row < 0 or row >= height { continue }
 
     edit line = canvas[row * width..(row + 1) * width]
     if line[max(start - 1, 0)..min(end + 1, width)].any(c => c.is_digit()) { continue }
-    for at, digit in number.bytes { line[start + at] = Char(digit) }
+    if line[start..end].any(c => c is '+' | 'x') { continue }
+    for at, byte in word.bytes { line[start + at] = Char(byte) }
     return true
   }
 

@@ -113,3 +113,35 @@ test "each of thirty tiles is numbered next to its cell, or is listed as not sho
   numbers = shown + hidden.split(',').filter_map(word => word.trim().to_int())
   expect shown.size >= 25 and numbers.sorted() == List.filled_by(30, at => at + 1)
 }
+
+test "good and bad tiles are marked where they fall, and nothing else moves" {
+  found = survey.run(powders(), example_targets(), 24)
+  (frames, blends) = (found.promising_spans(), blends_of(found.promising))
+  across = Axis.of(found.columns, frames, :melters, [], width) else panic("there is glass")
+  up = Axis.of(found.columns, frames, :stiffeners, [], height) else panic("there is glass")
+  tiles = [
+    fixtures.tile_of(1, blends[0], :bad),
+    fixtures.tile_of(2, blends[30], :good),
+    fixtures.tile_of(3, blends[20]),
+    fixtures.tile_of(4, [0, 0, 1, 0], :good),  // off the chart
+  ]
+
+  var expected = (text(found, frames, []) else "").lines().map(line => line.char_list())
+  for (blend, mark) in [(blends[0], Char('x')), (blends[30], Char('+'))] {
+    cell = plain_cell(across, up, blend) else panic("a promising blend is off the chart")
+    expected[height - cell / width][margin + cell % width] = mark
+  }
+
+  lines = (text(found, frames, [], tiles) else "").lines().map(line => line.char_list())
+  expect lines[..lines.size - 1] == expected and lines[lines.size - 1].size <= 80
+}
+
+test "where tiles crowd, the numbers come first and then the good ones" {
+  found = survey.run(powders(), example_targets(), 24)
+  card = blends_of(found.promising)[30]
+  tiles =
+    List.filled_by(20, at => fixtures.tile_of(at + 1, card, if at < 18 { :bad } else { :good }))
+  page = text(found, found.promising_spans(), [card], tiles) else panic("there is glass")
+  rows = page.lines()[1..=height].join("")
+  expect rows.count("21") == 1 and rows.count("+") == 2 and rows.count("x") == 5
+}

@@ -37,6 +37,16 @@ pub fn Tile.of(number: TileNumber, batch: Grams, weights: [Grams; 4], verdict: V
   Tile { number, batch, weights, verdict }
 }
 
+// New cards are numbered on from the highest fired number.
+pub fn next_number(tiles: [Tile]) -> Int {
+  claim every tile in tiles { tile.number < result }
+  claim result == 1 or any tile in tiles { tile.number == result - 1 }
+
+  (tiles.map(tile => Int(tile.number)).max() else 0) + 1
+}
+
+pub fn Tile.milligrams(self) -> Blend { materials.by_slot(slot => Part(@weights[slot].units)) }
+
 pub fn Tile.without_verdict(self) -> Tile { Tile { ..self, verdict: :unsure } }
 
 // Each weight is rounded to the nearest step, so they may not total `steps`.

@@ -143,7 +143,7 @@ fn make_plan(request: Request) -> Plan {
   Request { powders, order, divisions } = request
   found = survey.run(powders, order.targets, divisions)
   choice = picking.choose(order, found.promising)
-  picture = chart.text(found, found.promising_spans(), choice.tray.cards, order.first_number())
+  picture = chart.text(found, found.promising_spans(), choice.tray.cards, order.fired)
   proof tray.suits_its_powders(choice.tray, powders)
   weighing: List<Text> = if choice.tray.cards.is_empty() {
     []
@@ -166,12 +166,12 @@ fn plan_and_sweep(request: Request) -> (Plan, List<Span>) {
   )
 }
 
-fn Plan.report(self, overall: [Span], powders: Materials) -> Text {
+fn Plan.report(self, overall: [Span], powders: Materials, has_fired: Bool) -> Text {
   var sections: List<Text> = [summary.text(@found, overall, powders)]
+  if has_fired { sections.push(summary.fired_text(@choice.tray.order.fired)) }
 
   // If there's no promising blend to frame, the chart frames them all.
-  if (@chart
-        else chart.text(@found, overall, @choice.tray.cards, @choice.tray.order.first_number()))
+  if (@chart else chart.text(@found, overall, @choice.tray.cards, @choice.tray.order.fired))
       is some(picture) {
     sections.push(picture)
   }
@@ -197,7 +197,7 @@ fn run(options: Options) -> Outcome {
   Request { powders, order, .. } = request
   (plan, overall) = plan_and_sweep(request)
   Choice { tray, shortfall } = plan.choice
-  last_number = order.first_number() + tray.cards.size - 1
+  last_number = fired.next_number(order.fired) + tray.cards.size - 1
   if last_number > fired.highest_number {
     fail BadInput {
       message: "the last card would be tile {last_number}, and a record's numbers stop at {fired.highest_number}",
@@ -205,7 +205,11 @@ fn run(options: Options) -> Outcome {
   }
 
   Outcome {
-    report: if options.csv { record.text(tray, powders) } else { plan.report(overall, powders) },
+    report: if options.csv {
+      record.text(tray, powders)
+    } else {
+      plan.report(overall, powders, not options.fired.is_empty())
+    },
     warning: shortfall.map(
       why => "found {tray.cards.size} of {order.tiles.with_noun("tile", "tiles")}: {explain(why)}"
     ),

@@ -374,3 +374,24 @@ test "a record with no rows changes no card" with scenarios {
       == run_command("m.csv t.csv --csv --grid 50")
   })
 }
+
+test "the report counts the fired tiles, and each card names its nearest good one" with scenarios {
+  with_tool(() => {
+    write_line_of_blends("46,56")
+    write_file(
+      "first.csv",
+      record_header
+        + "9,100,46,24,20,10,good,\n4,50,25,10,10,5,good,\n2,100,52,18,20,10,good,\n7,100,56,14,20,10,bad,\n5,1,1,0,0,0,,\n",
+    )
+    report = run_command("m.csv t.csv --grid 50 --fired first.csv").stdout
+    expect report.contains("\n\nFired: 5 tiles, 3 good, 1 bad\n\n")
+    expect report.count("─ Tile ") == 2
+      and report.contains("─ Tile 10 ")
+      and report.contains("─ Tile 11 ")
+    expect report.split_text("Nearest good tile: ").list()[1..].map(rest => rest.cut(' ').0)
+      == ["4", "2"]
+
+    summary = run_command("m.csv t.csv --grid 50").stdout.cut_text("Stiffeners").0
+    expect report.starts_with(summary)
+  })
+}

@@ -11,7 +11,7 @@ pub const own_columns: List<Text> = ["tile", "batch_g", "result", "notes"]
 
 pub fn text(tray: Tray, powders: Materials) -> Text {
   var page = "tile,batch_g,{powders.map(powder => quoted(powder.name)).join(",")},result,notes\n"
-  first = tray.order.first_number()
+  first = fired.next_number(tray.order.fired)
   for at, card in tray.cards {
     page.add("{first + at},{weight_cells(tray.order, card).join(",")},,\n")
   }

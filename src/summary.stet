@@ -1,5 +1,6 @@
 // Sums up the survey, so that the teacher can see which target is the tight one.
 import unicode
+import ./fired { Tile }
 import ./gauge { Span }
 import ./grid
 import ./materials { Materials }
@@ -25,6 +26,12 @@ pub fn text(found: Survey, overall: [Span], powders: Materials) -> Text {
   promising = found.promising.size
   "Promising: {promising.with_commas()} of {blends.with_commas()} blends ({percent(promising, blends)})\n\n"
     + unicode.format_table(rows, [:left, :left, :left, :right, :right, :right])
+}
+
+pub fn fired_text(tiles: [Tile]) -> Text {
+  good = tiles.count(tile => tile.verdict == :good)
+  bad = tiles.count(tile => tile.verdict == :bad)
+  "Fired: {tiles.size.with_noun("tile", "tiles")}, {good} good, {bad} bad\n"
 }
 
 fn range_text(target: Target) -> Text {

@@ -81,14 +81,6 @@ spec fn follows_results(order: Order, card: Blend) -> Bool {
   }
 }
 
-// New cards are numbered on from the highest fired number.
-pub fn Order.first_number(self) -> Int {
-  claim every tile in @fired { tile.number < result }
-  claim result == 1 or any tile in @fired { tile.number == result - 1 }
-
-  (@fired.map(tile => Int(tile.number)).max() else 0) + 1
-}
-
 pub fn Order.distance_of(self, percent: Percent) -> Distance {
   Distance { above: percent.units * @batch.steps, below: 1_000_000 }
 }
