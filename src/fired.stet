@@ -90,6 +90,24 @@ pub inline fn Tile.distance(self, card: Blend, steps: Part) -> Distance {
   Distance { above: max(max(gaps[0], gaps[1]), max(gaps[2], gaps[3])), below: @batch.units }
 }
 
+pub inline fn Tile.beats(self, other: Tile, card: Blend, steps: Part) -> Bool {
+  claim result == @is_nearer(other, card, steps)
+
+  @distance(card, steps).is_under(other.distance(card, steps))
+}
+
+pub proof fn nearer_is_transitive(
+  first: Tile,
+  second: Tile,
+  third: Tile,
+  card: Blend,
+  steps: Part,
+) {
+  claim if first.is_nearer(second, card, steps) and not third.is_nearer(second, card, steps) {
+    first.is_nearer(third, card, steps)
+  }
+}
+
 // Of the tiles with this verdict, finds the nearest to the card. The lowest number wins a tie.
 pub fn nearest(tiles: [Tile], verdict: Verdict, card: Blend, steps: Part) -> Tile? {
   claim (result is none) == every tile in tiles { tile.verdict != verdict }

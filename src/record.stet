@@ -53,7 +53,9 @@ pub fn read(text: Str, powders: Materials, earlier: [Tile]) -> List<Tile> {
   }
 
   var tiles = List<Tile>(), numbers = Set.of(earlier.map(tile => tile.number))
-  for row in rows {
+  for done, row in rows {
+    invariant tiles.size == done and every at, tile in tiles { is_tile_of(tile, rows[at], powders) }
+
     tile = read_tile(row, powders)
     if not numbers.add(tile.number) { fail row.mistake("tile {tile.number} is listed twice") }
     tiles.push(tile)

@@ -96,11 +96,38 @@ pub fn Order.is_on_course(self, card: Blend) -> Bool {
   claim result == follows_results(self, card)
 
   good = fired.nearest(@fired, :good, card, @batch.steps) else return true
-  distance = good.distance(card, @batch.steps)
-  not @distance_of(@near).is_under(distance)
-    and not @fired.any(
-      tile => tile.verdict == :bad and tile.distance(card, @batch.steps).is_under(distance)
-    )
+
+  // If the card goes by any good tile, then it goes by the nearest.
+  prove every other in @fired {
+    if other.verdict == :good and is_near(self, card, other) { is_near(self, card, good) }
+  } by {
+    nearer_tile_is_near(self, card, good, other)
+  }
+
+  prove every other in @fired {
+    every bad in @fired {
+      if other.verdict == :good and bad.is_nearer(good, card, @batch.steps) {
+        bad.is_nearer(other, card, @batch.steps)
+      }
+    }
+  } by {
+    fired.nearer_is_transitive(bad, good, other, card, @batch.steps)
+  }
+
+  @is_within_near(card, good)
+    and not @fired.any(tile => tile.verdict == :bad and tile.beats(good, card, @batch.steps))
+}
+
+inline fn Order.is_within_near(self, card: Blend, tile: Tile) -> Bool {
+  claim result == is_near(self, card, tile)
+
+  not @distance_of(@near).is_under(tile.distance(card, @batch.steps))
+}
+
+proof fn nearer_tile_is_near(order: Order, card: Blend, tile: Tile, other: Tile) {
+  claim if is_near(order, card, other) and not other.is_nearer(tile, card, order.batch.steps) {
+    is_near(order, card, tile)
+  }
 }
 
 // Whether the fired tiles leave room for this card.
@@ -133,6 +160,22 @@ pub type Tray { pub readonly order: Order, pub readonly cards: List<Blend> }
     every tile in @order.fired { differs_from_fired(@order, card, tile) }
   }
   claim every card in @cards { follows_results(@order, card) }
+  // No glaze is fired again.
+  claim every card in @cards {
+    every tile in @order.fired { not is_same_glaze(@order, card, tile) }
+  }
+
+// The card's grams are just the tile's, scaled up or down.
+spec fn is_same_glaze(order: Order, card: Blend, tile: Tile) -> Bool {
+  every slot in 0..4 {
+    milligrams(order, card[slot]) * tile.batch.units
+      == tile.weights[slot].units * order.batch.weight.units
+  }
+}
+
+proof fn same_glaze_is_too_close(order: Order, card: Blend, tile: Tile) {
+  claim if is_same_glaze(order, card, tile) { not differs_from_fired(order, card, tile) }
+}
 
 // By these powders' own analyses and stocks, each card meets every target, and the shelf has
 // enough.
@@ -193,6 +236,10 @@ pub fn Tray.add(edit self, card: Blend) -> Bool {
   if not @order.allows(card) { return false }
   for slot in 0..4 {
     if @used(slot) + card[slot] > @order.batch.steps_in(@order.shelf[slot]) { return false }
+  }
+
+  prove every tile in @order.fired { not is_same_glaze(@order, card, tile) } by {
+    same_glaze_is_too_close(@order, card, tile)
   }
 
   @cards.push(card)
