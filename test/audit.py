@@ -63,7 +63,7 @@ def measure(label, powders, weights):
     return above / below if below else None
 
 
-def printed_cards(report):
+def printed_cards(report, first=1):
     """Returns the lines of each card, in the order of their numbers."""
     cards, abreast = [], []
     for line in report.splitlines():
@@ -71,7 +71,7 @@ def printed_cards(report):
             numbers = [int(number) for number in re.findall(r"Tile (\d+)", line)]
             abreast = [[] for _ in numbers]
             cards += abreast
-            assert numbers == list(range(len(cards) - len(abreast) + 1, len(cards) + 1)), line
+            assert numbers == list(range(first, first + len(cards)))[-len(abreast):], line
         elif line.startswith("│"):
             for card, text in zip(abreast, re.findall("│(.*?)│", line), strict=True):
                 card.append(text.strip())
@@ -108,6 +108,48 @@ def are_apart(cards, percent):
         any(100 * abs(a - b) >= F(percent) * sum(card) for a, b in zip(card, other))
         for card, other in itertools.combinations(cards, 2)
     )
+
+
+def distance(card, other):
+    return max(abs(100 * a / sum(card) - 100 * b / sum(other)) for a, b in zip(card, other))
+
+
+def audit_next_firing(rng, powders, targets, options, fired):
+    """Fills in the record of the `fired` cards, and checks the cards that follow on another scale."""
+    def run(*more):
+        command = [os.environ["PROGRAM"], "m.csv", "t.csv", *more]
+        return subprocess.run(command, capture_output=True, encoding="utf-8")
+
+    header, *rows = run(*options, "--csv").stdout.splitlines()
+    assert [tuple(map(F, row.split(",")[2:6])) for row in rows] == fired, rows
+    results = rng.choices(["good", "bad", ""], rng.choice([(1, 6, 1), (1, 1, 1), (0, 1, 1)]), k=len(rows))
+    with open("first.csv", "w") as file:
+        print(header, *(f"{row[:-1]}{result}," for row, result in zip(rows, results)), sep="\n", file=file)
+    good, bad = ([n for n, result in enumerate(results) if result == word] for word in ["good", "bad"])
+
+    apart, near = rng.choice([("2", "5"), ("0", "0.5"), ("1.2345", "2.5"), ("3", "100")])
+    batch, step = rng.choice([("30", "0.1"), ("21", "0.007")])
+    result = run(
+        "--fired", "first.csv", "--tiles", "12", "--apart", apart, "--near", near,
+        "--batch", batch, "--step", step,
+    )
+    assert f"Fired: {len(fired)} tiles, {len(good)} good, {len(bad)} bad\n" in result.stdout
+
+    cards = []
+    for lines in printed_cards(result.stdout, len(fired) + 1):
+        card = checked_weights(lines[:-2] if good else lines, powders, targets)
+        cards.append(card)
+        distances = [distance(card, tile) for tile in fired]
+        assert sum(card) == F(batch) and min(distances) > 0 and min(distances) >= F(apart), card
+        for label, (low, high) in targets.items():
+            assert F(low) <= measure(label, powders, card) <= F(high), (card, label)
+        if good:
+            nearest = min(good, key=lambda n: distances[n])
+            assert lines[-1] == f"Nearest good tile: {nearest + 1}", lines
+            assert distances[nearest] <= min([F(near)] + [distances[n] for n in bad]), card
+    assert are_apart(cards, apart) and len(set(cards)) == len(cards), cards
+    assert result.returncode == (0 if len(cards) == 12 else 1), result.stderr
+    assert len(cards) == 12 or F(apart) > 0, result.stderr
 
 
 def audit(rng, powders, labels):
@@ -156,6 +198,7 @@ def audit(rng, powders, labels):
     apart = rng.choice(["2", "2", "3.3333", "10"])
     if not are_apart(usual, apart):
         checked_cards(apart)
+    audit_next_firing(rng, powders, targets, ["--batch", batch, "--step", step, "--apart", "0"], usual)
 
 
 def audit_usual_powders(rng):

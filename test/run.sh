@@ -32,6 +32,19 @@ expect_cards 0 1000 huge.csv wide.csv --tiles 1000
 expect_cards 0 30 huge.csv wide.csv --grid 2000 --step 0.001
 grep -q ' of 1,337,337,001 blends' out
 
+# A thousand fired tiles, of which a quarter are good, and then a thousand more.
+awk -F, -v OFS=, 'NR > 1 { $2 = 1000000 } 1' "$examples/materials.csv" > plenty.csv
+"$PROGRAM" plenty.csv "$examples/targets.csv" --csv --tiles 1000 --apart 0 \
+  | awk -F, -v OFS=, 'NR > 1 { $7 = NR % 4 ? "bad" : "good" } 1' > many.csv
+expect_cards 0 1000 plenty.csv "$examples/targets.csv" --fired many.csv --tiles 1000 --apart 0.5
+grep -q '─ Tile 2000 ' out
+
+# The largest batch, fired and new, on the finest scale.
+"$PROGRAM" huge.csv wide.csv --csv --tiles 3 --batch 1000000 --step 0.001 \
+  | awk -F, -v OFS=, 'NR > 1 { $7 = NR == 2 ? "good" : "bad" } 1' > heavy.csv
+expect_cards 0 1 huge.csv wide.csv --fired heavy.csv --tiles 1 --batch 999999.999 --step 0.001 \
+  --near 100
+
 # Output that is lost gives 3, even if there were too few cards as well.
 for tiles in 3 99; do
   code=0
