@@ -53,7 +53,8 @@
 - Otherwise it blames rule 10, if a card is far enough from every tile, new or fired. Otherwise it
   blames `--apart`, if there is a card that doesn't repeat one of those tiles.
 - Within `--apart`, the number of tiles comes first, and then their spread.
-- `--apart` changes nothing if the cards that `--apart 0` gives are already far enough apart.
+- With no fired tiles, `--apart` changes nothing if the cards that `--apart 0` gives are already far
+  enough apart.
 - The same files and options always give the same cards, numbered in order of their weights.
 - A record may have no rows. A tile number may be written as `7.0`. A missing or unknown column is
   reported at the line of the record's header.

@@ -14,6 +14,9 @@ your target ranges, and prints weighing cards for a varied set that your shelf c
 | `--step GRAMS` | 0.1 | The smallest step that the scale shows |
 | `--grid N` | 1000 | Try blends in steps of 1/N of the batch, for N up to 10000 |
 | `--apart PERCENT` | 2 | Any two cards differ in some material by at least this much of the batch, from 0 to 100 |
+| `--csv` | | Print the cards as a record to fill in, in place of the report |
+| `--fired FILE` | | The record of an earlier firing. Give it once for each |
+| `--near PERCENT` | 5 | If any fired tile is good, each card is within this much of one, from 0 to 100 |
 
 It prints how many blends meet each target, a chart of stiffeners against melters with the tiles
 numbered on it, the cards, and what is left on the shelf. The first example's cards begin:
@@ -45,7 +48,7 @@ example gives 23 that differ by 2 g or more, where `--apart 0` gives 26 that are
 the first choice of cards has two too close, choosing again takes about 0.1 s on the default grid.
 On the finest grid, or with thousands of tiles, it can take from seconds to over a minute.
 
-## The two files
+## Materials and targets
 Both are CSV, and may have a `notes` column. Start from the ones in examples/.
 
 Write decimals with a point. A note that is only a number is refused, since it may come from a
@@ -75,10 +78,39 @@ slip that leaves the total in that range isn't noticed. The oxides are:
 The factors behind `expansion` weren't checked against a reference.
 Meeting the targets doesn't make a glaze safe for food.
 
+## The next firing
+    tmp/glaze-tiles examples/materials.csv examples/targets.csv --csv > first.csv
+    tmp/glaze-tiles examples/materials.csv examples/targets.csv --fired first.csv --tiles 12
+
+`--csv` prints the same cards as the report, with the same exit code and warning. Save each firing's
+record under a new name. Then fill in each `result` as `good` or `bad`, or leave it blank:
+
+    tile,batch_g,Feldspar,Silica,Whiting,Kaolin,result,notes
+    1,100.0,0.0,45.6,32.3,22.1,bad,dry
+    2,100.0,0.2,37.1,31.7,31.0,,
+
+The columns may come in any order, and `notes` is optional. Each row's weights have to total its
+`batch_g`, and no tile number may be used twice in the records or be over 1,000,000. With either
+option, no material may be named `tile`, `batch_g`, `result` or `notes`.
+
+A fired tile needn't suit today's targets, batch, scale or grid, and takes nothing from the shelf.
+The distance between two tiles is the largest difference in any one material's percentage of its own
+batch. The new cards are numbered on from the highest fired number, and:
+- Each is at least `--apart` from every fired tile, and is never the same recipe.
+- If any tile is good, each is within `--near` of a good one, and no bad tile is nearer than its
+  nearest good one. A tie is allowed in both.
+- They're spread out from the fired tiles as well as from each other. The number of tiles comes
+  first, so on a tight shelf they may all be near the one good tile that spares it most.
+
+The report counts the fired tiles, each card names its nearest good one, and the chart marks good
+tiles `+` and bad ones `x` where there's room. After thirty tiles, a run takes about 30 ms, or 0.2 s
+if it stops short. With a thousand fired tiles, or a bad one very close to a good one, it can take a
+few seconds. The finest grid took 6 to 18 s.
+
 ## What's proved, and what isn't
 The proofs are about runs that finish. They don't rule out a crash, and they assume Stet's libraries.
-They start from the analyses, stocks and targets as they were read. That those are the ones in your
-files is only tested.
+They start from the analyses, stocks, targets and fired tiles as they were read. That those are the
+ones in your files is only tested.
 
 **Proved**
 - **The chemistry.** Each measure of a blend is what the table above says, from the analyses and
@@ -88,8 +120,12 @@ files is only tested.
   that chemistry. No two are the same, and any two differ by at least `--apart` percent of the batch
   in some material. There are no more than tiles, and together they fit the shelf. This rests on the
   check below.
-- **The grams.** Each weight and running total on a card, and each material's grams on the shelf,
-  used and left, are written exactly. Putting each on the right card and row is only tested.
+- **The fired tiles.** No card is the recipe of a tile in any of the records, or closer to one than
+  `--apart`. If any is good, each card is within `--near` of a good one, with no bad one nearer. The
+  distances are exact. This rests on the check below too.
+- **The grams.** Each weight and running total on a card, each weight and batch that `--csv` prints,
+  and each material's grams on the shelf, used and left, are written exactly. Putting each on the
+  right card and row is only tested.
 - **The counts.** On any grid, the number of promising blends, and the number that meet each target,
   are what testing one blend at a time would give. The runs of blends that are cut for the chart and
   the first choice of cards have all the promising blends, and no others. The proof stops before the
@@ -99,31 +135,35 @@ files is only tested.
   step, and only drops a blend if no such card meets the targets.
 - **Mistakes.** If a cell is read as a number and isn't one, its file is refused. Each analysis
   that's used totals from 95% to 105%, with its row's LOI. Each row that's read from the targets
-  file becomes a target with that row's min and max. No report is printed after a refusal, and the
-  exit code isn't 0 if the report couldn't be written.
+  file becomes a target with that row's min and max. Each row that's read from a record becomes a
+  tile with that row's batch and weights, which total the batch. No report is printed after a
+  refusal, and the exit code isn't 0 if the report couldn't be written.
 
 **Checked on every run, by proved code** (src/tray.stet). Cards are printed from a tray, which takes
-a card exactly when it totals the batch, meets every target, is far enough from the others, has a
-tile, and leaves the tiles together within the shelf. The search that chooses among the offered
-cards isn't proved. If it proposed a bad one, the program would stop before printing anything.
+a card exactly when it totals the batch, meets every target, is far enough from the others, keeps
+the rules about fired tiles, has a tile, and leaves the tiles together within the shelf. The search
+that chooses among the offered cards isn't proved. If it proposed a bad one, the program would stop
+before printing anything.
 
 **Only tested**
 - Splitting the files into rows, reading numbers and names, and finding the other mistakes in them,
-  such as a note that is only a number.
+  such as a note that is only a number. Reading a record's tile numbers and results.
+- That `--fired` reads back just the recipes that `--csv` printed.
 - The molar masses, against atomic weights. The expansion factors are only compared with a second
   copy, which catches a later slip but not a wrong source.
 - Laying out the report and putting it together, the measures that are printed on a card, and the
   costs. test/audit.py checks the printed cards and the shelf's account of 62 made-up classrooms in
-  exact fractions, with all 22 oxides.
-- All that's in floats: converting every blend, each measure's range, and the chart's shading and
-  numbers. These are compared with plain versions, a blend at a time. test/full_grid.stet does that
-  for the counts, the ranges and the shading of two classrooms on the default grid, which takes
-  about 20 s. On finer grids, nothing checks the ranges or the shading.
+  exact fractions, with all 22 oxides. It checks a second firing of each too, with its cards'
+  numbers and nearest good tiles.
+- All that's in floats: converting every blend, each measure's range, and the chart's shading,
+  numbers and marks. These are compared with plain versions, a blend at a time. test/full_grid.stet
+  does that for the counts, the ranges and the shading of two classrooms on the default grid, which
+  takes about 20 s. On finer grids, nothing checks the ranges or the shading.
 - That rounding finds the closest card, and that the search chooses the same cards as the plain one
-  in src/plain.tests, unless two of those are too close. Packing them afresh (src/packing.stet) is
-  compared with trying every blend in turn.
+  in src/plain.tests, unless two of those are too close or there are fired tiles. Packing them
+  afresh (src/packing.stet) is compared with trying every blend in turn.
 - That there are as many cards as there could be, and the reason that's given when there are fewer.
-  The search stops only when no promising blend's card is both far enough from the others and within
-  what is left on the shelf. On a tight shelf, or where `--apart` leaves little room, a different
-  set might have had more tiles.
+  The search stops only when no promising blend's card is far enough from the others, keeps the
+  rules about fired tiles, and is within what is left on the shelf. On a tight shelf, or where those
+  rules leave little room, a different set might have had more tiles.
 - That the tiles are well spread, beyond the least difference.
