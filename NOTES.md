@@ -1,8 +1,9 @@
 # Notes
 
 ## Open questions
-- Should tile numbers go past 1,000,000? A record's numbers stop there, as in my other files, and
-  what `--csv` prints has to read back. So for now a run is refused if a new card would pass it.
+- What should become of a card that would break one of the rules below once its traces are left off,
+  say by missing a target? The ticket doesn't say. For now it's dropped, and its tile gets another
+  card with no trace, if there is one.
 
 ## Rules that must always hold
 1. Each card's weights are whole steps of my scale, and total exactly the batch size.
@@ -17,6 +18,7 @@
 10. If any fired tile is good, each new card is within `--near` of a good one, and no bad tile is
     nearer to it than its nearest good one.
 11. What `--csv` prints, `--fired` reads back as exactly the same recipes.
+12. No card asks for a weight that's above 0 and under `--trace`.
 
 ## Other rules
 - Boron counts as a former, though some potters count it as a melter. Colorants and opacifiers are
@@ -46,18 +48,27 @@
 - The total cost is rounded once, so it may differ by a cent or two from the sum of the lines above.
 - The counts and the chart's shading go by the targets alone, whatever else limits the cards.
 - A note with a sign, an exponent or any other character, such as `-3`, doesn't count as a number.
-- It only stops short if no promising blend's card keeps rules 8 to 10 and is within what is left on
-  the shelf.
+- The cards are chosen as if there were no `--trace`. Then each card's traces go to its largest
+  weight, or to the first listed of two that tie. A fired tile keeps its traces.
+- `--trace` is a quarter of the batch at most, so a card's largest weight is never a trace.
+- If that makes two cards too close, or overdraws the shelf, cards that had no trace are kept first,
+  and then the others in order of their weights.
+- It only stops short if no promising blend's card keeps rules 8 to 10 and 12, and is within what is
+  left on the shelf.
 - It only blames the shelf for holding back a card that keeps those rules. If every such card needs
   a material with under a step on the shelf, it says that, and doesn't advise a smaller batch.
-- Otherwise it blames rule 10, if a card is far enough from every tile, new or fired. Otherwise it
-  blames `--apart`, if there is a card that doesn't repeat one of those tiles.
+- Otherwise it blames rule 10, if a card with no trace is far enough from every tile, new or fired.
+  Otherwise it blames `--apart`, if such a card doesn't repeat one of those tiles, and otherwise
+  `--trace`, if a card with a trace doesn't.
 - Within `--apart`, the number of tiles comes first, and then their spread.
 - With no fired tiles, `--apart` changes nothing if the cards that `--apart 0` gives are already far
   enough apart.
 - The same files and options always give the same cards, numbered in order of their weights.
+- Tile numbers stop at 1,000,000, and a run is refused if a new card would pass that.
 - A record may have no rows. A tile number may be written as `7.0`. A missing or unknown column is
   reported at the line of the record's header.
 - `--near` does nothing unless a fired tile is good. If it's under `--apart`, no card can be made.
 - The chart isn't widened for fired tiles. Numbers get their room first, then good tiles, then bad
   ones, and a mark that has no room is left out.
+- The chart is framed as it would be with no `--trace`, so that its shading stays the same. A card
+  that falls outside it is listed as not shown.
