@@ -5,6 +5,7 @@ import ./fired { Distance, Tile }
 import ./materials { Materials, Slot }
 import ./sheet { FourPlaces, Grams }
 import ./targets { Target, is_in_range }
+import ./traces
 import ./weighing { Batch }
 
 pub type Tiles = Int where it >= 1, "has to be at least 1"
@@ -19,6 +20,7 @@ pub data Order {
   shelf: [Grams; 4],
   fired: List<Tile> = [],
   near: Percent = 5,
+  trace: Grams = 0,
 }
 
 // The shelf and the targets' terms are those of these powders.
@@ -54,6 +56,25 @@ pub fn Order.steps_apart(self) -> Int {
   }
 
   max((@apart.units * @batch.steps).ceil_div(1_000_000), 1)
+}
+
+spec fn is_free_of_traces(order: Order, card: Blend) -> Bool {
+  every slot in 0..4 {
+    card[slot] == 0 or milligrams(order, card[slot]) >= order.trace.units
+  }
+}
+
+// The fewest steps that aren't under `trace`.
+pub fn Order.least_steps(self) -> Int {
+  claim every steps: Int { (steps < result) == (milligrams(self, steps) < @trace.units) }
+
+  @trace.units.ceil_div(@batch.step.units)
+}
+
+pub fn Order.has_trace(self, card: Blend) -> Bool {
+  claim result == not is_free_of_traces(self, card)
+
+  traces.find(card, @least_steps()) is not none
 }
 
 // The card isn't the tile's recipe, and in some material their shares differ by `apart` percent.
@@ -144,6 +165,8 @@ spec fn steps_used(cards: [Blend], slot: Slot) -> Int { cards.sum(card => card[s
 pub type Tray { pub readonly order: Order, pub readonly cards: List<Blend> }
   // Each card totals exactly the batch, and meets every target as it will be weighed.
   claim every card in @cards { weighs_a_batch(@order, card) and is_on_target(@order, card) }
+  // No card asks for a weight that's above 0 and under `trace`.
+  claim every card in @cards { is_free_of_traces(@order, card) }
   // The tiles together never use more of a material than is on the shelf.
   claim every slot in 0..4 {
     milligrams(@order, steps_used(@cards, slot)) <= @order.shelf[slot].units
@@ -219,6 +242,7 @@ pub fn Tray.add(edit self, card: Blend) -> Bool {
   claim result
     == (weighs_a_batch(@order, card)
       and is_on_target(@order, card)
+      and is_free_of_traces(@order, card)
       and (old @cards).size < @order.tiles
       and not (old @cards).has(card)
       and (every other in old @cards { differ_enough(@order, card, other) })
@@ -233,6 +257,7 @@ pub fn Tray.add(edit self, card: Blend) -> Bool {
   if not @cards.all(other => weighing.are_apart(card, other, apart)) { return false }
   if weighing.total(card) != @order.batch.steps { return false }
   if not targets.are_met(@order.targets, card) { return false }
+  if @order.has_trace(card) { return false }
   if not @order.allows(card) { return false }
   for slot in 0..4 {
     if @used(slot) + card[slot] > @order.batch.steps_in(@order.shelf[slot]) { return false }

@@ -67,3 +67,16 @@ test "a card has to be near a good tile and no nearer to a bad one, and a tie wi
   expect takes([55, 15, 20, 10], [good, bad, tile_of(3, [55, 12, 23, 10], :good)], 2)
   expect takes([55, 15, 20, 10], [bad], 2) and takes([0, 0, 0, 100], [bad], 2)
 }
+
+test "refuses a card with a trace, which needn't be a whole number of steps" {
+  var tray = Tray(Order {
+    tiles: 9,
+    batch: batch_of(50, 0.5),
+    targets: [],
+    shelf: [500; 4],
+    trace: each(sheet.Milligrams(1.001), 1.5),
+  })
+
+  expect not tray.add([1, 49, 50, 0]) and not tray.add([48, 50, 0, 2])
+  expect tray.add([0, 50, 50, 0]) and tray.add([47, 50, 0, 3])
+}
