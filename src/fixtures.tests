@@ -133,6 +133,12 @@ pub fn any_percent(most: Int) -> Percent {
   Percent.of(FourPlaces.units(units)) else panic("in range")
 }
 
+// Up to a quarter of the batch, and often just that.
+pub fn any_trace(batch: Batch) -> Grams {
+  quarter = batch.weight.units / 4
+  grams_of(sim.one_of([quarter, Sim.below(quarter + 1)]))
+}
+
 pub fn squared_distance(card: Blend, other: Blend) -> Int {
   List.filled_by(4, slot => (card[slot] - other[slot]).pow(2)).sum()
 }

@@ -1,13 +1,21 @@
-// Finds whole zones of cards that the fired tiles rule out, so that a search needn't try each one.
+// Finds whole zones of cards that have a trace or that the fired tiles rule out, so that a search
+// needn't try each one.
 import ./chemistry { Blend }
 import ./fired { Tile }
 import ./materials { by_slot }
+import ./traces
 import ./tray { Order }
 import ./zone { Zone }
 
-// Returns none if the fired tiles allow the card, and otherwise a zone around it where they allow
-// no card.
+// Returns none if the card has no trace and the fired tiles allow it, and otherwise a zone around
+// it that has no such card.
 pub fn around(order: Order, card: Blend) -> Zone? {
+  if traces.find(card, order.least_steps()) is some(slot) {
+    var slab = Zone.whole(order.batch)
+    (slab.lows[slot], slab.highs[slot]) = (1, order.least_steps() - 1)
+    return slab
+  }
+
   if order.fired.first_where(tile => order.is_too_close(card, tile)) is some(tile) {
     if order.apart == 0 { return Zone.around(card, 1) }
     apart = order.distance_of(order.apart)

@@ -11,8 +11,8 @@ import ./tray { Order, Percent }
 import ./weighing { are_apart }
 import ./zone { Zone }
 
-// Any two cards have to differ by `apart` steps in some material, and the order's fired tiles have
-// to allow each one.
+// Any two cards have to differ by `apart` steps in some material. None may have a trace, and the
+// order's fired tiles have to allow each one.
 pub data Packer { promising: read Region, order: read Order, apart: Int }
 
 pub fn Packer.of(order: Order, promising: Region) -> Packer {
@@ -50,33 +50,35 @@ pub fn Packer.has_another(self, cards: [Blend], caps: Stock) -> Bool {
 // More rounds of pricing gain next to nothing.
 const pricing_rounds = 3
 
-// Returns the most cards that it can fit in the stock, up to `count`. Each round doubles the best
-// prices so far, and tries adding one to every choice of them, so the steps get finer.
-pub fn Packer.pack(self, count: Size, stock: Stock) -> List<Blend> {
+// Returns the most cards that it can fit in the stock, up to `count`, beginning with those that are
+// `kept`. Each round doubles the best prices so far, and tries adding one to every choice of them,
+// so the steps get finer.
+pub fn Packer.pack(self, count: Size, stock: Stock, kept: [Blend] = []) -> List<Blend> {
   var best = Packing { prices: [0; 4], cards: [] }
   for _ in 0..pricing_rounds {
     // Raising all four would change nothing, since every card totals the batch.
     tried = parallel.filled_by(0b1111, raised => {
       prices: Prices = by_slot(slot => Price(2 * best.prices[slot] + ((raised >> slot) & 1)))
-      @packed_at(prices, count, stock)
+      @packed_at(prices, count, stock, kept)
     })
 
     best = tried.max_by(packing => packing.cards.size) else panic("some were tried")
     if best.cards.size == count { break }
   }
 
-  @loosened(best, count, stock).cards
+  @loosened(best, count, stock, kept).cards
 }
 
 // Packs again with a larger difference, from the fired tiles too, for as long as that loses no
 // card. It stops within 2%.
-fn Packer.loosened(self, packing: Packing, count: Size, stock: Stock) -> Packing {
+fn Packer.loosened(self, packing: Packing, count: Size, stock: Stock, kept: [Blend]) -> Packing {
   var best = packing, enough = @apart, too_far = @order.batch.steps + 1
   var order = copy @order
   while too_far - enough > 1 + enough / 50 {
     apart = (enough + too_far) / 2
     order.apart = Percent(FourPlaces.units(apart * 1_000_000 / order.batch.steps))
-    wider = Packer { promising: @promising, order, apart }.packed_at(best.prices, count, stock)
+    wider =
+      Packer { promising: @promising, order, apart }.packed_at(best.prices, count, stock, kept)
     if wider.cards.size < best.cards.size {
       too_far = apart
     } else {
@@ -89,8 +91,8 @@ fn Packer.loosened(self, packing: Packing, count: Size, stock: Stock) -> Packing
 
 data Packing { prices: Prices, cards: List<Blend> }
 
-fn Packer.packed_at(self, prices: Prices, count: Size, stock: Stock) -> Packing {
-  var cards = List<Blend>()
+fn Packer.packed_at(self, prices: Prices, count: Size, stock: Stock, kept: [Blend]) -> Packing {
+  var cards = copy kept
   @fill(edit cards, count, stock, prices)
   Packing { prices, cards }
 }

@@ -1,6 +1,6 @@
 import sim
 import ./fixtures { all_blends, any_powders, any_targets, batch_of, largest_difference, powders }
-import ./plain { plain_follows_results, plain_is_new }
+import ./plain { plain_follows_results, plain_has_trace, plain_is_new }
 import ./sheet { Milligrams }
 import ./survey
 import ./targets { Target }
@@ -40,6 +40,7 @@ test "fill agrees with trying every blend in order of price" (
     apart: fixtures.any_percent(200_000),
     fired: each([], fixtures.any_fired(steps)),
     near: fixtures.any_percent(1_000_000),
+    trace: each(fixtures.grams_of(0), fixtures.any_trace(batch)),
   }
 
   packer = Packer { promising, order, apart: 1 + Sim.below(1 + steps / 3) }
@@ -55,6 +56,7 @@ test "fill agrees with trying every blend in order of price" (
   for card in by_price.filter_map(blend => batch.card_for(blend, divisions, wanted)) {
     if plain.size < count
         and plain.all(other => largest_difference(card, other) >= packer.apart)
+        and not plain_has_trace(order, card)
         and plain_is_new(order, card)
         and plain_follows_results(order, card)
         and spread.left_after(stock, plain + [card]).all(left => left >= 0) {
@@ -81,4 +83,15 @@ test "stock that won't make another card goes to widening the differences" {
   order = order_of(batch_of(20, 1), wanted)
   packer = Packer { promising, order, apart: 2 }
   expect packer.pack(9, [999, 11, 0, 0]).map(card => card[1]).sorted() == [0, 3, 6]
+}
+
+test "a card that's packed beside others is as far from them as it can be with no trace" {
+  wanted = fixtures.targets_of("Whiting %,0,0\nKaolin %,0,0")
+  promising = survey.run(powders(), wanted, 20).promising
+  order = Order { ..order_of(batch_of(20, 1), wanted), trace: 5 }
+  kept: List<Blend> = [[0, 20, 0, 0], [7, 13, 0, 0]]
+
+  // All feldspar would be farther, but there isn't enough of it.
+  expect Packer { promising, order, apart: 2 }.pack(3, [26, 99, 0, 0], kept)
+    == kept + [[15, 5, 0, 0]]
 }

@@ -176,3 +176,10 @@ pub fn plain_follows_results(order: Order, card: Blend) -> Bool {
   is_at_most(plain_distance(card, best), percentage(order.near))
     and order.fired.all(tile => tile.verdict != :bad or is_no_farther(card, best, tile))
 }
+
+// The rules about traces, in the ticket's words.
+fn is_a_trace(order: Order, steps: Int) -> Bool { 0 < order.batch.grams(steps) < order.trace }
+
+pub fn plain_has_trace(order: Order, card: Blend) -> Bool {
+  card.any(weight => is_a_trace(order, weight))
+}
