@@ -57,9 +57,9 @@
   left on the shelf.
 - It only blames the shelf for holding back a card that keeps those rules. If every such card needs
   a material with under a step on the shelf, it says that, and doesn't advise a smaller batch.
-- Otherwise it blames rule 10, if a card with no trace is far enough from every tile, new or fired.
-  Otherwise it blames `--apart`, if such a card doesn't repeat one of those tiles, and otherwise
-  `--trace`, if a card with a trace doesn't.
+- Otherwise it blames `--trace`, if a card with a trace keeps rules 8 to 10.
+- Otherwise it blames rule 10, if a card is far enough from every tile, new or fired. Otherwise it
+  blames `--apart`, if there is a card that doesn't repeat one of those tiles.
 - Within `--apart`, the number of tiles comes first, and then their spread.
 - With no fired tiles, `--apart` changes nothing if the cards that `--apart 0` gives are already far
   enough apart.

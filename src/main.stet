@@ -196,7 +196,7 @@ fn run(options: Options) -> Outcome {
   request = read_request(options)
   Request { powders, order, .. } = request
   (plan, overall) = plan_and_sweep(request)
-  Choice { tray, shortfall } = plan.choice
+  Choice { tray, shortfall, .. } = plan.choice
   last_number = fired.next_number(order.fired) + tray.cards.size - 1
   if last_number > fired.highest_number {
     fail BadInput {
@@ -221,6 +221,7 @@ table explain(shortfall: Shortfall) -> Str {
   :few_cards    => "too few promising blends still meet the targets as different cards on this scale"
   :too_close    => "the rest would be closer than --apart allows"
   :off_course   => "the rest would be too far from a good tile, or nearer to a bad one"
+  :needs_trace  => "the rest would need a weight under --trace"
   :low_shelf    => "the shelf runs out. A smaller --batch would go further"
   :out_of_stock => "the rest would need a material that isn't on the shelf"
 }

@@ -10,13 +10,22 @@ import ./pool { Pool, Weights, weights_of }
 import ./region { Portion, Region }
 import ./spread { Stock }
 import ./thrift
+import ./traces
 import ./tray { Order, Tray }
 import ./weighing
 
 // Why there are fewer cards than tiles.
-pub type Shortfall = no_blends | few_cards | too_close | off_course | low_shelf | out_of_stock
+pub type Shortfall =
+  | no_blends
+  | few_cards
+  | too_close
+  | off_course
+  | needs_trace
+  | low_shelf
+  | out_of_stock
 
-pub data Choice { tray: Tray, shortfall: Shortfall? }
+// `with_traces` has the cards as they were first chosen, with no thought for traces.
+pub data Choice { tray: Tray, shortfall: Shortfall?, with_traces: List<Blend> }
 
 // A larger sample is slower, and hardly spreads thirty tiles any better.
 pub const usual_sample_size = 16_384
@@ -29,7 +38,8 @@ pub fn choose(order: Order, promising: Region, sample_size: Size = usual_sample_
 
   stock = by_slot(slot => Int(order.batch.steps_in(order.shelf[slot])))
   fixed = order.fired.map(tile => tile.scaled_to(order.batch.steps))
-  search = Search { order, promising, stock, sample_size, fixed }
+  allowing_traces = Order { ..order, trace: 0 }
+  search = Search { order: allowing_traces, promising, stock, sample_size, fixed }
 
   most = min(order.tiles, stock.sum() / order.batch.steps)
 
@@ -40,12 +50,16 @@ pub fn choose(order: Order, promising: Region, sample_size: Size = usual_sample_
 
   // The usual search spreads the cards best, so they're only packed if it leaves two too close,
   // or may have missed some.
-  packer = Packer.of(order, promising)
+  packer = Packer.of(allowing_traces, promising)
   var cards = search.pick(offered, min(count, offered.size))
   may_have_missed = not order.fired.is_empty() and cards.size < count
   if may_have_missed or packer.thinned(cards).size < cards.size {
     cards = search.pick_apart(packer, offered, cards, count)
   }
+
+  with_traces = cards.sorted()
+  strict = Search { ..search, order }
+  if cards.any(card => order.has_trace(card)) { cards = strict.without_traces(with_traces, most) }
 
   var tray = Tray(order)
   for card in cards.sorted() {
@@ -56,13 +70,13 @@ pub fn choose(order: Order, promising: Region, sample_size: Size = usual_sample_
     none
   } else if promising.size == 0 {
     :no_blends
-  } else if order.fired.is_empty() and tray.cards.size == offered.size {
+  } else if order.fired.is_empty() and order.trace == 0 and tray.cards.size == offered.size {
     :few_cards
   } else {
-    search.what_stops(tray.cards)
+    strict.what_stops(tray.cards)
   }
 
-  Choice { tray, shortfall }
+  Choice { tray, shortfall, with_traces }
 }
 
 // `fixed` has the fired tiles in steps of today's scale, which is close enough for spreading out.
@@ -75,6 +89,20 @@ type Search {
 }
   claim @promising.is_promising(@order.targets)
 
+// Leaves the traces off these cards. One that would then break a rule is dropped, and never one
+// that had no trace. Others are added, up to `count`, for as long as there is room.
+fn Search.without_traces(self, chosen: [Blend], count: Size) -> List<Blend> {
+  var kept = Tray(@order)
+  for card in chosen.sorted_by(card => @order.has_trace(card)) {
+    _ = kept.add(traces.left_off(card, @order.least_steps()))
+  }
+
+  packer = Packer.of(@order, @promising)
+  var cards = packer.pack(count, @stock, kept.cards)
+  packer.fill(edit cards, count, @stock)
+  cards
+}
+
 // Waives one rule after another, until there is room for a card beside these.
 fn Search.what_stops(self, cards: [Blend]) -> Shortfall {
   // A small enough batch could have any amount of each material that there is some of.
@@ -83,7 +111,12 @@ fn Search.what_stops(self, cards: [Blend]) -> Shortfall {
   if Packer.of(@order, @promising).has_another(cards, in_stock) { return :low_shelf }
   if Packer.of(@order, @promising).has_another(cards, any_amount) { return :out_of_stock }
 
-  var waived = Order { ..@order, fired: @order.fired.map(tile => tile.without_verdict()) }
+  var waived = Order { ..@order, trace: 0 }
+  if @order.trace > 0 and Packer.of(waived, @promising).has_another(cards, any_amount) {
+    return :needs_trace
+  }
+
+  waived.fired = @order.fired.map(tile => tile.without_verdict())
   if @order.fired.any(tile => tile.verdict == :good)
       and Packer.of(waived, @promising).has_another(cards, any_amount) {
     return :off_course

@@ -3,7 +3,9 @@ import ./fixtures {
   all_blends, any_powders, any_targets, batch_of, closest_pair, powders, targets_of,
 }
 import ./fired { Tile, Verdict }
-import ./plain { PlainSearch, plain_follows_results, plain_is_new }
+import ./plain {
+  PlainSearch, plain_follows_results, plain_has_trace, plain_is_new, plain_without_traces,
+}
 import ./sheet { FourPlaces, Grams, Milligrams }
 import ./survey
 
@@ -204,13 +206,15 @@ fn expect_right_choice(order: Order, promising: Region, sample_size: Size) {
   cards = choice.tray.cards
   expect are_all_far(cards, order)
   expect cards.all(card => plain_is_new(order, card) and plain_follows_results(order, card))
+  expect not cards.any(card => plain_has_trace(order, card))
   why = choice.shortfall else return
 
   others = fixtures.blends_of(promising)
     .filter_map(blend => order.batch.card_for(blend, promising.divisions, order.targets))
     .filter(card => not cards.has(card) and plain_is_new(Order { ..order, apart: 0 }, card))
   far = others.filter(card => is_far_from(cards, card, order) and plain_is_new(order, card))
-  allowed = far.filter(card => plain_follows_results(order, card))
+  on_course = far.filter(card => plain_follows_results(order, card))
+  allowed = on_course.filter(card => not plain_has_trace(order, card))
   stock = by_slot(slot => order.shelf[slot].units / order.batch.step.units)
   expect allowed.all(card => spread.left_after(stock, cards + [card]).any(left => left < 0))
 
@@ -219,7 +223,8 @@ fn expect_right_choice(order: Order, promising: Region, sample_size: Size) {
     :no_blends => promising.size == 0
     :few_cards => promising.size > 0 and others.is_empty()
     :too_close => not others.is_empty() and far.is_empty()
-    :off_course => not far.is_empty() and allowed.is_empty()
+    :off_course => not far.is_empty() and on_course.is_empty()
+    :needs_trace => not on_course.is_empty() and allowed.is_empty()
     :low_shelf => is_in_stock
     :out_of_stock => not allowed.is_empty() and not is_in_stock
   }
@@ -342,4 +347,58 @@ test "each of three good tiles of the example is nearest to at least two of twel
     card => goods.min_by(number => fixtures.largest_difference(card, first[number - 1]))
   )
   expect second.size == 12 and goods.all(good => nearest.count(number => number == good) >= 2)
+}
+
+// The order has a `trace`, and often fired tiles as well.
+fn any_trace_order(tiles: Many, steps: Steps, grid: Few) -> (Order, Region) {
+  var (order, promising) = any_spaced_order(tiles, steps, grid)
+  order.apart = sim.one_of([0, order.apart])
+  order.near = fixtures.any_percent(1_000_000)
+  order.fired = sim.one_of([[], fixtures.any_fired(steps)])
+  order.trace = fixtures.any_trace(order.batch)
+  (order, promising)
+}
+
+test "with traces left off, the cards keep every rule, and are only too few for the reason given" (
+  tiles: Many,
+  steps: Steps,
+  grid: Few,
+) {
+  set_time_limit(120s)
+  (order, promising) = any_trace_order(tiles, steps, grid)
+  expect_right_choice(order, promising, sim.one_of([1, 20]))
+}
+
+test "with traces left off, that holds on a grid with far more blends than the sample" {
+  set_time_limit(120s)
+  order = Order {
+    tiles: 99,
+    batch: batch_of(100, each(Milligrams(1), 0.4)),
+    apart: 6.1,
+    targets: fixtures.example_targets(),
+    shelf: each(plenty, [1500, 500, 800, 600]),
+    trace: each(Milligrams(12.1), 25),
+  }
+
+  expect_right_choice(order, survey.run(powders(), order.targets, 100).promising, 20)
+}
+
+test "each card is what it would have been, less its traces, unless that breaks a rule" (
+  tiles: Many,
+  steps: Steps,
+  grid: Few,
+) {
+  set_time_limit(120s)
+  (order, promising) = any_trace_order(tiles, steps, grid)
+  usual = choose(Order { ..order, trace: 0 }, promising, sample_size: 20).tray.cards
+  choice = choose(order, promising, sample_size: 20)
+  expect choice.with_traces == usual
+
+  var kept = Tray(order)
+  for card in usual.filter(card => not plain_has_trace(order, card)) { expect kept.add(card) }
+  for card in usual.filter(card => plain_has_trace(order, card)) {
+    _ = kept.add(plain_without_traces(order, card))
+  }
+
+  expect kept.cards.all(card => choice.tray.cards.has(card))
 }

@@ -183,3 +183,15 @@ fn is_a_trace(order: Order, steps: Int) -> Bool { 0 < order.batch.grams(steps) <
 pub fn plain_has_trace(order: Order, card: Blend) -> Bool {
   card.any(weight => is_a_trace(order, weight))
 }
+
+pub fn plain_without_traces(order: Order, card: Blend) -> Blend {
+  largest = card.find(card.max() else panic("there are four")) else panic("it's one of them")
+  var weights = card
+  for slot, weight in card {
+    if is_a_trace(order, weight) {
+      (weights[slot], weights[largest]) = (0, weights[largest] + weight)
+    }
+  }
+
+  weights
+}
