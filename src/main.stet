@@ -1,5 +1,5 @@
 // glaze-tiles MATERIALS TARGETS [--tiles N] [--batch GRAMS] [--step GRAMS] [--grid N]
-//   [--apart PERCENT] [--csv] [--fired FILE]... [--near PERCENT]
+//   [--apart PERCENT] [--csv] [--fired FILE]... [--near PERCENT] [--trace GRAMS]
 //
 // Surveys a grid of glaze blends, and prints weighing cards for a varied set that meets the
 // targets.
@@ -36,6 +36,7 @@ data Options {
   csv: Bool,               // print the cards as a record to fill in, in place of the report
   fired: List<cli.File>,   // a record of an earlier firing, with its results
   near: Percent = 5,       // each card is within this much of a good fired tile
+  trace: Grams = 0,        // leave a weight under this off a card, and add it to the largest
 }
 
 Options is cli.Cli {
@@ -45,7 +46,8 @@ Options is cli.Cli {
   step as "--step GRAMS",
   apart as "--apart PERCENT",
   fired as "--fired FILE",
-  near as "--near PERCENT"
+  near as "--near PERCENT",
+  trace as "--trace GRAMS"
 }
 
 data BadInput { message: Text }
@@ -89,6 +91,7 @@ fn read_request(options: Options) -> Request {
       and order.batch.step == options.step
       and order.apart == options.apart
       and order.near == options.near
+      and order.trace == options.trace
       and (any read_records(_, _) returned read { identical(read, order.fired) })
       and (any materials.read(_, _) returned read { identical(read, result.powders) })
       and (any targets.read(_, _) returned read { identical(read, order.targets) })
@@ -103,6 +106,9 @@ fn read_request(options: Options) -> Request {
 
   batch = Batch.of(options.batch, options.step)
     else fail BadInput { message: "--batch has to be a whole number of --step, and both above 0" }
+  if 4 * options.trace.units > batch.weight.units {
+    fail BadInput { message: "--trace can't be more than a quarter of --batch" }
+  }
 
   has_record = options.csv or not options.fired.is_empty()
   record_columns: [Text] = if has_record { record.own_columns } else { [] }
@@ -115,6 +121,7 @@ fn read_request(options: Options) -> Request {
     shelf: materials.by_slot(slot => powders[slot].shelf),
     fired: read_records(options.fired, powders),
     near: options.near,
+    trace: options.trace,
   }
 
   Request { powders, order, divisions: batch.useful_divisions(options.grid) }

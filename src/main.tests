@@ -32,6 +32,12 @@ test "bad options are refused" with scenarios {
       == refusal("--tiles: has to be at least 1 (see --help)")
     expect run_command("m.csv t.csv --apart {each("100.5", "100.0001", "-0.0001")}")
       == refusal("--apart: has to be from 0 to 100 (see --help)")
+    expect run_command("m.csv t.csv --batch 40 --trace 10.001")
+      == refusal("--trace can't be more than a quarter of --batch")
+    expect run_command("m.csv t.csv --trace {each("-0.001", "1000001")}")
+      == refusal("--trace: has to be from 0 to 1000000 (see --help)")
+    expect run_command("m.csv t.csv --trace {each("0.0001", "1g")}")
+      == refusal("--trace has to be a number with at most 3 decimal places (see --help)")
     expect run_command("m.csv t.csv --near 100.0001")
       == refusal("--near: has to be from 0 to 100 (see --help)")
     expect run_command("m.csv t.csv --apart {each("1.00001", "2%", "1,5")}")
@@ -393,5 +399,109 @@ test "the report counts the fired tiles, and each card names its nearest good on
 
     summary = run_command("m.csv t.csv --grid 50").stdout.cut_text("Stiffeners").0
     expect report.starts_with(summary)
+  })
+}
+
+fn run_on_targets(rows: Str, options: Str) -> CommandResult {
+  write_file("t.csv", "measure,min,max\n{rows}\n")
+  run_command("m.csv t.csv --csv {options}")
+}
+
+fn recorded(rows: [Str], warning: Str? = none) -> CommandResult {
+  CommandResult {
+    ..line_cards(1, [], warning),
+    stdout: record_header + rows.map(row => "{row},,\n").join(""),
+  }
+}
+
+test "--trace 1 changes only the example's tile 2, which becomes tile 1" with scenarios {
+  set_time_limit(120s)
+  with_tool(() => {
+    usual = run_command("m.csv t.csv --csv")
+    before = "\n1,100.0,0.0,45.6,32.3,22.1,,\n2,100.0,0.2,37.1,31.7,31.0,,\n"
+    after = "\n1,100.0,0.0,37.3,31.7,31.0,,\n2,100.0,0.0,45.6,32.3,22.1,,\n"
+    expect usual.stdout.contains(before)
+    expect run_command("m.csv t.csv --csv --trace 1")
+      == CommandResult { stdout: usual.stdout.replace(before, after) }
+    expect run_command("m.csv t.csv --csv --trace 0.2") == usual
+  })
+}
+
+test "traces go to the first of the largest weights, and just --trace stays" with scenarios {
+  set_time_limit(120s)
+  with_tool(() => {
+    expect run_on_targets("Silica %,0,0\nWhiting %,49.8,49.8\nKaolin %,,0.4", "--tiles 1 --trace 1")
+      == recorded(["1,100.0,50.2,0.0,49.8,0.0"])
+    expect run_on_targets(
+      "Feldspar %,,80\nSilica %,,0.6\nWhiting %,20,20\nKaolin %,,0.7",
+      "--tiles 1 --trace 0.75",
+    ) == recorded(["1,100.0,80.0,0.0,20.0,0.0"])
+    expect run_on_targets(
+      "Feldspar %,25,25\nSilica %,25,25\nWhiting %,25,25",
+      "--tiles 1 --batch 40 --trace 10",
+    ) == recorded(["1,40.0,10.0,10.0,10.0,10.0"])
+  })
+}
+
+test "--trace is in grams, on any batch and scale" with scenarios {
+  with_tool(() => {
+    expect run_on_targets(
+      "Kaolin %,,30\nWhiting %,10,25\nformers,66,",
+      "--tiles 8 --batch 50 --step 0.5 --trace 4",
+    )
+      == recorded([
+        "1,50.0,0.0,30.0,5.0,15.0",
+        "2,50.0,0.0,45.0,5.0,0.0",
+        "3,50.0,7.5,30.0,12.5,0.0",
+        "4,50.0,11.5,11.0,12.5,15.0",
+        "5,50.0,23.0,22.0,5.0,0.0",
+        "6,50.0,30.0,0.0,5.0,15.0",
+        "7,50.0,30.5,7.0,12.5,0.0",
+        "8,50.0,45.0,0.0,5.0,0.0",
+      ])
+  })
+}
+
+test "a fired tile keeps its traces, so a card without them is a new recipe" with scenarios {
+  set_time_limit(120s)
+  with_tool(() => {
+    expect run_after("7,100.0,0.5,69.5,20.0,10.0,good,\n", ",0.5", "--tiles 1 --apart 0 --trace 1")
+      == line_cards(8, [0])
+  })
+}
+
+const needs_trace = "the rest would need a weight under --trace"
+
+test "a card that would miss a target without its trace gives way to another, if there is one"
+    with scenarios {
+  with_tool(() => {
+    expect run_after("", "1,9", "--grid 100 --tiles 2") == line_cards(1, [1, 9])
+    expect run_after("", "1,9", "--grid 100 --tiles 2 --trace 3") == line_cards(1, [3, 9])
+    expect run_after("", "1,9", "--grid 100 --tiles 2 --trace 9")
+      == line_cards(1, [9], "found 1 of 2 tiles: {needs_trace}")
+    expect run_after("", "1,9", "--grid 100 --tiles 2 --trace 9.001")
+      == line_cards(1, [], "found 0 of 2 tiles: {needs_trace}")
+  })
+}
+
+test "leaving a trace off never repeats another card or a fired tile" with scenarios {
+  with_tool(() => {
+    expect run_after("", "0,4", "--grid 100 --tiles 3 --trace 3")
+      == line_cards(1, [0, 4], "found 2 of 3 tiles: {needs_trace}")
+    expect run_after("1,100,0,70,20,10,,\n", "0,2", "--grid 100 --tiles 1 --trace 3")
+      == line_cards(2, [], "found 0 of 1 tile: {needs_trace}")
+  })
+}
+
+test "leaving a trace off never strays from a good tile, or overdraws the shelf" with scenarios {
+  with_tool(() => {
+    expect run_after("1,100,6,64,20,10,good,\n", "0,8", "--grid 100 --tiles 1")
+      == line_cards(2, [1])
+    expect run_after("1,100,6,64,20,10,good,\n", "0,8", "--grid 100 --tiles 1 --trace 2")
+      == line_cards(2, [2])
+
+    write_file("m.csv", fixtures.materials_csv.replace("Silica,1000", "Silica,69"))
+    expect run_after("", "0,2", "--grid 100 --tiles 1") == line_cards(1, [1])
+    expect run_after("", "0,2", "--grid 100 --tiles 1 --trace 2") == line_cards(1, [2])
   })
 }
