@@ -53,6 +53,8 @@
 - `--trace` is a quarter of the batch at most, so a card's largest weight is never a trace.
 - If that makes two cards too close, or overdraws the shelf, cards that had no trace are kept first,
   and then the others in order of their weights.
+- If a dropped card can't be replaced, the cards that had traces are chosen again, and failing that
+  all of them, but only where that gives more tiles.
 - It only stops short if no promising blend's card keeps rules 8 to 10 and 12, and is within what is
   left on the shelf.
 - It only blames the shelf for holding back a card that keeps those rules. If every such card needs

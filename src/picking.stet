@@ -89,18 +89,26 @@ type Search {
 }
   claim @promising.is_promising(@order.targets)
 
-// Leaves the traces off these cards. One that would then break a rule is dropped, and never one
-// that had no trace. Others are added, up to `count`, for as long as there is room.
+// Leaves the traces off these cards, and drops any that would then break a rule. Others are added,
+// up to `count`, for as long as there is room.
 fn Search.without_traces(self, chosen: [Blend], count: Size) -> List<Blend> {
-  var kept = Tray(@order)
+  // The Tray takes the cards that had no trace first, so it never refuses one of those.
+  var trial = Tray(@order)
   for card in chosen.sorted_by(card => @order.has_trace(card)) {
-    _ = kept.add(traces.left_off(card, @order.least_steps()))
+    _ = trial.add(traces.left_off(card, @order.least_steps()))
   }
 
+  // The number of tiles comes first, so if some are lost, this tries keeping fewer of the cards.
   packer = Packer.of(@order, @promising)
-  var cards = packer.pack(count, @stock, kept.cards)
-  packer.fill(edit cards, count, @stock)
-  cards
+  var best = List<Blend>()
+  for kept in [trial.cards, chosen.filter(card => not @order.has_trace(card)), []] {
+    var cards = packer.pack(count, @stock, kept)
+    packer.fill(edit cards, count, @stock)
+    if cards.size > best.size { best = cards }
+    if best.size >= chosen.size { break }
+  }
+
+  best
 }
 
 // Waives one rule after another, until there is room for a card beside these.

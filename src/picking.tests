@@ -383,7 +383,7 @@ test "with traces left off, that holds on a grid with far more blends than the s
   expect_right_choice(order, survey.run(powders(), order.targets, 100).promising, 20)
 }
 
-test "each card is what it would have been, less its traces, unless that breaks a rule" (
+test "each card is what it would have been, less its traces, unless one breaks a rule" (
   tiles: Many,
   steps: Steps,
   grid: Few,
@@ -400,5 +400,30 @@ test "each card is what it would have been, less its traces, unless that breaks 
     _ = kept.add(plain_without_traces(order, card))
   }
 
-  expect kept.cards.all(card => choice.tray.cards.has(card))
+  // If one had to be dropped, the rest only give way to a larger set.
+  if not kept.cards.all(card => choice.tray.cards.has(card)) {
+    expect kept.cards.size < usual.size and kept.cards.size < choice.tray.cards.size
+  }
+}
+
+// Only feldspar and silica are used, with 10% to 90% of each.
+fn two_powder_cards(tiles: tray.Tiles, silica: Grams, least: Grams) -> List<Int> {
+  wanted = targets_of("Feldspar %,10,90\nWhiting %,0,0\nKaolin %,0,0")
+  order = Order {
+    tiles,
+    batch: batch_of(20, 1),
+    targets: wanted,
+    shelf: [9999, silica, 0, 0],
+    trace: least,
+  }
+
+  choose(order, survey.run(powders(), wanted, 20).promising).tray.cards.map(card => Int(card[1]))
+}
+
+test "the other cards stay if a dropped one can be replaced, and else give way to save its tile" {
+  expect two_powder_cards(3, 99, 0) == [18, 10, 2] and two_powder_cards(3, 99, 5) == [15, 10, 5]
+
+  // Beside 16 g of silica, there'd be too little left for a card with 3 g.
+  expect two_powder_cards(2, 18, 0) == [16, 2]
+  expect two_powder_cards(2, 18, 3).size == 2
 }
