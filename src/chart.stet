@@ -10,10 +10,17 @@ import ./survey { Survey }
 const margin = 9  // the columns that the left axis takes
 
 // `frames` has the span to show of each column. There's no chart if no blend in them has any
-// formers, stiffeners or melters. The fired `tiles` don't widen it.
-pub fn text(found: Survey, frames: [Span], cards: [Blend], tiles: [Tile] = []) -> Text? {
-  across = try Axis.of(found.columns, frames, :melters, cards, width)
-  up = try Axis.of(found.columns, frames, :stiffeners, cards, height)
+// formers, stiffeners or melters. The fired `tiles` don't widen it. Nor does leaving traces off,
+// which would move the shading: it frames the cards as they were `with_traces`, if that's given.
+pub fn text(
+  found: Survey,
+  frames: [Span],
+  cards: [Blend],
+  tiles: [Tile] = [],
+  with_traces: [Blend]? = none,
+) -> Text? {
+  across = try Axis.of(found.columns, frames, :melters, with_traces else cards, width)
+  up = try Axis.of(found.columns, frames, :stiffeners, with_traces else cards, height)
   promising = shading.marked(found.promising, across, up)
   possible = shading.marked(Region.whole(found.promising.divisions), across, up)
 

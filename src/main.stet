@@ -150,7 +150,8 @@ fn make_plan(request: Request) -> Plan {
   Request { powders, order, divisions } = request
   found = survey.run(powders, order.targets, divisions)
   choice = picking.choose(order, found.promising)
-  picture = chart.text(found, found.promising_spans(), choice.tray.cards, order.fired)
+  picture =
+    chart.text(found, found.promising_spans(), choice.tray.cards, order.fired, choice.with_traces)
   proof tray.suits_its_powders(choice.tray, powders)
   weighing: List<Text> = if choice.tray.cards.is_empty() {
     []

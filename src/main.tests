@@ -505,3 +505,43 @@ test "leaving a trace off never strays from a good tile, or overdraws the shelf"
     expect run_after("", "0,2", "--grid 100 --tiles 1 --trace 2") == line_cards(1, [2])
   })
 }
+
+test "the report goes by the new weights" with scenarios {
+  with_tool(() => {
+    write_file("t.csv", "measure,min,max\nSilica %,0,0\nWhiting %,45,45\nKaolin %,,5\n")
+    options = "m.csv t.csv --tiles 1 --batch 20 --step 1"
+    expect printed_cards(run_command(options).stdout) == [[10_000, 0, 9000, 1000]]
+    report = run_command("{options} --trace 2").stdout
+    expect printed_cards(report) == [[11_000, 0, 9000, 0]]
+
+    // With no kaolin on the shelf, the same card is chosen outright.
+    write_file("m.csv", fixtures.materials_csv.replace("Kaolin,600", "Kaolin,0.5"))
+    expect run_command("{options} --trace 2").stdout == run_command(options).stdout
+    expect run_command(options).stdout.cut_text("Material ").0 == report.cut_text("Material ").0
+    expect report.contains("Feldspar        1500 g  11 g  1489 g")
+      and report.contains("Kaolin           600 g   0 g   600 g")
+  })
+}
+
+test "the counts and the chart's shading stay, even if rounded cards had widened the chart"
+    with scenarios {
+  with_tool(() => {
+    write_file("t.csv", "measure,min,max\nKaolin %,,30\nWhiting %,10,25\nformers,66,\n")
+    options = "m.csv t.csv --tiles 3 --batch 20 --step 1 --grid {each(7, 9, 13)}"
+    (usual, changed) = (run_command(options).stdout, run_command("{options} --trace 4").stdout)
+    expect printed_cards(usual) != printed_cards(changed) and not changed.contains("Not shown")
+
+    // A number that ends a line may move, so the lines are padded to the same width.
+    (before, after) = (chart_cells(usual), chart_cells(changed))
+    expect before.size == after.size and before != after
+    for at, cell in before {
+      expect cell == after[at] or cell.is_digit() or after[at].is_digit()
+    }
+
+    expect usual.cut_text("Stiffeners").0 == changed.cut_text("Stiffeners").0
+  })
+}
+
+fn chart_cells(report: Str) -> List<Char> {
+  report.cut_text("░ promising").0.lines().flat_map(line => line.pad_end(80).char_list())
+}
