@@ -43,23 +43,14 @@ pub fn choose(order: Order, promising: Region, sample_size: Size = usual_sample_
 
   most = min(order.tiles, stock.sum() / order.batch.steps)
 
-  // With no fired tiles, asking for one more shows whether it's the cards that run out, or the
-  // shelf. With some, only the packer can tell that there are no more cards.
-  offered = Pool.of(search.cards_in(promising.all(), most + 1))
-  count = if order.fired.is_empty() { min(most, offered.size) } else { most }
-
-  // The usual search spreads the cards best, so they're only packed if it leaves two too close,
-  // or may have missed some.
-  packer = Packer.of(allowing_traces, promising)
-  var cards = search.pick(offered, min(count, offered.size))
-  may_have_missed = not order.fired.is_empty() and cards.size < count
-  if may_have_missed or packer.thinned(cards).size < cards.size {
-    cards = search.pick_apart(packer, offered, cards, count)
-  }
-
-  with_traces = cards.sorted()
+  offered = search.offer(most)
+  with_traces = search.select(offered, most).sorted()
   strict = Search { ..search, order }
-  if cards.any(card => order.has_trace(card)) { cards = strict.without_traces(with_traces, most) }
+  cards = if with_traces.any(card => order.has_trace(card)) {
+    strict.without_traces(with_traces, most)
+  } else {
+    with_traces
+  }
 
   var tray = Tray(order)
   for card in cards.sorted() {
@@ -70,7 +61,7 @@ pub fn choose(order: Order, promising: Region, sample_size: Size = usual_sample_
     none
   } else if promising.size == 0 {
     :no_blends
-  } else if order.fired.is_empty() and order.trace == 0 and tray.cards.size == offered.size {
+  } else if not strict.has_obstacles() and tray.cards.size == offered.size {
     :few_cards
   } else {
     strict.what_stops(tray.cards)
@@ -89,6 +80,27 @@ type Search {
 }
   claim @promising.is_promising(@order.targets)
 
+// Whether fired tiles or traces rule out some of the promising blends' cards.
+fn Search.has_obstacles(self) -> Bool { not @order.fired.is_empty() or @order.trace > 0 }
+
+// With no obstacles, asking for one more shows whether it's the cards that run out, or the shelf.
+// With some, only the packer can tell that there are no more cards.
+fn Search.offer(self, most: Size) -> Pool { Pool.of(@cards_in(@promising.all(), most + 1)) }
+
+// The usual search spreads the cards best, so they're only packed if it leaves two too close, or
+// may have missed some.
+fn Search.select(self, offered: Pool, most: Size) -> List<Blend> {
+  count = if @has_obstacles() { most } else { min(most, offered.size) }
+  packer = Packer.of(@order, @promising)
+  cards = @pick(offered, min(count, offered.size))
+  may_have_missed = @has_obstacles() and cards.size < count
+  if may_have_missed or packer.thinned(cards).size < cards.size {
+    return @pick_apart(packer, offered, cards, count)
+  }
+
+  cards
+}
+
 // Leaves the traces off these cards, and drops any that would then break a rule. Others are added,
 // up to `count`, for as long as there is room.
 fn Search.without_traces(self, chosen: [Blend], count: Size) -> List<Blend> {
@@ -101,14 +113,15 @@ fn Search.without_traces(self, chosen: [Blend], count: Size) -> List<Blend> {
   // The number of tiles comes first, so if some are lost, this tries keeping fewer of the cards.
   packer = Packer.of(@order, @promising)
   var best = List<Blend>()
-  for kept in [trial.cards, chosen.filter(card => not @order.has_trace(card)), []] {
+  for kept in [trial.cards, chosen.filter(card => not @order.has_trace(card))] {
     var cards = packer.pack(count, @stock, kept)
     packer.fill(edit cards, count, @stock)
     if cards.size > best.size { best = cards }
-    if best.size >= chosen.size { break }
+    if best.size >= chosen.size { return best }
   }
 
-  best
+  afresh = @select(@offer(count), count)
+  if afresh.size > best.size { afresh } else { best }
 }
 
 // Waives one rule after another, until there is room for a card beside these.
@@ -143,17 +156,18 @@ spec fn are_sound(cards: [Weights], order: Order) -> Bool {
   }
 }
 
-// A sample of the portion's cards that the fired tiles allow. Only if there are no such tiles does
-// it have `needed` cards whenever the portion has.
+// A sample of the portion's cards that have no trace, and that the fired tiles allow. Only if there
+// are no obstacles does it have `needed` cards whenever the portion has.
 fn Search.cards_in(self, portion: Portion, needed: Int) -> List<Weights> {
   proved require portion.region.is_promising(@order.targets)
   claim are_sound(result, @order)
 
-  if @order.fired.is_empty() { return @sample(portion, needed, @sample_size) }
+  if not @has_obstacles() { return @sample(portion, needed, @sample_size) }
   parts = @parts_near_good_tiles(portion)
   var cards = List<Weights>(), seen = Set<Weights>()
   for part in parts {
     for card in @sample(part, needed, @sample_size.ceil_div(parts.size)) {
+      if @order.has_trace(pool.blend_of(card)) { continue }
       if @order.allows(pool.blend_of(card)) and seen.add(card) { cards.push(card) }
     }
   }
