@@ -14,3 +14,7 @@ trap 'rm "$record"' EXIT
 "$PROGRAM" "$examples/materials.csv" "$examples/targets.csv" --csv | sed 's/,,$/,good,/' > "$record"
 "$PROGRAM" "$examples/materials.csv" "$examples/targets.csv" --grid 10000 --step 0.001 \
   --fired "$record" --near 1 2>&1 | grep -q 'found 0 of 30 tiles: the rest would be too far'
+
+# Nor must showing that every other card would have a trace.
+"$PROGRAM" "$examples/materials.csv" "$examples/targets.csv" --grid 10000 --step 0.001 \
+  --trace 25 2>&1 | grep -q 'the rest would need a weight under --trace'

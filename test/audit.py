@@ -40,7 +40,7 @@ POWDERS = {
 def measure(label, powders, weights):
     """Returns the measure's value for these weights, or None if it would divide by zero."""
     def total(column):
-        return sum(F(powder.get(column, 0)) * w for powder, w in zip(powders.values(), weights))
+        return sum(F(p[column]) * w for p, w in zip(powders.values(), weights) if column in p)
 
     def moles(oxide):
         return total(oxide) / F(OXIDES[oxide][0])
@@ -110,6 +110,13 @@ def are_apart(cards, percent):
     )
 
 
+def without_traces(card, least):
+    traces = sum(weight for weight in card if weight < least)
+    kept = [0 if weight < least else weight for weight in card]
+    kept[card.index(max(card))] += traces
+    return tuple(kept)
+
+
 def distance(card, other):
     return max(abs(100 * a / sum(card) - 100 * b / sum(other)) for a, b in zip(card, other))
 
@@ -176,20 +183,28 @@ def audit(rng, powders, labels):
     with open("t.csv", "w") as file:
         print("measure,min,max", *(f"{k},{a},{b}" for k, (a, b) in targets.items()), sep="\n", file=file)
 
-    def checked_cards(apart):
-        options = ["--batch", batch, "--step", step, "--apart", apart]
+    def keep_rules(cards, apart):
+        return (
+            len(set(cards)) == len(cards)
+            and are_apart(cards, apart)
+            and all(sum(card[slot] for card in cards) <= F(shelf[slot]) for slot in range(4))
+            and all(
+                F(low) <= measure(label, powders, card) <= F(high)
+                for card in cards for label, (low, high) in targets.items()
+            )
+        )
+
+    def checked_cards(apart, trace="0"):
+        options = ["--batch", batch, "--step", step, "--apart", apart, "--trace", trace]
         command = [os.environ["PROGRAM"], "m.csv", "t.csv", *options]
         result = subprocess.run(command, capture_output=True, encoding="utf-8")
         cards = [checked_weights(lines, powders, targets) for lines in printed_cards(result.stdout)]
         assert result.returncode == (0 if len(cards) == 30 else 1), result.stderr
         assert 1 <= len(set(cards)) == len(cards) <= 30, len(cards)
-        assert are_apart(cards, apart), cards
-        for slot, name in enumerate(powders):
-            assert sum(card[slot] for card in cards) <= F(shelf[slot]), name
+        assert keep_rules(cards, apart) and cards == sorted(cards), cards
         for card in cards:
             assert sum(card) == F(batch) and all(weight % F(step) == 0 for weight in card), card
-            for label, (low, high) in targets.items():
-                assert F(low) <= measure(label, powders, card) <= F(high), (card, label)
+            assert not any(0 < weight < F(trace) for weight in card), card
         check_account(result.stdout, powders, shelf, cards)
         return cards
 
@@ -199,6 +214,14 @@ def audit(rng, powders, labels):
     if not are_apart(usual, apart):
         checked_cards(apart)
     audit_next_firing(rng, powders, targets, ["--batch", batch, "--step", step, "--apart", "0"], usual)
+
+    # The blend at the center has no weight under this, so there is always some card.
+    trace = f"{float(batch) * min(center) / sum(center) * rng.choice([0.2, 0.5, 0.9]):.3f}"
+    expected = [without_traces(card, F(trace)) for card in usual]
+    cards = checked_cards("0", trace)
+    assert set(expected) <= set(cards) or not keep_rules(expected, "0"), cards
+    assert len(cards) >= min(affordable, 30), len(cards)
+    checked_cards(apart, trace)
 
 
 def audit_usual_powders(rng):

@@ -45,6 +45,14 @@ grep -q '─ Tile 2000 ' out
 expect_cards 0 1 huge.csv wide.csv --fired heavy.csv --tiles 1 --batch 999999.999 --step 0.001 \
   --near 100
 
+# The largest traces, on the largest batch, with many tiles, and after many fired ones.
+expect_cards 0 3 huge.csv wide.csv --tiles 3 --batch 1000000 --step 0.001 --trace 250000
+expect_cards 0 1000 plenty.csv "$examples/targets.csv" --tiles 1000 --apart 0.5 --trace 15
+expect_cards 0 1000 plenty.csv "$examples/targets.csv" --fired many.csv --tiles 1000 --apart 0.5 \
+  --trace 10
+expect_cards 1 11 "$examples/materials.csv" "$examples/targets.csv" --trace 25
+grep -q 'the rest would need a weight under --trace' err
+
 # Output that is lost gives 3, even if there were too few cards as well.
 for tiles in 3 99; do
   code=0
