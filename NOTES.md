@@ -55,8 +55,8 @@
   and then the others in order of their weights.
 - If a dropped card can't be replaced, the cards that had traces are chosen again, and failing that
   all of them, but only where that gives more tiles.
-- It only stops short if no promising blend's card keeps rules 8 to 10 and 12, and is within what is
-  left on the shelf.
+- It only stops short if no promising blend's card, as it's rounded, keeps rules 8 to 10 and 12, and
+  is within what is left on the shelf.
 - It only blames the shelf for holding back a card that keeps those rules. If every such card needs
   a material with under a step on the shelf, it says that, and doesn't advise a smaller batch.
 - Otherwise it blames `--trace`, if a card with a trace keeps rules 8 to 10.

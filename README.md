@@ -17,6 +17,7 @@ your target ranges, and prints weighing cards for a varied set that your shelf c
 | `--csv` | | Print the cards as a record to fill in, in place of the report |
 | `--fired FILE` | | The record of an earlier firing. Give it once for each |
 | `--near PERCENT` | 5 | If any fired tile is good, each card is within this much of one, from 0 to 100 |
+| `--trace GRAMS` | 0 | Leave a weight under this off its card, up to a quarter of the batch |
 
 It prints how many blends meet each target, a chart of stiffeners against melters with the tiles
 numbered on it, the cards, and what is left on the shelf. The first example's cards begin:
@@ -47,6 +48,20 @@ You get fewer tiles rather than two that are closer than `--apart`. With 500 g o
 example gives 23 that differ by 2 g or more, where `--apart 0` gives 26 that are nearly alike. If
 the first choice of cards has two too close, choosing again takes about 0.1 s on the default grid.
 On the finest grid, or with thousands of tiles, it can take from seconds to over a minute.
+
+## Traces
+A weight that's above 0 and under `--trace` is left off its card, and added to the card's largest
+weight, or to the first listed of two that tie. With `--trace 1`, tile 2 above becomes 0.0, 37.3,
+31.7 and 31.0 g, and so is now tile 1. The other recipes stay as they were. All that's printed about
+the cards goes by the new weights. The counts, the chart's shading and the fired tiles don't change.
+
+Without its traces, a card might miss a target, overdraw the shelf, come too close to another tile
+or stray from a good one. Such a card is dropped, and its tile gets another that has no trace. If
+there's no room for one, more of the cards are chosen again, but only where that gives more tiles.
+You get fewer tiles rather than a trace: with `--trace 25`, the example gives 11.
+
+Replacing cards takes up to about 0.5 s on the default grid. On the finest grid, or with thousands
+of tiles, a run with `--trace` took up to 13 s, about twice as long as one without.
 
 ## Materials and targets
 Both are CSV, and may have a `notes` column. Start from the ones in examples/.
@@ -120,6 +135,9 @@ ones in your files is only tested.
   that chemistry. No two are the same, and any two differ by at least `--apart` percent of the batch
   in some material. There are no more than tiles, and together they fit the shelf. This rests on the
   check below.
+- **Traces.** No card asks for a weight that's above 0 and under `--trace`. This rests on the check
+  below too. Leaving a card's traces off adds just those to its first largest weight, and changes
+  nothing else. Which cards then stay is only tested.
 - **The fired tiles.** No card is the recipe of a tile in any of the records, or closer to one than
   `--apart`. If any is good, each card is within `--near` of a good one, with no bad one nearer. The
   distances are exact. This rests on the check below too.
@@ -140,10 +158,10 @@ ones in your files is only tested.
   refusal, and the exit code isn't 0 if the report couldn't be written.
 
 **Checked on every run, by proved code** (src/tray.stet). Cards are printed from a tray, which takes
-a card exactly when it totals the batch, meets every target, is far enough from the others, keeps
-the rules about fired tiles, has a tile, and leaves the tiles together within the shelf. The search
-that chooses among the offered cards isn't proved. If it proposed a bad one, the program would stop
-before printing anything.
+a card exactly when it totals the batch, meets every target, has no trace, is far enough from the
+others, keeps the rules about fired tiles, has a tile, and leaves the tiles together within the
+shelf. The search that chooses among the offered cards isn't proved. If it proposed a bad one, the
+program would stop before printing anything.
 
 **Only tested**
 - Splitting the files into rows, reading numbers and names, and finding the other mistakes in them,
@@ -154,7 +172,9 @@ before printing anything.
 - Laying out the report and putting it together, the measures that are printed on a card, and the
   costs. test/audit.py checks the printed cards and the shelf's account of 62 made-up classrooms in
   exact fractions, with all 22 oxides. It checks a second firing of each too, with its cards'
-  numbers and nearest good tiles.
+  numbers and nearest good tiles, and a run of each with `--trace`.
+- That `--trace` gives the same cards less their traces, unless one would then break a rule, and
+  that it leaves the chart's shading alone.
 - All that's in floats: converting every blend, each measure's range, and the chart's shading,
   numbers and marks. These are compared with plain versions, a blend at a time. test/full_grid.stet
   does that for the counts, the ranges and the shading of two classrooms on the default grid, which
@@ -163,7 +183,7 @@ before printing anything.
   in src/plain.tests, unless two of those are too close or there are fired tiles. Packing them
   afresh (src/packing.stet) is compared with trying every blend in turn.
 - That there are as many cards as there could be, and the reason that's given when there are fewer.
-  The search stops only when no promising blend's card is far enough from the others, keeps the
-  rules about fired tiles, and is within what is left on the shelf. On a tight shelf, or where those
-  rules leave little room, a different set might have had more tiles.
+  The search stops only when no promising blend's card is free of traces, is far enough from the
+  others, keeps the rules about fired tiles, and is within what is left on the shelf. On a tight
+  shelf, or where those rules leave little room, a different set might have had more tiles.
 - That the tiles are well spread, beyond the least difference.
