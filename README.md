@@ -128,40 +128,39 @@ They start from the analyses, stocks, targets and fired tiles as they were read.
 ones in your files is only tested.
 
 **Proved**
-- **The chemistry.** Each measure of a blend is what the table above says, from the analyses and
-  the three groups of oxides, with each oxide's moles in a gram rounded down to a picomole. The test
-  of a target is exact. The molar masses and expansion factors are taken as given.
-- **The cards.** Each totals the batch that you asked for, in whole steps, and meets every target by
-  that chemistry. No two are the same, and any two differ by at least `--apart` percent of the batch
-  in some material. There are no more than tiles, and together they fit the shelf. This rests on the
-  check below.
-- **Traces.** No card asks for a weight that's above 0 and under `--trace`. This rests on the check
-  below too. Leaving a card's traces off adds just those to its first largest weight, and changes
-  nothing else. Which cards then stay is only tested.
-- **The fired tiles.** No card is the recipe of a tile in any of the records, or closer to one than
-  `--apart`. If any is good, each card is within `--near` of a good one, with no bad one nearer. The
-  distances are exact. This rests on the check below too.
-- **The grams.** Each weight and running total on a card, each weight and batch that `--csv` prints,
-  and each material's grams on the shelf, used and left, are written exactly. Putting each on the
-  right card and row is only tested.
+- **The chemistry.** Each measure of a blend is what the table above says, and whether it meets a
+  target is worked out exactly. The one rounding is of each oxide's moles in a gram, down to a
+  picomole. The molar masses and expansion factors are taken as given.
 - **The counts.** On any grid, the number of promising blends, and the number that meet each target,
-  are what testing one blend at a time would give. The runs of blends that are cut for the chart and
-  the first choice of cards have all the promising blends, and no others. The proof stops before the
-  counts are printed, and before the chart is shaded.
-- **Rounding.** Each card that the search is offered totals the batch and meets every target,
-  whether it was rounded or, as by default, only scaled up. Rounding moves a weight by less than a
-  step, and only drops a blend if no such card meets the targets.
-- **Mistakes.** If a cell is read as a number and isn't one, its file is refused. Each analysis
-  that's used totals from 95% to 105%, with its row's LOI. Each row that's read from the targets
-  file becomes a target with that row's min and max. Each row that's read from a record becomes a
-  tile with that row's batch and weights, which total the batch. No report is printed after a
-  refusal, and the exit code isn't 0 if the report couldn't be written.
+  are what testing one blend at a time would give. Printing them is only tested, as is the chart.
+- **Rounding.** Rounding a blend to your scale gives a card that totals the batch and meets every
+  target, and moves each weight by less than a step. It only drops a blend if there's no such card.
+- **Moving traces.** The step that leaves a card's traces off adds them to its largest weight, or
+  the first of two that tie, and changes nothing else. That the printed cards are the usual ones
+  after that step is only tested.
+- **The grams.** These are written exactly: each weight and running total on a card, each weight and
+  batch that `--csv` prints, and each material's grams on the shelf, used and left. Putting each on
+  the right card, row and column is only tested.
+- **Mistakes.** Each analysis that's used totals from 95% to 105%, with its LOI. Each row that's
+  read from the targets file becomes a target with that row's min and max. A cell that should be a
+  number and isn't one stops the run. That is proved for the materials and the targets, and only
+  tested for a record.
+- **Records.** If a record is accepted, each row that's read from it becomes a fired tile with that
+  row's batch and weights, which total the batch. That any mistake in a record stops the run is only
+  tested.
+- **Failing.** No report is printed after a refusal, and the exit code isn't 0 if the report
+  couldn't be written.
 
-**Checked on every run, by proved code** (src/tray.stet). Cards are printed from a tray, which takes
-a card exactly when it totals the batch, meets every target, has no trace, is far enough from the
-others, keeps the rules about fired tiles, has a tile, and leaves the tiles together within the
-shelf. The search that chooses among the offered cards isn't proved. If it proposed a bad one, the
-program would stop before printing anything.
+**Checked on every run, by proved code** (src/tray.stet). The search that chooses the cards isn't
+proved, so each card is checked before any is printed. The check is proved to pass a card exactly
+when it keeps the rules below. If the search chose a bad one, the program would stop with no cards.
+- **The cards.** Each totals the batch that you asked for, in whole steps, and meets every target by
+  the chemistry above. No two are the same, and any two differ by at least `--apart` percent of the
+  batch in some material. There are no more cards than tiles, and together they fit the shelf.
+- **Traces.** No card asks for a weight that's above 0 and under `--trace`.
+- **The fired tiles.** No card is the recipe of a fired tile, or closer to one than `--apart`. If
+  any is good, each card is within `--near` of a good one, and no bad one is nearer than that. The
+  distances are exact.
 
 **Only tested**
 - Splitting the files into rows, reading numbers and names, and finding the other mistakes in them,
