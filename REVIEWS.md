@@ -53,3 +53,55 @@ These are known gaps, or could be what you want. Each could still cost a firing.
   tiles, with 10, 16 and 26 good and the rest bad. `--trace 20 --step 0.01 --grid 10000` then took
   25 s, against "up to 13 s". One made-up classroom with 38 fired tiles took 6 s on the default grid,
   and 2.6 s without `--trace`.
+
+## 2027-01-09, a second look, of b2a5b01
+Two more bugs, and neither needs `--trace`. No card that I saw broke a rule about the targets as they
+were read, or about fired tiles, and nothing panicked.
+
+### What I tried
+- The chart of 850 made-up classrooms on small grids, against one worked out apart from the program:
+  each cell's shading, the ticks, the tiles' numbers, the `+` and `x` marks, and "Not shown".
+- About 280 terms of up to seven firings on the default grid, changing the batch and scale each time.
+- About 900 short shelves on the default grid, to see whether another `--tiles`, a stricter `--apart`
+  or the advice that's printed gives more tiles. The spread of 250 second firings of the example.
+- 9,000 runs at the limits, with from one to a billion steps in a batch and fired batches from 1 mg
+  to a tonne. The times of about 5,000 more, with good and bad tiles close together, and with
+  batches that the grid doesn't divide.
+- One core against four, and AVX2 against AVX-512, which gave the same reports.
+- Other encodings and separators, odd options, and names in other scripts or full of commas and
+  quotes, through `--csv` and back.
+
+### Bugs
+**1. A second firing takes minutes on the finest grid, with a 120 g batch and a short shelf.**
+- Input: save the example's `--csv`, and mark tiles 16 and 22 good and the rest bad. Then put 1000 g
+  of feldspar, 1000 g of silica, 300 g of whiting and 200 g of kaolin on the shelf, and run with
+  `--fired first.csv --batch 120 --step 0.01 --grid 10000`.
+- It did: took 336 s on four cores, with nothing printed meanwhile, to find 12 tiles.
+- Right: seconds. README.md says that with `--fired` "The finest grid took 6 to 18 s". The same run
+  takes 25 s with `--batch 100`, and `--grid 6000` finds 12 tiles in 8 s.
+- It shows on the default grid too. Take the example's powders with no targets, and mark tiles 11
+  and 13 of that `--csv` good and the rest bad. With 1000, 200, 100 and 5000 g on the shelf,
+  `--fired first.csv --batch 120` takes 4 s, and 12 s with `--trace 2`. README.md gives 0.2 s for a
+  run that stops short. With `--step 0.01 --grid 10000` it takes 191 s, against 10 s for `--batch 100`.
+
+**2. On a coarse scale, it advises a smaller batch where every smaller batch is no better.**
+This is the same false advice as the last review's first bug, but with no `--trace`.
+- Input: the example with `--step 1`, and its last target changed to `Kaolin %,23,23,`.
+- It did: "found 26 of 30 tiles: the shelf runs out. A smaller --batch would go further". Each of the
+  99 smaller batches gives no tile at all.
+- It needn't be a target with no width. Give the example 200 g of feldspar, and run with `--step 5`.
+  It finds 16 tiles and gives that advice, but no smaller batch gives more than 15. I also saw it
+  with `--batch 50 --step 0.5` in three made-up classrooms that had only ordinary ranges.
+- Right: blame the shelf without that advice, since it's false, and following it loses tiles.
+
+### For the owner to decide
+- **Two ditto marks can still hide targets, if a comma is missing before the second.** In the
+  example's targets, write the melters row as `melters,16,25,"` and the cost row as `cost,,3.40"`.
+  The expansion and cost targets are read as part of a note. It exits with 0, and the cards'
+  expansions run from 5.58 to 8.31, where 6.2 to 7.4 was asked for. That is what NOTES.md says of
+  quoted notes, but it goes against rule 6.
+- **A result typed at the end of a record's row is ignored.** Each row ends in `,,`, so adding `good`
+  there in a text editor makes it a note. The next cards are then chosen as if that tile had no
+  result. The report's count of good tiles is the only sign, and `--csv` gives none.
+- **Asking for more tiles can give fewer.** In 5 of the 900 short shelves, a smaller `--tiles` gave
+  one or two more cards than the default of 30 did, such as 17 against 15. README.md allows that.
