@@ -16,6 +16,8 @@ import ./weighing { Batch }
 pub const materials_csv: [u8] = embed "../examples/materials.csv"
 pub const targets_csv: [u8] = embed "../examples/targets.csv"
 
+pub const open_quote = "a quote isn't closed on this line, and no cell may hold a line break"
+
 // Feldspar, silica, whiting and kaolin.
 pub fn powders() -> Materials { materials.read(materials_csv.utf8_lossy()) }
 

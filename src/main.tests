@@ -545,3 +545,24 @@ test "the counts and the chart's shading stay, even if rounded cards had widened
 fn chart_cells(report: Str) -> List<Char> {
   report.cut_text("░ promising").0.lines().flat_map(line => line.pad_end(80).char_list())
 }
+
+test "two ditto marks are refused, though a comma is missing before the second" with scenarios {
+  with_tool(() => {
+    write_file(
+      "t.csv",
+      fixtures.targets_csv.replace("16,25,", "16,25,\"").replace("3.40,", "3.40\""),
+    )
+    expect run_command("m.csv t.csv --csv") == refusal("t.csv:4: {fixtures.open_quote}")
+  })
+}
+
+test "a note of several lines is refused at the line where its row begins" with scenarios {
+  with_tool(() => {
+    rows = "10,100.0,17.1,34.3,25.5,23.1,bad,dry\n"
+      + "16,100.0,24.6,36.3,23.5,15.6,good,\"glossy\nno crazing\"\n"
+      + "26,100.0,38.6,24.9,23.2,13.3,,\n"
+    write_file("first.csv", record_header + rows)
+    expect run_command("m.csv t.csv --fired first.csv --tiles 4 --csv")
+      == refusal("first.csv:3: {fixtures.open_quote}")
+  })
+}
