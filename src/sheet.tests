@@ -1,4 +1,5 @@
 import sim
+import ./fixtures
 
 // Three columns, with the notes at any place among them.
 type Place = Int where 0 <= it <= 2
@@ -44,6 +45,46 @@ test "whatever is typed in the notes, every row is read, or the file is refused"
   }
 
   expect_every_row(rows, notes.size)
+}
+
+// Quotes, commas and letters in any order, in any column. Most lines are sound, so that the file is
+// often read as far as one that isn't.
+fn any_line() -> Text {
+  if Sim.below(8) == 0 { return "" }
+  sound: List<Text> = ["", "a", "\"a, b\"", "\"2\"\" tile\""]
+  odd: List<Text> = ["\"", "\"a", "a\"", "a,", "\"a\"b", "\"a\rb\"", "\"\n\"", "\"a\r\n\""]
+  List.filled_by(3, _ => sim.one_of(if Sim.below(6) == 0 { odd } else { sound })).join(",")
+}
+
+// This says what's right without knowing the rules for quotes, since one line can't hide another.
+test "a file is read just as its lines would be one at a time, up to the first that's refused" (
+  count: u8,
+) {
+  ending = each("\n", "\r\n")
+  header = "key,value,notes{ending}"
+  body = List.filled_by(count % 6, _ => any_line() + ending).join("")
+
+  var rows = List<Row>()
+  for at, line in body.lines() {
+    alone = read(header + line, [], _ => true) catch mistake {
+      expect read(header + body, [], _ => true) fails Mistake(found)
+        and found == Mistake { ..mistake, line: at + 2 }
+      return
+    }
+
+    rows.extend(alone.map(row => Row { ..row, line: at + 2 }))
+  }
+
+  expect read(header + body, [], _ => true) == rows
+}
+
+test "no cell or heading may hold a line break, even one that would be trimmed off" {
+  var cells: List<Text> = ["key", "value", "notes", "k", "v", "n", "", "", ""]
+  (at, line_break) = (each(0..9), each("\n", "\r\n", "\r"))
+  cells[at] = each("\"{cells[at]}{line_break}\"", "\"{line_break}{cells[at]}\"")
+  text = "\u{feff}\n" + cells.chunks(3).map(row => row.join(",")).join("\n")
+  expect read(text, ["key", "value"], _ => false) fails Mistake(found)
+    and found == Mistake { line: at / 3 + 2, message: fixtures.open_quote }
 }
 
 test "a note may have several lines, as a spreadsheet saves it" {
