@@ -19,6 +19,7 @@
     nearer to it than its nearest good one.
 11. What `--csv` prints, `--fired` reads back as exactly the same recipes.
 12. No card asks for a weight that's above 0 and under `--trace`.
+13. No row of my files is lost inside another row's cell.
 
 ## Other rules
 - Boron counts as a former, though some potters count it as a melter. Colorants and opacifiers are
@@ -34,8 +35,7 @@
 - An analysis isn't scaled to 100%. A blank oxide is 0, but a blank shelf or price is refused.
 - An unknown column, even an empty one with no name, is refused. So are a repeated material and a
   repeated measure. Names match in any case.
-- A quoted note may have several lines. But if its first and last lines have the commas to be rows
-  of the file, as when two ditto marks (") pair up, the file is refused.
+- A line break, which no cell or heading may hold, is an LF or a CR.
 - Each oxide's moles in a gram of a material are rounded down to a picomole, so a blend that is
   within that rounding of a limit on moles may fall on either side of it.
 - A measure that would divide by zero, such as a unity formula with no melters, meets no target.

@@ -66,6 +66,9 @@ of tiles, a run with `--trace` took up to 13 s, about twice as long as one witho
 ## Materials and targets
 Both are CSV, and may have a `notes` column. Start from the ones in examples/.
 
+Each row is one line: no cell or heading may hold a line break, here or in a record. A note of
+several lines is refused, since it can't be told from rows that two ditto marks (") have swallowed.
+
 Write decimals with a point. A note that is only a number is refused, since it may come from a
 decimal comma, as in `cost,,3,40`. Not every decimal comma can be noticed: under
 `measure,min,max,notes`, the row `cost,3,40,` is read as from 3 to 40.

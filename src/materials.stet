@@ -72,7 +72,7 @@ fn read_material(row: Row) -> Material {
   claim if succeeds { totals_about_100(result.analysis, row) }
 
   name = row.text("name") else fail row.mistake("name is blank")
-  if name.chars.any(c => c.is_unsafe_to_print() or c is '\n' | '\t') {
+  if name.chars.any(c => c.is_unsafe_to_print() or c == '\t') {
     fail row.mistake("name has a line break or another control character")
   }
 

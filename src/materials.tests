@@ -1,4 +1,5 @@
 import sim
+import ./fixtures
 
 const header = "name,shelf_g,price_per_kg,SiO2,CaO,LOI\n"
 const three_rows = "A,10,1,100,,\nB,10,1,50,50,\nC,10,1,,56,44\n"
@@ -27,7 +28,8 @@ test "points out a mistake in a row" {
   expect mistake_in_row("a,1,1,100,,") == "5: a is listed twice"
   expect mistake_in_row("D,,1,100,,") == "5: shelf_g is blank"
   expect mistake_in_row("D,1,,100,,") == "5: price_per_kg is blank"
-  expect mistake_in_row("\"D{each("\n", "\t", "\u{1b}")}E\",1,1,100,,")
+  expect mistake_in_row("\"D\nE\",1,1,100,,") == "5: {fixtures.open_quote}"
+  expect mistake_in_row("\"D{each("\t", "\u{1b}")}E\",1,1,100,,")
     == "5: name has a line break or another control character"
   expect mistake_in_row("D,{each("-1", "lots", "1000001", "0.0001")},1,100,,")
     == "5: shelf_g has to be a number from 0 to 1000000, with at most 3 decimal places"

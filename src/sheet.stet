@@ -21,7 +21,14 @@ pub fn read(
   is_optional: fn(Str) -> Bool,
   materials: [Text] = [],
 ) -> List<Row> {
-  (columns, rows) = parse(text, materials) catch csv.ParseError(e) {
+  (columns, rows) = parse(up_to_quoted_break(text), materials) catch csv.ParseError(e) {
+    if e.kind is :unclosed_quote {
+      fail Mistake {
+        line: e.line,
+        message: "a quote isn't closed on this line, and no cell may hold a line break",
+      }
+    }
+
     fail Mistake { line: e.line, message: "{e.kind.message()}" }
   }
 
@@ -69,17 +76,7 @@ fn parse(text: Str, materials: [Text]) -> (List<Text>, List<Row>) {
   reader.rename_columns(heading => column_key(heading, materials))
   while reader.next() {
     var cells = Map<Text, Text>()
-    for at, name in reader.names {
-      if joins_rows(reader.row[at], at, reader.names.size) {
-        fail Mistake {
-          line: reader.line,
-          message: "a quote (\") isn't closed until a later row, which would be lost",
-        }
-      }
-
-      cells[name] = unicode.trim(reader.row[at])
-    }
-
+    for at, name in reader.names { cells[name] = unicode.trim(reader.row[at]) }
     if cells.any((_, cell) => not cell.is_empty()) { rows.push(Row { line: reader.line, cells }) }
   }
 
@@ -87,11 +84,16 @@ fn parse(text: Str, materials: [Text]) -> (List<Text>, List<Row>) {
 }
 
 // Two stray quotes, such as ditto marks, are valid CSV for one cell with all the lines between
-// them. That cell starts with the rest of one row, and ends with the start of another.
-fn joins_rows(cell: Str, column: Int, columns: Size) -> Bool {
-  (first_line, some(rest)) = cell.cut('\n') else return false
-  last_line = rest.cut_last('\n').1 else rest
-  first_line.count(",") >= columns - 1 - column and last_line.count(",") >= column
+// them. So the text is cut at the first line break inside quotes, which leaves that quote unclosed,
+// and has the row refused at its own line whatever comes after it.
+fn up_to_quoted_break(text: Str) -> Str {
+  var is_quoted = false
+  for at, byte in text.bytes {
+    if byte == '"' { is_quoted = not is_quoted }
+    if is_quoted and byte is '\n' | '\r' { return text.first_bytes(at) }
+  }
+
+  text
 }
 
 pub fn Row.mistake(self, message: Str) -> Mistake { Mistake { line: @line, message } }

@@ -87,11 +87,11 @@ test "no cell or heading may hold a line break, even one that would be trimmed o
     and found == Mistake { line: at / 3 + 2, message: fixtures.open_quote }
 }
 
-test "a note may have several lines, as a spreadsheet saves it" {
+test "a note of several lines is refused, as a spreadsheet saves it" {
   note =
     each("\"runs\nsee the book\"", "\"runs, crazes\r\n\r\n2\"\" tile\"", "\"a\nb, c, d, e\nf\"")
   text = file_of([note, "", note], each(0..=2))
-  expect_every_row(read(text, ["key", "value"], _ => false), 3)
+  expect read(text, ["key", "value"], _ => false) fails Mistake { line: 2, .. }
 }
 
 type Width = Int where 1 <= it <= 5
