@@ -566,3 +566,38 @@ test "a note of several lines is refused at the line where its row begins" with 
       == refusal("first.csv:3: {fixtures.open_quote}")
   })
 }
+
+test "a result that's typed at the end of its row is refused" with scenarios {
+  with_tool(() => {
+    rows = "10,100.0,17.1,34.3,25.5,23.1,bad,dry\n"
+    command = "m.csv t.csv --fired first.csv --tiles 4 --csv"
+    write_file("first.csv", "{record_header}{rows}16,100.0,24.6,36.3,23.5,15.6,,good\n")
+    expect run_command(command)
+      == refusal("first.csv:3: \"good\" is in the notes, but belongs under result")
+
+    write_file(
+      "first.csv",
+      "{record_header}{rows}16,100.0,24.6,36.3,23.5,15.6,good,\n26,100.0,38.6,24.9,23.2,13.3,, BAD \n",
+    )
+    expect run_command(command)
+      == refusal("first.csv:4: \"BAD\" is in the notes, but belongs under result")
+  })
+}
+
+test "good or bad may be in a longer note, beside a result or in another kind of file"
+    with scenarios {
+  set_time_limit(120s)
+  with_tool(() => {
+    write_file("t.csv", fixtures.targets_csv.replace("to suit our stoneware", "good"))
+    rows = "10,100.0,17.1,34.3,25.5,23.1,bad,good\n"
+      + "16,100.0,24.6,36.3,23.5,15.6,good,\"glossy, even on the 6\"\" tile\"\n"
+      + "26,100.0,38.6,24.9,23.2,13.3,,good colour\n"
+    write_file("first.csv", record_header + rows)
+    expect run_command("m.csv t.csv --fired first.csv --tiles 4 --csv") == recorded([
+      "27,100.0,19.7,40.2,19.6,20.5",
+      "28,100.0,29.2,31.5,28.3,11.0",
+      "29,100.0,29.2,39.6,20.5,10.7",
+      "30,100.0,29.5,31.3,18.6,20.6",
+    ])
+  })
+}
