@@ -91,3 +91,39 @@ test "a mistake in the columns is on the header's line" {
     == "3: the column \"cone\" isn't known"
   expect mistake_in("\n{header.replace("notes", "SILICA")}").starts_with("2: ")
 }
+
+fn as_typed(word: Str) -> Text {
+  letters = word.char_list().map(c => sim.one_of(["{c}", "{c}".upper_ascii()])).join("")
+  spaces: List<Text> = ["", " ", "\t ", "\u{a0}"]
+  cell = sim.one_of(spaces) + letters + sim.one_of(spaces)
+  sim.one_of([cell, "\"{cell}\""])
+}
+
+// A row that's printed with --csv and then has a word typed into it, in any of its cells.
+test "a tile's only good or bad is never passed over, wherever it's typed" (is_good: Bool) {
+  var cells: List<(Text, Text)> = [("tile", "1"), ("batch_g", "4"), ("result", ""), ("notes", "")]
+  cells.extend(powders().map(powder => (powder.name, Text("1"))))
+  cells = cells.sorted_by(_ => Sim.below(100))
+  at = each(0..8)
+  for edit (_, cell) in cells {
+    if cell.is_empty() { cell = as_typed("") }
+  }
+
+  cells[at].1 = as_typed(if is_good { "good" } else { "bad" })
+
+  page = "{cells.map(cell => cell.0).join(",")}\n{cells.map(cell => cell.1).join(",")}\n"
+  if cells[at].0 == "result" {
+    expect read(page, powders(), []).map(tile => tile.verdict)
+      == [if is_good { :good } else { :bad }]
+  } else {
+    expect read(page, powders(), []) fails Mistake { line: 2, .. }
+  }
+}
+
+test "any other note leaves the result as it's given" (verdict: Verdict) {
+  note = each("", "good colour", "not bad", "good?", "good bad", "good", "bad")
+  if verdict is :unsure and note is "good" | "bad" { return }
+  result = as_typed(if verdict is :unsure { "" } else { verdict.name })
+  tiles = read("{header}1,4,1,1,1,1,{result},{as_typed(note)}", powders(), [])
+  expect tiles.map(tile => tile.verdict) == [verdict]
+}
