@@ -111,6 +111,9 @@ The columns may come in any order, and `notes` is optional. Each row's weights h
 `batch_g`, and no tile number may be used twice in the records or be over 1,000,000. With either
 option, no material may be named `tile`, `batch_g`, `result` or `notes`.
 
+A row is refused if its result is blank and its note is only `good` or `bad`, in any case, since
+that word belongs under `result`. A longer note, such as `good colour`, isn't taken for a result.
+
 A fired tile needn't suit today's targets, batch, scale or grid, and takes nothing from the shelf.
 The distance between two tiles is the largest difference in any one material's percentage of its own
 batch. The new cards are numbered on from the highest fired number, and:

@@ -95,10 +95,22 @@ fn read_weight(row: Row, column: Str) -> Grams {
 }
 
 fn read_verdict(row: Row) -> Verdict {
-  word = row.text("result") else return :unsure
+  if row.text("result") is some(word) {
+    return verdict_named(word) else fail row.mistake("result has to be good, bad or blank")
+  }
+
+  // A printed row ends with its notes, so that is where a word lands if it's typed at the end.
+  if row.text("notes") is some(note) and verdict_named(note) is not none {
+    fail row.mistake("\"{note}\" is in the notes, but belongs under result")
+  }
+
+  :unsure
+}
+
+fn verdict_named(word: Str) -> Verdict? {
   match word.lower_ascii() {
     "good" => :good
     "bad" => :bad
-    else => fail row.mistake("result has to be good, bad or blank")
+    else => none
   }
 }
