@@ -601,3 +601,18 @@ test "good or bad may be in a longer note, beside a result or in another kind of
     ])
   })
 }
+
+test "the shelf is blamed with no advice, where no smaller batch would help" with scenarios {
+  set_time_limit(120s)
+  with_tool(() => {
+    write_file("t.csv", fixtures.targets_csv.replace("Kaolin %,8,,", "Kaolin %,23,23,"))
+    coarse = run_command("m.csv t.csv --step 1 --csv")
+    expect coarse.exit_code == 1 and coarse.stdout.ends_with("\n26,100,31,29,17,23,,\n")
+    expect coarse.stderr == "glaze-tiles: found 26 of 30 tiles: the shelf runs out\n"
+
+    write_file("t.csv", fixtures.targets_csv)
+    write_file("m.csv", fixtures.materials_csv.replace("Kaolin,600", "Kaolin,4"))
+    expect run_command("m.csv t.csv --trace 5 --csv")
+      == recorded([], "found 0 of 30 tiles: the shelf runs out")
+  })
+}

@@ -52,6 +52,8 @@ expect_cards 0 1000 plenty.csv "$examples/targets.csv" --fired many.csv --tiles 
   --trace 10
 expect_cards 1 11 "$examples/materials.csv" "$examples/targets.csv" --trace 25
 grep -q 'the rest would need a weight under --trace' err
+expect_cards 1 26 "$examples/materials.csv" "$examples/targets.csv" --trace 22
+grep -q 'the shelf runs out$' err
 
 # Output that is lost gives 3, even if there were too few cards as well.
 for tiles in 3 99; do
