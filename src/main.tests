@@ -616,3 +616,18 @@ test "the shelf is blamed with no advice, where no smaller batch would help" wit
       == recorded([], "found 0 of 30 tiles: the shelf runs out")
   })
 }
+
+// picking.tests checks that each reason is true. Nothing checks what another run would give, so a
+// warning mustn't say.
+test "a warning is only its reason, and names no option but the one whose rule is to blame" {
+  why = each(Shortfall.all)
+  to_blame: List<Text> = match why {
+    :too_close => ["--apart"]
+    :needs_trace => ["--trace"]
+    else => []
+  }
+
+  expect explain(why).words().filter(word => word.starts_with("--")).map(word => Text(word))
+    == to_blame
+  expect not explain(why).has('.')
+}
