@@ -58,7 +58,7 @@
 - It only stops short if no promising blend's card, as it's rounded, keeps rules 8 to 10 and 12, and
   is within what is left on the shelf.
 - It only blames the shelf for holding back a card that keeps those rules. If every such card needs
-  a material with under a step on the shelf, it says that, and doesn't advise a smaller batch.
+  a material with under a step on the shelf, it says that.
 - Otherwise it blames `--trace`, if a card with a trace keeps rules 8 to 10.
 - Otherwise it blames rule 10, if a card is far enough from every tile, new or fired. Otherwise it
   blames `--apart`, if there is a card that doesn't repeat one of those tiles.

@@ -45,8 +45,10 @@ same for every blend, as with four equal prices, the finest grid can take 45 s. 
 times forty typical runs.
 
 You get fewer tiles rather than two that are closer than `--apart`. With 500 g of silica, the
-example gives 23 that differ by 2 g or more, where `--apart 0` gives 26 that are nearly alike. If
-the first choice of cards has two too close, choosing again takes about 0.1 s on the default grid.
+example gives 23 that differ by 2 g or more, where `--apart 0` gives 26 that are nearly alike. When
+the shelf runs out, a smaller batch often helps, though not always.
+
+If the first choice of cards has two too close, choosing again takes about 0.1 s on the default grid.
 On the finest grid, or with thousands of tiles, it can take from seconds to over a minute.
 
 ## Traces

@@ -230,7 +230,7 @@ table explain(shortfall: Shortfall) -> Str {
   :too_close    => "the rest would be closer than --apart allows"
   :off_course   => "the rest would be too far from a good tile, or nearer to a bad one"
   :needs_trace  => "the rest would need a weight under --trace"
-  :low_shelf    => "the shelf runs out. A smaller --batch would go further"
+  :low_shelf    => "the shelf runs out"
   :out_of_stock => "the rest would need a material that isn't on the shelf"
 }
 

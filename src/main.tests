@@ -58,8 +58,7 @@ test "exits with 1 and says why if there are fewer cards than tiles" with scenar
   with_tool(() => {
     short = run_command("m.csv t.csv --batch 1000 --grid 20")
     expect short.exit_code == 1 and short.stdout.count("─ Tile ") == 3
-    expect short.stderr
-      == "glaze-tiles: found 3 of 30 tiles: the shelf runs out. A smaller --batch would go further\n"
+    expect short.stderr == "glaze-tiles: found 3 of 30 tiles: the shelf runs out\n"
 
     write_file("cheap.csv", "measure,min,max\ncost,,1\n")
     nothing = run_command("m.csv cheap.csv --grid 10")
@@ -70,7 +69,7 @@ test "exits with 1 and says why if there are fewer cards than tiles" with scenar
   })
 }
 
-test "a smaller batch isn't suggested when a powder that's needed has run out" with scenarios {
+test "says so when a powder that's needed isn't on the shelf at all" with scenarios {
   with_tool(() => {
     write_file("m.csv", fixtures.materials_csv.replace("Whiting,800", "Whiting,0"))
     result = run_command("m.csv t.csv --grid 20")
@@ -207,7 +206,7 @@ test "a tight shelf gives fewer tiles that differ, and not the same glaze many t
     printed = printed_cards(result.stdout)
     expect fixtures.least_difference(printed) >= 2000
     expect printed.size >= 21 and result.exit_code == 1
-    expect result.stderr.ends_with("the shelf runs out. A smaller --batch would go further\n")
+    expect result.stderr.ends_with("the shelf runs out\n")
   })
 }
 
@@ -344,11 +343,8 @@ test "no new card is nearer to a bad tile, from any of the records" with scenari
 test "the shelf is blamed for holding back a card near a good tile" with scenarios {
   with_tool(() => {
     write_file("m.csv", fixtures.materials_csv.replace("Feldspar,1500", "Feldspar,47"))
-    expect run_after("5,100,44,26,20,10,good,\n", "46,60", "--grid 50 --tiles 2") == line_cards(
-      6,
-      [46],
-      "found 1 of 2 tiles: the shelf runs out. A smaller --batch would go further",
-    )
+    expect run_after("5,100,44,26,20,10,good,\n", "46,60", "--grid 50 --tiles 2")
+      == line_cards(6, [46], "found 1 of 2 tiles: the shelf runs out")
   })
 }
 

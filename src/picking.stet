@@ -126,7 +126,6 @@ fn Search.without_traces(self, chosen: [Blend], count: Size) -> List<Blend> {
 
 // Waives one rule after another, until there is room for a card beside these.
 fn Search.what_stops(self, cards: [Blend]) -> Shortfall {
-  // A small enough batch could have any amount of each material that there is some of.
   any_amount = [Int(@order.batch.steps); 4]
   in_stock = by_slot(slot => if @stock[slot] == 0 { 0 } else { any_amount[slot] })
   if Packer.of(@order, @promising).has_another(cards, in_stock) { return :low_shelf }

@@ -166,7 +166,7 @@ test "if a tile has no card, the shelf has no room for that of any promising ble
   }
 }
 
-test "a smaller batch is suggested exactly when it would give more tiles" (
+test "the shelf is blamed exactly when more of its powders would give more tiles" (
   tiles: Many,
   steps: Steps,
   grid: Few,
@@ -175,7 +175,7 @@ test "a smaller batch is suggested exactly when it would give more tiles" (
   (order, promising) = any_short_order(tiles, steps, grid)
   choice = choose(order, promising, sample_size: 20)
 
-  // With a tiny batch, there would be plenty of each powder that there is any of.
+  // This has plenty of each powder that there is any of.
   shelf = by_slot(slot => if order.shelf[slot] == 0 { order.shelf[slot] } else { plenty[slot] })
   most = choose(Order { ..order, shelf }, promising, sample_size: 20).tray.cards.size
   expect (choice.shortfall == :low_shelf) == (most > choice.tray.cards.size)
