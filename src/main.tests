@@ -627,3 +627,12 @@ test "a warning is only its reason, and names no option but the one whose rule i
     == to_blame
   expect not explain(why).has('.')
 }
+
+test "--apart doesn't shift the cards of --trace 8, which are far enough apart" with scenarios {
+  set_time_limit(120s)
+  with_tool(() => {
+    result = run_command("m.csv t.csv --trace 8 --csv")
+    expect result.stdout.contains("\n3,100.0,8.0,35.8,24.0,32.2,,\n4,100.0,8.0,39.4,26.8,25.8,,\n")
+    expect result == run_command("m.csv t.csv --trace 8 --csv --apart 0")
+  })
+}
