@@ -3,6 +3,7 @@ import ./fixtures {
   all_blends, any_powders, any_targets, batch_of, closest_pair, powders, targets_of,
 }
 import ./fired { Tile, Verdict }
+import ./grid { Divisions }
 import ./plain {
   PlainSearch, plain_follows_results, plain_has_trace, plain_is_new, plain_without_traces,
 }
@@ -132,7 +133,7 @@ test "any order is filled within the rules, as the plain version would" (
 type Many = Int where 1 <= it <= 40
 
 // An order for made-up powders on a shelf that is often short, and its promising blends.
-fn any_short_order(tiles: Many, steps: Steps, grid: Few) -> (Order, Region) {
+fn any_short_order(tiles: Many, steps: Int, grid: Divisions) -> (Order, Region) {
   mixed = any_powders()
   batch = batch_of(Milligrams(steps), 1)
   divisions = batch.useful_divisions(grid)
@@ -367,6 +368,33 @@ test "with traces left off, the cards keep every rule, and are only too few for 
   set_time_limit(120s)
   (order, promising) = any_trace_order(tiles, steps, grid)
   expect_right_choice(order, promising, sim.one_of([1, 20]))
+}
+
+// Each `apart` is drawn from those that the cards already have, so no case is wasted.
+test "whatever the trace, a least difference changes no cards that already have it" (
+  tiles: Few,
+  steps: Steps,
+) {
+  set_time_limit(120s)
+  var (order, promising) = any_short_order(tiles, sim.one_of([1, 20]) * steps, steps)
+  order.shelf = sim.one_of([order.shelf, plenty])
+  order.trace = fixtures.any_trace(order.batch)
+
+  // With these, leaving a trace off takes a card off target, so it has to be replaced.
+  if Sim.below(2) == 0 {
+    order.targets = targets_of("Feldspar %,1,\nKaolin %,1,")
+    promising = survey.run(powders(), order.targets, steps).promising
+  }
+
+  usual = choose(order, promising, sample_size: 20)
+  widest = min(fixtures.least_difference(usual.tray.cards), order.batch.steps)
+  units = sim.one_of([widest, Sim.below(widest + 1)]) * 1_000_000 / order.batch.steps
+  order.apart = tray.Percent.of(FourPlaces.units(units)) else panic("in range")
+  choice = choose(order, promising, sample_size: 20)
+  expect choice.tray.cards == usual.tray.cards
+
+  // The chart is framed around these.
+  expect choice.with_traces == usual.with_traces
 }
 
 test "with traces left off, that holds on a grid with far more blends than the sample" {
