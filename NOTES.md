@@ -1,9 +1,9 @@
 # Notes
 
 ## Open questions
-- What should become of a card that would break one of the rules below once its traces are left off,
-  say by missing a target? The ticket doesn't say. For now it's dropped, and its tile gets another
-  card with no trace, if there is one.
+- If `--apart` leaves the cards of `--apart 0` as they are, and they're too few, should the reason stay
+  too? For now it goes by the `--apart` that was given, since the ticket keeps when each reason is
+  given. So it can blame `--apart` where `--apart 0` blames the shelf.
 
 ## Rules that must always hold
 1. Each card's weights are whole steps of my scale, and total exactly the batch size.
@@ -20,6 +20,10 @@
 11. What `--csv` prints, `--fired` reads back as exactly the same recipes.
 12. No card asks for a weight that's above 0 and under `--trace`.
 13. No row of my files is lost inside another row's cell.
+14. With no fired tiles, `--apart` changes nothing if the cards of `--apart 0` are far enough apart,
+    whatever `--trace` is.
+15. A card that would break one of these rules once its traces are left off is dropped, and its tile
+    gets another if there is one.
 
 ## Other rules
 - Boron counts as a former, though some potters count it as a melter. Colorants and opacifiers are
@@ -63,8 +67,8 @@
 - Otherwise it blames rule 10, if a card is far enough from every tile, new or fired. Otherwise it
   blames `--apart`, if there is a card that doesn't repeat one of those tiles.
 - Within `--apart`, the number of tiles comes first, and then their spread.
-- With no fired tiles, `--apart` changes nothing if the cards that `--apart 0` gives are already far
-  enough apart.
+- Rule 14 goes by the cards once their traces are off. Where it applies, the whole report is that of
+  `--apart 0`, even if the same `--apart` would have given other cards with no `--trace`.
 - The same files and options always give the same cards, numbered in order of their weights.
 - Tile numbers stop at 1,000,000, and a run is refused if a new card would pass that.
 - A record may have no rows. A tile number may be written as `7.0`. A missing or unknown column is

@@ -62,6 +62,9 @@ or stray from a good one. Such a card is dropped, and its tile gets another that
 there's no room for one, more of the cards are chosen again, but only where that gives more tiles.
 You get fewer tiles rather than a trace: with `--trace 25`, the example gives 11.
 
+With no fired tiles, all this is first tried with `--apart 0`. If those cards end up far enough apart
+they're the ones you get, even where the same `--apart` would choose others with no `--trace`.
+
 Replacing cards takes up to about 0.5 s on the default grid. On the finest grid, or with thousands
 of tiles, a run with `--trace` took up to 13 s, about twice as long as one without.
 

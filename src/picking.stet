@@ -38,19 +38,13 @@ pub fn choose(order: Order, promising: Region, sample_size: Size = usual_sample_
 
   stock = by_slot(slot => Int(order.batch.steps_in(order.shelf[slot])))
   fixed = order.fired.map(tile => tile.scaled_to(order.batch.steps))
-  allowing_traces = Order { ..order, trace: 0 }
-  search = Search { order: allowing_traces, promising, stock, sample_size, fixed }
+  search = Search { order, promising, stock, sample_size, fixed }
 
   most = min(order.tiles, stock.sum() / order.batch.steps)
 
-  offered = search.offer(most)
-  with_traces = search.select(offered, most).sorted()
-  strict = Search { ..search, order }
-  cards = if with_traces.any(card => order.has_trace(card)) {
-    strict.without_traces(with_traces, most)
-  } else {
-    with_traces
-  }
+  allowing_traces = Order { ..order, trace: 0 }
+  offered = Search { ..search, order: allowing_traces }.offer(most)
+  Proposal { cards, with_traces } = search.propose(offered, most)
 
   var tray = Tray(order)
   for card in cards.sorted() {
@@ -61,10 +55,10 @@ pub fn choose(order: Order, promising: Region, sample_size: Size = usual_sample_
     none
   } else if promising.size == 0 {
     :no_blends
-  } else if not strict.has_obstacles() and tray.cards.size == offered.size {
+  } else if not search.has_obstacles() and tray.cards.size == offered.size {
     :few_cards
   } else {
-    strict.what_stops(tray.cards)
+    search.what_stops(tray.cards)
   }
 
   Choice { tray, shortfall, with_traces }
@@ -87,6 +81,27 @@ fn Search.has_obstacles(self) -> Bool { not @order.fired.is_empty() or @order.tr
 // With some, only the packer can tell that there are no more cards.
 fn Search.offer(self, most: Size) -> Pool { Pool.of(@cards_in(@promising.all(), most + 1)) }
 
+data Proposal { cards: List<Blend>, with_traces: List<Blend> }
+
+// Chooses the cards as if traces were allowed, and then leaves those off.
+fn Search.propose(self, offered: Pool, most: Size) -> Proposal {
+  // `apart` mustn't change cards that would have had it anyway. `select` sees to that by itself,
+  // but what it chooses isn't final if there are traces.
+  if @order.trace > 0 and @order.fired.is_empty() and @order.steps_apart() > 1 {
+    waived = Order { ..@order, apart: 0 }
+    usual = Search { ..self, order: waived }.propose(offered, most)
+    if Packer.of(@order, @promising).are_all_apart(usual.cards) { return usual }
+  }
+
+  allowing_traces = Order { ..@order, trace: 0 }
+  with_traces = Search { ..self, order: allowing_traces }.select(offered, most).sorted()
+  has_traces = with_traces.any(card => @order.has_trace(card))
+  Proposal {
+    cards: if has_traces { @without_traces(with_traces, most) } else { with_traces },
+    with_traces,
+  }
+}
+
 // The usual search spreads the cards best, so they're only packed if it leaves two too close, or
 // may have missed some.
 fn Search.select(self, offered: Pool, most: Size) -> List<Blend> {
@@ -94,7 +109,7 @@ fn Search.select(self, offered: Pool, most: Size) -> List<Blend> {
   packer = Packer.of(@order, @promising)
   cards = @pick(offered, min(count, offered.size))
   may_have_missed = @has_obstacles() and cards.size < count
-  if may_have_missed or packer.thinned(cards).size < cards.size {
+  if may_have_missed or not packer.are_all_apart(cards) {
     return @pick_apart(packer, offered, cards, count)
   }
 

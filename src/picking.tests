@@ -417,9 +417,14 @@ test "each card is what it would have been, less its traces, unless one breaks a
   grid: Few,
 ) {
   set_time_limit(120s)
-  (order, promising) = any_trace_order(tiles, steps, grid)
-  usual = choose(Order { ..order, trace: 0 }, promising, sample_size: 20).tray.cards
+  var (order, promising) = any_trace_order(tiles, steps, grid)
   choice = choose(order, promising, sample_size: 20)
+
+  // An `apart` that the cards would have had anyway plays no part in choosing them.
+  unspaced = choose(Order { ..order, apart: 0 }, promising, sample_size: 20).tray.cards
+  if order.fired.is_empty() and are_all_far(unspaced, order) { order.apart = 0 }
+
+  usual = choose(Order { ..order, trace: 0 }, promising, sample_size: 20).tray.cards
   expect choice.with_traces == usual
 
   var kept = Tray(order)
