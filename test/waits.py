@@ -5,6 +5,7 @@ Machines and builds differ, so a run's CPU time is compared with that of a plain
 short shelf, which takes about a tenth of a second on four cores.
 """
 import os
+import random
 import resource
 import subprocess
 
@@ -53,3 +54,18 @@ _, USUAL = run([1500, 500, 800, 600], TARGETS[1:], "--batch 120 --apart 0")
 
 assert second_firing([], [11, 13], [1000, 200, 100, 5000], "--batch 120") >= 26
 assert second_firing([], [11, 13], [1000, 200, 100, 5000], "--batch 120 --trace 2") >= 26
+
+# Most of these stop short, which is when the search works hardest. The targets are often few, so
+# that much of the grid is promising, and hardly any batch is a whole number of the grid's divisions.
+for seed in range(24):
+    rng = random.Random(seed)
+    targets = rng.sample(TARGETS[1:], rng.choice([0, 0, 1, 6]))
+    good = rng.sample(range(1, 31), rng.choice([1, 2, 4]))
+    shelf = rng.sample([5000, 1000, rng.randint(100, 1000), rng.randint(100, 300)], 4)
+    batch, near = rng.randint(1001, 1999) / 10, rng.choice([5, 5, 30])
+    trace = rng.choice([0, rng.randint(1, 25)])
+    second_firing(targets, good, shelf, f"--batch {batch} --near {near} --trace {trace}")
+
+# Here a whole face of the promising region is within a step or two of what's ruled out.
+second_firing(["Kaolin %,8.05,,"], [11, 13], [5000, 5000, 5000, 200], "--batch 120 --near 50 --trace 9.8")
+second_firing(["Kaolin %,8.1,,"], [11, 13], [5000, 5000, 5000, 9.7], "--batch 120 --near 50")
