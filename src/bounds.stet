@@ -1,14 +1,23 @@
 // A target cuts the grid with flat planes. This finds exactly where they cross each row.
 import ./chemistry { Blend, Ratio, one, weighted_sum }
 import ./grid { Amount, Bundle, Divisions, is_on_grid, row_size }
-import ./materials { by_slot }
+import ./materials { Slot, by_slot }
 import ./plane { Plane, Slopes }
 import ./sheet { Number }
 import ./targets { Target, is_in_range }
 import ./vector { Amounts, highest, lanes, lanes_where, lowest, narrowed }
+import ./zone { Zone }
 
 // The blends on one side of a plane: those past it if it's a floor, and otherwise those before it.
-pub type Bound { plane: Plane, is_floor: Bool }
+// They're the ones whose amounts, weighted by `terms`, add up to `least` or more. For a target's
+// bounds, that goes for cards too, since neither of those depends on the grid.
+pub type Bound {
+  plane: Plane,
+  is_floor: Bool,
+  terms: [i128; 4],
+  least: Int,
+  by_term: [Slot; 4],  // the material with the lowest term comes first
+}
 
 pub spec fn Bound.has(self, first: Int, second: Int, third: Int) -> Bool {
   @plane.slopes.is_before(first, second, third) != @is_floor
@@ -20,6 +29,24 @@ pub spec fn is_inside(bounds: [Bound], first: Int, second: Int, third: Int) -> B
 
 spec fn weighed(terms: [i128; 4], blend: Blend) -> Int {
   terms[0] * blend[0] + terms[1] * blend[1] + terms[2] * blend[2] + terms[3] * blend[3]
+}
+
+pub inline fn Bound.admits(self, blend: Blend) -> Bool {
+  @terms[0] * blend[0] + @terms[1] * blend[1] + @terms[2] * blend[2] + @terms[3] * blend[3]
+    >= @least
+}
+
+// Whether it admits any of the zone's blends or cards that have this total. There have to be some.
+pub inline fn Bound.admits_any(self, zone: Zone, total: Int) -> Bool {
+  @admits(zone.filled(total, by_slot(at => @by_term[3 - at])))
+}
+
+// The material whose share is all that the bound goes by, if there is one.
+pub fn Bound.only_slot(self) -> Slot? {
+  [lowest_slot, second, third, highest_slot] = @by_term
+  if @terms[second] != @terms[third] { return none }
+  if @terms[lowest_slot] == @terms[second] { return highest_slot }
+  if @terms[highest_slot] == @terms[third] { lowest_slot } else { none }
 }
 
 pub fn of_target(target: Target, divisions: Divisions) -> List<Bound> {
@@ -130,7 +157,9 @@ fn Bound.of(terms: [i128; 4], least: Int, divisions: Divisions) -> Bound {
     }
   }
 
-  Bound { plane: Plane(slopes), is_floor }
+  var by_term: [Slot; 4] = [0, 1, 2, 3]
+  by_term.sort_by(slot => terms[slot])
+  Bound { plane: Plane(slopes), is_floor, terms, least, by_term }
 }
 
 proof fn floor_keeps_sign(whole: Int, common: Int, floor: Int, sum: Int) {

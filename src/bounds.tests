@@ -57,3 +57,21 @@ test "the largest terms and limits don't overflow" {
   near: Blend = each([0, 0, 0, 10_000], [9999, 1, 0, 0], [0, 9990, 5, 5])
   expect_exact(of_target(target, 10_000), 10_000, near, blend => target.is_met_by(blend))
 }
+
+type Few = Int where 1 <= it <= 12
+
+test "a target's bounds admit just the cards that meet it, whatever the grid" (
+  divisions: Divisions,
+  steps: Few,
+) {
+  (cards, zone) = (fixtures.all_blends(steps), fixtures.any_zone(steps))
+  for target in any_targets(any_powders(), cards) {
+    found = of_target(target, divisions)
+    expect cards.all(card => found.all(bound => bound.admits(card)) == target.is_met_by(card))
+
+    inside = cards.filter(card => zone.has(card))
+    for bound in found {
+      expect bound.admits_any(zone, steps) == inside.any(card => bound.admits(card))
+    }
+  }
+}

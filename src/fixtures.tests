@@ -12,6 +12,7 @@ import ./targets { Target }
 import ./tray { Percent }
 import ./vector
 import ./weighing { Batch }
+import ./zone { Zone }
 
 pub const materials_csv: [u8] = embed "../examples/materials.csv"
 pub const targets_csv: [u8] = embed "../examples/targets.csv"
@@ -105,6 +106,17 @@ pub fn any_blend(total: Int) -> Blend {
     .sorted()
   [cuts[0], cuts[1] - cuts[0], cuts[2] - cuts[1], total - cuts[2]]
 }
+
+// A zone around some card. Each of its sides may be at that card, or near it, or far off.
+pub fn any_zone(total: Int) -> Zone {
+  card = any_blend(total)
+  Zone {
+    lows: materials.by_slot(slot => max(card[slot] - any_reach(total), 0)),
+    highs: materials.by_slot(slot => min(card[slot] + any_reach(total), total)),
+  }
+}
+
+fn any_reach(total: Int) -> Int { sim.one_of([Sim.below(3), Sim.below(total + 1), total]) }
 
 pub fn grams_of(milligrams: Int) -> Grams {
   Grams.of(sheet.Milligrams.units(milligrams)) else panic("the test's weight is out of range")

@@ -1,6 +1,7 @@
 // Packs cards into the promising region, as closely as a least difference between them allows.
 // It takes no sample, so if it finds no room for another card, then there is none.
 import parallel
+import ./cheapest { Offer, Price, Prices, is_cheaper }
 import ./chemistry { Blend }
 import ./materials { by_slot }
 import ./obstacles
@@ -17,17 +18,6 @@ pub data Packer { promising: read Region, order: read Order, apart: Int }
 
 pub fn Packer.of(order: Order, promising: Region) -> Packer {
   Packer { promising, order, apart: order.steps_apart() }
-}
-
-// How much it matters to spare each material. This has nothing to do with money.
-pub type Prices = [Price; 4]
-pub type Price = Int where it >= 0
-
-// The cheapest blend whose card is in the zone. The grid's order breaks a tie.
-data Offer { price: Int, blend: Blend, card: Blend, zone: Zone }
-
-fn is_cheaper(offer: Offer, other: Offer) -> Bool {
-  (offer.price, offer.blend[..]) < (other.price, other.blend[..])
 }
 
 // Leaves out each card that is too close to one that was kept before it.
@@ -113,7 +103,9 @@ pub fn Packer.fill(
   while cards.size < count {
     for zone in zones {
       affordable = zone.overlap(Zone { lows: [0; 4], highs: left })
-      if @cheapest(affordable, prices) is some(offer) { offers.push(offer, is_cheaper) }
+      if cheapest.offer_in(affordable, @promising, @order, prices) is some(offer) {
+        offers.push(offer, is_cheaper)
+      }
     }
 
     Offer { card, zone, .. } = offers.pop(is_cheaper) else return
@@ -129,33 +121,4 @@ pub fn Packer.fill(
       zones = zone.without(Zone.around(card, @apart))
     }
   }
-}
-
-simd fn Packer.cheapest(self, zone: Zone, prices: Prices) -> Offer? {
-  divisions = @promising.divisions
-  (lows, highs) = zone.on_grid(@order.batch, divisions)
-
-  var best: Offer? = none, to_beat = Int.max_value()
-  for first in lows[0]..=min(highs[0], divisions) {
-    if price_of([first, lows[1], lows[2], lows[3]], prices) >= to_beat { break }
-    @promising.runs_between(first, lows, highs, run => {
-      // Go along the run from its cheaper end.
-      for passed in 0..Int(run.end - run.start) {
-        third = if prices[2] >= prices[3] { run.start + passed } else { run.end - 1 - passed }
-        blend: Blend = [first, Int(run.second), third, run.rest(divisions) - third]
-        price = price_of(blend, prices)
-        if price >= to_beat { break }
-        if @order.batch.card_for(blend, divisions, @order.targets) is some(card)
-            and zone.has(card) {
-          (best, to_beat) = (Offer { price, blend, card, zone }, price)
-        }
-      }
-    })
-  }
-
-  best
-}
-
-inline fn price_of(blend: Blend, prices: Prices) -> Int {
-  [0, 1, 2, 3].sum(slot => blend[slot] * prices[slot])
 }

@@ -198,8 +198,8 @@ fn Search.parts_near_good_tiles(self, portion: Portion) -> List<Portion> {
   var parts = List<Portion>(), size = 0
   for tile in @order.fired {
     if tile.verdict != :good { continue }
-    (floors, caps) = obstacles.near(@order, tile).on_grid(@order.batch, @promising.divisions)
-    part = portion.between(floors, caps)
+    box = obstacles.near(@order, tile).on_grid(@order.batch, @promising.divisions)
+    part = portion.between(box.lows, box.highs)
     size += part.size
     if size > portion.size { return [portion] }
     if part.size > 0 { parts.push(part) }

@@ -8,6 +8,7 @@ import ./grid { Amount, Bundle, Divisions, Run }
 import ./materials
 import ./targets { Target }
 import ./vector { Amounts, lanes, lanes_where }
+import ./zone { Zone }
 
 // The amounts of the second material that a layer's blends may have, from `start` up to `end`.
 pub data Extent { start: u16, end: u16 }
@@ -135,6 +136,11 @@ simd fn Region.cut_layer(self, first: Amount) -> List<Bundle> {
   }
 
   bundles
+}
+
+// If this is false, none of the zone's blends or cards that have this total is inside the bounds.
+pub fn Region.may_have(self, zone: Zone, total: Int) -> Bool {
+  @bounds.all(bound => bound.admits_any(zone, total))
 }
 
 // Visits, in order, the runs of a layer's blends that have from `lows` to `highs` of each of the

@@ -1,10 +1,11 @@
-// A box of cards.
-import ./chemistry { Blend }
+// A box of cards, or of the grid's blends.
+import ./chemistry { Blend, Part }
 import ./grid { Divisions }
-import ./materials { by_slot }
+import ./materials { Slot, by_slot }
 import ./weighing { Batch }
 
-// The cards that have from `lows` to `highs` steps of each material.
+// The cards that have from `lows` to `highs` steps of each material. For blends, these are
+// divisions of the grid.
 pub data Zone { lows: [Int; 4], highs: [Int; 4] }
 
 pub fn Zone.whole(batch: Batch) -> Zone { Zone { lows: [0; 4], highs: [Int(batch.steps); 4] } }
@@ -28,12 +29,47 @@ pub fn Zone.overlap(self, other: Zone) -> Zone {
   }
 }
 
-// The least and the most divisions of each material in a blend whose card may be in the zone.
-pub fn Zone.on_grid(self, batch: Batch, divisions: Divisions) -> ([Int; 4], [Int; 4]) {
-  (
-    by_slot(slot => batch.least_divisions(@lows[slot], divisions)),
-    by_slot(slot => batch.most_divisions(@highs[slot], divisions)),
-  )
+// The blends whose cards may be in the zone.
+pub fn Zone.on_grid(self, batch: Batch, divisions: Divisions) -> Zone {
+  Zone {
+    lows: by_slot(slot => batch.least_divisions(@lows[slot], divisions)),
+    highs: by_slot(slot => batch.most_divisions(@highs[slot], divisions)),
+  }
+}
+
+// Shrinks the zone to fit the amounts in it that have this total. Returns none if there are none.
+pub inline fn Zone.totaling(self, total: Int) -> Zone? {
+  (spare, excess) = (total - @lows.sum(), @highs.sum() - total)
+  if spare < 0 or excess < 0 or [0, 1, 2, 3].any(slot => @side(slot) < 0) { return none }
+  Zone {
+    lows: by_slot(slot => max(@lows[slot], @highs[slot] - excess)),
+    highs: by_slot(slot => min(@highs[slot], @lows[slot] + spare)),
+  }
+}
+
+// Makes up the total, which the zone has to allow, with as much as it can of each material in turn.
+// If they're in order of price, nothing else in the zone is cheaper.
+pub inline fn Zone.filled(self, total: Int, slots: [Slot; 4]) -> Blend {
+  var amounts = @lows, spare = total - @lows.sum()
+  for slot in slots {
+    more = min(spare, @side(slot))
+    amounts[slot] += more
+    spare -= more
+  }
+
+  by_slot(slot => Part(amounts[slot]))
+}
+
+pub inline fn Zone.side(self, slot: Slot) -> Int { @highs[slot] - @lows[slot] }
+
+// The half with less of the material, and the half with more.
+pub fn Zone.halves(self, slot: Slot) -> (Zone, Zone) {
+  require @side(slot) > 0
+
+  var lower = self, upper = self
+  lower.highs[slot] = @lows[slot] + @side(slot) / 2
+  upper.lows[slot] = lower.highs[slot] + 1
+  (lower, upper)
 }
 
 // Cuts the zone into pieces that don't overlap, and leaves out the hole. The two have to overlap.
