@@ -41,6 +41,10 @@ pub inline fn Bound.admits_any(self, zone: Zone, total: Int) -> Bool {
   @admits(zone.filled(total, by_slot(at => @by_term[3 - at])))
 }
 
+pub inline fn Bound.admits_all(self, zone: Zone, total: Int) -> Bool {
+  @admits(zone.filled(total, @by_term))
+}
+
 // The material whose share is all that the bound goes by, if there is one.
 pub fn Bound.only_slot(self) -> Slot? {
   [lowest_slot, second, third, highest_slot] = @by_term

@@ -72,6 +72,7 @@ test "a target's bounds admit just the cards that meet it, whatever the grid" (
     inside = cards.filter(card => zone.has(card))
     for bound in found {
       expect bound.admits_any(zone, steps) == inside.any(card => bound.admits(card))
+      expect bound.admits_all(zone, steps) == inside.all(card => bound.admits(card))
     }
   }
 }

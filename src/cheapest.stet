@@ -26,7 +26,10 @@ pub fn offer_in(zone: Zone, promising: Region, order: Order, prices: Prices) -> 
   by_price.sort_by(slot => prices[slot])
 
   var hunt = Hunt { zone, promising, order, prices, by_price }
-  hunt.look_in(zone.on_grid(batch, promising.divisions))
+  blends = zone.on_grid(batch, promising.divisions)
+  core = blends.overlap(zone.closest_on_grid(batch, promising.divisions))
+  hunt.look_in(core, :core)
+  for rim in blends.without(core) { hunt.look_in(rim, :rim) }
   hunt.best
 }
 
@@ -39,24 +42,32 @@ type Hunt {
   best: Offer? = none,
 }
 
-// A box whose sides are all shorter than this is quicker to scan than to halve.
-const short_side = 16
+// A blend on the rim is only rounded into the zone if its closest card misses a target. So few are
+// that it would take far too long to round them all. A box whose sides are all under `short_side`
+// is quicker to scan than to halve.
+table Place | short_side: Int {
+  core      | 16
+  rim       | 4
+}
 
-fn Hunt.look_in(edit self, part: Zone) {
-  divisions = @promising.divisions
+fn Hunt.look_in(edit self, part: Zone, place: Place) {
+  (batch, divisions) = (@order.batch, @promising.divisions)
   box = part.totaling(divisions) else return
   corner = box.filled(divisions, @by_price)
   if not @would_win(corner) or not @promising.may_have(box, divisions) { return }
+  if place is :rim and @promising.has_all(box.rounded(batch, divisions), batch.steps) { return }
 
   missed = @promising.bounds.first_where(bound => not bound.admits(corner))
   if missed is none and @take_if_in_zone(corner) { return }
 
   longest = [0, 1, 2, 3].max_by(slot => box.side(slot)) else panic("there are four")
-  if box.side(longest) < short_side { return @scan(box) }
+  if box.side(longest) < place.short_side { return @scan(box) }
 
   // If a limit on one material's share is in the way, halving any other would get no nearer to it.
   (lower, upper) = box.halves(missed?.only_slot() else longest)
-  for half in if lower.has(corner) { [lower, upper] } else { [upper, lower] } { @look_in(half) }
+  for half in if lower.has(corner) { [lower, upper] } else { [upper, lower] } {
+    @look_in(half, place)
+  }
 }
 
 simd fn Hunt.scan(edit self, box: Zone) {

@@ -143,6 +143,10 @@ pub fn Region.may_have(self, zone: Zone, total: Int) -> Bool {
   @bounds.all(bound => bound.admits_any(zone, total))
 }
 
+pub fn Region.has_all(self, zone: Zone, total: Int) -> Bool {
+  @bounds.all(bound => bound.admits_all(zone, total))
+}
+
 // Visits, in order, the runs of a layer's blends that have from `lows` to `highs` of each of the
 // last three materials.
 pub inline fn Region.runs_between(

@@ -37,6 +37,29 @@ pub fn Zone.on_grid(self, batch: Batch, divisions: Divisions) -> Zone {
   }
 }
 
+// The blends whose closest cards may be in the zone, by the rounding of `Batch.card_for`.
+//
+// The closest card rounds up the largest remainders, so none of the four moves by over ¾ of a step.
+// It's a little less where it would lose a tie, as it does on the way up to each earlier material,
+// and on the way down to each later one. Remainders differ by multiples of `unit`.
+pub fn Zone.closest_on_grid(self, batch: Batch, divisions: Divisions) -> Zone {
+  unit = divisions.gcd(batch.steps)
+  most_up = by_slot(slot => (3 * divisions - slot * unit) / 4)
+  most_down = by_slot(slot => (3 * divisions - (3 - slot) * unit) / 4)
+  Zone {
+    lows: by_slot(slot => (@lows[slot] * divisions - most_up[slot]).ceil_div(batch.steps)),
+    highs: by_slot(slot => (@highs[slot] * divisions + most_down[slot]) / batch.steps),
+  }
+}
+
+// All the cards that this zone of blends may be rounded to.
+pub fn Zone.rounded(self, batch: Batch, divisions: Divisions) -> Zone {
+  Zone {
+    lows: by_slot(slot => @lows[slot] * batch.steps / divisions),
+    highs: by_slot(slot => (@highs[slot] * batch.steps).ceil_div(divisions)),
+  }
+}
+
 // Shrinks the zone to fit the amounts in it that have this total. Returns none if there are none.
 pub inline fn Zone.totaling(self, total: Int) -> Zone? {
   (spare, excess) = (total - @lows.sum(), @highs.sum() - total)
