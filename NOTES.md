@@ -1,9 +1,9 @@
 # Notes
 
 ## Open questions
-- If `--apart` leaves the cards of `--apart 0` as they are, and they're too few, should the reason stay
-  too? For now it goes by the `--apart` that was given, since the ticket keeps when each reason is
-  given. So it can blame `--apart` where `--apart 0` blames the shelf.
+- If `--apart` leaves the cards of `--apart 0` as they are, and they're too few, should the reason
+  stay too? For now it goes by the `--apart` that was given, like any other run's. So it can blame
+  `--apart` where `--apart 0` blames the shelf.
 
 ## Rules that must always hold
 1. Each card's weights are whole steps of my scale, and total exactly the batch size.

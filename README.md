@@ -38,18 +38,20 @@ numbered on it, the cards, and what is left on the shelf. The first example's ca
 
 It exits with 0 if every tile has a card, 1 if it found fewer (it prints those, and says why), 2 for
 a mistake in a file or an option, and 3 if the output couldn't be written. A pipe that closes early,
-as with `| head`, ends it quietly with 141, as it does other commands. On four cores with AVX-512,
-the default grid's 168 million blends take about 10 ms, or 20 ms on a short shelf, and the finest
-grid's 167 billion about 6 s. With only AVX2 it takes about three times as long. If a measure is the
-same for every blend, as with four equal prices, the finest grid can take 45 s. slow/afternoon.py
-times forty typical runs.
+as with `| head`, ends it quietly with 141, as it does other commands.
+
+The times in this file are for four Xeon cores with AVX-512. Some processors are three times as
+fast, and with only AVX2 it takes about three times as long. The default grid's 168 million blends
+take about 20 ms, or 40 ms on a short shelf, and the finest grid's 167 billion about 20 s. If most
+blends are promising, or a measure is the same for every blend, as with four equal prices, the
+finest grid can take a minute. slow/afternoon.py times forty typical runs.
 
 You get fewer tiles rather than two that are closer than `--apart`. With 500 g of silica, the
 example gives 23 that differ by 2 g or more, where `--apart 0` gives 26 that are nearly alike. When
 the shelf runs out, a smaller batch often helps, though not always.
 
-If the first choice of cards has two too close, choosing again takes about 0.1 s on the default grid.
-On the finest grid, or with thousands of tiles, it can take from seconds to over a minute.
+If the first choice of cards has two too close, choosing again usually takes about 0.1 s on the
+default grid, and up to about 1 s. On the finest grid, or with thousands of tiles, it adds seconds.
 
 ## Traces
 A weight that's above 0 and under `--trace` is left off its card, and added to the card's largest
@@ -62,11 +64,12 @@ or stray from a good one. Such a card is dropped, and its tile gets another that
 there's no room for one, more of the cards are chosen again, but only where that gives more tiles.
 You get fewer tiles rather than a trace: with `--trace 25`, the example gives 11.
 
-With no fired tiles, all this is first tried with `--apart 0`. If those cards end up far enough apart
-they're the ones you get, even where the same `--apart` would choose others with no `--trace`.
+With no fired tiles, all this is first tried with `--apart 0`. If those cards end up far enough
+apart, they're the ones you get, with their chart, even where the same `--apart` would choose others
+with no `--trace`.
 
-Replacing cards takes up to about 0.5 s on the default grid. On the finest grid, or with thousands
-of tiles, a run with `--trace` took up to 13 s, about twice as long as one without.
+Replacing cards takes up to about 1 s on the default grid, or 2 s with thousands of tiles. On the
+finest grid it adds up to about 10 s.
 
 ## Materials and targets
 Both are CSV, and may have a `notes` column. Start from the ones in examples/.
@@ -129,9 +132,12 @@ batch. The new cards are numbered on from the highest fired number, and:
   first, so on a tight shelf they may all be near the one good tile that spares it most.
 
 The report counts the fired tiles, each card names its nearest good one, and the chart marks good
-tiles `+` and bad ones `x` where there's room. After thirty tiles, a run takes about 30 ms, or 0.2 s
-if it stops short. With a thousand fired tiles, or a bad one very close to a good one, it can take a
-few seconds. The finest grid took 6 to 18 s.
+tiles `+` and bad ones `x` where there's room.
+
+After thirty tiles, a run takes about 20 ms. If it stops short, it takes about 0.3 s and up to about
+1 s, on any batch, and with or without `--trace`. On the finest grid, such runs took 18 to 25 s,
+nearly all of which a first firing takes too, or about a minute if most blends were promising. With
+a thousand fired tiles and `--trace`, a run took 4 s, or 45 s on the finest grid.
 
 ## What's proved, and what isn't
 The proofs are about runs that finish. They don't rule out a crash, and they assume Stet's libraries.
@@ -175,7 +181,8 @@ when it keeps the rules below. If the search chose a bad one, the program would 
 
 **Only tested**
 - Splitting the files into rows, reading numbers and names, and finding the other mistakes in them,
-  such as a note that is only a number. Reading a record's tile numbers and results.
+  such as a note that is only a number. That no row is lost inside another row's cell. Reading a
+  record's tile numbers and results, and refusing a result that's typed in the notes.
 - That `--fired` reads back just the recipes that `--csv` printed.
 - The molar masses, against atomic weights. The expansion factors are only compared with a second
   copy, which catches a later slip but not a wrong source.
@@ -185,15 +192,18 @@ when it keeps the rules below. If the search chose a bad one, the program would 
   numbers and nearest good tiles, and a run of each with `--trace`.
 - That `--trace` gives the same cards less their traces, unless one would then break a rule, and
   that it leaves the chart's shading alone.
+- That with no fired tiles, `--apart` keeps the cards of `--apart 0` if they're far enough apart.
 - All that's in floats: converting every blend, each measure's range, and the chart's shading,
   numbers and marks. These are compared with plain versions, a blend at a time. test/full_grid.stet
   does that for the counts, the ranges and the shading of two classrooms on the default grid, which
   takes about 20 s. On finer grids, nothing checks the ranges or the shading.
 - That rounding finds the closest card, and that the search chooses the same cards as the plain one
   in src/plain.tests, unless two of those are too close or there are fired tiles. Packing them
-  afresh (src/packing.stet) is compared with trying every blend in turn.
+  afresh (src/packing.stet and src/cheapest.stet) is compared with trying every blend in turn.
 - That there are as many cards as there could be, and the reason that's given when there are fewer.
   The search stops only when no promising blend's card is free of traces, is far enough from the
   others, keeps the rules about fired tiles, and is within what is left on the shelf. On a tight
   shelf, or where those rules leave little room, a different set might have had more tiles.
 - That the tiles are well spread, beyond the least difference.
+- That a second firing is quick. test/waits.py times 28 of them on the default grid, and
+  slow/finest_grid.sh one on the finest.
