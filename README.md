@@ -117,7 +117,8 @@ record under a new name. Then fill in each `result` as `good` or `bad`, or leave
 
 The columns may come in any order, and `notes` is optional. Each row's weights have to total its
 `batch_g`, and no tile number may be used twice in the records or be over 1,000,000. With either
-option, no material may be named `tile`, `batch_g`, `result` or `notes`.
+option, no material may be named `tile`, `batch_g`, `result` or `notes`. A record that has lost its
+last rows is taken as whole, so their numbers are used again.
 
 A row is refused if its result is blank and its note is only `good` or `bad`, in any case, since
 that word belongs under `result`. A longer note, such as `good colour`, isn't taken for a result.
