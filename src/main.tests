@@ -2,7 +2,9 @@
 import server/scenarios { CommandResult, run_command, start_command, write_file }
 import ./chemistry
 import ./fixtures
+import ./sheet { Grams }
 
+// The scene starts with the example's materials in m.csv, and its targets in t.csv.
 fn with_tool(scene: fn()) {
   scenarios.run(main, autostart: false, () => {
     write_file("m.csv", fixtures.materials_csv)
@@ -11,8 +13,71 @@ fn with_tool(scene: fn()) {
   })
 }
 
+// The example's materials, with these grams on the shelf.
+fn write_shelf(
+  feldspar: Grams = 1500,
+  silica: Grams = 1000,
+  whiting: Grams = 800,
+  kaolin: Grams = 600,
+) {
+  write_file(
+    "m.csv",
+    fixtures.materials_csv
+      .replace("Feldspar,1500", "Feldspar,{feldspar}")
+      .replace("Silica,1000", "Silica,{silica}")
+      .replace("Whiting,800", "Whiting,{whiting}")
+      .replace("Kaolin,600", "Kaolin,{kaolin}"),
+  )
+}
+
+fn write_targets(rows: Str) { write_file("t.csv", "measure,min,max\n{rows}\n") }
+
+// The blends that meet these targets lie on a line, with feldspar in place of silica.
+fn write_line_of_blends(feldspar_percents: Str) {
+  write_targets("Feldspar %,{feldspar_percents}\nWhiting %,20,20\nKaolin %,10,10")
+}
+
+const record_header = "tile,batch_g,Feldspar,Silica,Whiting,Kaolin,result,notes\n"
+
+fn write_record(rows: Str, name: Str = "first.csv") { write_file(name, record_header + rows) }
+
+fn run_csv(options: Str) -> CommandResult { run_command("m.csv t.csv --csv {options}") }
+
+// What --csv gives for these rows, which stop before the result.
+fn recorded(rows: [Text], warning: Str? = none) -> CommandResult {
+  CommandResult {
+    exit_code: if warning is none { 0 } else { 1 },
+    stdout: record_header + rows.map(row => "{row},,\n").join(""),
+    stderr: warning.map(why => "glaze-tiles: {why}\n") else "",
+  }
+}
+
+// The same for 100 g cards from the line of blends, which have these grams of feldspar.
+fn line_cards(first_number: Int, feldspar: [Int], warning: Str? = none) -> CommandResult {
+  rows = List.filled_by(
+    feldspar.size,
+    at => "{first_number + at},100.0,{feldspar[at]}.0,{70 - feldspar[at]}.0,20.0,10.0",
+  )
+  recorded(rows, warning)
+}
+
 fn refusal(message: Str) -> CommandResult {
   CommandResult { exit_code: 2, stderr: "glaze-tiles: {message}\n" }
+}
+
+// The four weights on each printed card, in milligrams.
+fn printed_cards(report: Str) -> List<chemistry.Blend> {
+  columns = ["Feldspar", "Silica", "Whiting", "Kaolin"].map(name => {
+    report.split_text("☐ {name}").list()[1..].map(rest => {
+      grams = sheet.Milligrams.read(rest.trim_start().cut(' ').0) else panic("it's a weight")
+      grams.units
+    })
+  })
+
+  List.filled_by(
+    columns[0].size,
+    at => materials.by_slot(slot => chemistry.Part(columns[slot][at])),
+  )
 }
 
 test "a mistake is reported with its file and line" with scenarios {
@@ -71,7 +136,7 @@ test "exits with 1 and says why if there are fewer cards than tiles" with scenar
 
 test "says so when a powder that's needed isn't on the shelf at all" with scenarios {
   with_tool(() => {
-    write_file("m.csv", fixtures.materials_csv.replace("Whiting,800", "Whiting,0"))
+    write_shelf(whiting: 0)
     result = run_command("m.csv t.csv --grid 20")
     expect result.exit_code == 1
       and result.stderr
@@ -183,25 +248,10 @@ test "a closed pipe ends it quietly, and not as a success" with scenarios {
   })
 }
 
-// The four weights on each printed card, in milligrams.
-fn printed_cards(report: Str) -> List<chemistry.Blend> {
-  columns = ["Feldspar", "Silica", "Whiting", "Kaolin"].map(name => {
-    report.split_text("☐ {name}").list()[1..].map(rest => {
-      grams = sheet.Milligrams.read(rest.trim_start().cut(' ').0) else panic("it's a weight")
-      grams.units
-    })
-  })
-
-  List.filled_by(
-    columns[0].size,
-    at => materials.by_slot(slot => chemistry.Part(columns[slot][at])),
-  )
-}
-
 test "a tight shelf gives fewer tiles that differ, and not the same glaze many times"
     with scenarios {
   with_tool(() => {
-    write_file("m.csv", fixtures.materials_csv.replace("Silica,1000", "Silica,500"))
+    write_shelf(silica: 500)
     result = run_command("m.csv t.csv --grid 100")
     printed = printed_cards(result.stdout)
     expect fixtures.least_difference(printed) >= 2000
@@ -211,7 +261,7 @@ test "a tight shelf gives fewer tiles that differ, and not the same glaze many t
 }
 
 // Three blends meet these targets, and each differs from the next by 1% of the batch.
-fn run_on_three_blends(options: Str) -> CommandResult {
+fn write_three_blends() {
   write_file(
     "m.csv",
     """
@@ -226,11 +276,9 @@ fn run_on_three_blends(options: Str) -> CommandResult {
     "t.csv",
     "measure,min,max,notes\nFeldspar %,49,51,cone 6\nWhiting %,20,20,\nKaolin %,10,10,\n",
   )
-  run_command("m.csv t.csv --tiles 3 --grid 100 {options}".trim())
 }
 
-fn expect_too_close(options: Str, feldspar_milligrams: [Int]) {
-  result = run_on_three_blends(options)
+fn expect_too_close(result: CommandResult, feldspar_milligrams: [Int]) {
   expect printed_cards(result.stdout).map(card => Int(card[0])) == feldspar_milligrams
   expect result.exit_code == 1
     and result.stderr
@@ -239,25 +287,19 @@ fn expect_too_close(options: Str, feldspar_milligrams: [Int]) {
 
 test "cards differ by --apart percent of the batch, and exactly that is enough" with scenarios {
   with_tool(() => {
-    expect_too_close("", [49_000, 51_000])
-    expect_too_close("--batch 250 --step 0.5 --apart 1.0001", [122_500, 127_500])
+    write_three_blends()
+    command = "m.csv t.csv --tiles 3 --grid 100"
+    expect_too_close(run_command(command), [49_000, 51_000])
+    expect_too_close(run_command("{command} --batch 250 --step 0.5 --apart 1.0001"), [
+      122_500, 127_500,
+    ])
 
-    all_three = run_on_three_blends("--apart 1")
+    all_three = run_command("{command} --apart 1")
     expect all_three.exit_code == 0 and printed_cards(all_three.stdout).size == 3
-    expect run_on_three_blends("--apart 0") == all_three
-    expect printed_cards(run_on_three_blends("--apart 100").stdout).size == 1
+    expect run_command("{command} --apart 0") == all_three
+    expect printed_cards(run_command("{command} --apart 100").stdout).size == 1
   })
 }
-
-// The blends that meet these targets lie on a line, with feldspar in place of silica.
-fn write_line_of_blends(feldspar_percents: Str) {
-  write_file(
-    "t.csv",
-    "measure,min,max\nFeldspar %,{feldspar_percents}\nWhiting %,20,20\nKaolin %,10,10\n",
-  )
-}
-
-const record_header = "tile,batch_g,Feldspar,Silica,Whiting,Kaolin,result,notes\n"
 
 test "--csv prints the cards in place of the report, with the same exit code and warning"
     with scenarios {
@@ -276,114 +318,110 @@ test "a material can't be named like one of the record's columns, if there is a 
     name = each("Tile", "batch_g", "RESULT", "notes")
     write_file("m.csv", fixtures.materials_csv.replace("Silica", name))
     expect run_command("m.csv t.csv --grid 20 --tiles 1").exit_code == 0
-    write_file("first.csv", record_header)
+    write_record("")
     expect run_command("m.csv t.csv {each("--csv", "--fired first.csv")}")
       == refusal("m.csv:3: {name} is the name of one of the record's own columns")
   })
 }
 
-// Runs with --csv on a line of blends, after a firing with these rows.
-fn run_after(rows: Str, feldspar_percents: Str, options: Str) -> CommandResult {
-  write_line_of_blends(feldspar_percents)
-  write_file("first.csv", record_header + rows)
-  run_command("m.csv t.csv --csv --fired first.csv {options}")
-}
-
-// What is printed for the line's 100 g cards that have these grams of feldspar.
-fn line_cards(first_number: Int, feldspar: [Int], warning: Str? = none) -> CommandResult {
-  rows = List.filled_by(
-    feldspar.size,
-    at => "{first_number + at},100.0,{feldspar[at]}.0,{70 - feldspar[at]}.0,20.0,10.0,,\n",
-  )
-  CommandResult {
-    exit_code: if warning is none { 0 } else { 1 },
-    stdout: record_header + rows.join(""),
-    stderr: warning.map(why => "glaze-tiles: {why}\n") else "",
-  }
-}
-
 test "new cards keep away from fired tiles, which take nothing from the shelf" with scenarios {
   with_tool(() => {
-    write_file("m.csv", fixtures.materials_csv.replace("Feldspar,1500", "Feldspar,100"))
-    rows = "3,100,46,24,20,10,,\n7,250,125,50,50,25,bad,\n1,100.0,54.0,16.0,20.0,10.0,,\n"
-    expect run_after(rows, "46,54", "--grid 100 --tiles 2") == line_cards(8, [48, 52])
+    write_shelf(feldspar: 100)
+    write_line_of_blends("46,54")
+    write_record("3,100,46,24,20,10,,\n7,250,125,50,50,25,bad,\n1,100.0,54.0,16.0,20.0,10.0,,\n")
+    expect run_csv("--fired first.csv --grid 100 --tiles 2") == line_cards(8, [48, 52])
   })
 }
 
 test "even with --apart 0, a fired recipe isn't repeated" with scenarios {
   with_tool(() => {
+    write_line_of_blends("49,51")
+    write_record("1,30,15,6,6,3,,\n")
     why = "too few promising blends still meet the targets as different cards on this scale"
-    expect run_after("1,30,15,6,6,3,,\n", "49,51", "--grid 100 --tiles 3 --apart 0")
+    expect run_csv("--fired first.csv --grid 100 --tiles 3 --apart 0")
       == line_cards(2, [49, 51], "found 2 of 3 tiles: {why}")
   })
 }
 
 test "new cards are within 5% of a good tile, on any batch and scale" with scenarios {
   with_tool(() => {
-    rows = "12,100.0,50.0,20.0,20.0,10.0,Good,\"glossy, no crazing\"\n"
-    cards =
-      "13,200,92,48,40,20,,\n14,200,96,44,40,20,,\n15,200,104,36,40,20,,\n16,200,108,32,40,20,,\n"
-    expect run_after(rows, "30,60", "--grid 50 --tiles 4 --batch 200 --step 1")
-      == CommandResult { stdout: record_header + cards }
+    write_line_of_blends("30,60")
+    write_record("12,100.0,50.0,20.0,20.0,10.0,Good,\"glossy, no crazing\"\n")
+    expect run_csv("--fired first.csv --grid 50 --tiles 4 --batch 200 --step 1") == recorded([
+      "13,200,92,48,40,20",
+      "14,200,96,44,40,20",
+      "15,200,104,36,40,20",
+      "16,200,108,32,40,20",
+    ])
   })
 }
 
 test "no new card is nearer to a bad tile, from any of the records" with scenarios {
   with_tool(() => {
-    write_file("second.csv", record_header + "2,100,58,12,20,10,BAD,ran\n")
+    write_line_of_blends("30,60")
+    write_record("1,100,50,20,20,10,good,\n")
+    write_record("2,100,58,12,20,10,BAD,ran\n", "second.csv")
     why = "the rest would be too far from a good tile, or nearer to a bad one"
-    expect run_after(
-      "1,100,50,20,20,10,good,\n",
-      "30,60",
-      "--fired second.csv --grid 50 --tiles 6 --near 6",
-    ) == line_cards(3, [44, 46, 48, 52, 54], "found 5 of 6 tiles: {why}")
+    expect run_csv("--fired first.csv --fired second.csv --grid 50 --tiles 6 --near 6")
+      == line_cards(3, [44, 46, 48, 52, 54], "found 5 of 6 tiles: {why}")
   })
 }
 
 test "the shelf is blamed for holding back a card near a good tile" with scenarios {
   with_tool(() => {
-    write_file("m.csv", fixtures.materials_csv.replace("Feldspar,1500", "Feldspar,47"))
-    expect run_after("5,100,44,26,20,10,good,\n", "46,60", "--grid 50 --tiles 2")
+    write_shelf(feldspar: 47)
+    write_line_of_blends("46,60")
+    write_record("5,100,44,26,20,10,good,\n")
+    expect run_csv("--fired first.csv --grid 50 --tiles 2")
       == line_cards(6, [46], "found 1 of 2 tiles: the shelf runs out")
   })
 }
 
 test "a mistake in a record is reported with its file and line" with scenarios {
   with_tool(() => {
+    write_line_of_blends("30,60")
     good = "1,100.0,50.0,20.0,20.0,10.0,good,\n"
-    expect run_after("{good}2,100.0,456,24.4,20.0,10.0,bad,\n", "30,60", "--grid 50")
+    write_record("{good}2,100.0,456,24.4,20.0,10.0,bad,\n")
+    expect run_csv("--fired first.csv --grid 50")
       == refusal("first.csv:3: the weights don't total batch_g")
 
-    write_file("second.csv", record_header + "1,100,58,12,20,10,bad,\n")
-    expect run_after(good, "30,60", "--fired second.csv")
+    write_record(good)
+    write_record("1,100,58,12,20,10,bad,\n", "second.csv")
+    expect run_csv("--fired first.csv --fired second.csv")
       == refusal("second.csv:2: tile 1 is listed twice")
-    expect run_after(good, "30,60", "--fired t.csv") == refusal("t.csv:1: there is no column tile")
+    expect run_csv("--fired first.csv --fired t.csv") == refusal("t.csv:1: there is no column tile")
   })
 }
 
 test "no card gets a number that couldn't be read back" with scenarios {
   with_tool(() => {
-    rows = "999999,100,50,20,20,10,,\n"
-    expect run_after(rows, "50,52", "--grid 50 --tiles 1") == line_cards(1_000_000, [52])
-    expect run_after(rows, "48,52", "--grid 50")
+    write_record("999999,100,50,20,20,10,,\n")
+    write_line_of_blends("50,52")
+    expect run_csv("--fired first.csv --grid 50 --tiles 1") == line_cards(1_000_000, [52])
+
+    write_line_of_blends("48,52")
+    expect run_csv("--fired first.csv --grid 50")
       == refusal("the last card would be tile 1000001, and a record's numbers stop at 1000000")
   })
 }
 
 test "a record with no rows changes no card" with scenarios {
   with_tool(() => {
-    expect run_after("", "30,60", "--grid 50 --near 0")
-      == run_command("m.csv t.csv --csv --grid 50")
+    write_record("")
+    write_line_of_blends("30,60")
+    expect run_csv("--fired first.csv --grid 50 --near 0") == run_csv("--grid 50")
+
+    write_line_of_blends(each("0,4", "1,9"))
+    options = "--grid 100 --tiles 3 --trace {each(3, 9)}"
+    expect run_csv("--fired first.csv {options}") == run_csv(options)
   })
 }
 
 test "the report counts the fired tiles, and each card names its nearest good one" with scenarios {
   with_tool(() => {
     write_line_of_blends("46,56")
-    write_file(
-      "first.csv",
-      record_header
-        + "9,100,46,24,20,10,good,\n4,50,25,10,10,5,good,\n2,100,52,18,20,10,good,\n7,100,56,14,20,10,bad,\n5,1,1,0,0,0,,\n",
+    write_record(
+      "9,100,46,24,20,10,good,\n4,50,25,10,10,5,good,\n2,100,52,18,20,10,good,\n7,100,56,14,20,10,bad,\n5,1,1,0,0,0,,\n"
     )
     report = run_command("m.csv t.csv --grid 50 --fired first.csv").stdout
     expect report.contains("\n\nFired: 5 tiles, 3 good, 1 bad\n\n")
@@ -398,18 +436,6 @@ test "the report counts the fired tiles, and each card names its nearest good on
   })
 }
 
-fn run_on_targets(rows: Str, options: Str) -> CommandResult {
-  write_file("t.csv", "measure,min,max\n{rows}\n")
-  run_command("m.csv t.csv --csv {options}")
-}
-
-fn recorded(rows: [Str], warning: Str? = none) -> CommandResult {
-  CommandResult {
-    ..line_cards(1, [], warning),
-    stdout: record_header + rows.map(row => "{row},,\n").join(""),
-  }
-}
-
 test "--trace 1 changes only the example's tile 2, which becomes tile 1" with scenarios {
   set_time_limit(120s)
   with_tool(() => {
@@ -417,52 +443,47 @@ test "--trace 1 changes only the example's tile 2, which becomes tile 1" with sc
     before = "\n1,100.0,0.0,45.6,32.3,22.1,,\n2,100.0,0.2,37.1,31.7,31.0,,\n"
     after = "\n1,100.0,0.0,37.3,31.7,31.0,,\n2,100.0,0.0,45.6,32.3,22.1,,\n"
     expect usual.stdout.contains(before)
-    expect run_command("m.csv t.csv --csv --trace 1")
-      == CommandResult { stdout: usual.stdout.replace(before, after) }
-    expect run_command("m.csv t.csv --csv --trace 0.2") == usual
+    expect run_csv("--trace 1") == CommandResult { stdout: usual.stdout.replace(before, after) }
+    expect run_csv("--trace 0.2") == usual
   })
 }
 
 test "traces go to the first of the largest weights, and just --trace stays" with scenarios {
   set_time_limit(120s)
   with_tool(() => {
-    expect run_on_targets("Silica %,0,0\nWhiting %,49.8,49.8\nKaolin %,,0.4", "--tiles 1 --trace 1")
-      == recorded(["1,100.0,50.2,0.0,49.8,0.0"])
-    expect run_on_targets(
-      "Feldspar %,,80\nSilica %,,0.6\nWhiting %,20,20\nKaolin %,,0.7",
-      "--tiles 1 --trace 0.75",
-    ) == recorded(["1,100.0,80.0,0.0,20.0,0.0"])
-    expect run_on_targets(
-      "Feldspar %,25,25\nSilica %,25,25\nWhiting %,25,25",
-      "--tiles 1 --batch 40 --trace 10",
-    ) == recorded(["1,40.0,10.0,10.0,10.0,10.0"])
+    write_targets("Silica %,0,0\nWhiting %,49.8,49.8\nKaolin %,,0.4")
+    expect run_csv("--tiles 1 --trace 1") == recorded(["1,100.0,50.2,0.0,49.8,0.0"])
+
+    write_targets("Feldspar %,,80\nSilica %,,0.6\nWhiting %,20,20\nKaolin %,,0.7")
+    expect run_csv("--tiles 1 --trace 0.75") == recorded(["1,100.0,80.0,0.0,20.0,0.0"])
+
+    write_targets("Feldspar %,25,25\nSilica %,25,25\nWhiting %,25,25")
+    expect run_csv("--tiles 1 --batch 40 --trace 10") == recorded(["1,40.0,10.0,10.0,10.0,10.0"])
   })
 }
 
 test "--trace is in grams, on any batch and scale" with scenarios {
   with_tool(() => {
-    expect run_on_targets(
-      "Kaolin %,,30\nWhiting %,10,25\nformers,66,",
-      "--tiles 8 --batch 50 --step 0.5 --trace 4",
-    )
-      == recorded([
-        "1,50.0,0.0,30.0,5.0,15.0",
-        "2,50.0,0.0,45.0,5.0,0.0",
-        "3,50.0,7.5,30.0,12.5,0.0",
-        "4,50.0,11.5,11.0,12.5,15.0",
-        "5,50.0,23.0,22.0,5.0,0.0",
-        "6,50.0,30.0,0.0,5.0,15.0",
-        "7,50.0,30.5,7.0,12.5,0.0",
-        "8,50.0,45.0,0.0,5.0,0.0",
-      ])
+    write_targets("Kaolin %,,30\nWhiting %,10,25\nformers,66,")
+    expect run_csv("--tiles 8 --batch 50 --step 0.5 --trace 4") == recorded([
+      "1,50.0,0.0,30.0,5.0,15.0",
+      "2,50.0,0.0,45.0,5.0,0.0",
+      "3,50.0,7.5,30.0,12.5,0.0",
+      "4,50.0,11.5,11.0,12.5,15.0",
+      "5,50.0,23.0,22.0,5.0,0.0",
+      "6,50.0,30.0,0.0,5.0,15.0",
+      "7,50.0,30.5,7.0,12.5,0.0",
+      "8,50.0,45.0,0.0,5.0,0.0",
+    ])
   })
 }
 
 test "a fired tile keeps its traces, so a card without them is a new recipe" with scenarios {
   set_time_limit(120s)
   with_tool(() => {
-    expect run_after("7,100.0,0.5,69.5,20.0,10.0,good,\n", ",0.5", "--tiles 1 --apart 0 --trace 1")
-      == line_cards(8, [0])
+    write_line_of_blends(",0.5")
+    write_record("7,100.0,0.5,69.5,20.0,10.0,good,\n")
+    expect run_csv("--fired first.csv --tiles 1 --apart 0 --trace 1") == line_cards(8, [0])
   })
 }
 
@@ -471,47 +492,53 @@ const needs_trace = "the rest would need a weight under --trace"
 test "a card that would miss a target without its trace gives way to another, if there is one"
     with scenarios {
   with_tool(() => {
-    expect run_after("", "1,9", "--grid 100 --tiles 2") == line_cards(1, [1, 9])
-    expect run_after("", "1,9", "--grid 100 --tiles 2 --trace 3") == line_cards(1, [3, 9])
-    expect run_after("", "1,9", "--grid 100 --tiles 2 --trace 9")
+    write_line_of_blends("1,9")
+    expect run_csv("--grid 100 --tiles 2") == line_cards(1, [1, 9])
+    expect run_csv("--grid 100 --tiles 2 --trace 3") == line_cards(1, [3, 9])
+    expect run_csv("--grid 100 --tiles 2 --trace 9")
       == line_cards(1, [9], "found 1 of 2 tiles: {needs_trace}")
-    expect run_after("", "1,9", "--grid 100 --tiles 2 --trace 9.001")
+    expect run_csv("--grid 100 --tiles 2 --trace 9.001")
       == line_cards(1, [], "found 0 of 2 tiles: {needs_trace}")
   })
 }
 
 test "leaving a trace off never repeats another card or a fired tile" with scenarios {
   with_tool(() => {
-    expect run_after("", "0,4", "--grid 100 --tiles 3 --trace 3")
+    write_line_of_blends("0,4")
+    expect run_csv("--grid 100 --tiles 3 --trace 3")
       == line_cards(1, [0, 4], "found 2 of 3 tiles: {needs_trace}")
-    expect run_after("1,100,0,70,20,10,,\n", "0,2", "--grid 100 --tiles 1 --trace 3")
+
+    write_line_of_blends("0,2")
+    write_record("1,100,0,70,20,10,,\n")
+    expect run_csv("--fired first.csv --grid 100 --tiles 1 --trace 3")
       == line_cards(2, [], "found 0 of 1 tile: {needs_trace}")
   })
 }
 
 test "leaving a trace off never strays from a good tile, or overdraws the shelf" with scenarios {
   with_tool(() => {
-    expect run_after("1,100,6,64,20,10,good,\n", "0,8", "--grid 100 --tiles 1")
-      == line_cards(2, [1])
-    expect run_after("1,100,6,64,20,10,good,\n", "0,8", "--grid 100 --tiles 1 --trace 2")
-      == line_cards(2, [2])
+    write_line_of_blends("0,8")
+    write_record("1,100,6,64,20,10,good,\n")
+    expect run_csv("--fired first.csv --grid 100 --tiles 1") == line_cards(2, [1])
+    expect run_csv("--fired first.csv --grid 100 --tiles 1 --trace 2") == line_cards(2, [2])
 
-    write_file("m.csv", fixtures.materials_csv.replace("Silica,1000", "Silica,69"))
-    expect run_after("", "0,2", "--grid 100 --tiles 1") == line_cards(1, [1])
-    expect run_after("", "0,2", "--grid 100 --tiles 1 --trace 2") == line_cards(1, [2])
+    write_shelf(silica: 69)
+    write_line_of_blends("0,2")
+    expect run_csv("--grid 100 --tiles 1") == line_cards(1, [1])
+    expect run_csv("--grid 100 --tiles 1 --trace 2") == line_cards(1, [2])
   })
 }
 
 test "the report goes by the new weights" with scenarios {
   with_tool(() => {
-    write_file("t.csv", "measure,min,max\nSilica %,0,0\nWhiting %,45,45\nKaolin %,,5\n")
+    write_targets("Silica %,0,0\nWhiting %,45,45\nKaolin %,,5")
     options = "m.csv t.csv --tiles 1 --batch 20 --step 1"
     expect printed_cards(run_command(options).stdout) == [[10_000, 0, 9000, 1000]]
     report = run_command("{options} --trace 2").stdout
     expect printed_cards(report) == [[11_000, 0, 9000, 0]]
 
     // With no kaolin on the shelf, the same card is chosen outright.
-    write_file("m.csv", fixtures.materials_csv.replace("Kaolin,600", "Kaolin,0.5"))
+    write_shelf(kaolin: 0.5)
     expect run_command("{options} --trace 2").stdout == run_command(options).stdout
     expect run_command(options).stdout.cut_text("Material ").0 == report.cut_text("Material ").0
     expect report.contains("Feldspar        1500 g  11 g  1489 g")
@@ -522,7 +549,7 @@ test "the report goes by the new weights" with scenarios {
 test "the counts and the chart's shading stay, even if rounded cards had widened the chart"
     with scenarios {
   with_tool(() => {
-    write_file("t.csv", "measure,min,max\nKaolin %,,30\nWhiting %,10,25\nformers,66,\n")
+    write_targets("Kaolin %,,30\nWhiting %,10,25\nformers,66,")
     options = "m.csv t.csv --tiles 3 --batch 20 --step 1 --grid {each(7, 9, 13)}"
     (usual, changed) = (run_command(options).stdout, run_command("{options} --trace 4").stdout)
     expect printed_cards(usual) != printed_cards(changed) and not changed.contains("Not shown")
@@ -557,25 +584,20 @@ test "a note of several lines is refused at the line where its row begins" with 
     rows = "10,100.0,17.1,34.3,25.5,23.1,bad,dry\n"
       + "16,100.0,24.6,36.3,23.5,15.6,good,\"glossy\nno crazing\"\n"
       + "26,100.0,38.6,24.9,23.2,13.3,,\n"
-    write_file("first.csv", record_header + rows)
-    expect run_command("m.csv t.csv --fired first.csv --tiles 4 --csv")
-      == refusal("first.csv:3: {fixtures.open_quote}")
+    write_record(rows)
+    expect run_csv("--fired first.csv --tiles 4") == refusal("first.csv:3: {fixtures.open_quote}")
   })
 }
 
 test "a result that's typed at the end of its row is refused" with scenarios {
   with_tool(() => {
     rows = "10,100.0,17.1,34.3,25.5,23.1,bad,dry\n"
-    command = "m.csv t.csv --fired first.csv --tiles 4 --csv"
-    write_file("first.csv", "{record_header}{rows}16,100.0,24.6,36.3,23.5,15.6,,good\n")
-    expect run_command(command)
+    write_record("{rows}16,100.0,24.6,36.3,23.5,15.6,,good\n")
+    expect run_csv("--fired first.csv --tiles 4")
       == refusal("first.csv:3: \"good\" is in the notes, but belongs under result")
 
-    write_file(
-      "first.csv",
-      "{record_header}{rows}16,100.0,24.6,36.3,23.5,15.6,good,\n26,100.0,38.6,24.9,23.2,13.3,, BAD \n",
-    )
-    expect run_command(command)
+    write_record("{rows}16,100.0,24.6,36.3,23.5,15.6,good,\n26,100.0,38.6,24.9,23.2,13.3,, BAD \n")
+    expect run_csv("--fired first.csv --tiles 4")
       == refusal("first.csv:4: \"BAD\" is in the notes, but belongs under result")
   })
 }
@@ -588,8 +610,8 @@ test "good or bad may be in a longer note, beside a result or in another kind of
     rows = "10,100.0,17.1,34.3,25.5,23.1,bad,good\n"
       + "16,100.0,24.6,36.3,23.5,15.6,good,\"glossy, even on the 6\"\" tile\"\n"
       + "26,100.0,38.6,24.9,23.2,13.3,,good colour\n"
-    write_file("first.csv", record_header + rows)
-    expect run_command("m.csv t.csv --fired first.csv --tiles 4 --csv") == recorded([
+    write_record(rows)
+    expect run_csv("--fired first.csv --tiles 4") == recorded([
       "27,100.0,19.7,40.2,19.6,20.5",
       "28,100.0,29.2,31.5,28.3,11.0",
       "29,100.0,29.2,39.6,20.5,10.7",
@@ -602,14 +624,13 @@ test "the shelf is blamed with no advice, where no smaller batch would help" wit
   set_time_limit(120s)
   with_tool(() => {
     write_file("t.csv", fixtures.targets_csv.replace("Kaolin %,8,,", "Kaolin %,23,23,"))
-    coarse = run_command("m.csv t.csv --step 1 --csv")
+    coarse = run_csv("--step 1")
     expect coarse.exit_code == 1 and coarse.stdout.ends_with("\n26,100,31,29,17,23,,\n")
     expect coarse.stderr == "glaze-tiles: found 26 of 30 tiles: the shelf runs out\n"
 
     write_file("t.csv", fixtures.targets_csv)
-    write_file("m.csv", fixtures.materials_csv.replace("Kaolin,600", "Kaolin,4"))
-    expect run_command("m.csv t.csv --trace 5 --csv")
-      == recorded([], "found 0 of 30 tiles: the shelf runs out")
+    write_shelf(kaolin: 4)
+    expect run_csv("--trace 5") == recorded([], "found 0 of 30 tiles: the shelf runs out")
   })
 }
 
@@ -631,8 +652,8 @@ test "a warning is only its reason, and names no option but the one whose rule i
 test "--apart doesn't shift the cards of --trace 8, which are far enough apart" with scenarios {
   set_time_limit(120s)
   with_tool(() => {
-    result = run_command("m.csv t.csv --trace 8 --csv")
+    result = run_csv("--trace 8")
     expect result.stdout.contains("\n3,100.0,8.0,35.8,24.0,32.2,,\n4,100.0,8.0,39.4,26.8,25.8,,\n")
-    expect result == run_command("m.csv t.csv --trace 8 --csv --apart 0")
+    expect result == run_csv("--trace 8 --apart 0")
   })
 }
