@@ -73,6 +73,14 @@ test "a mistake in a record is reported with its file and line" with scenarios {
   })
 }
 
+test "a record's missing column is reported at its header, after any blank lines" with scenarios {
+  with_tool(() => {
+    write_file("first.csv", "\n\ntile,batch_g,Feldspar,Silica,Kaolin,result\n1,100,50,40,10,good\n")
+    expect run_command("m.csv t.csv --fired first.csv")
+      == refusal("first.csv:3: there is no column Whiting")
+  })
+}
+
 test "a note of several lines is refused at the line where its row begins" with scenarios {
   with_tool(() => {
     rows = "10,100.0,17.1,34.3,25.5,23.1,bad,dry\n"
@@ -121,7 +129,7 @@ test "no card gets a number that couldn't be read back" with scenarios {
     expect run_csv("--fired first.csv --grid 50 --tiles 1") == line_cards(1_000_000, [52])
 
     write_line_of_blends("48,52")
-    expect run_csv("--fired first.csv --grid 50")
+    expect run_csv("--fired first.csv --grid 50 --tiles {each(2, 30)}")
       == refusal("the last card would be tile 1000001, and a record's numbers stop at 1000000")
   })
 }

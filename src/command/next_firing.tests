@@ -1,5 +1,5 @@
 // How --fired and --near choose the cards after a firing.
-import server/scenarios { run_command }
+import server/scenarios { CommandResult, run_command }
 import ../main {
   line_cards, recorded, run_csv, with_tool, write_line_of_blends, write_record, write_shelf,
 }
@@ -75,5 +75,51 @@ test "the report counts the fired tiles, and each card names its nearest good on
 
     summary = run_command("m.csv t.csv --grid 50").stdout.cut_text("Stiffeners").0
     expect report.starts_with(summary)
+  })
+}
+
+const next_report: [u8] = embed "next_report.txt"
+
+test "the whole report has the new numbers on its chart and cards, and marks the fired tiles"
+    with scenarios {
+  with_tool(() => {
+    write_record(
+      "2,100.0,0.2,37.1,31.7,31.0,good,\n"
+        + "10,100.0,17.1,34.3,25.5,23.1,bad,dry\n"
+        + "16,100.0,24.6,36.3,23.5,15.6,good,\n"
+        + "26,100.0,38.6,24.9,23.2,13.3,,\n"
+    )
+    expect run_command("m.csv t.csv --fired first.csv --tiles 4 --grid 100 --trace 5")
+      == CommandResult { stdout: next_report.utf8_lossy() }
+  })
+}
+
+test "the example's own record leads to twelve larger cards on a short shelf" with scenarios {
+  set_time_limit(120s)
+  with_tool(() => {
+    var rows = ""
+    for number, row in run_command("m.csv t.csv --csv").stdout.lines() {
+      result = if number is 16 | 22 { "good" } else { "bad" }
+      if number > 0 { rows.add(row.replace(",,", ",{result},\n")) }
+    }
+
+    write_record(rows)
+    write_shelf(feldspar: 1000, whiting: 300, kaolin: 200)
+    cards: List<Text> = [
+      "31,120.0,29.7,48.2,26.5,15.6",
+      "32,120.0,29.9,48.7,24.1,17.3",
+      "33,120.0,30.5,46.7,22.7,20.1",
+      "34,120.0,31.4,46.2,29.2,13.2",
+      "35,120.0,31.5,48.8,26.5,13.2",
+      "36,120.0,31.9,45.6,25.6,16.9",
+      "37,120.0,32.3,46.8,23.2,17.7",
+      "38,120.0,32.6,48.0,24.1,15.3",
+      "39,120.0,34.0,42.8,24.1,19.1",
+      "40,120.0,34.3,44.0,25.0,16.7",
+      "41,120.0,34.8,45.2,22.5,17.5",
+      "42,120.0,34.9,41.4,26.5,17.2",
+    ]
+    expect run_csv("--fired first.csv --batch 120")
+      == recorded(cards, "found 12 of 30 tiles: the shelf runs out")
   })
 }

@@ -1,6 +1,7 @@
 // What the command prints for a first firing: the report, or the record.
-import server/scenarios { CommandResult, run_command, start_command }
-import ../main { record_header, with_tool, write_line_of_blends }
+import server/scenarios { CommandResult, run_command, start_command, write_file }
+import ../fixtures
+import ../main { record_header, run_csv, with_tool, write_line_of_blends, write_targets }
 
 fn expect_blends(options: Str, count: Str) {
   result = run_command("m.csv t.csv --tiles 1 {options}")
@@ -115,6 +116,17 @@ test "--csv prints the cards in place of the report, with the same exit code and
     command = "m.csv t.csv --grid 100 --tiles {each(3, 4)}"
     expect run_command("{command} --csv")
       == CommandResult { ..run_command(command), stdout: record_header + rows }
+  })
+}
+
+test "--csv quotes a name with a comma, and has weights that were rounded to meet the targets"
+    with scenarios {
+  with_tool(() => {
+    write_file("m.csv", fixtures.materials_csv.replace("Feldspar", "\"Spar, soda\""))
+    write_targets("\"Spar, soda %\",33.3,70\nWhiting %,0,0\nKaolin %,0,0")
+    header = record_header.replace("Feldspar", "\"Spar, soda\"")
+    expect run_csv("--grid 3 --step 1 --tiles 2")
+      == CommandResult { stdout: "{header}1,100,34,66,0,0,,\n2,100,67,33,0,0,,\n" }
   })
 }
 

@@ -30,6 +30,14 @@ test "says so when a powder that's needed isn't on the shelf at all" with scenar
   })
 }
 
+test "less than a step of a powder counts as none" with scenarios {
+  with_tool(() => {
+    write_shelf(whiting: 0.05)
+    expect run_csv("--grid 100")
+      == recorded([], "found 0 of 30 tiles: the rest would need a material that isn't on the shelf")
+  })
+}
+
 test "the shelf is blamed with no advice, where no smaller batch would help" with scenarios {
   set_time_limit(120s)
   with_tool(() => {
@@ -51,5 +59,17 @@ test "the shelf is blamed for holding back a card near a good tile" with scenari
     write_record("5,100,44,26,20,10,good,\n")
     expect run_csv("--fired first.csv --grid 50 --tiles 2")
       == line_cards(6, [46], "found 1 of 2 tiles: the shelf runs out")
+  })
+}
+
+test "the reason goes by the --apart that was given, though the cards are those of --apart 0"
+    with scenarios {
+  with_tool(() => {
+    write_shelf(feldspar: 49)
+    write_line_of_blends("49,50")
+    expect run_csv("--grid 100 --tiles 2 --trace 1 --apart 0")
+      == line_cards(1, [49], "found 1 of 2 tiles: the shelf runs out")
+    expect run_csv("--grid 100 --tiles 2 --trace 1")
+      == line_cards(1, [49], "found 1 of 2 tiles: the rest would be closer than --apart allows")
   })
 }
