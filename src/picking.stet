@@ -1,18 +1,16 @@
 // Picks the tiles from the promising region. This is a search, and it only proposes: each card
 // still has to be accepted by the Tray.
 import parallel
-import ./census
 import ./chemistry { Blend }
 import ./materials { by_slot }
-import ./obstacles
 import ./packing { Packer }
-import ./pool { Pool, Weights, weights_of }
+import ./pool { Pool }
 import ./region { Portion, Region }
+import ./sampling { Sampler }
 import ./spread { Stock }
 import ./thrift
 import ./traces
 import ./tray { Order, Tray }
-import ./weighing
 
 // Why there are fewer cards than tiles.
 pub type Shortfall =
@@ -27,11 +25,8 @@ pub type Shortfall =
 // `with_traces` has the cards as they were first chosen, with no thought for traces.
 pub data Choice { tray: Tray, shortfall: Shortfall?, with_traces: List<Blend> }
 
-// A larger sample is slower, and hardly spreads thirty tiles any better.
-pub const usual_sample_size = 16_384
-
 // The cards come in order of their weights, so that neighboring tiles are easy to compare.
-pub fn choose(order: Order, promising: Region, sample_size: Size = usual_sample_size) -> Choice {
+pub fn choose(order: Order, promising: Region, sample_size: Size = sampling.usual_size) -> Choice {
   proved require promising.is_promising(order.targets)
   claim identical(result.tray.order, order)
   claim (result.shortfall is none) == (result.tray.cards.size == order.tiles)
@@ -74,12 +69,16 @@ type Search {
 }
   claim @promising.is_promising(@order.targets)
 
+fn Search.sampler(self) -> Sampler { Sampler { order: @order, size: @sample_size } }
+
 // Whether fired tiles or traces rule out some of the promising blends' cards.
 fn Search.has_obstacles(self) -> Bool { not @order.fired.is_empty() or @order.trace > 0 }
 
 // With no obstacles, asking for one more shows whether it's the cards that run out, or the shelf.
 // With some, only the packer can tell that there are no more cards.
-fn Search.offer(self, most: Size) -> Pool { Pool.of(@cards_in(@promising.all(), most + 1)) }
+fn Search.offer(self, most: Size) -> Pool {
+  Pool.of(@sampler().sample(@promising.all(), most + 1).cards)
+}
 
 data Proposal { cards: List<Blend>, with_traces: List<Blend> }
 
@@ -161,106 +160,6 @@ fn Search.what_stops(self, cards: [Blend]) -> Shortfall {
   if Packer.of(waived, @promising).has_another(cards, any_amount) { :too_close } else { :few_cards }
 }
 
-// Each card totals the batch and meets every target, so the Tray won't refuse it for those reasons.
-spec fn are_sound(cards: [Weights], order: Order) -> Bool {
-  every card in cards {
-    (every slot in 0..4 { 0 <= card[slot] <= order.batch.steps })
-      and tray.weighs_a_batch(order, pool.blend_of(card))
-      and tray.is_on_target(order, pool.blend_of(card))
-  }
-}
-
-// A sample of the portion's cards that have no trace, and that the fired tiles allow. Only if there
-// are no obstacles does it have `needed` cards whenever the portion has.
-fn Search.cards_in(self, portion: Portion, needed: Int) -> List<Weights> {
-  proved require portion.region.is_promising(@order.targets)
-  claim are_sound(result, @order)
-
-  if not @has_obstacles() { return @sample(portion, needed, @sample_size) }
-  parts = @parts_near_good_tiles(portion)
-  var cards = List<Weights>(), seen = Set<Weights>()
-  for part in parts {
-    for card in @sample(part, needed, @sample_size.ceil_div(parts.size)) {
-      if @order.has_trace(pool.blend_of(card)) { continue }
-      if @order.allows(pool.blend_of(card)) and seen.add(card) { cards.push(card) }
-    }
-  }
-
-  cards
-}
-
-// A sample of the whole portion could miss these. It's returned whole if no tile is good, or if the
-// parts add up to more than it.
-fn Search.parts_near_good_tiles(self, portion: Portion) -> List<Portion> {
-  claim every part in result { identical(part.region, portion.region) }
-
-  if @order.fired.all(tile => tile.verdict != :good) { return [portion] }
-  var parts = List<Portion>(), size = 0
-  for tile in @order.fired {
-    if tile.verdict != :good { continue }
-    box = obstacles.near(@order, tile).on_grid(@order.batch, @promising.divisions)
-    part = portion.between(box.lows, box.highs)
-    size += part.size
-    if size > portion.size { return [portion] }
-    if part.size > 0 { parts.push(part) }
-  }
-
-  parts
-}
-
-// Rounds `count` or more blends of the portion to cards. There are at least `needed`, if the
-// portion has them.
-fn Search.sample(self, portion: Portion, needed: Int, count: Size) -> List<Weights> {
-  proved require portion.region.is_promising(@order.targets)
-  claim are_sound(result, @order)
-
-  var tried = max(count, 4 * min(needed, portion.size))
-  if @order.batch.steps % portion.region.divisions == 0 { return @scaled_sample(portion, tried) }
-
-  loop {
-    cards = @rounded_sample(portion, tried)
-    if cards.size >= needed or tried >= portion.size { return cards }
-    tried *= 4
-  }
-}
-
-// If a division is a whole number of steps, each blend is a card just as it is.
-simd fn Search.scaled_sample(self, portion: Portion, count: Size) -> List<Weights> {
-  require @order.batch.steps % portion.region.divisions == 0
-  proved require portion.region.is_promising(@order.targets)
-  claim are_sound(result, @order)
-
-  scale = @order.batch.steps / portion.region.divisions
-  var cards = List<Weights>()
-  cards.reserve(min(count, portion.size))
-  portion.sample(count, blend => {
-    invariant are_sound(cards, @order)
-
-    prove census.meets(@order.targets, portion.region.divisions, blend[0], blend[1], blend[2])
-    card = weighing.scaled(blend, scale)
-    prove tray.is_on_target(@order, card) and tray.weighs_a_batch(@order, card)
-    cards.push(weights_of(card))
-  })
-
-  cards
-}
-
-simd fn Search.rounded_sample(self, portion: Portion, count: Size) -> List<Weights> {
-  claim are_sound(result, @order)
-
-  // Rounding moves a weight by less than a step, so it can't join blends that are two steps apart.
-  may_repeat = @order.batch.steps < 2 * @promising.divisions
-  var cards = List<Weights>(), seen = Set<Weights>()
-  portion.sample(count, blend => {
-    invariant are_sound(cards, @order)
-
-    card = @order.batch.card_for(blend, @promising.divisions, @order.targets) else return
-    if not may_repeat or seen.add(weights_of(card)) { cards.push(weights_of(card)) }
-  })
-
-  cards
-}
-
 fn Search.can_afford(self, cards: [Blend]) -> Bool {
   spread.left_after(@stock, cards).all(left => left >= 0)
 }
@@ -311,7 +210,7 @@ fn Search.pick_thriftily(self, offered: Pool, count: Size) -> List<Blend> {
   best
 }
 
-// Returns another card, far from these, unless none that `cards_in` finds fits in what they leave
+// Returns another card, far from these, unless none that the sampler finds fits in what they leave
 // of the stock.
 fn Search.spare_card(self, cards: [Blend]) -> Blend? {
   left = spread.left_after(@stock, cards)
@@ -321,7 +220,7 @@ fn Search.spare_card(self, cards: [Blend]) -> Blend? {
 
   var needed = cards.size + 1
   loop {
-    sample = @cards_in(portion, needed)
+    sample = @sampler().sample(portion, needed).cards
     card = spread.farthest_within(Pool.of(sample), cards + @fixed, left)
     if card is not none or sample.size < needed { return card }
     needed = sample.size + 1
@@ -369,7 +268,7 @@ fn Search.caps(self, allowance: Int, count: Size) -> [Int; 4] {
 fn Search.pool_from(self, portion: Portion, count: Size) -> Pool? {
   proved require portion.region.is_promising(@order.targets)
 
-  sample = @cards_in(portion, count)
+  sample = @sampler().sample(portion, count).cards
   if sample.size < count { return none }
   for slot in 0..4 {
     if sample.all(card => card[slot] * count > @stock[slot]) { return none }

@@ -80,21 +80,6 @@ test "looks past the first sample when few blends survive rounding" {
   expect choice.tray.cards == all_blends(10).filter(card => card[0] == 4)
 }
 
-test "no card is offered twice, whether or not the grid is as coarse as the scale" {
-  order = Order {
-    tiles: 1,
-    batch: batch_of(Milligrams(each(8..=17)), 1),
-    targets: targets_of("cost,,3"),
-    shelf: plenty,
-  }
-
-  promising = survey.run(powders(), order.targets, 8).promising
-  search = Search { order, promising, stock: [0; 4], sample_size: 999 }
-  rounded =
-    fixtures.blends_of(promising).filter_map(blend => order.batch.card_for(blend, 8, order.targets))
-  expect search.cards_in(promising.all(), 1).map(pool.blend_of) == Set.of(rounded).keys()
-}
-
 type Few = Int where 1 <= it <= 8
 type Steps = Int where 1 <= it <= 30
 
