@@ -1,14 +1,13 @@
 // Picks the tiles from the promising region. This is a search, and it only proposes: each card
 // still has to be accepted by the Tray.
-import parallel
 import ./chemistry { Blend }
 import ./materials { by_slot }
 import ./packing { Packer }
 import ./pool { Pool }
-import ./region { Portion, Region }
+import ./rationing
+import ./region { Region }
 import ./sampling { Sampler }
 import ./spread { Stock }
-import ./thrift
 import ./traces
 import ./tray { Order, Tray }
 
@@ -31,8 +30,7 @@ pub fn choose(order: Order, promising: Region, sample_size: Size = sampling.usua
   claim identical(result.tray.order, order)
   claim (result.shortfall is none) == (result.tray.cards.size == order.tiles)
 
-  stock = by_slot(slot => Int(order.batch.steps_in(order.shelf[slot])))
-  fixed = order.fired.map(tile => tile.scaled_to(order.batch.steps))
+  (stock, fixed) = (order.stock(), order.fired_in_steps())
   search = Search { order, promising, stock, sample_size, fixed }
 
   most = min(order.tiles, stock.sum() / order.batch.steps)
@@ -160,15 +158,10 @@ fn Search.what_stops(self, cards: [Blend]) -> Shortfall {
   if Packer.of(waived, @promising).has_another(cards, any_amount) { :too_close } else { :few_cards }
 }
 
-fn Search.can_afford(self, cards: [Blend]) -> Bool {
-  spread.left_after(@stock, cards).all(left => left >= 0)
-}
-
 fn Search.pick(self, offered: Pool, count: Size) -> List<Blend> {
   var cards = spread.scatter(offered, count, @fixed)
-  if not @can_afford(cards) {
-    stored = @promising.store()
-    return Search { ..self, promising: stored }.pick_thriftily(offered, count)
+  if not spread.can_afford(@stock, cards) {
+    return rationing.share_out(@sampler(), @promising, offered, count)
   }
 
   spread.push_apart([offered], edit cards, @stock, fixed: @fixed)
@@ -194,97 +187,4 @@ fn Search.pick_apart(
   }
 
   sets.max_by(cards => (cards.size, spread.smallest_gap(cards, @fixed))) else panic("there are two")
-}
-
-// Returns as many cards as it can fit on the shelf, up to `count`.
-fn Search.pick_thriftily(self, offered: Pool, count: Size) -> List<Blend> {
-  var best = List<Blend>(), too_many = count + 1, tried = count
-  while tried > best.size {
-    if @best_set(offered, tried) is some(cards) { best = cards } else { too_many = tried }
-    tried = (best.size + too_many) / 2
-  }
-
-  // `best_set` can miss a set that fits, even one that is just these cards and another.
-  while best.size < count { best.push(@spare_card(best) else break) }
-
-  best
-}
-
-// Returns another card, far from these, unless none that the sampler finds fits in what they leave
-// of the stock.
-fn Search.spare_card(self, cards: [Blend]) -> Blend? {
-  left = spread.left_after(@stock, cards)
-  portion = @promising.at_most(
-    by_slot(slot => @order.batch.most_divisions(left[slot], @promising.divisions))
-  )
-
-  var needed = cards.size + 1
-  loop {
-    sample = @sampler().sample(portion, needed).cards
-    card = spread.farthest_within(Pool.of(sample), cards + @fixed, left)
-    if card is not none or sample.size < needed { return card }
-    needed = sample.size + 1
-  }
-}
-
-// A tile's fair share of a material is the stock divided by the number of tiles. Keeping all the
-// tiles near their shares suits the shelf but crowds them, so this tries a ladder of allowances
-// over the share, and returns the set whose closest two cards are farthest apart.
-fn Search.best_set(self, offered: Pool, count: Size) -> List<Blend>? {
-  var allowances: List<Int> = [0], allowance = 0
-  while allowance < @promising.divisions {
-    allowance += 1 + allowance / 3
-    allowances.push(allowance)
-  }
-
-  portions = distinct_portions(@promising, allowances.map(over => @caps(over, count)))
-  sets = parallel.map(portions, portion => @set_from(portion, offered, count))
-  sets.filter_map(set => set).max_by(cards => spread.smallest_gap(cards, @fixed))
-}
-
-// Each rung includes the one before it, so portions of the same size are the same.
-fn distinct_portions(blends: Region, ladder: [[Int; 4]]) -> List<Portion> {
-  claim every portion in result { identical(portion.region, blends) }
-
-  var portions = List<Portion>()
-  for caps in ladder {
-    portion = blends.at_most(caps)
-    if portion.size > (portions.last()?.size else 0) { portions.push(portion) }
-    if portion.size == blends.size { break }
-  }
-
-  portions
-}
-
-// `allowance` and the caps are in divisions of the grid.
-fn Search.caps(self, allowance: Int, count: Size) -> [Int; 4] {
-  by_slot(slot => {
-    fair_share = @stock[slot] / count * @promising.divisions / @order.batch.steps
-    min(fair_share + allowance, @order.batch.most_divisions(@stock[slot], @promising.divisions))
-  })
-}
-
-// Returns none if no set of the portion's cards could do. The sample is freed before the search.
-fn Search.pool_from(self, portion: Portion, count: Size) -> Pool? {
-  proved require portion.region.is_promising(@order.targets)
-
-  sample = @sampler().sample(portion, count).cards
-  if sample.size < count { return none }
-  for slot in 0..4 {
-    if sample.all(card => card[slot] * count > @stock[slot]) { return none }
-  }
-
-  Pool.of(sample)
-}
-
-fn Search.set_from(self, portion: Portion, offered: Pool, count: Size) -> List<Blend>? {
-  proved require portion.region.is_promising(@order.targets)
-
-  thrifty = try @pool_from(portion, count)
-  var cards = spread.scatter(thrifty, count, @fixed)
-  if cards.size < count { return none }  // The rest are fired tiles, to the nearest step.
-  thrift.settle(thrifty, edit cards, @stock)
-  if not @can_afford(cards) { return none }
-  spread.push_apart([thrifty, offered], edit cards, @stock, fixed: @fixed)
-  cards
 }

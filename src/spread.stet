@@ -19,6 +19,10 @@ pub fn left_after(stock: Stock, cards: [Blend]) -> Stock {
   left
 }
 
+pub fn can_afford(stock: Stock, cards: [Blend]) -> Bool {
+  left_after(stock, cards).all(left => left >= 0)
+}
+
 // Takes cards one at a time, each as far as can be from those before it, with no thought for the
 // stock. It returns fewer than `count` only if the pool runs out.
 pub fn scatter(offered: Pool, count: Size, fixed: [Blend] = []) -> List<Blend> {

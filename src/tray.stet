@@ -2,7 +2,7 @@
 // however they were chosen.
 import ./chemistry { Blend }
 import ./fired { Distance, Tile }
-import ./materials { Materials, Slot }
+import ./materials { Materials, Slot, by_slot }
 import ./sheet { FourPlaces, Grams }
 import ./targets { Target, is_in_range }
 import ./traces
@@ -28,6 +28,14 @@ pub spec fn Order.is_for(self, powders: Materials) -> Bool {
   (every slot in 0..4 { @shelf[slot] == powders[slot].shelf })
     and targets.are_about(@targets, powders)
     and targets.are_distinct(@targets)
+}
+
+// How many whole steps of each material are on the shelf.
+pub fn Order.stock(self) -> [Int; 4] { by_slot(slot => Int(@batch.steps_in(@shelf[slot]))) }
+
+// The fired tiles to the nearest step of today's scale, which is close enough for spreading out.
+pub fn Order.fired_in_steps(self) -> List<Blend> {
+  @fired.map(tile => tile.scaled_to(@batch.steps))
 }
 
 pub spec fn milligrams(order: Order, steps: Int) -> Int { steps * order.batch.step.units }
