@@ -14,7 +14,7 @@ import ./fired { Tile }
 import ./gauge { Span }
 import ./grid { Divisions }
 import ./materials { Materials }
-import ./picking { Choice, Shortfall }
+import ./picking { Choice }
 import ./ranges
 import ./record
 import ./sheet { Grams, Mistake }
@@ -219,19 +219,9 @@ fn run(options: Options) -> Outcome {
       plan.report(overall, powders, not options.fired.is_empty())
     },
     warning: shortfall.map(
-      why => "found {tray.cards.size} of {order.tiles.with_noun("tile", "tiles")}: {explain(why)}"
+      why => "found {tray.cards.size} of {order.tiles.with_noun("tile", "tiles")}: {why.reason}"
     ),
   }
-}
-
-table explain(shortfall: Shortfall) -> Str {
-  :no_blends    => "no blend of the grid meets every target"
-  :few_cards    => "too few promising blends still meet the targets as different cards on this scale"
-  :too_close    => "the rest would be closer than --apart allows"
-  :off_course   => "the rest would be too far from a good tile, or nearer to a bad one"
-  :needs_trace  => "the rest would need a weight under --trace"
-  :low_shelf    => "the shelf runs out"
-  :out_of_stock => "the rest would need a material that isn't on the shelf"
 }
 
 fn report_error(exit_code: u8, message: Str) -> u8 {

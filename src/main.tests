@@ -80,18 +80,3 @@ pub fn printed_cards(report: Str) -> List<chemistry.Blend> {
     at => materials.by_slot(slot => chemistry.Part(columns[slot][at])),
   )
 }
-
-// picking.tests checks that each reason is true. Nothing checks what another run would give, so a
-// warning mustn't say.
-test "a warning is only its reason, and names no option but the one whose rule is to blame" {
-  why = each(Shortfall.all)
-  to_blame: List<Text> = match why {
-    :too_close => ["--apart"]
-    :needs_trace => ["--trace"]
-    else => []
-  }
-
-  expect explain(why).words().filter(word => word.starts_with("--")).map(word => Text(word))
-    == to_blame
-  expect not explain(why).has('.')
-}

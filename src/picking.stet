@@ -1,25 +1,15 @@
 // Picks the tiles from the promising region. This is a search, and it only proposes: each card
 // still has to be accepted by the Tray.
 import ./chemistry { Blend }
-import ./materials { by_slot }
 import ./packing { Packer }
 import ./pool { Pool }
 import ./rationing
 import ./region { Region }
 import ./sampling { Sampler }
+import ./shortfall { Shortfall }
 import ./spread { Stock }
 import ./traces
 import ./tray { Order, Tray }
-
-// Why there are fewer cards than tiles.
-pub type Shortfall =
-  | no_blends
-  | few_cards
-  | too_close
-  | off_course
-  | needs_trace
-  | low_shelf
-  | out_of_stock
 
 // `with_traces` has the cards as they were first chosen, with no thought for traces.
 pub data Choice { tray: Tray, shortfall: Shortfall?, with_traces: List<Blend> }
@@ -44,17 +34,9 @@ pub fn choose(order: Order, promising: Region, sample_size: Size = sampling.usua
     if not tray.add(card) { panic("the search proposed a card that breaks a rule") }
   }
 
-  shortfall: Shortfall? = if tray.cards.size == order.tiles {
-    none
-  } else if promising.size == 0 {
-    :no_blends
-  } else if not search.has_obstacles() and tray.cards.size == offered.size {
-    :few_cards
-  } else {
-    search.what_stops(tray.cards)
-  }
-
-  Choice { tray, shortfall, with_traces }
+  has_every_card = not search.has_obstacles() and tray.cards.size == offered.size
+  why = shortfall.of(tray, promising, has_every_card)
+  Choice { tray, shortfall: why, with_traces }
 }
 
 // `fixed` has the fired tiles in steps of today's scale, which is close enough for spreading out.
@@ -134,28 +116,6 @@ fn Search.without_traces(self, chosen: [Blend], count: Size) -> List<Blend> {
 
   afresh = @select(@offer(count), count)
   if afresh.size > best.size { afresh } else { best }
-}
-
-// Waives one rule after another, until there is room for a card beside these.
-fn Search.what_stops(self, cards: [Blend]) -> Shortfall {
-  any_amount = [Int(@order.batch.steps); 4]
-  in_stock = by_slot(slot => if @stock[slot] == 0 { 0 } else { any_amount[slot] })
-  if Packer.of(@order, @promising).has_another(cards, in_stock) { return :low_shelf }
-  if Packer.of(@order, @promising).has_another(cards, any_amount) { return :out_of_stock }
-
-  var waived = Order { ..@order, trace: 0 }
-  if @order.trace > 0 and Packer.of(waived, @promising).has_another(cards, any_amount) {
-    return :needs_trace
-  }
-
-  waived.fired = @order.fired.map(tile => tile.without_verdict())
-  if @order.fired.any(tile => tile.verdict == :good)
-      and Packer.of(waived, @promising).has_another(cards, any_amount) {
-    return :off_course
-  }
-
-  waived.apart = 0
-  if Packer.of(waived, @promising).has_another(cards, any_amount) { :too_close } else { :few_cards }
 }
 
 fn Search.pick(self, offered: Pool, count: Size) -> List<Blend> {

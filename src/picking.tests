@@ -4,6 +4,7 @@ import ./fixtures {
 }
 import ./fired { Tile, Verdict }
 import ./grid { Divisions }
+import ./materials { by_slot }
 import ./plain {
   PlainSearch, plain_follows_results, plain_has_trace, plain_is_new, plain_without_traces,
 }
