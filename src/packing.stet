@@ -30,8 +30,6 @@ pub fn Packer.thinned(self, cards: [Blend]) -> List<Blend> {
   kept
 }
 
-pub fn Packer.are_all_apart(self, cards: [Blend]) -> Bool { @thinned(cards).size == cards.size }
-
 // Whether another card is apart from all of these, and takes no more than `caps` of each material.
 pub fn Packer.has_another(self, cards: [Blend], caps: Stock) -> Bool {
   var more = copy cards

@@ -9,6 +9,7 @@ import ./plain {
   PlainSearch, plain_follows_results, plain_has_trace, plain_is_new, plain_without_traces,
 }
 import ./sheet { FourPlaces, Grams, Milligrams }
+import ./spread
 import ./survey
 
 const plenty: [Grams; 4] = [9999, 9999, 9999, 9999]

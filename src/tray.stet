@@ -33,6 +33,9 @@ pub spec fn Order.is_for(self, powders: Materials) -> Bool {
 // How many whole steps of each material are on the shelf.
 pub fn Order.stock(self) -> [Int; 4] { by_slot(slot => Int(@batch.steps_in(@shelf[slot]))) }
 
+// There can't be more cards than tiles, or than the whole shelf has batches.
+pub fn Order.most_cards(self) -> Size { min(@tiles, @stock().sum() / @batch.steps) }
+
 // The fired tiles to the nearest step of today's scale, which is close enough for spreading out.
 pub fn Order.fired_in_steps(self) -> List<Blend> {
   @fired.map(tile => tile.scaled_to(@batch.steps))
@@ -64,6 +67,15 @@ pub fn Order.steps_apart(self) -> Int {
   }
 
   max((@apart.units * @batch.steps).ceil_div(1_000_000), 1)
+}
+
+pub fn Order.are_all_apart(self, cards: [Blend]) -> Bool {
+  apart = @steps_apart()
+  for at, card in cards {
+    if not cards[..at].all(earlier => weighing.are_apart(card, earlier, apart)) { return false }
+  }
+
+  true
 }
 
 spec fn is_free_of_traces(order: Order, card: Blend) -> Bool {
