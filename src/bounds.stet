@@ -37,11 +37,11 @@ pub inline fn Bound.admits(self, blend: Blend) -> Bool {
 }
 
 // Whether it admits any of the zone's blends or cards that have this total. There have to be some.
-pub inline fn Bound.admits_any(self, zone: Zone, total: Int) -> Bool {
+pub inline fn Bound.admits_any<Unit>(self, zone: Zone<Unit>, total: Int) -> Bool {
   @admits(zone.filled(total, by_slot(at => @by_term[3 - at])))
 }
 
-pub inline fn Bound.admits_all(self, zone: Zone, total: Int) -> Bool {
+pub inline fn Bound.admits_all<Unit>(self, zone: Zone<Unit>, total: Int) -> Bool {
   @admits(zone.filled(total, @by_term))
 }
 

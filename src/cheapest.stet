@@ -4,20 +4,20 @@ import ./chemistry { Blend }
 import ./materials { Slot }
 import ./region { Region }
 import ./tray { Order }
-import ./zone { Zone }
+import ./zone { BlendZone, CardZone, closest_on_grid, on_grid, rounded }
 
 // How much it matters to spare each material. This has nothing to do with money.
 pub type Prices = [Price; 4]
 pub type Price = Int where it >= 0
 
 // The cheapest blend whose card is in the zone. The grid's order breaks a tie.
-pub data Offer { price: Int, blend: Blend, card: Blend, zone: Zone }
+pub data Offer { price: Int, blend: Blend, card: Blend, zone: CardZone }
 
 pub fn is_cheaper(offer: Offer, other: Offer) -> Bool {
   (offer.price, offer.blend[..]) < (other.price, other.blend[..])
 }
 
-pub fn offer_in(zone: Zone, promising: Region, order: Order, prices: Prices) -> Offer? {
+pub fn offer_in(zone: CardZone, promising: Region, order: Order, prices: Prices) -> Offer? {
   batch = order.batch
   if not promising.may_have(try zone.totaling(batch.steps), batch.steps) { return none }
 
@@ -26,15 +26,15 @@ pub fn offer_in(zone: Zone, promising: Region, order: Order, prices: Prices) -> 
   by_price.sort_by(slot => prices[slot])
 
   var hunt = Hunt { zone, promising, order, prices, by_price }
-  blends = zone.on_grid(batch, promising.divisions)
-  core = blends.overlap(zone.closest_on_grid(batch, promising.divisions))
+  blends = on_grid(zone, batch, promising.divisions)
+  core = blends.overlap(closest_on_grid(zone, batch, promising.divisions))
   hunt.look_in(core, :core)
   for rim in blends.without(core) { hunt.look_in(rim, :rim) }
   hunt.best
 }
 
 type Hunt {
-  zone: Zone,
+  zone: CardZone,
   promising: read Region,
   order: read Order,
   prices: Prices,
@@ -50,12 +50,12 @@ table Place | short_side: Int {
   rim       | 4
 }
 
-fn Hunt.look_in(edit self, part: Zone, place: Place) {
+fn Hunt.look_in(edit self, part: BlendZone, place: Place) {
   (batch, divisions) = (@order.batch, @promising.divisions)
   box = part.totaling(divisions) else return
   corner = box.filled(divisions, @by_price)
   if not @would_win(corner) or not @promising.may_have(box, divisions) { return }
-  if place is :rim and @promising.has_all(box.rounded(batch, divisions), batch.steps) { return }
+  if place is :rim and @promising.has_all(rounded(box, batch, divisions), batch.steps) { return }
 
   missed = @promising.bounds.first_where(bound => not bound.admits(corner))
   if missed is none and @take_if_in_zone(corner) { return }
@@ -70,7 +70,7 @@ fn Hunt.look_in(edit self, part: Zone, place: Place) {
   }
 }
 
-simd fn Hunt.scan(edit self, box: Zone) {
+simd fn Hunt.scan(edit self, box: BlendZone) {
   promising = @promising
   for first in box.lows[0]..=box.highs[0] {
     promising.runs_between(first, box.lows, box.highs, run => {

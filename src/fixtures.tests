@@ -12,7 +12,7 @@ import ./targets { Target }
 import ./tray { Percent }
 import ./vector
 import ./weighing { Batch }
-import ./zone { Zone }
+import ./zone { CardZone }
 
 pub const materials_csv: [u8] = embed "../examples/materials.csv"
 pub const targets_csv: [u8] = embed "../examples/targets.csv"
@@ -108,9 +108,9 @@ pub fn any_blend(total: Int) -> Blend {
 }
 
 // A zone around some card. Each of its sides may be at that card, or near it, or far off.
-pub fn any_zone(total: Int) -> Zone {
+pub fn any_zone(total: Int) -> CardZone {
   card = any_blend(total)
-  Zone {
+  CardZone {
     lows: materials.by_slot(slot => max(card[slot] - any_reach(total), 0)),
     highs: materials.by_slot(slot => min(card[slot] + any_reach(total), total)),
   }

@@ -10,7 +10,7 @@ import ./sheet { FourPlaces }
 import ./spread { Stock }
 import ./tray { Order, Percent }
 import ./weighing { are_apart }
-import ./zone { Zone }
+import ./zone { CardZone, Zone, all_cards, too_close_to }
 
 // Any two cards have to differ by `apart` steps in some material. None may have a trace, and the
 // order's fired tiles have to allow each one.
@@ -97,10 +97,10 @@ pub fn Packer.fill(
   prices: Prices = [0; 4],
 ) {
   var left = spread.left_after(stock, cards), offers = Heap<Offer>()
-  var zones: List<Zone> = [Zone.whole(@order.batch)]
+  var zones: List<CardZone> = [all_cards(@order.batch)]
   while cards.size < count {
     for zone in zones {
-      affordable = zone.overlap(Zone { lows: [0; 4], highs: left })
+      affordable = zone.overlap(Zone.up_to(left))
       if cheapest.offer_in(affordable, @promising, @order, prices) is some(offer) {
         offers.push(offer, is_cheaper)
       }
@@ -108,7 +108,7 @@ pub fn Packer.fill(
 
     Offer { card, zone, .. } = offers.pop(is_cheaper) else return
     if cards.last_where(other => not are_apart(card, other, @apart)) is some(near) {
-      zones = zone.without(Zone.around(near, @apart))
+      zones = zone.without(too_close_to(near, @apart))
     } else if [0, 1, 2, 3].any(slot => card[slot] > left[slot]) {
       zones = [zone]
     } else if obstacles.around(@order, card) is some(obstacle) {
@@ -116,7 +116,7 @@ pub fn Packer.fill(
     } else {
       cards.push(card)
       left = spread.left_after(left, [card])
-      zones = zone.without(Zone.around(card, @apart))
+      zones = zone.without(too_close_to(card, @apart))
     }
   }
 }

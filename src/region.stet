@@ -139,11 +139,11 @@ simd fn Region.cut_layer(self, first: Amount) -> List<Bundle> {
 }
 
 // If this is false, none of the zone's blends or cards that have this total is inside the bounds.
-pub fn Region.may_have(self, zone: Zone, total: Int) -> Bool {
+pub fn Region.may_have<Unit>(self, zone: Zone<Unit>, total: Int) -> Bool {
   @bounds.all(bound => bound.admits_any(zone, total))
 }
 
-pub fn Region.has_all(self, zone: Zone, total: Int) -> Bool {
+pub fn Region.has_all<Unit>(self, zone: Zone<Unit>, total: Int) -> Bool {
   @bounds.all(bound => bound.admits_all(zone, total))
 }
 

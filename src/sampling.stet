@@ -5,6 +5,7 @@ import ./pool { Weights, blend_of, weights_of }
 import ./region { Portion }
 import ./tray { Order }
 import ./weighing
+import ./zone
 
 // A larger sample is slower, and hardly spreads thirty tiles any better.
 pub const usual_size = 16_384
@@ -55,7 +56,7 @@ fn Sampler.parts_near_good_tiles(self, portion: Portion) -> List<Portion> {
   var parts = List<Portion>(), size = 0
   for tile in @order.fired {
     if tile.verdict != :good { continue }
-    box = obstacles.near(@order, tile).on_grid(@order.batch, portion.region.divisions)
+    box = zone.on_grid(obstacles.near(@order, tile), @order.batch, portion.region.divisions)
     part = portion.between(box.lows, box.highs)
     size += part.size
     if size > portion.size { return [portion] }

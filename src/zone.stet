@@ -4,64 +4,41 @@ import ./grid { Divisions }
 import ./materials { Slot, by_slot }
 import ./weighing { Batch }
 
-// The cards that have from `lows` to `highs` steps of each material. For blends, these are
-// divisions of the grid.
-pub data Zone { lows: [Int; 4], highs: [Int; 4] }
+// What a zone counts: the scale's steps, as a card does, or the grid's divisions, as a blend does.
+pub type InSteps {}
+pub type InDivisions {}
 
-pub fn Zone.whole(batch: Batch) -> Zone { Zone { lows: [0; 4], highs: [Int(batch.steps); 4] } }
+// The cards or blends that have from `lows` to `highs` of each material.
+pub data Zone<Unit> { lows: [Int; 4], highs: [Int; 4] }
+
+pub type CardZone = Zone<InSteps>
+pub type BlendZone = Zone<InDivisions>
+
+pub fn Zone.up_to(highs: [Int; 4]) -> Zone<Unit> { Zone { lows: [0; 4], highs } }
+
+pub fn all_cards(batch: Batch) -> CardZone { Zone.up_to([Int(batch.steps); 4]) }
 
 // The cards that differ from this one by less than `apart` steps in every material.
-pub fn Zone.around(card: Blend, apart: Int) -> Zone {
+pub fn too_close_to(card: Blend, apart: Int) -> CardZone {
   Zone {
     lows: by_slot(slot => card[slot] - apart + 1),
     highs: by_slot(slot => card[slot] + apart - 1),
   }
 }
 
-pub fn Zone.has(self, card: Blend) -> Bool {
-  [0, 1, 2, 3].all(slot => @lows[slot] <= card[slot] <= @highs[slot])
+pub fn Zone.has(self, amounts: Blend) -> Bool {
+  [0, 1, 2, 3].all(slot => @lows[slot] <= amounts[slot] <= @highs[slot])
 }
 
-pub fn Zone.overlap(self, other: Zone) -> Zone {
+pub fn Zone.overlap(self, other: Zone<Unit>) -> Zone<Unit> {
   Zone {
     lows: by_slot(slot => max(@lows[slot], other.lows[slot])),
     highs: by_slot(slot => min(@highs[slot], other.highs[slot])),
   }
 }
 
-// The blends whose cards may be in the zone.
-pub fn Zone.on_grid(self, batch: Batch, divisions: Divisions) -> Zone {
-  Zone {
-    lows: by_slot(slot => batch.least_divisions(@lows[slot], divisions)),
-    highs: by_slot(slot => batch.most_divisions(@highs[slot], divisions)),
-  }
-}
-
-// The blends whose closest cards may be in the zone, by the rounding of `Batch.card_for`.
-//
-// The closest card rounds up the largest remainders, so none of the four moves by over ¾ of a step.
-// It's a little less where it would lose a tie, as it does on the way up to each earlier material,
-// and on the way down to each later one. Remainders differ by multiples of `unit`.
-pub fn Zone.closest_on_grid(self, batch: Batch, divisions: Divisions) -> Zone {
-  unit = divisions.gcd(batch.steps)
-  most_up = by_slot(slot => (3 * divisions - slot * unit) / 4)
-  most_down = by_slot(slot => (3 * divisions - (3 - slot) * unit) / 4)
-  Zone {
-    lows: by_slot(slot => (@lows[slot] * divisions - most_up[slot]).ceil_div(batch.steps)),
-    highs: by_slot(slot => (@highs[slot] * divisions + most_down[slot]) / batch.steps),
-  }
-}
-
-// All the cards that this zone of blends may be rounded to.
-pub fn Zone.rounded(self, batch: Batch, divisions: Divisions) -> Zone {
-  Zone {
-    lows: by_slot(slot => @lows[slot] * batch.steps / divisions),
-    highs: by_slot(slot => (@highs[slot] * batch.steps).ceil_div(divisions)),
-  }
-}
-
 // Shrinks the zone to fit the amounts in it that have this total. Returns none if there are none.
-pub inline fn Zone.totaling(self, total: Int) -> Zone? {
+pub inline fn Zone.totaling(self, total: Int) -> Zone<Unit>? {
   (spare, excess) = (total - @lows.sum(), @highs.sum() - total)
   if spare < 0 or excess < 0 or [0, 1, 2, 3].any(slot => @side(slot) < 0) { return none }
   Zone {
@@ -86,7 +63,7 @@ pub inline fn Zone.filled(self, total: Int, slots: [Slot; 4]) -> Blend {
 pub inline fn Zone.side(self, slot: Slot) -> Int { @highs[slot] - @lows[slot] }
 
 // The half with less of the material, and the half with more.
-pub fn Zone.halves(self, slot: Slot) -> (Zone, Zone) {
+pub fn Zone.halves(self, slot: Slot) -> (Zone<Unit>, Zone<Unit>) {
   require @side(slot) > 0
 
   var lower = self, upper = self
@@ -96,8 +73,8 @@ pub fn Zone.halves(self, slot: Slot) -> (Zone, Zone) {
 }
 
 // Cuts the zone into pieces that don't overlap, and leaves out the hole. The two have to overlap.
-pub fn Zone.without(self, hole: Zone) -> List<Zone> {
-  var pieces = List<Zone>(), rest = self
+pub fn Zone.without(self, hole: Zone<Unit>) -> List<Zone<Unit>> {
+  var pieces = List<Zone<Unit>>(), rest = self
   for slot in 0..4 {
     var below = rest, above = rest
     below.highs[slot] = hole.lows[slot] - 1
@@ -108,4 +85,35 @@ pub fn Zone.without(self, hole: Zone) -> List<Zone> {
   }
 
   pieces
+}
+
+// The blends whose cards may be in the zone.
+pub fn on_grid(cards: CardZone, batch: Batch, divisions: Divisions) -> BlendZone {
+  Zone {
+    lows: by_slot(slot => batch.least_divisions(cards.lows[slot], divisions)),
+    highs: by_slot(slot => batch.most_divisions(cards.highs[slot], divisions)),
+  }
+}
+
+// The blends whose closest cards may be in the zone, by the rounding of `Batch.card_for`.
+//
+// The closest card rounds up the largest remainders, so none of the four moves by over ¾ of a step.
+// It's a little less where it would lose a tie, as it does on the way up to each earlier material,
+// and on the way down to each later one. Remainders differ by multiples of `unit`.
+pub fn closest_on_grid(cards: CardZone, batch: Batch, divisions: Divisions) -> BlendZone {
+  unit = divisions.gcd(batch.steps)
+  most_up = by_slot(slot => (3 * divisions - slot * unit) / 4)
+  most_down = by_slot(slot => (3 * divisions - (3 - slot) * unit) / 4)
+  Zone {
+    lows: by_slot(slot => (cards.lows[slot] * divisions - most_up[slot]).ceil_div(batch.steps)),
+    highs: by_slot(slot => (cards.highs[slot] * divisions + most_down[slot]) / batch.steps),
+  }
+}
+
+// All the cards that these blends may be rounded to.
+pub fn rounded(blends: BlendZone, batch: Batch, divisions: Divisions) -> CardZone {
+  Zone {
+    lows: by_slot(slot => blends.lows[slot] * batch.steps / divisions),
+    highs: by_slot(slot => (blends.highs[slot] * batch.steps).ceil_div(divisions)),
+  }
 }

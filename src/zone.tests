@@ -1,6 +1,6 @@
 import ./fixtures { all_blends, batch_of, grams_of }
 
-fn alone(amounts: Blend) -> Zone {
+fn alone<Unit>(amounts: Blend) -> Zone<Unit> {
   ends = by_slot(slot => Int(amounts[slot]))
   Zone { lows: ends, highs: ends }
 }
@@ -11,8 +11,8 @@ test "a blend is among those of its closest card, and that card among those of t
   (divisions, batch) = (each(1..=12), batch_of(grams_of(each(1..=25)), 0.001))
   for blend in all_blends(divisions) {
     card = batch.card_for(blend, divisions, []) else panic("there are no targets to miss")
-    expect alone(card).closest_on_grid(batch, divisions).has(blend)
-    expect alone(blend).rounded(batch, divisions).has(card)
+    expect closest_on_grid(alone(card), batch, divisions).has(blend)
+    expect rounded(alone(blend), batch, divisions).has(card)
   }
 }
 
@@ -27,9 +27,9 @@ test "a layer is left out if none of its blends is closest to a card in the zone
     .map(card => Int(card[slot]))
 
   for weight in 0..=12 {
-    var zone = Zone.whole(batch)
+    var zone = all_cards(batch)
     (zone.lows[slot], zone.highs[slot]) = (weight, weight)
-    blends = zone.closest_on_grid(batch, 24)
+    blends = closest_on_grid(zone, batch, 24)
     expect (blends.lows[slot] <= amount <= blends.highs[slot]) == weights.has(weight)
   }
 }
