@@ -73,7 +73,7 @@ fn Hunt.look_in(edit self, part: BlendZone, place: Place) {
 simd fn Hunt.scan(edit self, box: BlendZone) {
   promising = @promising
   for first in box.lows[0]..=box.highs[0] {
-    promising.runs_between(first, box.lows, box.highs, run => {
+    promising.runs_within(box, first, run => {
       // Go along the run from its cheaper end.
       for passed in 0..Int(run.end - run.start) {
         third = if @prices[2] >= @prices[3] { run.start + passed } else { run.end - 1 - passed }

@@ -7,6 +7,7 @@ import ./region { Portion, Region }
 import ./sampling { Sampler }
 import ./spread { Stock }
 import ./thrift
+import ./zone { BlendZone, Zone, on_grid }
 
 // Returns as many cards as it can fit on the shelf of the sampler's order, up to `count`. `offered`
 // is a sample of all the promising blends' cards.
@@ -48,18 +49,18 @@ fn Rationer.best_set(self, count: Size) -> List<Blend>? {
     allowances.push(allowance)
   }
 
-  portions = distinct_portions(@promising, allowances.map(over => @caps(over, count)))
+  portions = distinct_portions(@promising, allowances.map(over => @near_fair_shares(over, count)))
   sets = parallel.map(portions, portion => @set_from(portion, count))
   sets.filter_map(set => set).max_by(cards => spread.smallest_gap(cards, @fired))
 }
 
 // Each rung includes the one before it, so portions of the same size are the same.
-fn distinct_portions(blends: Region, ladder: [[Int; 4]]) -> List<Portion> {
+fn distinct_portions(blends: Region, ladder: [BlendZone]) -> List<Portion> {
   claim every portion in result { identical(portion.region, blends) }
 
   var portions = List<Portion>()
-  for caps in ladder {
-    portion = blends.at_most(caps)
+  for box in ladder {
+    portion = blends.within(box)
     if portion.size > (portions.last()?.size else 0) { portions.push(portion) }
     if portion.size == blends.size { break }
   }
@@ -67,15 +68,16 @@ fn distinct_portions(blends: Region, ladder: [[Int; 4]]) -> List<Portion> {
   portions
 }
 
-// `allowance` and the caps are in divisions of the grid.
-fn Rationer.caps(self, allowance: Int, count: Size) -> [Int; 4] {
-  by_slot(slot => {
-    fair_share = @stock[slot] / count * @promising.divisions / @sampler.order.batch.steps
-    min(
-      fair_share + allowance,
-      @sampler.order.batch.most_divisions(@stock[slot], @promising.divisions),
-    )
-  })
+// The blends that are at most `allowance` divisions over a fair share of each material.
+fn Rationer.near_fair_shares(self, allowance: Int, count: Size) -> BlendZone {
+  (divisions, steps) = (@promising.divisions, @sampler.order.batch.steps)
+  highs = by_slot(slot => @stock[slot] / count * divisions / steps + allowance)
+  @may_fit(@stock).overlap(Zone.up_to(highs))
+}
+
+// The blends whose cards may take no more than this.
+fn Rationer.may_fit(self, stock: Stock) -> BlendZone {
+  on_grid(Zone.up_to(stock), @sampler.order.batch, @promising.divisions)
 }
 
 // Returns none if no set of the portion's cards could do. The sample is freed before the search.
@@ -107,9 +109,7 @@ fn Rationer.set_from(self, portion: Portion, count: Size) -> List<Blend>? {
 // of the stock.
 fn Rationer.spare_card(self, cards: [Blend]) -> Blend? {
   left = spread.left_after(@stock, cards)
-  portion = @promising.at_most(
-    by_slot(slot => @sampler.order.batch.most_divisions(left[slot], @promising.divisions))
-  )
+  portion = @promising.within(@may_fit(left))
 
   var needed = cards.size + 1
   loop {

@@ -5,10 +5,9 @@ import ./bounds { Bound, is_inside }
 import ./census { count_in_layers }
 import ./chemistry { Blend }
 import ./grid { Amount, Bundle, Divisions, Run }
-import ./materials
 import ./targets { Target }
 import ./vector { Amounts, lanes, lanes_where }
-import ./zone { Zone }
+import ./zone { BlendZone, Zone }
 
 // The amounts of the second material that a layer's blends may have, from `start` up to `end`.
 pub data Extent { start: u16, end: u16 }
@@ -147,15 +146,9 @@ pub fn Region.has_all<Unit>(self, zone: Zone<Unit>, total: Int) -> Bool {
   @bounds.all(bound => bound.admits_all(zone, total))
 }
 
-// Visits, in order, the runs of a layer's blends that have from `lows` to `highs` of each of the
-// last three materials.
-pub inline fn Region.runs_between(
-  self,
-  first: Amount,
-  lows: [Int; 4],
-  highs: [Int; 4],
-  visit: fn(Run),
-) {
+// Visits, in order, the region's runs that are in the box. `first` is one of the box's layers.
+pub inline fn Region.runs_within(self, box: BlendZone, first: Amount, visit: fn(Run)) {
+  Zone { lows, highs } = box
   (extent, rest) = (@extents[first], @divisions - first)
   from = max(max(Int(extent.start), lows[1]), rest - highs[2] - highs[3])
   to = min(min(Int(extent.end) - 1, highs[1]), rest - lows[2] - lows[3])
@@ -172,35 +165,34 @@ pub inline fn Region.runs_between(
   }
 }
 
-// The region's blends that have from `floors` to `caps` of each material.
-pub type Portion {
-  pub readonly region: read Region,
-  floors: [u16; 4],
-  caps: [u16; 4],
-  pub readonly size: Int,
+// The region's blends that are in a box. The `where` spares the vector loop in `runs_of` its
+// guards, which would make a run on a tight shelf a tenth slower.
+pub type Portion { pub readonly region: read Region, box: BlendZone, pub readonly size: Int }
+  where are_amounts(box.lows) and are_amounts(box.highs)
+
+inline fn are_amounts(ends: [Int; 4]) -> Bool {
+  is_amount(ends[0]) and is_amount(ends[1]) and is_amount(ends[2]) and is_amount(ends[3])
 }
+
+inline fn is_amount(end: Int) -> Bool { Amount.of(end) is not none }
 
 pub fn Region.all(self) -> Portion {
-  Portion { region: self, floors: [0; 4], caps: [u16(@divisions); 4], size: @size }
+  Portion { region: self, box: Zone.up_to([Int(@divisions); 4]), size: @size }
 }
 
-pub fn Region.at_most(self, caps: [Int; 4]) -> Portion {
+pub fn Region.within(self, box: BlendZone) -> Portion {
+  from self
   claim identical(result.region, self)
 
-  @all().between([0; 4], caps)
+  @all().within(box)
 }
 
-pub simd fn Portion.between(take self, floors: [Int; 4], caps: [Int; 4]) -> Portion {
+pub simd fn Portion.within(take self, box: BlendZone) -> Portion {
+  from self
   claim identical(result.region, old @region)
 
-  var portion = Portion {
-    region: @region,
-    floors: materials.by_slot(slot => u16(max(floors[slot], Int(@floors[slot])))),
-    caps: materials.by_slot(slot => u16(min(caps[slot], Int(@caps[slot])))),
-    size: 0,
-  }
-
-  for first in Int(portion.floors[0])..=Int(portion.caps[0]) {
+  var portion = Portion { region: @region, box: @box.overlap(box), size: 0 }
+  for first in portion.box.lows[0]..=portion.box.highs[0] {
     var sizes = [i32(0); lanes]
     @region.with_layer(first, bundles => {
       for bundle in bundles {
@@ -232,9 +224,9 @@ inline fn Portion.runs_of(self, bundle: Bundle) -> Runs {
   for k in 0..lanes {
     second = i32(bundle.second) + i32(k)
     rest = i32(@region.divisions) - i32(bundle.first) - second
-    starts[k] = max(i32(bundle.starts[k]), max(i32(@floors[2]), rest - i32(@caps[3])))
-    end = min(i32(bundle.ends[k]), min(i32(@caps[2]), rest - i32(@floors[3])) + 1)
-    is_within = (i32(@floors[1]) <= second) & (second <= i32(@caps[1]))
+    starts[k] = max(i32(bundle.starts[k]), max(i32(@box.lows[2]), rest - i32(@box.highs[3])))
+    end = min(i32(bundle.ends[k]), min(i32(@box.highs[2]), rest - i32(@box.lows[3])) + 1)
+    is_within = (i32(@box.lows[1]) <= second) & (second <= i32(@box.highs[1]))
     sizes[k] = if is_within { max(end - starts[k], 0) } else { 0 }
   }
 
@@ -255,7 +247,7 @@ pub spec fn Region.has(self, blend: Blend) -> Bool {
 pub inline fn Portion.sample(self, count: Size, visit: fn(Blend)) {
   var draws = Draws(@size, min(count, @size)), skipped = 0
   var position = draws.next()
-  for first in Int(@floors[0])..=Int(@caps[0]) {
+  for first in @box.lows[0]..=@box.highs[0] {
     @region.with_layer(first, bundles => {
       for bundle in bundles {
         runs = @runs_of(bundle)

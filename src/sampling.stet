@@ -57,7 +57,7 @@ fn Sampler.parts_near_good_tiles(self, portion: Portion) -> List<Portion> {
   for tile in @order.fired {
     if tile.verdict != :good { continue }
     box = zone.on_grid(obstacles.near(@order, tile), @order.batch, portion.region.divisions)
-    part = portion.between(box.lows, box.highs)
+    part = portion.within(box)
     size += part.size
     if size > portion.size { return [portion] }
     if part.size > 0 { parts.push(part) }
