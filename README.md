@@ -200,7 +200,7 @@ when it keeps the rules below. If the search chose a bad one, the program would 
   takes about 20 s. On finer grids, nothing checks the ranges or the shading.
 - That rounding finds the closest card, and that the search chooses the same cards as the plain one
   in src/plain.tests, unless two of those are too close or there are fired tiles. Packing them
-  afresh (src/packing.stet and src/cheapest.stet) is compared with trying every blend in turn.
+  afresh (src/packing.stet and src/sparing.stet) is compared with trying every blend in turn.
 - That there are as many cards as there could be, and the reason that's given when there are fewer.
   The search stops only when no promising blend's card is free of traces, is far enough from the
   others, keeps the rules about fired tiles, and is within what is left on the shelf. On a tight

@@ -1,7 +1,7 @@
 // Packs cards into the promising region, as closely as a least difference between them allows.
 // It takes no sample, so if it finds no room for another card, then there is none.
 import parallel
-import ./cheapest { Offer, Price, Prices, is_cheaper }
+import ./sparing { Candidate, Penalty, Penalties, is_better }
 import ./chemistry { Blend }
 import ./materials { by_slot }
 import ./obstacles
@@ -37,19 +37,20 @@ pub fn Packer.has_another(self, cards: [Blend], caps: Stock) -> Bool {
   more.size > cards.size
 }
 
-// More rounds of pricing gain next to nothing.
-const pricing_rounds = 3
+// More rounds gain next to nothing.
+const rounds = 3
 
 // Returns the most cards that it can fit in the stock, up to `count`, beginning with those that are
-// `kept`. Each round doubles the best prices so far, and tries adding one to every choice of them,
-// so the steps get finer.
+// `kept`. Each round doubles the best penalties so far, and tries adding one to every choice of
+// them, so the steps get finer.
 pub fn Packer.pack(self, count: Size, stock: Stock, kept: [Blend] = []) -> List<Blend> {
-  var best = Packing { prices: [0; 4], cards: [] }
-  for _ in 0..pricing_rounds {
+  var best = Packing { penalties: [0; 4], cards: [] }
+  for _ in 0..rounds {
     // Raising all four would change nothing, since every card totals the batch.
     tried = parallel.filled_by(0b1111, raised => {
-      prices: Prices = by_slot(slot => Price(2 * best.prices[slot] + ((raised >> slot) & 1)))
-      @packed_at(prices, count, stock, kept)
+      penalties: Penalties =
+        by_slot(slot => Penalty(2 * best.penalties[slot] + ((raised >> slot) & 1)))
+      @packed_with(penalties, count, stock, kept)
     })
 
     best = tried.max_by(packing => packing.cards.size) else panic("some were tried")
@@ -68,7 +69,7 @@ fn Packer.loosened(self, packing: Packing, count: Size, stock: Stock, kept: [Ble
     apart = (enough + too_far) / 2
     order.apart = Percent(FourPlaces.units(apart * 1_000_000 / order.batch.steps))
     wider =
-      Packer { promising: @promising, order, apart }.packed_at(best.prices, count, stock, kept)
+      Packer { promising: @promising, order, apart }.packed_with(best.penalties, count, stock, kept)
     if wider.cards.size < best.cards.size {
       too_far = apart
     } else {
@@ -79,34 +80,41 @@ fn Packer.loosened(self, packing: Packing, count: Size, stock: Stock, kept: [Ble
   best
 }
 
-data Packing { prices: Prices, cards: List<Blend> }
+data Packing { penalties: Penalties, cards: List<Blend> }
 
-fn Packer.packed_at(self, prices: Prices, count: Size, stock: Stock, kept: [Blend]) -> Packing {
+fn Packer.packed_with(
+  self,
+  penalties: Penalties,
+  count: Size,
+  stock: Stock,
+  kept: [Blend],
+) -> Packing {
   var cards = copy kept
-  @fill(edit cards, count, stock, prices)
-  Packing { prices, cards }
+  @fill(edit cards, count, stock, penalties)
+  Packing { penalties, cards }
 }
 
-// Adds the cheapest card that is apart from the others and within the stock, again and again, until
-// there are `count` or none is left. The offers' zones hold every card that may still be added.
+// Adds the card with the lowest penalty that is apart from the others and within the stock, again
+// and again, until there are `count` or none is left. The candidates' zones hold every card that
+// may still be added.
 pub fn Packer.fill(
   self,
   edit cards: List<Blend>,
   count: Size,
   stock: Stock,
-  prices: Prices = [0; 4],
+  penalties: Penalties = [0; 4],
 ) {
-  var left = spread.left_after(stock, cards), offers = Heap<Offer>()
+  var left = spread.left_after(stock, cards), candidates = Heap<Candidate>()
   var zones: List<CardZone> = [all_cards(@order.batch)]
   while cards.size < count {
     for zone in zones {
       affordable = zone.overlap(Zone.up_to(left))
-      if cheapest.offer_in(affordable, @promising, @order, prices) is some(offer) {
-        offers.push(offer, is_cheaper)
+      if sparing.best_in(affordable, @promising, @order, penalties) is some(candidate) {
+        candidates.push(candidate, is_better)
       }
     }
 
-    Offer { card, zone, .. } = offers.pop(is_cheaper) else return
+    Candidate { card, zone, .. } = candidates.pop(is_better) else return
     if cards.last_where(other => not are_apart(card, other, @apart)) is some(near) {
       zones = zone.without(too_close_to(near, @apart))
     } else if [0, 1, 2, 3].any(slot => card[slot] > left[slot]) {

@@ -11,7 +11,7 @@ fn order_of(batch: Batch, wanted: [Target]) -> Order {
   Order { tiles: 1, batch, targets: wanted, shelf: [0; 4] }
 }
 
-test "cards that differ by exactly enough are taken, the cheapest first" {
+test "cards that differ by exactly enough are taken, the lowest penalty first" {
   wanted = fixtures.targets_of("Whiting %,0,0\nKaolin %,0,0")
   promising = survey.run(powders(), wanted, 10).promising
   order = order_of(batch_of(10, 1), wanted)
@@ -25,7 +25,7 @@ type Count = Int where 0 <= it <= 30
 type Steps = Int where 1 <= it <= 50
 type Grid = Int where 1 <= it <= 20
 
-test "fill agrees with trying every blend in order of price" (
+test "fill agrees with trying every blend in order of penalty" (
   count: Count,
   steps: Steps,
   grid: Grid,
@@ -44,16 +44,16 @@ test "fill agrees with trying every blend in order of price" (
   }
 
   packer = Packer { promising, order, apart: 1 + Sim.below(1 + steps / 3) }
-  prices: Prices = by_slot(_ => Price(Sim.below(4)))
+  penalties: Penalties = by_slot(_ => Penalty(Sim.below(4)))
 
   start = List.filled_by(Sim.below(3), _ => sim.one_of(all_blends(min(steps, 8))))
   stock = by_slot(slot => start.sum(card => card[slot]) + Sim.below(count * steps + 1))
   var fast = copy start, plain = copy start
-  packer.fill(edit fast, count, stock, prices)
+  packer.fill(edit fast, count, stock, penalties)
 
-  by_price = fixtures.blends_of(promising)
-    .sorted_by(blend => [0, 1, 2, 3].sum(slot => blend[slot] * prices[slot]))
-  for card in by_price.filter_map(blend => batch.card_for(blend, divisions, wanted)) {
+  by_penalty = fixtures.blends_of(promising)
+    .sorted_by(blend => [0, 1, 2, 3].sum(slot => blend[slot] * penalties[slot]))
+  for card in by_penalty.filter_map(blend => batch.card_for(blend, divisions, wanted)) {
     if plain.size < count
         and plain.all(other => largest_difference(card, other) >= packer.apart)
         and not plain_has_trace(order, card)

@@ -48,7 +48,7 @@ pub inline fn Zone.totaling(self, total: Int) -> Zone<Unit>? {
 }
 
 // Makes up the total, which the zone has to allow, with as much as it can of each material in turn.
-// If they're in order of price, nothing else in the zone is cheaper.
+// If they're in order of penalty, nothing else in the zone has a lower one.
 pub inline fn Zone.filled(self, total: Int, slots: [Slot; 4]) -> Blend {
   var amounts = @lows, spare = total - @lows.sum()
   for slot in slots {

@@ -24,10 +24,12 @@ test "agrees with trying every blend, on any scale" (divisions: Grid) {
 
   for _ in 0..8 {
     zone = fixtures.any_zone(steps)
-    prices: Prices = by_slot(_ => Price(Sim.below(4)))
+    penalties: Penalties = by_slot(_ => Penalty(Sim.below(4)))
     plain = rounded
       .filter(((_, card)) => zone.has(card))
-      .min_by(((blend, _)) => [0, 1, 2, 3].sum(slot => blend[slot] * prices[slot]))
-    expect offer_in(zone, promising, order, prices).map(offer => (offer.blend, offer.card)) == plain
+      .min_by(((blend, _)) => [0, 1, 2, 3].sum(slot => blend[slot] * penalties[slot]))
+    expect best_in(zone, promising, order, penalties)
+        .map(candidate => (candidate.blend, candidate.card))
+      == plain
   }
 }
