@@ -1,30 +1,34 @@
 // Packs cards into the promising region, as closely as a least difference between them allows.
 // It takes no sample, so if it finds no room for another card, then there is none.
 import parallel
-import ./sparing { Candidate, Penalty, Penalties, is_better }
 import ./chemistry { Blend }
 import ./materials { by_slot }
 import ./obstacles
 import ./region { Region }
 import ./sheet { FourPlaces }
+import ./sparing { Candidate, Penalties, Penalty, is_better }
 import ./spread { Stock }
 import ./tray { Order, Percent }
 import ./weighing { are_apart }
 import ./zone { CardZone, Zone, all_cards, too_close_to }
 
-// Any two cards have to differ by `apart` steps in some material. None may have a trace, and the
-// order's fired tiles have to allow each one.
-pub data Packer { promising: read Region, order: read Order, apart: Int }
+// No card may have a trace, and the order's fired tiles have to allow each one.
+//
+// There are two least differences. `steps_apart` is between one card and another, in whole steps.
+// `order.apart` is only used between a card and a fired tile, which needn't lie on whole steps.
+// `Packer.of` gives both the same meaning. They only differ in `spaced_out`, on a batch of over a
+// million steps, where a Percent is too coarse to say every number of steps.
+pub type Packer { promising: read Region, order: read Order, steps_apart: Int }
 
 pub fn Packer.of(order: Order, promising: Region) -> Packer {
-  Packer { promising, order, apart: order.steps_apart() }
+  Packer { promising, order, steps_apart: order.steps_apart() }
 }
 
 // Leaves out each card that is too close to one that was kept before it.
 pub fn Packer.thinned(self, cards: [Blend]) -> List<Blend> {
   var kept = List<Blend>()
   for card in cards {
-    if kept.all(other => are_apart(card, other, @apart)) { kept.push(card) }
+    if kept.all(other => are_apart(card, other, @steps_apart)) { kept.push(card) }
   }
 
   kept
@@ -57,19 +61,19 @@ pub fn Packer.pack(self, count: Size, stock: Stock, kept: [Blend] = []) -> List<
     if best.cards.size == count { break }
   }
 
-  @loosened(best, count, stock, kept).cards
+  @spaced_out(best, count, stock, kept).cards
 }
 
-// Packs again with a larger difference, from the fired tiles too, for as long as that loses no
-// card. It stops within 2%.
-fn Packer.loosened(self, packing: Packing, count: Size, stock: Stock, kept: [Blend]) -> Packing {
-  var best = packing, enough = @apart, too_far = @order.batch.steps + 1
+// Packs again with both least differences raised, for as long as that loses no card. It stops
+// within 2% of the largest that would do.
+fn Packer.spaced_out(self, packing: Packing, count: Size, stock: Stock, kept: [Blend]) -> Packing {
+  var best = packing, enough = @steps_apart, too_far = @order.batch.steps + 1
   var order = copy @order
   while too_far - enough > 1 + enough / 50 {
     apart = (enough + too_far) / 2
     order.apart = Percent(FourPlaces.units(apart * 1_000_000 / order.batch.steps))
-    wider =
-      Packer { promising: @promising, order, apart }.packed_with(best.penalties, count, stock, kept)
+    stricter = Packer { promising: @promising, order, steps_apart: apart }
+    wider = stricter.packed_with(best.penalties, count, stock, kept)
     if wider.cards.size < best.cards.size {
       too_far = apart
     } else {
@@ -115,8 +119,8 @@ pub fn Packer.fill(
     }
 
     Candidate { card, zone, .. } = candidates.pop(is_better) else return
-    if cards.last_where(other => not are_apart(card, other, @apart)) is some(near) {
-      zones = zone.without(too_close_to(near, @apart))
+    if cards.last_where(other => not are_apart(card, other, @steps_apart)) is some(near) {
+      zones = zone.without(too_close_to(near, @steps_apart))
     } else if [0, 1, 2, 3].any(slot => card[slot] > left[slot]) {
       zones = [zone]
     } else if obstacles.around(@order, card) is some(obstacle) {
@@ -124,7 +128,7 @@ pub fn Packer.fill(
     } else {
       cards.push(card)
       left = spread.left_after(left, [card])
-      zones = zone.without(too_close_to(card, @apart))
+      zones = zone.without(too_close_to(card, @steps_apart))
     }
   }
 }
