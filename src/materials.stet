@@ -31,7 +31,7 @@ spec fn totals_about_100(analysis: Map<Oxide, Number>, row: Row) -> Bool {
 // No material may be named like one of `record_columns`.
 pub fn read(text: Str, record_columns: [Text] = []) -> Materials {
   claim if succeeds {
-    any sheet.read(_, _, _, _) returned rows {
+    any sheet.read(_, _, _) returned rows {
       rows.size == 4 and every at, row in rows { totals_about_100(result[at].analysis, row) }
     }
   }

@@ -1,16 +1,20 @@
 // The record of a firing: a CSV file with a row for each tile, whose result the teacher fills in.
+import unicode
 import ./cards { figure, is_figure_of }
 import ./chemistry { Blend }
 import ./fired { Tile, TileNumber, Verdict }
 import ./materials { Materials }
-import ./sheet { Grams, Mistake, Row }
+import ./sheet { Grams, Mistake, Row, Sheet }
 import ./tray { Order, Tray, milligrams }
 
-// Each of the other columns is named after a material.
-pub const own_columns: List<Text> = ["tile", "batch_g", "result", "notes"]
+// A record is printed with a column for each material between these.
+const leading_columns: List<Text> = ["tile", "batch_g"]
+const trailing_columns: List<Text> = ["result", sheet.notes]
+pub const own_columns: List<Text> = leading_columns + trailing_columns
 
 pub fn text(tray: Tray, powders: Materials) -> Text {
-  var page = "tile,batch_g,{powders.map(powder => quoted(powder.name)).join(",")},result,notes\n"
+  headings = leading_columns + powders.map(powder => quoted(powder.name)) + trailing_columns
+  var page = "{headings.join(",")}\n"
   first = fired.next_number(tray.order.fired)
   for at, card in tray.cards {
     page.add("{first + at},{weight_cells(tray.order, card).join(",")},,\n")
@@ -42,16 +46,12 @@ fn weight_cells(order: Order, card: Blend) -> List<Text> {
 pub fn read(text: Str, powders: Materials, earlier: [Tile]) -> List<Tile> {
   // No row is left out, and no bad number is passed over.
   claim if succeeds {
-    any sheet.read(_, _, _, _) returned rows {
+    any Sheet.checked_rows(_) returned rows {
       result.size == rows.size and every at, row in rows { is_tile_of(result[at], row, powders) }
     }
   }
 
-  names = powders.map(powder => powder.name)
-  rows = sheet.read(text, ["tile", "batch_g", "result"], _ => false, names) catch mistake {
-    fail Mistake { ..mistake, line: mistake.line else sheet.header_line(text) }
-  }
-
+  rows = read_rows(text, powders)
   var tiles = List<Tile>(), numbers = Set.of(earlier.map(tile => tile.number))
   for done, row in rows {
     invariant tiles.size == done and every at, tile in tiles { is_tile_of(tile, rows[at], powders) }
@@ -62,6 +62,26 @@ pub fn read(text: Str, powders: Materials, earlier: [Tile]) -> List<Tile> {
   }
 
   tiles
+}
+
+fn read_rows(text: Str, powders: Materials) -> List<Row> {
+  claim if succeeds {
+    any Sheet.checked_rows(_) returned rows { identical(rows, result) }
+  }
+
+  names = powders.map(powder => powder.name)
+  page = sheet.parse(text, heading => column_for(heading, names))
+  required = own_columns.filter(column => column != sheet.notes) + names
+  if page.column_problem(required, _ => false) is some(message) {
+    fail Mistake { line: page.header_line, message }
+  }
+
+  page.checked_rows()
+}
+
+// A heading matches a material as one name matches another, in any script.
+fn column_for(heading: Str, names: [Text]) -> Text {
+  names.first_where(name => unicode.name_key(name) == unicode.name_key(heading)) else heading
 }
 
 // The tile has the row's batch, and the weight that is under each material's name.
@@ -100,7 +120,7 @@ fn read_verdict(row: Row) -> Verdict {
   }
 
   // A printed row ends with its notes, so that is where a word lands if it's typed at the end.
-  if row.text("notes") is some(note) and verdict_named(note) is not none {
+  if row.text(sheet.notes) is some(note) and verdict_named(note) is not none {
     fail row.mistake("\"{note}\" is in the notes, but belongs under result")
   }
 

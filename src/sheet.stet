@@ -12,16 +12,25 @@ pub data Mistake { line: Int?, message: Text }
 
 pub type Row { line: Int, cells: Map<Text, Text> }
 
-// Column names are matched in any case. A column that isn't known is refused, since it may be a
-// misspelled one that matters. A column named `notes` is always allowed, and is ignored unless
-// a note is only a number. The columns in `materials` are required too, and match as names do.
-pub fn read(
-  text: Str,
-  required: [Str],
-  is_optional: fn(Str) -> Bool,
-  materials: [Text] = [],
-) -> List<Row> {
-  (columns, rows) = parse(up_to_quoted_break(text), materials) catch csv.ParseError(e) {
+// A column with this name is always allowed, and is ignored unless a note is only a number.
+pub const notes = "notes"
+
+// Returns the rows of a file whose columns are right. A mistake in those is reported with no line.
+pub fn read(text: Str, required: [Text], is_optional: fn(Str) -> Bool) -> List<Row> {
+  sheet = parse(text, heading => heading)
+  if sheet.column_problem(required, is_optional) is some(message) {
+    fail Mistake { line: none, message }
+  }
+
+  sheet.checked_rows()
+}
+
+// A file that has been split into rows. Its columns' names are in lower case.
+pub type Sheet { pub readonly header_line: Int, columns: List<Text>, rows: List<Row> }
+
+// `column_for` gives the column that a heading stands for. Case and outer spaces don't matter.
+pub fn parse(text: Str, column_for: fn(Str) -> Text) -> Sheet {
+  split(up_to_quoted_break(text), column_for) catch csv.ParseError(e) {
     if e.kind is :unclosed_quote {
       fail Mistake {
         line: e.line,
@@ -31,29 +40,32 @@ pub fn read(
 
     fail Mistake { line: e.line, message: "{e.kind.message()}" }
   }
+}
 
-  wanted = required.map(name => Text(name)) + materials
-  for name in wanted {
-    if not columns.has(name.lower_ascii()) {
-      fail Mistake { line: none, message: "there is no column {name}" }
+// A column that isn't known is refused, since it may be a misspelled one that matters.
+pub fn Sheet.column_problem(self, required: [Text], is_optional: fn(Str) -> Bool) -> Text? {
+  for name in required {
+    if not @columns.has(name.lower_ascii()) { return "there is no column {name}" }
+  }
+
+  for name in @columns {
+    is_required = required.any(known => known.lower_ascii() == name)
+    if not (is_required or is_optional(name) or name == notes) {
+      return "the column \"{name}\" isn't known"
     }
   }
 
-  for name in columns {
-    if not (wanted.any(known => known.lower_ascii() == name)
-        or is_optional(name)
-        or name == "notes") {
-      fail Mistake { line: none, message: "the column \"{name}\" isn't known" }
-    }
-  }
+  none
+}
 
-  for row in rows {
-    if row.text("notes") is some(note) and is_only_a_number(note) {
+pub fn Sheet.checked_rows(take self) -> List<Row> {
+  for row in @rows {
+    if row.text(notes) is some(note) and is_only_a_number(note) {
       fail row.mistake("the note \"{note}\" is only a number, so it may come from a decimal comma")
     }
   }
 
-  rows
+  @rows
 }
 
 fn is_only_a_number(note: Str) -> Bool {
@@ -61,26 +73,17 @@ fn is_only_a_number(note: Str) -> Bool {
   points <= 1 and note.size > points and note.bytes.all(c => c.is_digit() or c == '.')
 }
 
-// Any blank lines come before it.
-pub fn header_line(text: Str) -> Int {
-  (text.trim_prefix("\u{feff}").lines().find_where(line => not line.is_empty()) else 0) + 1
-}
-
-fn column_key(heading: Str, materials: [Text]) -> Text {
-  material = materials.first_where(name => unicode.name_key(name) == unicode.name_key(heading))
-  if material is some(name) { name.lower_ascii() } else { unicode.trim(heading).lower_ascii() }
-}
-
-fn parse(text: Str, materials: [Text]) -> (List<Text>, List<Row>) {
+fn split(text: Str, column_for: fn(Str) -> Text) -> Sheet {
   var reader = csv.named_reader(text, ','), rows = List<Row>()
-  reader.rename_columns(heading => column_key(heading, materials))
+  header_line = reader.line
+  reader.rename_columns(heading => unicode.trim(column_for(heading)).lower_ascii())
   while reader.next() {
     var cells = Map<Text, Text>()
     for at, name in reader.names { cells[name] = unicode.trim(reader.row[at]) }
     if cells.any((_, cell) => not cell.is_empty()) { rows.push(Row { line: reader.line, cells }) }
   }
 
-  (reader.names, rows)
+  Sheet { header_line, columns: reader.names, rows }
 }
 
 // Two stray quotes, such as ditto marks, are valid CSV for one cell with all the lines between

@@ -22,7 +22,7 @@ pub fn read(text: Str, powders: Materials) -> List<Target> {
 
   // No row is left out, and no bad number is passed over.
   claim if succeeds {
-    any sheet.read(_, _, _, _) returned rows {
+    any sheet.read(_, _, _) returned rows {
       result.size == rows.size and every at, row in rows { has_ends_of(result[at], row) }
     }
   }
