@@ -18,8 +18,8 @@ pub fn text(tray: Tray, powders: Materials, columns: [Column]) -> Text {
   bodies = tray.cards.map(card => body(tray.order, card, powders, columns))
   width =
     bodies.flat_map(lines => lines.map(line => unicode.display_width(line))).max() else return ""
-  first = fired.next_number(tray.order.fired)
-  boxes = List.filled_by(bodies.size, at => boxed("Tile {first + at}", bodies[at], width))
+  numbered = tray.numbered()
+  boxes = List.filled_by(bodies.size, at => boxed("Tile {numbered[at].number}", bodies[at], width))
   abreast = if 2 * (width + 4) + 1 <= page_width { 2 } else { 1 }
 
   var page = ""

@@ -6,6 +6,7 @@ import ./gauge { Span }
 import ./region { Region }
 import ./shading { height, off_chart, width }
 import ./survey { Survey }
+import ./tray { Numbered }
 
 const margin = 9  // the columns that the left axis takes
 
@@ -15,12 +16,14 @@ const margin = 9  // the columns that the left axis takes
 pub fn text(
   found: Survey,
   frames: [Span],
-  cards: [Blend],
+  cards: [Numbered],
   tiles: [Tile] = [],
   with_traces: [Blend]? = none,
 ) -> Text? {
-  across = try Axis.of(found.columns, frames, :melters, with_traces else cards, width)
-  up = try Axis.of(found.columns, frames, :stiffeners, with_traces else cards, height)
+  blends = cards.map(entry => entry.card)
+  framed_cards = with_traces else blends
+  across = try Axis.of(found.columns, frames, :melters, framed_cards, width)
+  up = try Axis.of(found.columns, frames, :stiffeners, framed_cards, height)
   promising = shading.marked(found.promising, across, up)
   possible = shading.marked(Region.whole(found.promising.divisions), across, up)
 
@@ -33,10 +36,8 @@ pub fn text(
   })
 
   var unlabeled = List<Text>()
-  first_number = fired.next_number(tiles)
-  for at, card in cards {
-    number = "{first_number + at}"
-    if not place(edit canvas, across, up, card, number) { unlabeled.push(number) }
+  for Numbered { number, card } in cards {
+    if not place(edit canvas, across, up, card, "{number}") { unlabeled.push("{number}") }
   }
 
   for (verdict, mark) in [(Verdict.good, "+"), (Verdict.bad, "x")] {

@@ -9,6 +9,10 @@ fn plain_cell(across: Axis, up: Axis, blend: Blend) -> Int? {
   (try up.cell(value(up.ratio, blend))) * width + (try across.cell(value(across.ratio, blend)))
 }
 
+fn numbered(cards: [Blend], first: Int = 1) -> List<Numbered> {
+  List.filled_by(cards.size, at => Numbered { number: first + at, card: cards[at] })
+}
+
 test "each cell shows the best blend that falls in it" {
   found = survey.run(powders(), example_targets(), 24)
   across = Axis.of(found.columns, found.promising_spans(), :melters, [], width)
@@ -38,7 +42,7 @@ test "tiles and ticks are where their values are" {
   )
   cards: List<Blend> = [[1, 0, 0, 0], [0, 1, 0, 0], [0, 0, 1, 0], [0, 0, 0, 1]]
   found = survey.run(pure, [], 1)
-  page = text(found, found.promising_spans(), cards) else panic("there is glass")
+  page = text(found, found.promising_spans(), numbered(cards)) else panic("there is glass")
   lines = page.lines()
   expect lines[1] == "   100% ┤2"
   expect lines[height] == "     0% ┤1{" ".repeat(width - 2)}3"
@@ -68,7 +72,7 @@ test "any survey's chart fits in 80 columns" (size: u8) {
   divisions = 1 + Int(size) % 5
   found = survey.run(mixed, any_targets(mixed, all_blends(divisions)), divisions)
   frames = each(found.promising_spans(), ranges.overall(mixed, found.columns, divisions))
-  page = text(found, frames, blends_of(found.promising).first_items(9)) else return
+  page = text(found, frames, numbered(blends_of(found.promising).first_items(9))) else return
   expect page.lines().all(line => line.char_count() <= 80)
 }
 
@@ -91,7 +95,7 @@ test "each of thirty tiles is numbered next to its cell, or is listed as not sho
   frames = found.promising_spans()
   across = Axis.of(found.columns, frames, :melters, cards, width) else panic("there is glass")
   up = Axis.of(found.columns, frames, :stiffeners, cards, height) else panic("there is glass")
-  lines = (text(found, frames, cards) else panic("there is glass")).lines()
+  lines = (text(found, frames, numbered(cards)) else panic("there is glass")).lines()
 
   var shown = List<Int>()
   for row in 0..height {
@@ -141,7 +145,8 @@ test "where tiles crowd, the numbers come first and then the good ones" {
   card = blends_of(found.promising)[30]
   tiles =
     List.filled_by(20, at => fixtures.tile_of(at + 1, card, if at < 18 { :bad } else { :good }))
-  page = text(found, found.promising_spans(), [card], tiles) else panic("there is glass")
+  page =
+    text(found, found.promising_spans(), numbered([card], 21), tiles) else panic("there is glass")
   rows = page.lines()[1..=height].join("")
   expect rows.count("21") == 1 and rows.count("+") == 2 and rows.count("x") == 5
 }

@@ -150,8 +150,13 @@ fn make_plan(request: Request) -> Plan {
   Request { powders, order, divisions } = request
   found = survey.run(powders, order.targets, divisions)
   choice = picking.choose(order, found.promising)
-  picture =
-    chart.text(found, found.promising_spans(), choice.tray.cards, order.fired, choice.with_traces)
+  picture = chart.text(
+    found,
+    found.promising_spans(),
+    choice.tray.numbered(),
+    order.fired,
+    choice.with_traces,
+  )
   proof tray.suits_its_powders(choice.tray, powders)
   weighing: List<Text> = if choice.tray.cards.is_empty() {
     []
@@ -179,7 +184,7 @@ fn Plan.report(self, overall: [Span], powders: Materials, has_fired: Bool) -> Te
   if has_fired { sections.push(summary.fired_text(@choice.tray.order.fired)) }
 
   // If there's no promising blend to frame, the chart frames them all.
-  if (@chart else chart.text(@found, overall, @choice.tray.cards, @choice.tray.order.fired))
+  if (@chart else chart.text(@found, overall, @choice.tray.numbered(), @choice.tray.order.fired))
       is some(picture) {
     sections.push(picture)
   }
@@ -205,10 +210,9 @@ fn run(options: Options) -> Outcome {
   Request { powders, order, .. } = request
   (plan, overall) = plan_and_sweep(request)
   Choice { tray, shortfall, .. } = plan.choice
-  last_number = fired.next_number(order.fired) + tray.cards.size - 1
-  if last_number > fired.highest_number {
+  if tray.numbered().last() is some(last) and last.number > fired.highest_number {
     fail BadInput {
-      message: "the last card would be tile {last_number}, and a record's numbers stop at {fired.highest_number}",
+      message: "the last card would be tile {last.number}, and a record's numbers stop at {fired.highest_number}",
     }
   }
 

@@ -5,7 +5,7 @@ import ./chemistry { Blend }
 import ./fired { Tile, TileNumber, Verdict }
 import ./materials { Materials }
 import ./sheet { Grams, Mistake, Row, Sheet }
-import ./tray { Order, Tray, milligrams }
+import ./tray { Numbered, Order, Tray, milligrams }
 
 // A record is printed with a column for each material between these.
 const leading_columns: List<Text> = ["tile", "batch_g"]
@@ -15,9 +15,8 @@ pub const own_columns: List<Text> = leading_columns + trailing_columns
 pub fn text(tray: Tray, powders: Materials) -> Text {
   headings = leading_columns + powders.map(powder => quoted(powder.name)) + trailing_columns
   var page = "{headings.join(",")}\n"
-  first = fired.next_number(tray.order.fired)
-  for at, card in tray.cards {
-    page.add("{first + at},{weight_cells(tray.order, card).join(",")},,\n")
+  for Numbered { number, card } in tray.numbered() {
+    page.add("{number},{weight_cells(tray.order, card).join(",")},,\n")
   }
 
   page

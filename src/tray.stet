@@ -248,6 +248,24 @@ pub fn Tray.new(take order: Order) -> Tray {
   Tray { order, cards: [] }
 }
 
+pub data Numbered { number: Int, card: Blend }
+
+// The cards in order, numbered on from the highest fired tile.
+pub fn Tray.numbered(self) -> List<Numbered> {
+  claim result.size == @cards.size
+  claim every at, entry in result {
+    entry.card == @cards[at] and entry.number == result[0].number + at
+  }
+
+  // No fired tile's number is used again.
+  claim every entry in result {
+    every tile in @order.fired { tile.number < entry.number }
+  }
+
+  first = fired.next_number(@order.fired)
+  List.filled_by(@cards.size, at => Numbered { number: first + at, card: @cards[at] })
+}
+
 // How many steps of this material the cards take.
 pub fn Tray.used(self, slot: Slot) -> Int {
   claim result == steps_used(@cards, slot)

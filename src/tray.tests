@@ -80,3 +80,13 @@ test "refuses a card with a trace, which needn't be a whole number of steps" {
   expect not tray.add([1, 49, 50, 0]) and not tray.add([48, 50, 0, 2])
   expect tray.add([0, 50, 50, 0]) and tray.add([47, 50, 0, 3])
 }
+
+test "the cards are numbered on from the highest fired tile, or from 1" {
+  (count, first) = each((0, 1), (2, 21))
+  tiles = [tile_of(20, [1, 0, 0, 0]), tile_of(3, [0, 1, 0, 0])].first_items(count)
+  var tray =
+    Tray(Order { tiles: 9, batch: batch_of(4, 1), targets: [], shelf: [9; 4], fired: tiles })
+  expect tray.numbered().is_empty()
+  expect tray.add([1, 1, 1, 1]) and tray.add([0, 0, 2, 2])
+  expect tray.numbered().map(entry => entry.number) == [first, first + 1]
+}
