@@ -6,18 +6,18 @@ import ./survey { Column }
 // One measure, spread evenly over some cells. The span's ends are in the middles of the end cells.
 pub data Axis { ratio: Ratio, gauge: Gauge, span: Span, cells: Int }
 
-// Frames the cards, and the measure's span in `frames`, which has one for each column. Returns none
+// Frames the cards, and the measure's span in `spans`, which has one for each column. Returns none
 // if that is empty.
 pub fn Axis.of(
   columns: [Column],
-  frames: [Span],
+  spans: [Span],
   measure: Measure,
   cards: [Blend],
   cells: Int,
 ) -> Axis? {
   at = columns.find_where(column => column.measure == measure) else panic("it's a standard measure")
   ratio = columns[at].ratio
-  var span = copy frames[at]
+  var span = copy spans[at]
   if span.is_empty() { return none }
   for card in cards {
     span.include(Span { low: value(ratio, card), high: value(ratio, card) })

@@ -10,22 +10,23 @@ import ./tray { Numbered }
 
 const margin = 9  // the columns that the left axis takes
 
-// `frames` has the span to show of each column. There's no chart if no blend in them has any
-// formers, stiffeners or melters. The fired `tiles` don't widen it. Nor does leaving traces off,
-// which would move the shading: it frames the cards as they were `with_traces`, if that's given.
-pub fn text(
-  found: Survey,
-  frames: [Span],
-  cards: [Numbered],
-  tiles: [Tile] = [],
-  with_traces: [Blend]? = none,
-) -> Text? {
-  blends = cards.map(entry => entry.card)
-  framed_cards = with_traces else blends
-  across = try Axis.of(found.columns, frames, :melters, framed_cards, width)
-  up = try Axis.of(found.columns, frames, :stiffeners, framed_cards, height)
-  promising = shading.marked(found.promising, across, up)
-  possible = shading.marked(Region.whole(found.promising.divisions), across, up)
+// The part of the plane that the chart shows.
+pub data Frame { across: Axis, up: Axis }
+
+// Takes in the cards, and `spans`, which has one for each of the survey's columns. There's no frame
+// if no blend in those has any formers, stiffeners or melters.
+pub fn Frame.around(found: Survey, spans: [Span], cards: [Blend]) -> Frame? {
+  Frame {
+    across: try Axis.of(found.columns, spans, :melters, cards, width),
+    up: try Axis.of(found.columns, spans, :stiffeners, cards, height),
+  }
+}
+
+// Shades the blends, and then numbers the cards and marks the fired `tiles`.
+pub fn text(frame: Frame, blends: Region, cards: [Numbered], tiles: [Tile] = []) -> Text {
+  Frame { across, up } = frame
+  promising = shading.marked(blends, across, up)
+  possible = shading.marked(Region.whole(blends.divisions), across, up)
 
   var canvas = List.filled_by(off_chart, at => if promising[at] {
     '░'

@@ -4,8 +4,17 @@ import ./fixtures { all_blends, any_powders, any_targets, blends_of, example_tar
 import ./materials
 import ./ranges
 
+fn plain_frame(found: Survey, cards: [Blend]) -> Frame {
+  spans = found.promising_spans()
+  Frame {
+    across: Axis.of(found.columns, spans, :melters, cards, width) else panic("there is glass"),
+    up: Axis.of(found.columns, spans, :stiffeners, cards, height) else panic("there is glass"),
+  }
+}
+
 // The plain version places one blend at a time.
-fn plain_cell(across: Axis, up: Axis, blend: Blend) -> Int? {
+fn plain_cell(frame: Frame, blend: Blend) -> Int? {
+  Frame { across, up } = frame
   (try up.cell(value(up.ratio, blend))) * width + (try across.cell(value(across.ratio, blend)))
 }
 
@@ -13,25 +22,25 @@ fn numbered(cards: [Blend], first: Int = 1) -> List<Numbered> {
   List.filled_by(cards.size, at => Numbered { number: first + at, card: cards[at] })
 }
 
+// The chart of the promising blends.
+fn page_of(found: Survey, cards: [Numbered], tiles: [Tile] = []) -> Text {
+  frame = Frame.around(found, found.promising_spans(), cards.map(entry => entry.card))
+    else panic("there is glass")
+  text(frame, found.promising, cards, tiles)
+}
+
 test "each cell shows the best blend that falls in it" {
   found = survey.run(powders(), example_targets(), 24)
-  across = Axis.of(found.columns, found.promising_spans(), :melters, [], width)
-    else panic("there is glass")
-  up = Axis.of(found.columns, found.promising_spans(), :stiffeners, [], height)
-    else panic("there is glass")
+  frame = plain_frame(found, [])
   var expected = List.filled(off_chart, Char(' '))
-  for cell in all_blends(24).filter_map(blend => plain_cell(across, up, blend)) {
-    expected[cell] = '·'
-  }
+  for cell in all_blends(24).filter_map(blend => plain_cell(frame, blend)) { expected[cell] = '·' }
 
   for blend in blends_of(found.promising) {
-    expected[plain_cell(across, up, blend) else panic("a promising blend is off the chart")] = '░'
+    expected[plain_cell(frame, blend) else panic("a promising blend is off the chart")] = '░'
   }
 
   expect expected.count(c => c == '░') > 20
-  expect (text(found, found.promising_spans(), []) else "").starts_with(
-    framed(expected, across, up)
-  )
+  expect page_of(found, []).starts_with(framed(expected, frame.across, frame.up))
 }
 
 test "tiles and ticks are where their values are" {
@@ -42,8 +51,7 @@ test "tiles and ticks are where their values are" {
   )
   cards: List<Blend> = [[1, 0, 0, 0], [0, 1, 0, 0], [0, 0, 1, 0], [0, 0, 0, 1]]
   found = survey.run(pure, [], 1)
-  page = text(found, found.promising_spans(), numbered(cards)) else panic("there is glass")
-  lines = page.lines()
+  lines = page_of(found, numbered(cards)).lines()
   expect lines[1] == "   100% ┤2"
   expect lines[height] == "     0% ┤1{" ".repeat(width - 2)}3"
 
@@ -64,15 +72,17 @@ test "numbers never run into each other" {
 test "there's no chart if nothing makes glass" {
   tin = materials.read("name,shelf_g,price_per_kg,SnO2\nA,1,1,99\nB,1,1,99\nC,1,1,99\nD,1,1,99")
   found = survey.run(tin, [], 3)
-  expect text(found, ranges.overall(tin, found.columns, 3), []) is none
+  expect Frame.around(found, ranges.overall(tin, found.columns, 3), []) is none
 }
 
 test "any survey's chart fits in 80 columns" (size: u8) {
   mixed = any_powders()
   divisions = 1 + Int(size) % 5
   found = survey.run(mixed, any_targets(mixed, all_blends(divisions)), divisions)
-  frames = each(found.promising_spans(), ranges.overall(mixed, found.columns, divisions))
-  page = text(found, frames, numbered(blends_of(found.promising).first_items(9))) else return
+  spans = each(found.promising_spans(), ranges.overall(mixed, found.columns, divisions))
+  cards = blends_of(found.promising).first_items(9)
+  frame = Frame.around(found, spans, cards) else return
+  page = text(frame, found.promising, numbered(cards))
   expect page.lines().all(line => line.char_count() <= 80)
 }
 
@@ -92,10 +102,8 @@ test "a long label on the last tick stays within 80 columns" {
 test "each of thirty tiles is numbered next to its cell, or is listed as not shown" {
   found = survey.run(powders(), example_targets(), 24)
   cards = blends_of(found.promising).first_items(30)
-  frames = found.promising_spans()
-  across = Axis.of(found.columns, frames, :melters, cards, width) else panic("there is glass")
-  up = Axis.of(found.columns, frames, :stiffeners, cards, height) else panic("there is glass")
-  lines = (text(found, frames, numbered(cards)) else panic("there is glass")).lines()
+  frame = plain_frame(found, cards)
+  lines = page_of(found, numbered(cards)).lines()
 
   var shown = List<Int>()
   for row in 0..height {
@@ -106,7 +114,7 @@ test "each of thirty tiles is numbered next to its cell, or is listed as not sho
 
     for word in plain.words() {
       number = word.to_int() else panic("it's digits")
-      cell = plain_cell(across, up, cards[number - 1]) else panic("a card is off the chart")
+      cell = plain_cell(frame, cards[number - 1]) else panic("a card is off the chart")
       start = " {plain} ".find_bytes(" {word} ") else panic("it's in this row")
       expect (cell / width - row).abs() <= 1 and (cell % width - start - word.size / 2).abs() <= 2
       shown.push(number)
@@ -120,9 +128,7 @@ test "each of thirty tiles is numbered next to its cell, or is listed as not sho
 
 test "good and bad tiles are marked where they fall, and nothing else moves" {
   found = survey.run(powders(), example_targets(), 24)
-  (frames, blends) = (found.promising_spans(), blends_of(found.promising))
-  across = Axis.of(found.columns, frames, :melters, [], width) else panic("there is glass")
-  up = Axis.of(found.columns, frames, :stiffeners, [], height) else panic("there is glass")
+  (frame, blends) = (plain_frame(found, []), blends_of(found.promising))
   tiles = [
     fixtures.tile_of(1, blends[0], :bad),
     fixtures.tile_of(2, blends[30], :good),
@@ -130,13 +136,13 @@ test "good and bad tiles are marked where they fall, and nothing else moves" {
     fixtures.tile_of(4, [0, 0, 1, 0], :good),  // off the chart
   ]
 
-  var expected = (text(found, frames, []) else "").lines().map(line => line.char_list())
+  var expected = page_of(found, []).lines().map(line => line.char_list())
   for (blend, mark) in [(blends[0], Char('x')), (blends[30], Char('+'))] {
-    cell = plain_cell(across, up, blend) else panic("a promising blend is off the chart")
+    cell = plain_cell(frame, blend) else panic("a promising blend is off the chart")
     expected[height - cell / width][margin + cell % width] = mark
   }
 
-  lines = (text(found, frames, [], tiles) else "").lines().map(line => line.char_list())
+  lines = page_of(found, [], tiles).lines().map(line => line.char_list())
   expect lines[..lines.size - 1] == expected and lines[lines.size - 1].size <= 80
 }
 
@@ -145,8 +151,7 @@ test "where tiles crowd, the numbers come first and then the good ones" {
   card = blends_of(found.promising)[30]
   tiles =
     List.filled_by(20, at => fixtures.tile_of(at + 1, card, if at < 18 { :bad } else { :good }))
-  page =
-    text(found, found.promising_spans(), numbered([card], 21), tiles) else panic("there is glass")
+  page = page_of(found, numbered([card], 21), tiles)
   rows = page.lines()[1..=height].join("")
   expect rows.count("21") == 1 and rows.count("+") == 2 and rows.count("x") == 5
 }

@@ -9,7 +9,7 @@ import parallel
 import system
 import ./cards
 import ./census
-import ./chart
+import ./chart { Frame }
 import ./fired { Tile }
 import ./gauge { Span }
 import ./grid { Divisions }
@@ -131,8 +131,9 @@ spec fn is_for_request(filled: Tray, powders: Materials, request: Request) -> Bo
   identical(filled.order, request.order) and identical(powders, request.powders)
 }
 
-// All that can be worked out from the promising blends. `weighing` has the report's last sections.
-data Plan { found: Survey, choice: Choice, chart: Text?, weighing: List<Text> }
+// The survey and the cards, which needn't wait for the sweep over every blend. The chart may have
+// to, for its frame. `weighing` has the report's last sections.
+data Plan { found: Survey, choice: Choice, weighing: List<Text> }
 
 spec fn Plan.is_for(self, request: Request) -> Bool {
   identical(@choice.tray.order, request.order)
@@ -150,13 +151,6 @@ fn make_plan(request: Request) -> Plan {
   Request { powders, order, divisions } = request
   found = survey.run(powders, order.targets, divisions)
   choice = picking.choose(order, found.promising)
-  picture = chart.text(
-    found,
-    found.promising_spans(),
-    choice.tray.numbered(),
-    order.fired,
-    choice.with_traces,
-  )
   proof tray.suits_its_powders(choice.tray, powders)
   weighing: List<Text> = if choice.tray.cards.is_empty() {
     []
@@ -164,7 +158,7 @@ fn make_plan(request: Request) -> Plan {
     [cards.text(choice.tray, powders, found.columns), cards.shelf_text(choice.tray, powders)]
   }
 
-  Plan { found, choice, chart: picture, weighing }
+  Plan { found, choice, weighing }
 }
 
 // The sweep over every blend takes longest, and fills the cores that the plan leaves idle.
@@ -179,14 +173,19 @@ fn plan_and_sweep(request: Request) -> (Plan, List<Span>) {
   )
 }
 
-fn Plan.report(self, overall: [Span], powders: Materials, has_fired: Bool) -> Text {
-  var sections: List<Text> = [summary.text(@found, overall, powders)]
-  if has_fired { sections.push(summary.fired_text(@choice.tray.order.fired)) }
+// The chart frames the promising blends, or all of them if that would show nothing. It goes by the
+// cards with their traces, so that leaving those off doesn't move its shading.
+fn Plan.frame(self, overall: [Span]) -> Frame? {
+  cards = @choice.with_traces
+  Frame.around(@found, @found.promising_spans(), cards) else Frame.around(@found, overall, cards)
+}
 
-  // If there's no promising blend to frame, the chart frames them all.
-  if (@chart else chart.text(@found, overall, @choice.tray.numbered(), @choice.tray.order.fired))
-      is some(picture) {
-    sections.push(picture)
+fn Plan.report(self, overall: [Span], powders: Materials, has_fired: Bool) -> Text {
+  tiles = @choice.tray.order.fired
+  var sections: List<Text> = [summary.text(@found, overall, powders)]
+  if has_fired { sections.push(summary.fired_text(tiles)) }
+  if @frame(overall) is some(frame) {
+    sections.push(chart.text(frame, @found.promising, @choice.tray.numbered(), tiles))
   }
 
   sections.extend(@weighing)
