@@ -1,6 +1,6 @@
 import sim
 import ./chemistry { Blend }
-import ./fixtures { any_powders, any_targets, blend_in }
+import ./fixtures { any_blend, any_powders, any_targets, blend_in }
 
 // Checks each run of a bundle at its ends and just past them, which is where floats could slip.
 fn expect_exact(found: [Bound], divisions: Divisions, near: Blend, is_inside: fn(Blend) -> Bool) {
@@ -15,11 +15,6 @@ fn expect_exact(found: [Bound], divisions: Divisions, near: Blend, is_inside: fn
       }
     }
   }
-}
-
-fn any_blend(divisions: Divisions) -> Blend {
-  cuts = List.filled_by(3, _ => Sim.below(divisions + 1)).sorted()
-  [cuts[0], cuts[1] - cuts[0], cuts[2] - cuts[1], divisions - cuts[2]]
 }
 
 test "on any grid, the bounds keep just the blends that meet the target" (divisions: Divisions) {

@@ -1,5 +1,4 @@
-// What the tests of several modules share.
-import random
+// What the tests of several modules share, apart from the slow models, which are in plain.tests.
 import sim
 import ./chemistry { Blend, Measure }
 import ./fired { Tile, TileNumber, Verdict }
@@ -7,7 +6,7 @@ import ./grid { Divisions, Run }
 import ./materials { Material, Materials }
 import ./oxides { Oxide }
 import ./region { Region }
-import ./sheet { FourPlaces, Grams }
+import ./sheet { FourPlaces, Grams, Mistake }
 import ./targets { Target }
 import ./tray { Percent }
 import ./vector
@@ -18,6 +17,12 @@ pub const materials_csv: [u8] = embed "../examples/materials.csv"
 pub const targets_csv: [u8] = embed "../examples/targets.csv"
 
 pub const open_quote = "a quote isn't closed on this line, and no cell may hold a line break"
+
+// The line and message of the mistake that `read` points out, with 0 for no line, or else "none".
+pub fn mistake_in<T>(read: fn() -> T fails Mistake) -> Text {
+  _ = read() catch e { return "{e.line else 0}: {e.message}" }
+  "none"
+}
 
 // Feldspar, silica, whiting and kaolin.
 pub fn powders() -> Materials { materials.read(materials_csv.utf8_lossy()) }
@@ -165,29 +170,6 @@ pub fn closest_pair(cards: [Blend]) -> Int {
   }
 
   closest
-}
-
-// A measure in floats, a blend at a time. Spans and the chart have to agree with it to the last
-// bit.
-pub fn plain_estimate(ratio: chemistry.Ratio, blend: Blend) -> F32? {
-  var above = F32(0), below = F32(0)
-  for slot in 0..4 {
-    above += F32(ratio.above[slot]) * F32(blend[slot])
-    below += F32(ratio.below[slot]) * F32(blend[slot])
-  }
-
-  if below > 0.0 { above / below } else { none }
-}
-
-pub fn plain_sample(blends: [Blend], count: Size) -> List<Blend> {
-  stretches = min(count, blends.size)
-  var rng = random.new(0), sample = List<Blend>()
-  for stretch in 0..stretches {
-    (start, end) = (blends.size * stretch / stretches, blends.size * (stretch + 1) / stretches)
-    sample.push(blends[start + rng.below(end - start)])
-  }
-
-  sample
 }
 
 // The most that two cards differ in any one material.

@@ -1,15 +1,11 @@
 import sim
-import ./fixtures
+import ./fixtures { mistake_in }
 
 const header = "name,shelf_g,price_per_kg,SiO2,CaO,LOI\n"
 const three_rows = "A,10,1,100,,\nB,10,1,50,50,\nC,10,1,,56,44\n"
 
-fn mistake_in(text: Str) -> Text {
-  _ = read(text) catch e { return "{e.line else 0}: {e.message}" }
-  "none"
-}
-
-fn mistake_in_row(row: Str) -> Text { mistake_in(header + three_rows + row) }
+fn mistake_in_file(text: Str) -> Text { mistake_in(() => read(text)) }
+fn mistake_in_row(row: Str) -> Text { mistake_in_file(header + three_rows + row) }
 
 test "reads a file as a spreadsheet saves it" {
   found = read(
@@ -48,11 +44,11 @@ test "an analysis has to total about 100%" {
 }
 
 test "points out a mistake in the file as a whole" {
-  expect mistake_in(header + three_rows) == "0: there have to be 4 materials, not 3"
+  expect mistake_in_file(header + three_rows) == "0: there have to be 4 materials, not 3"
   expect mistake_in_row("D,1,1,99,,\nE,1,1,99,,") == "0: there have to be 4 materials, not 5"
-  expect mistake_in("") == "0: there is no column name"
-  expect mistake_in("name,shelf_g,price_per_kg,Si02\n") == "0: the column \"si02\" isn't known"
-  expect mistake_in("name,shelf_g,price_per_kg,CaO,cao\n").starts_with("1: ")
+  expect mistake_in_file("") == "0: there is no column name"
+  expect mistake_in_file("name,shelf_g,price_per_kg,Si02\n") == "0: the column \"si02\" isn't known"
+  expect mistake_in_file("name,shelf_g,price_per_kg,CaO,cao\n").starts_with("1: ")
   expect mistake_in_row("D,1,1").starts_with("5: ")
 }
 
@@ -61,7 +57,7 @@ test "a bad number is pointed out in every column" {
   bad = each(0..25)
   good_row = columns.map(_ => "4.4").join(",")
   bad_row = List.filled_by(columns.size, at => if at == bad { "4..4" } else { "4.4" }).join(",")
-  expect mistake_in("name,{columns.join(",")}\nA,{good_row}\nB,{bad_row}\n")
+  expect mistake_in_file("name,{columns.join(",")}\nA,{good_row}\nB,{bad_row}\n")
     .starts_with("3: {columns[bad]} has to be a number")
 }
 
@@ -78,7 +74,8 @@ test "an analysis that is typed as fractions is refused, though it has no LOI" {
     Wollastonite,800,3.10,51.7,,,,48.3,
     Frit,600,9.00,46.5,,10.3,,20.1,23.1
     """
-  expect mistake_in(text) == "2: the analysis totals 0.988%, not about 100%. The LOI may be missing"
+  expect mistake_in_file(text)
+    == "2: the analysis totals 0.988%, not about 100%. The LOI may be missing"
 }
 
 type Loss = no_column | blank | given
@@ -101,7 +98,7 @@ test "an analysis is read exactly when it totals from 95% to 105%, with any LOI"
     if loss is :given { rows[at + 1].add("{FourPlaces.units(lost)}") }
   }
 
-  found = mistake_in(rows.join("\n"))
+  found = mistake_in_file(rows.join("\n"))
   percent = FourPlaces.units(total)
   expect (found == "none") == (95 <= percent <= 105)
   expect found == "none"
@@ -112,6 +109,6 @@ test "an analysis is read exactly when it totals from 95% to 105%, with any LOI"
 test "a decimal comma that leaves the total in range is refused by its note" {
   text = "name,shelf_g,price_per_kg,SiO2,Al2O3,Na2O,K2O,CaO,LOI,notes\n"
     + "Feldspar,1500,4.20,68,5,17.0,3.0,10.0,0.3,0.3\n"
-  expect mistake_in(text)
+  expect mistake_in_file(text)
     == "2: the note \"0.3\" is only a number, so it may come from a decimal comma"
 }

@@ -1,11 +1,37 @@
-// The search for tiles, written plainly. The fast one has to choose just the same cards, unless
-// two of them are closer than the order allows. packing.tests has the plain way to pack them then.
-import ./chemistry { Blend }
+// The slow models that the tests of several modules share: of a measure's estimate, of sampling, of
+// the search, and of the rules about fired tiles and traces. They're kept apart from the code that
+// they check, however alike they look, so that one slip can't change both.
+import random
+import ./chemistry { Blend, Ratio }
 import ./fired { Tile }
-import ./fixtures { closest_pair, largest_difference, plain_sample, squared_distance }
+import ./fixtures { closest_pair, largest_difference, squared_distance }
 import ./materials { by_slot }
 import ./spread { Stock, left_after }
 import ./tray { Order, Percent }
+
+// A measure in floats, a blend at a time. Spans and the chart have to agree with it to the last
+// bit.
+pub fn plain_estimate(ratio: Ratio, blend: Blend) -> F32? {
+  var above = F32(0), below = F32(0)
+  for slot in 0..4 {
+    above += F32(ratio.above[slot]) * F32(blend[slot])
+    below += F32(ratio.below[slot]) * F32(blend[slot])
+  }
+
+  if below > 0.0 { above / below } else { none }
+}
+
+// One blend from each of `count` equal stretches.
+pub fn plain_sample(blends: [Blend], count: Size) -> List<Blend> {
+  stretches = min(count, blends.size)
+  var rng = random.new(0), sample = List<Blend>()
+  for stretch in 0..stretches {
+    (start, end) = (blends.size * stretch / stretches, blends.size * (stretch + 1) / stretches)
+    sample.push(blends[start + rng.below(end - start)])
+  }
+
+  sample
+}
 
 fn nearest(card: Blend, others: [Blend]) -> Int {
   others.map(other => squared_distance(card, other)).min() else Int.max_value()
@@ -66,6 +92,8 @@ pub fn plain_settle(offered: [Blend], edit cards: List<Blend>, stock: Stock) {
   }
 }
 
+// The fast search has to choose just the same cards, unless two of them are closer than the order
+// allows. packing.tests has the plain way to pack them then.
 pub data PlainSearch { order: Order, promising: List<Blend>, divisions: Int, sample_size: Size }
 
 fn PlainSearch.stock(self) -> Stock {
@@ -139,7 +167,7 @@ fn PlainSearch.best_set(self, offered: [Blend], count: Size) -> List<Blend>? {
   }
 }
 
-// The rules about fired tiles, in the ticket's words. A percentage is a numerator and a
+// The rules about fired tiles, as README.md words them. A percentage is a numerator and a
 // denominator.
 type Fraction = (i128, i128)
 
@@ -177,7 +205,7 @@ pub fn plain_follows_results(order: Order, card: Blend) -> Bool {
     and order.fired.all(tile => tile.verdict != :bad or is_no_farther(card, best, tile))
 }
 
-// The rules about traces, in the ticket's words.
+// The rules about traces, as README.md words them.
 fn is_a_trace(order: Order, steps: Int) -> Bool { 0 < order.batch.grams(steps) < order.trace }
 
 pub fn plain_has_trace(order: Order, card: Blend) -> Bool {

@@ -1,4 +1,5 @@
-import ./fixtures { all_blends, any_powders, plain_estimate }
+import ./fixtures { all_blends, any_powders }
+import ./plain { plain_estimate }
 
 // Over sixteen rows, so that a layer's first bundle doesn't have all three corners.
 type SmallGrid = Int where 17 <= it <= 22

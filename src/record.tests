@@ -1,5 +1,5 @@
 import sim
-import ./fixtures { batch_of, powders }
+import ./fixtures { batch_of, mistake_in, powders }
 
 test "has a row for each card, and quotes a name only if it has a comma or a quote" {
   var mixed = powders()
@@ -51,13 +51,12 @@ test "reads columns in any order and any case, as a spreadsheet saves them" {
 const header = "tile,batch_g,Feldspar,Silica,Whiting,Kaolin,result,notes\n"
 
 // Tile 9 is in another record.
-fn mistake_in(page: Str) -> Text {
+fn mistake_in_record(page: Str) -> Text {
   earlier = read("{header}9,4,1,1,1,1,,", powders(), [])
-  _ = read(page, powders(), earlier) catch e { return "{e.line else 0}: {e.message}" }
-  "none"
+  mistake_in(() => read(page, powders(), earlier))
 }
 
-fn mistake_in_row(row: Str) -> Text { mistake_in("{header}1,4,1,1,1,1,good,\n{row}") }
+fn mistake_in_row(row: Str) -> Text { mistake_in_record("{header}1,4,1,1,1,1,good,\n{row}") }
 
 test "points out a mistake in a row" {
   expect mistake_in_row("2,4,1,1,1,1,,cone 6") == "none"
@@ -83,13 +82,13 @@ test "refuses what the other files do in a number or a note" {
 }
 
 test "a mistake in the columns is on the header's line" {
-  expect mistake_in(each(header, header.replace(",notes", ""))) == "none"
+  expect mistake_in_record(each(header, header.replace(",notes", ""))) == "none"
   missing = each("tile", "batch_g", "Whiting", "result")
-  expect mistake_in(header.replace("{missing},", "")) == "1: there is no column {missing}"
-  expect mistake_in("") == "1: there is no column tile"
-  expect mistake_in("\u{feff}\r\n\n{header.replace("notes", "cone")}")
+  expect mistake_in_record(header.replace("{missing},", "")) == "1: there is no column {missing}"
+  expect mistake_in_record("") == "1: there is no column tile"
+  expect mistake_in_record("\u{feff}\r\n\n{header.replace("notes", "cone")}")
     == "3: the column \"cone\" isn't known"
-  expect mistake_in("\n{header.replace("notes", "SILICA")}").starts_with("2: ")
+  expect mistake_in_record("\n{header.replace("notes", "SILICA")}").starts_with("2: ")
 }
 
 fn as_typed(word: Str) -> Text {

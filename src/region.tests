@@ -1,6 +1,7 @@
 import sim
-import ./fixtures { all_blends, blends_of, example_targets, plain_sample, powders }
+import ./fixtures { all_blends, blends_of, example_targets, powders }
 import ./materials
+import ./plain { plain_sample }
 import ./survey
 
 type High = Int where 0 <= it <= 7

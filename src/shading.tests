@@ -1,8 +1,9 @@
 import sim
 import ./chemistry { Blend, Measure }
-import ./fixtures { all_blends, any_powders, any_targets, blends_of, plain_estimate, powders }
+import ./fixtures { all_blends, any_powders, any_targets, blends_of, powders }
 import ./gauge { Gauge, Span }
 import ./materials { Materials }
+import ./plain { plain_estimate }
 import ./survey
 
 // The plain version places one blend at a time.

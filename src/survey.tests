@@ -1,5 +1,6 @@
 import ./chemistry { Blend, dot }
 import ./fixtures { all_blends, any_powders, any_targets, blends_of, example_targets, powders }
+import ./plain { plain_estimate }
 import ./ranges
 
 fn expect_span(span: Span, ratio: Ratio, blends: [Blend]) {
@@ -13,7 +14,7 @@ fn expect_span(span: Span, ratio: Ratio, blends: [Blend]) {
 
   expect span.is_empty() == (low > high)
   if span.is_empty() { return }
-  estimates = blends.filter_map(blend => fixtures.plain_estimate(ratio, blend))
+  estimates = blends.filter_map(blend => plain_estimate(ratio, blend))
   expect span.low == estimates.min() and span.high == estimates.max()
   expect (F64(span.low) - low).abs() <= low / 1e6
   expect (F64(span.high) - high).abs() <= high / 1e6

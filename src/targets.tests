@@ -1,11 +1,8 @@
-import ./fixtures { example_targets, powders, targets_of }
+import ./fixtures { example_targets, mistake_in, powders, targets_of }
 import ./oxides { Oxide }
 import ./sheet { Mistake }
 
-fn mistake_in(rows: Str) -> Text {
-  _ = targets_of(rows) catch e { return "{e.line else 0}: {e.message}" }
-  "none"
-}
+fn mistake_in_rows(rows: Str) -> Text { mistake_in(() => targets_of(rows)) }
 
 test "a blend has to meet every target" {
   expect are_met(example_targets(), [40, 30, 20, 10])
@@ -25,16 +22,16 @@ test "a measure with no value meets no target" {
 }
 
 test "points out a mistake in a target" {
-  expect mistake_in("cost,2,1") == "2: min is above max"
-  expect mistake_in("cost,,") == "2: min and max are both blank"
-  expect mistake_in(",1,2") == "2: measure is blank"
-  expect mistake_in("cost,1,\nCOST,,2") == "3: cost is listed twice"
-  expect mistake_in("gloss,1,2").starts_with("2: \"gloss\" isn't a measure.")
-  expect mistake_in("formers,60%,").starts_with("2: min has to be a number")
+  expect mistake_in_rows("cost,2,1") == "2: min is above max"
+  expect mistake_in_rows("cost,,") == "2: min and max are both blank"
+  expect mistake_in_rows(",1,2") == "2: measure is blank"
+  expect mistake_in_rows("cost,1,\nCOST,,2") == "3: cost is listed twice"
+  expect mistake_in_rows("gloss,1,2").starts_with("2: \"gloss\" isn't a measure.")
+  expect mistake_in_rows("formers,60%,").starts_with("2: min has to be a number")
 }
 
 test "points out a bad max, and a column that is missing or unknown" {
-  expect mistake_in("cost,1,3.4.0").starts_with("2: max has to be a number")
+  expect mistake_in_rows("cost,1,3.4.0").starts_with("2: max has to be a number")
   expect read("measure,min\ncost,1", powders()) fails Mistake {
     message: "there is no column max",
     ..,
@@ -55,7 +52,7 @@ test "every row of a long file is read, up to a mistake in the last" {
     expect target.low?.units == at * one and target.high?.units == at * one + 5000
   }
 
-  expect mistake_in(rows + "cost,2,1") == "{labels.size + 2}: min is above max"
+  expect mistake_in_rows(rows + "cost,2,1") == "{labels.size + 2}: min is above max"
 }
 
 test "ditto marks in the notes don't hide a target" {
