@@ -20,6 +20,109 @@ fn chosen(tiles: tray.Tiles, rows: Str, shelf: [Grams; 4]) -> Choice {
   choose(order, survey.run(powders(), order.targets, 20).promising, sample_size: 100)
 }
 
+type Few = Int where 1 <= it <= 8
+type Steps = Int where 1 <= it <= 30
+type Many = Int where 1 <= it <= 40
+
+// An order for made-up powders on a shelf that is often short, and its promising blends.
+fn any_short_order(tiles: Many, steps: Int, grid: Divisions) -> (Order, Region) {
+  mixed = any_powders()
+  batch = batch_of(Milligrams(steps), 1)
+  divisions = batch.useful_divisions(grid)
+  order = Order {
+    tiles,
+    batch,
+    targets: any_targets(mixed, all_blends(divisions)),
+    shelf: by_slot(_ => any_shelf(steps * sim.one_of([1, tiles]))),
+  }
+
+  promising = survey.run(mixed, order.targets, divisions).promising
+  (order, promising)
+}
+
+fn any_shelf(most: Int) -> Grams {
+  Grams.of(Milligrams(Sim.below(most + 1))) else panic("in range")
+}
+
+// The order has a least difference, and a shelf that is as likely to be ample as short.
+fn any_spaced_order(tiles: Many, steps: Steps, grid: Few) -> (Order, Region) {
+  (order, promising) = any_short_order(tiles, steps, grid)
+  units = sim.one_of([Sim.below(1_000_001), Sim.below(400_000), 50_000 * Sim.below(21)])
+  apart = tray.Percent.of(FourPlaces.units(units)) else panic("in range")
+  (Order { ..order, apart, shelf: sim.one_of([order.shelf, plenty]) }, promising)
+}
+
+// The order comes after a firing, and half the time has no least difference.
+fn any_next_order(tiles: Many, steps: Steps, grid: Few) -> (Order, Region) {
+  var (order, promising) = any_spaced_order(tiles, steps, grid)
+  order.apart = sim.one_of([0, order.apart])
+  order.near = fixtures.any_percent(1_000_000)
+  order.fired = fixtures.any_fired(steps)
+  (order, promising)
+}
+
+// The order has a `trace`, and half the time no fired tiles.
+fn any_trace_order(tiles: Many, steps: Steps, grid: Few) -> (Order, Region) {
+  var (order, promising) = any_next_order(tiles, steps, grid)
+  order.fired = sim.one_of([[], order.fired])
+  order.trace = fixtures.any_trace(order.batch)
+  (order, promising)
+}
+
+// The example's targets on a grid with far more blends than the sample, rounded or not.
+fn large_order(apart: tray.Percent, shelf: [Grams; 4]) -> (Order, Region) {
+  batch = batch_of(100, each(Milligrams(1), 0.4))
+  order = Order { tiles: 99, batch, apart, targets: fixtures.example_targets(), shelf }
+  promising = survey.run(powders(), order.targets, 100).promising
+  (order, promising)
+}
+
+fn has_room_for(filled: Tray, card: Blend) -> Bool {
+  var trial = copy filled
+  trial.add(card)
+}
+
+fn is_far_from(cards: [Blend], card: Blend, order: Order) -> Bool {
+  cards.all(other => {
+    grams = order.batch.grams(fixtures.largest_difference(card, other))
+    grams > 0 and 100 * 10_000 * grams.units >= order.apart.units * order.batch.weight.units
+  })
+}
+
+fn are_all_far(cards: [Blend], order: Order) -> Bool {
+  List.filled_by(cards.size, at => at).all(at => is_far_from(cards[..at], cards[at], order))
+}
+
+// This tries the card of every promising blend, and knows nothing of how the search works.
+fn expect_right_choice(order: Order, promising: Region, sample_size: Size) {
+  choice = choose(order, promising, sample_size)
+  cards = choice.tray.cards
+  expect are_all_far(cards, order)
+  expect cards.all(card => plain_is_new(order, card) and plain_follows_results(order, card))
+  expect not cards.any(card => plain_has_trace(order, card))
+  why = choice.shortfall else return
+
+  others = fixtures.blends_of(promising)
+    .filter_map(blend => order.batch.card_for(blend, promising.divisions, order.targets))
+    .filter(card => not cards.has(card) and plain_is_new(Order { ..order, apart: 0 }, card))
+  far = others.filter(card => is_far_from(cards, card, order) and plain_is_new(order, card))
+  on_course = far.filter(card => plain_follows_results(order, card))
+  allowed = on_course.filter(card => not plain_has_trace(order, card))
+  stock = by_slot(slot => order.shelf[slot].units / order.batch.step.units)
+  expect allowed.all(card => spread.left_after(stock, cards + [card]).any(left => left < 0))
+
+  is_in_stock = allowed.any(card => [0, 1, 2, 3].all(slot => card[slot] == 0 or stock[slot] > 0))
+  expect match why {
+    :no_blends => promising.size == 0
+    :few_cards => promising.size > 0 and others.is_empty()
+    :too_close => not others.is_empty() and far.is_empty()
+    :off_course => not far.is_empty() and on_course.is_empty()
+    :needs_trace => not on_course.is_empty() and allowed.is_empty()
+    :low_shelf => is_in_stock
+    :out_of_stock => not allowed.is_empty() and not is_in_stock
+  }
+}
+
 test "with plenty of powder, the tiles are far apart" {
   choice = chosen(10, "", plenty)
   expect choice.shortfall is none and choice.tray.cards.size == 10
@@ -64,11 +167,6 @@ test "the search doesn't stop while there is powder left for another card" {
   expect all_blends(5).filter(card => has_room_for(filled, card)) == []
 }
 
-fn has_room_for(filled: Tray, card: Blend) -> Bool {
-  var trial = copy filled
-  trial.add(card)
-}
-
 test "a huge number of tiles is no more work than the shelf can fill" {
   choice = chosen(Int.max_value(), "", [20, 20, 20, 30])
   expect choice.shortfall == :low_shelf and choice.tray.cards.size == 4
@@ -81,9 +179,6 @@ test "looks past the first sample when few blends survive rounding" {
   choice = choose(order, survey.run(powders(), wanted, 30).promising, sample_size: 1)
   expect choice.tray.cards == all_blends(10).filter(card => card[0] == 4)
 }
-
-type Few = Int where 1 <= it <= 8
-type Steps = Int where 1 <= it <= 30
 
 // A Tray refuses a card that breaks a rule, and `choose` then panics.
 test "any order is filled within the rules, as the plain version would" (
@@ -117,28 +212,6 @@ test "any order is filled within the rules, as the plain version would" (
   expect choice.tray.cards.is_sorted()
 }
 
-type Many = Int where 1 <= it <= 40
-
-// An order for made-up powders on a shelf that is often short, and its promising blends.
-fn any_short_order(tiles: Many, steps: Int, grid: Divisions) -> (Order, Region) {
-  mixed = any_powders()
-  batch = batch_of(Milligrams(steps), 1)
-  divisions = batch.useful_divisions(grid)
-  order = Order {
-    tiles,
-    batch,
-    targets: any_targets(mixed, all_blends(divisions)),
-    shelf: by_slot(_ => any_shelf(steps * sim.one_of([1, tiles]))),
-  }
-
-  promising = survey.run(mixed, order.targets, divisions).promising
-  (order, promising)
-}
-
-fn any_shelf(most: Int) -> Grams {
-  Grams.of(Milligrams(Sim.below(most + 1))) else panic("in range")
-}
-
 // This knows nothing of how the search works, so it holds for any other.
 test "if a tile has no card, the shelf has no room for that of any promising blend" (
   tiles: Many,
@@ -169,55 +242,6 @@ test "the shelf is blamed exactly when more of its powders would give more tiles
   expect (choice.shortfall == :low_shelf) == (most > choice.tray.cards.size)
 }
 
-// The order has a least difference, and a shelf that is as likely to be ample as short.
-fn any_spaced_order(tiles: Many, steps: Steps, grid: Few) -> (Order, Region) {
-  (order, promising) = any_short_order(tiles, steps, grid)
-  units = sim.one_of([Sim.below(1_000_001), Sim.below(400_000), 50_000 * Sim.below(21)])
-  apart = tray.Percent.of(FourPlaces.units(units)) else panic("in range")
-  (Order { ..order, apart, shelf: sim.one_of([order.shelf, plenty]) }, promising)
-}
-
-fn is_far_from(cards: [Blend], card: Blend, order: Order) -> Bool {
-  cards.all(other => {
-    grams = order.batch.grams(fixtures.largest_difference(card, other))
-    grams > 0 and 100 * 10_000 * grams.units >= order.apart.units * order.batch.weight.units
-  })
-}
-
-fn are_all_far(cards: [Blend], order: Order) -> Bool {
-  List.filled_by(cards.size, at => at).all(at => is_far_from(cards[..at], cards[at], order))
-}
-
-// This tries the card of every promising blend, and knows nothing of how the search works.
-fn expect_right_choice(order: Order, promising: Region, sample_size: Size) {
-  choice = choose(order, promising, sample_size)
-  cards = choice.tray.cards
-  expect are_all_far(cards, order)
-  expect cards.all(card => plain_is_new(order, card) and plain_follows_results(order, card))
-  expect not cards.any(card => plain_has_trace(order, card))
-  why = choice.shortfall else return
-
-  others = fixtures.blends_of(promising)
-    .filter_map(blend => order.batch.card_for(blend, promising.divisions, order.targets))
-    .filter(card => not cards.has(card) and plain_is_new(Order { ..order, apart: 0 }, card))
-  far = others.filter(card => is_far_from(cards, card, order) and plain_is_new(order, card))
-  on_course = far.filter(card => plain_follows_results(order, card))
-  allowed = on_course.filter(card => not plain_has_trace(order, card))
-  stock = by_slot(slot => order.shelf[slot].units / order.batch.step.units)
-  expect allowed.all(card => spread.left_after(stock, cards + [card]).any(left => left < 0))
-
-  is_in_stock = allowed.any(card => [0, 1, 2, 3].all(slot => card[slot] == 0 or stock[slot] > 0))
-  expect match why {
-    :no_blends => promising.size == 0
-    :few_cards => promising.size > 0 and others.is_empty()
-    :too_close => not others.is_empty() and far.is_empty()
-    :off_course => not far.is_empty() and on_course.is_empty()
-    :needs_trace => not on_course.is_empty() and allowed.is_empty()
-    :low_shelf => is_in_stock
-    :out_of_stock => not allowed.is_empty() and not is_in_stock
-  }
-}
-
 test "the cards are far enough apart, and are only too few for the reason that is given" (
   tiles: Many,
   steps: Steps,
@@ -228,17 +252,10 @@ test "the cards are far enough apart, and are only too few for the reason that i
   expect_right_choice(order, promising, sim.one_of([1, 20]))
 }
 
-test "that holds on a grid with far more blends than the sample, rounded or not" {
+test "on a large grid, the cards are far enough apart, and only too few for the reason given" {
   set_time_limit(120s)
-  order = Order {
-    tiles: 99,
-    batch: batch_of(100, each(Milligrams(1), 0.4)),
-    apart: 6.1,
-    targets: fixtures.example_targets(),
-    shelf: each(plenty, [1500, 500, 800, 600], [0, 9999, 9999, 9999]),
-  }
-
-  expect_right_choice(order, survey.run(powders(), order.targets, 100).promising, 20)
+  (order, promising) = large_order(6.1, each(plenty, [1500, 500, 800, 600], [0, 9999, 9999, 9999]))
+  expect_right_choice(order, promising, 20)
 }
 
 test "a least difference changes no cards that already have it" (
@@ -270,10 +287,7 @@ test "after a firing, the cards keep every rule, and are only too few for the re
   grid: Few,
 ) {
   set_time_limit(120s)
-  var (order, promising) = any_spaced_order(tiles, steps, grid)
-  order.apart = sim.one_of([0, order.apart])
-  order.near = fixtures.any_percent(1_000_000)
-  order.fired = fixtures.any_fired(steps)
+  var (order, promising) = any_next_order(tiles, steps, grid)
 
   // Some of the tiles are often the very cards that would be chosen again.
   for card in choose(order, promising, sample_size: 20).tray.cards
@@ -284,24 +298,18 @@ test "after a firing, the cards keep every rule, and are only too few for the re
   expect_right_choice(order, promising, sim.one_of([1, 20]))
 }
 
-test "after a firing, that holds on a grid with far more blends than the sample" {
+test "on a large grid, the cards after a firing keep every rule, and any shortfall is explained" {
   set_time_limit(120s)
-  order = Order {
-    tiles: 99,
-    batch: batch_of(100, each(Milligrams(1), 0.4)),
-    apart: 3.1,
-    targets: fixtures.example_targets(),
-    shelf: each(plenty, [1500, 200, 800, 600]),
-    fired: [
-      fixtures.tile_of(1, [251, 340, 219, 190], :good),
-      fixtures.tile_of(2, [25, 34, 21, 20], :bad),
-      fixtures.tile_of(3, [4, 3, 2, 1], :good),
-      fixtures.tile_of(4, [12, 9, 7, 5], :bad),
-    ],
-    near: 8.5,
-  }
+  var (order, promising) = large_order(3.1, each(plenty, [1500, 200, 800, 600]))
+  order.near = 8.5
+  order.fired = [
+    fixtures.tile_of(1, [251, 340, 219, 190], :good),
+    fixtures.tile_of(2, [25, 34, 21, 20], :bad),
+    fixtures.tile_of(3, [4, 3, 2, 1], :good),
+    fixtures.tile_of(4, [12, 9, 7, 5], :bad),
+  ]
 
-  expect_right_choice(order, survey.run(powders(), order.targets, 100).promising, 20)
+  expect_right_choice(order, promising, 20)
 }
 
 // The example's thirty cards as fired tiles, and the twelve cards that follow them.
@@ -337,16 +345,6 @@ test "each of three good tiles of the example is nearest to at least two of twel
   expect second.size == 12 and goods.all(good => nearest.count(number => number == good) >= 2)
 }
 
-// The order has a `trace`, and often fired tiles as well.
-fn any_trace_order(tiles: Many, steps: Steps, grid: Few) -> (Order, Region) {
-  var (order, promising) = any_spaced_order(tiles, steps, grid)
-  order.apart = sim.one_of([0, order.apart])
-  order.near = fixtures.any_percent(1_000_000)
-  order.fired = sim.one_of([[], fixtures.any_fired(steps)])
-  order.trace = fixtures.any_trace(order.batch)
-  (order, promising)
-}
-
 test "with traces left off, the cards keep every rule, and are only too few for the reason given" (
   tiles: Many,
   steps: Steps,
@@ -355,6 +353,13 @@ test "with traces left off, the cards keep every rule, and are only too few for 
   set_time_limit(120s)
   (order, promising) = any_trace_order(tiles, steps, grid)
   expect_right_choice(order, promising, sim.one_of([1, 20]))
+}
+
+test "on a large grid, cards without traces keep every rule, and any shortfall is explained" {
+  set_time_limit(120s)
+  var (order, promising) = large_order(6.1, each(plenty, [1500, 500, 800, 600]))
+  order.trace = each(Milligrams(12.1), 25)
+  expect_right_choice(order, promising, 20)
 }
 
 // Each `apart` is drawn from those that the cards already have, so no case is wasted.
@@ -382,20 +387,6 @@ test "whatever the trace, a least difference changes no cards that already have 
 
   // The chart is framed around these.
   expect choice.with_traces == usual.with_traces
-}
-
-test "with traces left off, that holds on a grid with far more blends than the sample" {
-  set_time_limit(120s)
-  order = Order {
-    tiles: 99,
-    batch: batch_of(100, each(Milligrams(1), 0.4)),
-    apart: 6.1,
-    targets: fixtures.example_targets(),
-    shelf: each(plenty, [1500, 500, 800, 600]),
-    trace: each(Milligrams(12.1), 25),
-  }
-
-  expect_right_choice(order, survey.run(powders(), order.targets, 100).promising, 20)
 }
 
 test "each card is what it would have been, less its traces, unless one breaks a rule" (
