@@ -16,6 +16,13 @@ expect_cards() {
 expect_cards 0 30 "$examples/materials.csv" "$examples/targets.csv"
 grep -q '^Promising: 4,480,881 of 167,668,501 blends' out
 
+# The example's record is the one that --csv prints, with its last two columns filled in.
+"$PROGRAM" "$examples/materials.csv" "$examples/targets.csv" --csv | cut -d, -f1-6 > printed.csv
+cut -d, -f1-6 "$examples/first_firing.csv" | cmp - printed.csv
+expect_cards 0 12 "$examples/materials.csv" "$examples/targets.csv" \
+  --fired "$examples/first_firing.csv" --tiles 12
+grep -q '─ Tile 31 ' out
+
 # The shelf has 3,900 g in all.
 expect_cards 1 39 "$examples/materials.csv" "$examples/targets.csv" --tiles 9223372036854775807 \
   --apart 0
