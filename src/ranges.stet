@@ -8,7 +8,8 @@ import ./survey { Column }
 import ./sweep { Sweep }
 import ./vector { lanes }
 
-// Returns each column's lowest and highest estimates.
+// Returns each column's lowest and highest estimates. The sweep converts every blend, as SPEC.md
+// asks, though the grid's corners would give these.
 pub fn overall(powders: Materials, columns: [Column], divisions: Divisions) -> List<Span> {
   converter = Sweep(powders, divisions)
   swept = parallel.filled_by(grid.slab_count(divisions), slab => converter.spans(slab * lanes))
