@@ -86,6 +86,7 @@ test "a mistake in the columns is on the header's line" {
   missing = each("tile", "batch_g", "Whiting", "result")
   expect mistake_in_record(header.replace("{missing},", "")) == "1: there is no column {missing}"
   expect mistake_in_record("") == "1: there is no column tile"
+  expect mistake_in_record("\u{feff}\u{feff}\n\na\nb") == "3: there is no column tile"
   expect mistake_in_record("\u{feff}\r\n\n{header.replace("notes", "cone")}")
     == "3: the column \"cone\" isn't known"
   expect mistake_in_record("\n{header.replace("notes", "SILICA")}").starts_with("2: ")

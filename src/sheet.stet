@@ -75,9 +75,13 @@ fn is_only_a_number(note: Str) -> Bool {
 
 fn split(text: Str, column_for: fn(Str) -> Text) -> Sheet {
   var reader = csv.named_reader(text, ','), rows = List<Row>()
-  header_line = reader.line
+
+  // A doubled byte order mark alone on its line is read as a header, but looks like a blank line.
+  var header_line = reader.line
+  looks_blank = reader.names == ["\u{feff}"] and text.starts_with("\u{feff}\u{feff}")
   reader.rename_columns(heading => unicode.trim(column_for(heading)).lower_ascii())
   while reader.next() {
+    if looks_blank and header_line == 1 { header_line = reader.line }
     var cells = Map<Text, Text>()
     for at, name in reader.names { cells[name] = unicode.trim(reader.row[at]) }
     if cells.any((_, cell) => not cell.is_empty()) { rows.push(Row { line: reader.line, cells }) }
